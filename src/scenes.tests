@@ -1,0 +1,21 @@
+// Helpers for the tests that run the real server on a simulated network, disk and clock.
+import server/scenarios { TestClient, anonymous, as_user }
+
+pub const server_settings: List<Text> = [
+  "FOUNDRY_NAME=foundry",
+  "FOUNDRY_PASSWORD=foundry password",
+]
+
+pub fn sign_up(name: Str) -> TestClient {
+  as_user(name).with_login(anonymous().post("/join", "name={name}&password={name}+password", :form))
+}
+
+pub fn log_in(name: Str) -> TestClient {
+  as_user(name)
+    .with_login(anonymous().post("/login", "name={name}&password={name}+password", :form))
+}
+
+// Returns the new font's id.
+pub fn add_font(staff: TestClient) -> Text {
+  staff.post("/fonts", `{"name":"Ledger","units_per_em":1000}`).text_at("id")
+}

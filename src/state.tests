@@ -1,0 +1,30 @@
+// These tests break each rule in `State.rules` on purpose. The routes never do, so nothing else
+// would notice if a rule were weakened or removed.
+
+fn ledger() -> Font { Font { name: "Ledger", units_per_em: 1000 } }
+
+fn example_state() -> State {
+  var state = State {}
+  state.fonts.insert("ledger", ledger())
+  state
+}
+
+// Returns whether the rules let this user make this edit to the example.
+fn is_allowed(user_id: Str, role: Int, make_edit: fn(edit State)) -> Bool {
+  before = example_state()
+  var after = copy before, tx = saved_state.fake_tx(user_id, Moment.epoch(), role)
+  make_edit(edit after)
+  saved_state.run_rules(before, after, edit tx)
+  tx.broken_rule is none
+}
+
+test "only staff add fonts" {
+  expect is_allowed("dee", roles.designer, state => state.fonts.insert("new", ledger()))
+  expect not is_allowed("ann", roles.customer, state => state.fonts.insert("new", ledger()))
+}
+
+test "a font never changes" {
+  rescaled = Font { ..ledger(), units_per_em: 2048 }
+  expect not is_allowed("fay", roles.foundry, state => state.fonts.put("ledger", rescaled))
+  expect not is_allowed("fay", roles.foundry, state => state.fonts.remove("ledger"))
+}
