@@ -19,3 +19,9 @@ pub fn log_in(name: Str) -> TestClient {
 pub fn add_font(staff: TestClient) -> Text {
   staff.post("/fonts", `{"name":"Ledger","units_per_em":1000}`).text_at("id")
 }
+
+pub fn new_designer(name: Str) -> TestClient {
+  designer = sign_up(name)
+  expect log_in("foundry").put("/designers/{name}", "").status() == 204
+  designer
+}
