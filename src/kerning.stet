@@ -46,7 +46,13 @@ fn rules_for(spacing: Spacing, left: Side?) -> read Rules? {
 // The names by which a rule can refer to a glyph on the right of a pair.
 pub data Column { own: Side, group: Side? }
 
+pub spec fn Column.is_for(self, spacing: Spacing, right: Glyph) -> Bool {
+  @own == Side.glyph(right) and @group == side_of(spacing.right_group_of.get(right))
+}
+
 pub fn Column.new(spacing: Spacing, right: Glyph) -> Column {
+  claim result.is_for(spacing, right)
+
   own = Side.glyph(right)
   group = spacing.right_group_of.get(right) else return Column { own, group: none }
   Column { own, group: Side.group(group) }

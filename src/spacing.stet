@@ -145,3 +145,8 @@ fn members_by_group(group_of: Map<Glyph, Group>) -> Map<Group, List<Glyph>> {
   for glyph, group in group_of { groups.get_or_insert(group, []).push(glyph) }
   groups
 }
+
+// Whether each of these characters has a glyph.
+pub fn Spacing.covers(self, characters: [Char]) -> Bool {
+  characters.all(character => @widths.has(:character(character)))
+}
