@@ -1,7 +1,7 @@
 // The names that a font's spacing is written in. Each is a string in JSON.
 
 const max_name_size = 63
-const max_joined_letters = 8
+pub const max_joined_letters = 8
 const name_bytes = ascii_set_where(c => c is 'a'..='z' | 'A'..='Z' | '0'..='9' | '_' | '.' | '-')
 
 fn is_name(text: Str) -> Bool {

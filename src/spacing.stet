@@ -150,3 +150,8 @@ fn members_by_group(group_of: Map<Glyph, Group>) -> Map<Group, List<Glyph>> {
 pub fn Spacing.covers(self, characters: [Char]) -> Bool {
   characters.all(character => @widths.has(:character(character)))
 }
+
+// The glyph that replaces exactly these characters.
+pub fn Spacing.substitute(self, characters: [Char]) -> Glyph? {
+  @substitutions.get(Letters { characters })
+}

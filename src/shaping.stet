@@ -1,0 +1,80 @@
+// Turns a paragraph's characters into a run of glyphs, with their widths and kerning.
+import ./glyphs { Glyph, max_joined_letters }
+import ./kerning { effective_adjustment }
+import ./spacing { Spacing }
+
+// A glyph that stands for the characters from `start` up to `end`. `width` is none if the font
+// lacks it, and `kerning` is its adjustment against the glyph before it.
+pub data Placed { glyph: Glyph, start: Int, end: Int, width: Int?, kerning: Int }
+
+// Whether the run is how this spacing sets the characters, as far as the run goes.
+spec fn follows(run: [Placed], spacing: Spacing, characters: [Char]) -> Bool {
+  every i in 0..run.size {
+    run[i].start == end_of(run[..i])
+      and is_longest_match(run[i].glyph, run[i].start, run[i].end, spacing, characters)
+      and run[i].width == spacing.widths.get(run[i].glyph)
+      and run[i].kerning
+        == if i == 0 {
+          0
+        } else {
+          effective_adjustment(spacing, run[i - 1].glyph, run[i].glyph)
+        }
+  }
+}
+
+spec fn end_of(run: [Placed]) -> Int { run.last()?.end else 0 }
+
+spec fn is_longest_match(
+  glyph: Glyph,
+  start: Int,
+  end: Int,
+  spacing: Spacing,
+  characters: [Char],
+) -> Bool {
+  0 <= start < end <= min(start + max_joined_letters, characters.size)
+    and (if end == start + 1 {
+      glyph == :character(characters[start])
+    } else {
+      spacing.substitute(characters[start..end]) == glyph
+    })
+    and every further in end + 1..=min(start + max_joined_letters, characters.size) {
+      spacing.substitute(characters[start..further]) is none
+    }
+}
+
+// Goes from left to right, and takes the longest substitution at each point.
+pub fn shape(spacing: Spacing, characters: [Char]) -> List<Placed> {
+  claim follows(result, spacing, characters) and end_of(result) == characters.size
+
+  var run = List<Placed>(), start = 0
+  while start < characters.size {
+    invariant follows(run, spacing, characters)
+      and start == end_of(run)
+      and 0 <= start <= characters.size
+
+    (glyph, end) = longest_match(spacing, characters, start)
+    adjustment = if run.last() is some(left) {
+      kerning.adjustment(spacing, left.glyph, glyph)
+    } else {
+      0
+    }
+
+    run.push(Placed { glyph, start, end, width: spacing.widths.get(glyph), kerning: adjustment })
+    start = end
+  }
+
+  run
+}
+
+// Returns the glyph at `start`, and where its characters end.
+fn longest_match(spacing: Spacing, characters: [Char], start: Int) -> (Glyph, Int) {
+  require 0 <= start < characters.size
+  claim is_longest_match(result.0, start, result.1, spacing, characters)
+
+  furthest = min(start + max_joined_letters, characters.size)
+  for end in reverse start + 2..furthest + 1 {
+    if spacing.substitute(characters[start..end]) is some(glyph) { return (glyph, end) }
+  }
+
+  (:character(characters[start]), start + 1)
+}
