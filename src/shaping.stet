@@ -1,6 +1,7 @@
 // Turns a paragraph's characters into a run of glyphs, with their widths and kerning.
 import ./glyphs { Glyph, max_joined_letters }
 import ./kerning { effective_adjustment }
+import ./notes { keeps_spacing }
 import ./spacing { Spacing }
 
 // A glyph that stands for the characters from `start` up to `end`. `width` is none if the font
@@ -77,4 +78,55 @@ fn longest_match(spacing: Spacing, characters: [Char], start: Int) -> (Glyph, In
   }
 
   (:character(characters[start]), start + 1)
+}
+
+// What the layout-safe label is for: every glyph of text that the font covered stays where it was.
+pub proof fn safe_update_moves_nothing(before: Spacing, after: Spacing, characters: [Char]) {
+  require keeps_spacing(before, after) and before.covers(characters)
+  claim shape(before, characters) == shape(after, characters)
+
+  spec old_run = shape(before, characters)
+  spec new_run = shape(after, characters)
+  runs_agree(old_run, new_run, before, after, characters, min(old_run.size, new_run.size))
+}
+
+proof fn runs_agree(
+  old_run: [Placed],
+  new_run: [Placed],
+  before: Spacing,
+  after: Spacing,
+  characters: [Char],
+  count: Int,
+) {
+  require keeps_spacing(before, after) and before.covers(characters)
+  require follows(old_run, before, characters) and follows(new_run, after, characters)
+  require 0 <= count <= min(old_run.size, new_run.size)
+  claim every i in 0..count {
+    old_run[i] == new_run[i] and before.widths.has(old_run[i].glyph)
+  }
+
+  if count > 0 {
+    runs_agree(old_run, new_run, before, after, characters, count - 1)
+    spec was = old_run[count - 1]
+    spec now = new_run[count - 1]
+    prove was.start == now.start
+    substitutions_agree(before, after, characters, was.start, was.end)
+    substitutions_agree(before, after, characters, now.start, now.end)
+    prove was.end == now.end and was.glyph == now.glyph
+    prove before.widths.has(was.glyph)
+  }
+}
+
+proof fn substitutions_agree(
+  before: Spacing,
+  after: Spacing,
+  characters: [Char],
+  start: Int,
+  end: Int,
+) {
+  require keeps_spacing(before, after) and before.covers(characters)
+  require 0 <= start <= end <= characters.size
+  claim before.substitute(characters[start..end]) == after.substitute(characters[start..end])
+
+  prove before.covers(characters[start..end])
 }
