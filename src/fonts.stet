@@ -2,7 +2,8 @@
 import json { Json }
 import server/http { Created, Reply, Request, Response, Staff }
 import server/verbs { Verbs }
-import ./state { database, Font, Name, UnitsPerEm }
+import ./spacing { UnitsPerEm }
+import ./state { database, Font, Name }
 
 pub fn add_routes(edit router: http.Router<Text>) { router.write("POST /fonts", create) }
 

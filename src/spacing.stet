@@ -4,6 +4,7 @@ import server/store
 import ./glyphs { Glyph, Group, Letters, Side }
 
 // These are the ranges of OpenType's own fields.
+pub type UnitsPerEm = Int where 16 <= it <= 16_384
 pub type Width = Int where 0 <= it <= 65_535
 pub type Adjustment = Int where -32_768 <= it <= 32_767
 

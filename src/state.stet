@@ -2,11 +2,9 @@
 import server/saved_state { Tx }
 import server/store
 import ./roles
+import ./spacing { UnitsPerEm }
 
 pub type Name = Text where 1 <= it.char_count() <= 100
-
-// The range that OpenType allows.
-pub type UnitsPerEm = Int where 16 <= it <= 16_384
 
 // All of a font's revisions share its em, so a font unit means the same in each.
 pub data Font { name: Name, units_per_em: UnitsPerEm }

@@ -1,0 +1,125 @@
+// Sets a saved layout in two spacings, and says what moves.
+import json { Json }
+import ./lines { Line, Measure, break_lines }
+import ./shaping { shape }
+import ./spacing { Spacing, UnitsPerEm }
+
+pub const max_text_size = 250_000
+
+pub type LayoutText = Text where 1 <= it.size <= max_text_size
+type Points = Decimal(2)
+pub type Length = Points where 0.01 <= it <= 100_000
+pub type LinesPerPage = Int where it >= 1
+
+// Each line of `text` is a paragraph. `size` and `line_width` are in points.
+pub data Layout { text: LayoutText, size: Length, line_width: Length, lines_per_page: LinesPerPage }
+pub Layout is Json
+
+fn Layout.measure(self, units_per_em: UnitsPerEm) -> Measure {
+  // Rounding down loses nothing, since a line is a whole number of units wide.
+  line_width = @line_width.units * units_per_em / @size.units
+  Measure { line_width, missing_width: units_per_em / 2 }
+}
+
+pub type Verdict =
+  | unchanged    // Every glyph stays where it is.
+  | same_breaks  // Glyphs change or shift within their lines.
+  // The breaks seem to hold, but that rests on the guessed width of a missing character.
+  | uncertain
+  | lines_change
+  | page_count_changes
+
+pub data Both<T> { before: T, after: T }
+pub data LineText { text: Text, overflows: Bool }
+
+// The first paragraph is number 1.
+pub data Reflow { paragraph: Int, before: List<LineText>, after: List<LineText> }
+
+pub data Comparison {
+  verdict: Verdict,
+  lines: Both<Int>,
+  pages: Both<Int>,
+  missing_characters: Both<List<Text>>,
+  reflows: List<Reflow>,
+}
+
+pub Comparison is Json
+
+pub fn compare(
+  layout: Layout,
+  units_per_em: UnitsPerEm,
+  before: Spacing,
+  after: Spacing,
+) -> Comparison {
+  measure = layout.measure(units_per_em)
+  var line_counts = Both { before: 0, after: 0 }, reflows = List<Reflow>(), is_unchanged = true
+  paragraphs = layout.text.lines()
+  for at, paragraph in paragraphs {
+    characters = paragraph.char_list()
+    (old_run, new_run) = (shape(before, characters), shape(after, characters))
+    old_lines = break_lines(characters, old_run, measure)
+    new_lines = break_lines(characters, new_run, measure)
+    line_counts.before += old_lines.size
+    line_counts.after += new_lines.size
+    if old_run != new_run { is_unchanged = false }
+    if old_lines != new_lines {
+      reflows.push(Reflow {
+        paragraph: at + 1,
+        before: texts_of(old_lines, characters),
+        after: texts_of(new_lines, characters),
+      })
+    }
+  }
+
+  pages = Both {
+    before: line_counts.before.ceil_div(layout.lines_per_page),
+    after: line_counts.after.ceil_div(layout.lines_per_page),
+  }
+
+  missing = Both {
+    before: missing_from(before, paragraphs),
+    after: missing_from(after, paragraphs),
+  }
+
+  verdict = judge(
+    is_unchanged,
+    has_reflows: not reflows.is_empty(),
+    keeps_page_count: pages.before == pages.after,
+    is_covered: missing.before.is_empty() and missing.after.is_empty(),
+  )
+
+  Comparison { verdict, lines: line_counts, pages, missing_characters: missing, reflows }
+}
+
+table judge(
+  is_unchanged: Bool,
+  has_reflows: Bool,
+  keeps_page_count: Bool,
+  is_covered: Bool,
+) -> Verdict {
+  true  | _     | _     | _     => :unchanged
+  false | true  | false | _     => :page_count_changes
+  false | true  | true  | _     => :lines_change
+  false | false | _     | true  => :same_breaks
+  false | false | _     | false => :uncertain
+}
+
+fn texts_of(broken: [Line], characters: [Char]) -> List<LineText> {
+  broken.map(line => {
+    var text = ""
+    for character in characters[line.start..line.end] { text.push_char(character) }
+    LineText { text: text.trim_end(), overflows: line.overflows }
+  })
+}
+
+// Each character that has no glyph, once.
+fn missing_from(spacing: Spacing, paragraphs: [Str]) -> List<Text> {
+  var missing = Set<Char>()
+  for paragraph in paragraphs {
+    for character in paragraph.chars {
+      if not spacing.widths.has(:character(character)) { missing.add(character) }
+    }
+  }
+
+  missing.keys().map(character => "{character}")
+}

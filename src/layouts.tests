@@ -1,0 +1,65 @@
+import ./examples { Edit, ledger_with, small_font }
+
+// At 10 points, a point is 100 of Ledger's units, and "oo oo" is 22.5 points wide.
+fn compare_after(text: Str, line_width: Length, changes: [(Str, Str)]) -> Comparison {
+  layout = Layout { text, size: 10, line_width, lines_per_page: 2 }
+  compare(layout, 1000, ledger_with([]), ledger_with(changes))
+}
+
+const wider_o = [(`"o":500`, `"o":501`)]
+
+test "one unit of width can add a page" {
+  comparison = compare_after("AV\r\noo oo\n", 22.5, wider_o)
+  expect json.encode(comparison)
+    == [
+      `{"verdict":"page_count_changes","lines":{"before":2,"after":3},"pages":{"before":1,"after":2},`,
+      `"missing_characters":{"before":[],"after":[]},"reflows":[{"paragraph":2,`,
+      `"before":[{"text":"oo oo","overflows":false}],`,
+      `"after":[{"text":"oo","overflows":false},{"text":"oo","overflows":false}]}]}`,
+    ].join("")
+}
+
+test "the verdict says how much moves" {
+  expect compare_after("AV fi", 22.5, wider_o).verdict == :unchanged
+  expect compare_after("oo oo", 22.54, wider_o).verdict == :same_breaks
+  expect compare_after("oo oo", 22.53, wider_o).verdict == :lines_change
+}
+
+test "a word that starts to overflow changes its line" {
+  expect compare_after("oo", 10, wider_o).verdict == :lines_change
+}
+
+test "blank lines count toward the pages" {
+  expect compare_after("o\n\no", 100, []).pages == Both { before: 2, after: 2 }
+  expect compare_after("\n", 100, []).pages == Both { before: 1, after: 1 }
+}
+
+test "breaks aren't promised to hold where a width was guessed" {
+  expect compare_after("oz", 100, wider_o).verdict == :uncertain
+  expect compare_after("Az", 100, wider_o).verdict == :unchanged
+
+  // This update is layout-safe, and the new z is even as wide as the guess.
+  added = compare_after("zoz", 100, [(`"o":500`, `"o":500,"z":500`)])
+  expect added.verdict == :uncertain
+  expect added.missing_characters.before == ["z"] and added.missing_characters.after == []
+}
+
+test "a line's width in points is never rounded up" {
+  // At 7 points, "oo oo" is 15.75 points wide.
+  (line_width, line_count) = each((Length(15.75), 1), (Length(15.74), 2))
+  layout = Layout { text: "oo oo", size: 7, line_width, lines_per_page: 1 }
+  expect compare(layout, 1000, ledger_with([]), ledger_with([])).lines.after == line_count
+}
+
+test "any layout can be compared, and going back undoes an update" (
+  layout: Layout,
+  units_per_em: UnitsPerEm,
+  first: List<Edit>,
+  second: List<Edit>,
+) {
+  (one, other) = (small_font(first), small_font(first + second))
+  (forth, back) =
+    (compare(layout, units_per_em, one, other), compare(layout, units_per_em, other, one))
+  expect forth.verdict == back.verdict and forth.pages.after == back.pages.before
+  expect forth.pages.before >= 1
+}
