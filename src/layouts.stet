@@ -1,7 +1,8 @@
 // Sets a saved layout in two spacings, and says what moves.
 import json { Json }
 import ./lines { Line, Measure, break_lines }
-import ./shaping { shape }
+import ./notes { keeps_spacing }
+import ./shaping { safe_update_moves_nothing, shape }
 import ./spacing { Spacing, UnitsPerEm }
 
 pub const max_text_size = 250_000
@@ -45,22 +46,64 @@ pub data Comparison {
 
 pub Comparison is Json
 
+fn keeps_glyphs(paragraph: Str, before: Spacing, after: Spacing) -> Bool {
+  shape(before, paragraph.char_list()) == shape(after, paragraph.char_list())
+}
+
+fn lines_in(spacing: Spacing, paragraph: Str, measure: Measure) -> List<Line> {
+  characters = paragraph.char_list()
+  break_lines(characters, shape(spacing, characters), measure)
+}
+
 pub fn compare(
   layout: Layout,
   units_per_em: UnitsPerEm,
   before: Spacing,
   after: Spacing,
 ) -> Comparison {
+  // Nobody is told that their lines hold when one would change, or the other way around.
+  claim (result.verdict is :unchanged | :same_breaks | :uncertain)
+    == every paragraph in layout.text.lines() {
+      lines_in(before, paragraph, layout.measure(units_per_em))
+        == lines_in(after, paragraph, layout.measure(units_per_em))
+    }
+
+  claim (result.verdict is :unchanged)
+    == every paragraph in layout.text.lines() { keeps_glyphs(paragraph, before, after) }
+  claim (result.verdict is :page_count_changes) == (result.pages.before != result.pages.after)
+
+  // A layout-safe update leaves alone any layout whose characters the font already had.
+  claim if keeps_spacing(before, after)
+      and (every paragraph in layout.text.lines() { before.covers(paragraph.char_list()) }) {
+    result.verdict is :unchanged
+  }
+
   measure = layout.measure(units_per_em)
   var line_counts = Both { before: 0, after: 0 }, reflows = List<Reflow>(), is_unchanged = true
   paragraphs = layout.text.lines()
   for at, paragraph in paragraphs {
+    invariant is_unchanged == every i in 0..at { keeps_glyphs(paragraphs[i], before, after) }
+    invariant reflows.is_empty() == every i in 0..at {
+      lines_in(before, paragraphs[i], measure) == lines_in(after, paragraphs[i], measure)
+    }
+
+    invariant if is_unchanged { reflows.is_empty() }
+    invariant if reflows.is_empty() { line_counts.before == line_counts.after }
+    invariant if keeps_spacing(before, after)
+        and (every i in 0..at { before.covers(paragraphs[i].char_list()) }) {
+      is_unchanged
+    }
+
     characters = paragraph.char_list()
     (old_run, new_run) = (shape(before, characters), shape(after, characters))
     old_lines = break_lines(characters, old_run, measure)
     new_lines = break_lines(characters, new_run, measure)
     line_counts.before += old_lines.size
     line_counts.after += new_lines.size
+    prove if keeps_spacing(before, after) and before.covers(characters) { old_run == new_run } by {
+      safe_update_moves_nothing(before, after, characters)
+    }
+
     if old_run != new_run { is_unchanged = false }
     if old_lines != new_lines {
       reflows.push(Reflow {
