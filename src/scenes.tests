@@ -1,5 +1,5 @@
 // Helpers for the tests that run the real server on a simulated network, disk and clock.
-import server/scenarios { TestClient, anonymous, as_user }
+import server/scenarios { Reply, TestClient, anonymous, as_user }
 
 pub const server_settings: List<Text> = [
   "FOUNDRY_NAME=foundry",
@@ -24,4 +24,15 @@ pub fn new_designer(name: Str) -> TestClient {
   designer = sign_up(name)
   expect log_in("foundry").put("/designers/{name}", "").status() == 204
   designer
+}
+
+pub fn draft_json(design_json: Str, version: Int? = none) -> Text {
+  edited = if version is some(number) { "\"version\":{number}," } else { "" }
+  "\{{edited}\"summary\":\"Spacing\",\"spacing\":{design_json}}"
+}
+
+// Returns the new draft's path.
+pub fn add_draft(staff: TestClient, font: Str, design_json: Str) -> Text {
+  id = staff.post("/fonts/{font}/drafts", draft_json(design_json)).text_at("id")
+  "/fonts/{font}/drafts/{id}"
 }

@@ -1,11 +1,18 @@
 // These tests break each rule in `State.rules` on purpose. The routes never do, so nothing else
 // would notice if a rule were weakened or removed.
 
+import ./examples { ledger_with }
+
 fn ledger() -> Font { Font { name: "Ledger", units_per_em: 1000 } }
+
+fn draft(version: Int, summary: Summary) -> Draft {
+  Draft { version, summary, spacing: Frozen.of(ledger_with([])) }
+}
 
 fn example_state() -> State {
   var state = State {}
   state.fonts.insert("ledger", ledger())
+  state.drafts.insert(("ledger", "d"), draft(1, "Tidy"))
   state
 }
 
@@ -27,4 +34,15 @@ test "a font never changes" {
   rescaled = Font { ..ledger(), units_per_em: 2048 }
   expect not is_allowed("fay", roles.foundry, state => state.fonts.put("ledger", rescaled))
   expect not is_allowed("fay", roles.foundry, state => state.fonts.remove("ledger"))
+}
+
+test "only staff edit drafts" {
+  expect is_allowed("dee", roles.designer, state => state.drafts.remove(("ledger", "d")))
+  expect not is_allowed("ann", roles.customer, state => state.drafts.remove(("ledger", "d")))
+}
+
+test "each edit gives a draft a new version" {
+  key = ("ledger", "d")
+  expect is_allowed("dee", roles.designer, state => state.drafts.put(key, draft(2, "Tidier")))
+  expect not is_allowed("dee", roles.designer, state => state.drafts.put(key, draft(1, "Tidier")))
 }

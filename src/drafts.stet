@@ -1,0 +1,86 @@
+// Designers' drafts, which only staff may see.
+import error
+import json { Json }
+import server/http { Created, Reply, Request, Response, Staff }
+import server/verbs { Verbs }
+import ./paging { Page, Wanted }
+import ./spacing { Design, InvalidDesign, Spacing }
+import ./state { database, Draft, State, Summary }
+
+pub fn add_routes(edit router: http.Router<Text>) {
+  router.read("GET /fonts/:font/drafts", list)
+  router.write("DELETE /fonts/:font/drafts/:id", discard)
+
+  router.with(http.Options { max_body: 4_000_000, cpu: 1s }, group => {
+    group.write("POST /fonts/:font/drafts", create)
+    group.read("GET /fonts/:font/drafts/:id", show)
+    group.write("PUT /fonts/:font/drafts/:id", revise)
+  })
+}
+
+data DraftView is Json { id: Text, version: Int, summary: Text, spacing: Design? = none }
+
+fn view_of(id: Str, draft: Draft) -> DraftView {
+  DraftView { id, version: draft.version, summary: draft.summary }
+}
+
+fn list(_: Staff<Text>, request: Request, font: Str, wanted: Wanted) -> Page<DraftView> {
+  database.read(request, state => {
+    _ = state.font(font)
+    drafts = state.drafts.all().under(font)
+    page = drafts.page(wanted.from, wanted.limit, ((_, id), draft) => view_of(id, draft))
+    Page { items: page.items, next: page.next }
+  })
+}
+
+fn show(_: Staff<Text>, request: Request, font: Str, id: Str) -> DraftView {
+  database.read(request, state => {
+    draft = state.draft(font, id)
+    DraftView { ..view_of(id, draft), spacing: draft.spacing.design() }
+  })
+}
+
+fn checked(design: Design) -> Frozen<Spacing> {
+  Frozen.of(Spacing(design) catch InvalidDesign(e) {
+    fail error.with_field(error.bad_request("{e.mistake.advice}"), "spacing.{e.place}")
+  })
+}
+
+data NewDraft is Json { summary: Summary, spacing: Design }
+
+fn create(caller: Staff<Text>, request: Request, font: Str, new: NewDraft) -> Response {
+  draft = Draft { version: 1, summary: new.summary, spacing: checked(new.spacing) }
+  database.write(request, caller, (state, tx) => {
+    _ = state.font(font)
+    id = tx.new_id()
+    state.drafts.insert((font, id), draft)
+    Created(view_of(id, draft)).respond()
+  })
+}
+
+// `version` is the one that the designer edited, so that they can't overwrite a colleague's work.
+data RevisedDraft is Json { version: Int, summary: Summary, spacing: Design }
+
+fn revise(
+  caller: Staff<Text>,
+  request: Request,
+  font: Str,
+  id: Str,
+  new: RevisedDraft,
+) -> Response {
+  new_spacing = checked(new.spacing)
+  database.write(request, caller, (state, _) => {
+    current = state.draft_at(font, id, new.version)
+    draft = Draft { version: current.version + 1, summary: new.summary, spacing: new_spacing }
+    state.drafts.put((font, id), draft)
+    http.json_of(200, view_of(id, draft))
+  })
+}
+
+fn discard(caller: Staff<Text>, request: Request, font: Str, id: Str) -> Response {
+  database.write(request, caller, (state, _) => {
+    _ = state.draft(font, id)
+    state.drafts.remove((font, id))
+    http.empty(204)
+  })
+}
