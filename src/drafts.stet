@@ -18,10 +18,10 @@ pub fn add_routes(edit router: http.Router<Text>) {
   })
 }
 
-data DraftView is Json { id: Text, version: Int, summary: Text, spacing: Design? = none }
+data DraftView is Json { id: Text, version: Int, base: Int, summary: Text, spacing: Design? = none }
 
 fn view_of(id: Str, draft: Draft) -> DraftView {
-  DraftView { id, version: draft.version, summary: draft.summary }
+  DraftView { id, version: draft.version, base: draft.base, summary: draft.summary }
 }
 
 fn list(_: Staff<Text>, request: Request, font: Str, wanted: Wanted) -> Page<DraftView> {
@@ -46,12 +46,13 @@ fn checked(design: Design) -> Frozen<Spacing> {
   })
 }
 
-data NewDraft is Json { summary: Summary, spacing: Design }
+data NewDraft is Json { base: Int, summary: Summary, spacing: Design }
 
 fn create(caller: Staff<Text>, request: Request, font: Str, new: NewDraft) -> Response {
-  draft = Draft { version: 1, summary: new.summary, spacing: checked(new.spacing) }
+  draft = Draft { version: 1, base: new.base, summary: new.summary, spacing: checked(new.spacing) }
   database.write(request, caller, (state, tx) => {
     _ = state.font(font)
+    state.check_base(font, new.base)
     id = tx.new_id()
     state.drafts.insert((font, id), draft)
     Created(view_of(id, draft)).respond()
@@ -59,7 +60,7 @@ fn create(caller: Staff<Text>, request: Request, font: Str, new: NewDraft) -> Re
 }
 
 // `version` is the one that the designer edited, so that they can't overwrite a colleague's work.
-data RevisedDraft is Json { version: Int, summary: Summary, spacing: Design }
+data RevisedDraft is Json { version: Int, base: Int, summary: Summary, spacing: Design }
 
 fn revise(
   caller: Staff<Text>,
@@ -71,7 +72,14 @@ fn revise(
   new_spacing = checked(new.spacing)
   database.write(request, caller, (state, _) => {
     current = state.draft_at(font, id, new.version)
-    draft = Draft { version: current.version + 1, summary: new.summary, spacing: new_spacing }
+    state.check_base(font, new.base)
+    draft = Draft {
+      version: current.version + 1,
+      base: new.base,
+      summary: new.summary,
+      spacing: new_spacing,
+    }
+
     state.drafts.put((font, id), draft)
     http.json_of(200, view_of(id, draft))
   })

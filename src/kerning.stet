@@ -68,3 +68,30 @@ fn Column.find_in(self, rules: Rules) -> Int? {
   if rules.get(@own) is some(exception) { return exception }
   rules.get(try @group)
 }
+
+pub proof fn equal_spacings_kern_alike(one: Spacing, same: Spacing, left: Glyph, right: Glyph) {
+  require one == same
+  claim effective_adjustment(one, left, right) == effective_adjustment(same, left, right)
+
+  prove every first: Side?, second: Side? {
+    rule(one, first, second) == rule(same, first, second)
+  } by {
+    equal_spacings_share_rules(one, same, first, second)
+  }
+
+  prove one.left_group_of.get(left) == same.left_group_of.get(left)
+  prove one.right_group_of.get(right) == same.right_group_of.get(right)
+}
+
+proof fn equal_spacings_share_rules(one: Spacing, same: Spacing, left: Side?, right: Side?) {
+  require one == same
+  claim rule(one, left, right) == rule(same, left, right)
+
+  if left is some(first) and right is some(second) {
+    prove one.kerning.get(first) == same.kerning.get(first)
+    if one.kerning.get(first) is some(rules) and same.kerning.get(first) is some(same_rules) {
+      prove rules == same_rules
+      prove rules.get(second) == same_rules.get(second)
+    }
+  }
+}

@@ -11,6 +11,7 @@ import server/saved_state
 import ./accounts
 import ./drafts
 import ./fonts
+import ./releases
 import ./roles
 import ./state { database }
 
@@ -18,6 +19,7 @@ fn add_routes(edit router: http.Router<Text>) {
   accounts.add_routes(edit router)
   fonts.add_routes(edit router)
   drafts.add_routes(edit router)
+  releases.add_routes(edit router)
   router.health("/healthz", () => true)
 }
 

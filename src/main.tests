@@ -2,7 +2,10 @@
 import tasks
 import server/scenarios { anonymous, day, wait }
 import ./examples { ledger_json }
-import ./scenes { add_draft, add_font, draft_json, log_in, new_designer, server_settings, sign_up }
+import ./scenes {
+  add_draft, add_font, draft_json, log_in, new_designer, release, release_draft, server_settings,
+  sign_up,
+}
 
 fn with_server(scene: fn()) { scenarios.run(main, settings: server_settings, scene) }
 
@@ -82,5 +85,73 @@ test "of two designers who edit one version, only one succeeds" with scenarios {
     body = draft_json(ledger_json, version: 1)
     statuses = simulate(only: [], () => tasks.map_index(2, i => staff[i].put(draft, body).status()))
     expect statuses.sorted() == [200, 409]
+  })
+}
+
+test "a release is labeled by how it differs from the revision before" with scenarios {
+  with_server(() => {
+    foundry = log_in("foundry")
+    font = add_font(foundry)
+    expect release(foundry, font, ledger_json) == "first"
+    expect release(foundry, font, ledger_json.replace("@A", "@apex"), base: 1) == "layout_safe"
+    tighter = ledger_json.replace("-80", "-81")
+    expect release(foundry, font, tighter, base: 2) == "may_move_text"
+    expect release(foundry, font, tighter, base: 3) == "layout_safe"
+  })
+}
+
+test "only the foundry releases, and only the version that it reviewed" with scenarios {
+  with_server(() => {
+    (foundry, dee) = (log_in("foundry"), new_designer("dee"))
+    draft = add_draft(dee, add_font(dee), ledger_json)
+    expect release_draft(dee, draft).status() == 403
+
+    expect dee.put(draft, draft_json(ledger_json, version: 1)).status() == 200
+    expect release_draft(foundry, draft, version: 1).text_at("error") == "draft_changed"
+    expect release_draft(foundry, draft, version: 2).int_at("number") == 1
+    expect release_draft(foundry, draft, version: 2).status() == 404
+  })
+}
+
+test "of two drafts with one base, the one released later has to be rebased" with scenarios {
+  with_server(() => {
+    foundry = log_in("foundry")
+    font = add_font(foundry)
+    drafts = [add_draft(foundry, font, ledger_json), add_draft(foundry, font, ledger_json)]
+    replies = simulate(only: [], () => tasks.map_index(2, i => release_draft(foundry, drafts[i])))
+    expect replies.map(reply => reply.status()).sorted() == [201, 409]
+
+    late = drafts[if replies[0].status() == 201 { 1 } else { 0 }]
+    expect foundry.put(late, draft_json(ledger_json, version: 1)).text_at("error") == "wrong_base"
+    expect foundry.put(late, draft_json(ledger_json, base: 1, version: 1)).status() == 200
+    expect release_draft(foundry, late, version: 2).text_at("label") == "layout_safe"
+  })
+}
+
+test "an edit that races with a release never gets the old version's label" with scenarios {
+  with_server(() => {
+    foundry = log_in("foundry")
+    font = add_font(foundry)
+    _ = release(foundry, font, ledger_json)
+    draft = add_draft(foundry, font, ledger_json, base: 1)
+    tighter = draft_json(ledger_json.replace("-80", "-81"), base: 1, version: 1)
+    replies = simulate(only: [], () => tasks.map_index(2, i => {
+      if i == 0 { release_draft(foundry, draft, version: 2) } else { foundry.put(draft, tighter) }
+    }))
+
+    expect replies[1].status() == 200
+    expect replies[0].status() == 409 or replies[0].text_at("label") == "may_move_text"
+  })
+}
+
+test "whatever fails, a release that's retried is made once" with scenarios {
+  with_server(() => {
+    foundry = log_in("foundry")
+    font = add_font(foundry)
+    draft = add_draft(foundry, font, ledger_json)
+    retrying = foundry.with_header("idempotency-key", "release-1")
+    _ = simulate(() => release_draft(retrying, draft))
+    expect release_draft(retrying, draft).int_at("number") == 1
+    expect release(foundry, font, ledger_json, base: 1) == "layout_safe"
   })
 }

@@ -266,3 +266,23 @@ fn pair_notes(before: Spacing, after: Spacing, left: Glyph, rights: [KeptGlyph])
 
   notes
 }
+
+// The order in which a designer wrote things makes no difference.
+pub proof fn order_is_ignored(before: Spacing, same: Spacing, after: Spacing) {
+  require before == same
+  claim keeps_spacing(before, after) == keeps_spacing(same, after)
+
+  prove every left: Glyph, right: Glyph {
+    effective_adjustment(before, left, right) == effective_adjustment(same, left, right)
+  } by {
+    kerning.equal_spacings_kern_alike(before, same, left, right)
+  }
+
+  prove keeps_widths(before, after) == keeps_widths(same, after)
+  prove every letters: Letters {
+    before.covers(letters.characters) == same.covers(letters.characters)
+  }
+
+  prove keeps_substitutions(before, after) == keeps_substitutions(same, after)
+  prove keeps_pairs(before, after) == keeps_pairs(same, after)
+}

@@ -26,13 +26,22 @@ pub fn new_designer(name: Str) -> TestClient {
   designer
 }
 
-pub fn draft_json(design_json: Str, version: Int? = none) -> Text {
+pub fn draft_json(design_json: Str, base: Int = 0, version: Int? = none) -> Text {
   edited = if version is some(number) { "\"version\":{number}," } else { "" }
-  "\{{edited}\"summary\":\"Spacing\",\"spacing\":{design_json}}"
+  "\{{edited}\"base\":{base},\"summary\":\"Spacing\",\"spacing\":{design_json}}"
 }
 
 // Returns the new draft's path.
-pub fn add_draft(staff: TestClient, font: Str, design_json: Str) -> Text {
-  id = staff.post("/fonts/{font}/drafts", draft_json(design_json)).text_at("id")
+pub fn add_draft(staff: TestClient, font: Str, design_json: Str, base: Int = 0) -> Text {
+  id = staff.post("/fonts/{font}/drafts", draft_json(design_json, base)).text_at("id")
   "/fonts/{font}/drafts/{id}"
+}
+
+pub fn release_draft(foundry: TestClient, draft: Str, version: Int = 1) -> Reply {
+  foundry.post("{draft}/release", "\{\"version\":{version}}")
+}
+
+// Drafts and releases the revision after `base`, and returns its label.
+pub fn release(foundry: TestClient, font: Str, design_json: Str, base: Int = 0) -> Text {
+  release_draft(foundry, add_draft(foundry, font, design_json, base)).text_at("label")
 }

@@ -2,6 +2,7 @@
 import error
 import server/saved_state { Tx }
 import server/store
+import ./reviews { Label, is_true_label }
 import ./roles
 import ./spacing { Spacing, UnitsPerEm }
 
@@ -11,12 +12,22 @@ pub type Summary = Text where it.size <= 10_000
 // All of a font's revisions share its em, so a font unit means the same in each.
 pub data Font { name: Name, units_per_em: UnitsPerEm }
 
-// `version` counts the draft's edits.
-pub data Draft { version: Int, summary: Summary, spacing: Frozen<Spacing> }
+// `version` counts the draft's edits. `base` is the revision that it updates, or 0 for a new font.
+pub data Draft { version: Int, base: Int, summary: Summary, spacing: Frozen<Spacing> }
+
+// `label` and `note_count` compare it with the revision before.
+pub data Revision {
+  spacing: Frozen<Spacing>,
+  label: Label,
+  note_count: Int,
+  summary: Summary,
+  released_at: Moment,
+}
 
 pub type State {
   pub fonts: store.Table<Text, Font> = store.Table(),
-  pub drafts: store.Table<(Text, Text), Draft> = store.Table(),  // by font and id
+  pub drafts: store.Table<(Text, Text), Draft> = store.Table(),       // by font and id
+  pub revisions: store.Table<(Text, Int), Revision> = store.Table(),  // by font and number, from 1
 }
 
 pub State is store.Tables
@@ -37,12 +48,31 @@ pub fn State.draft_at(self, font: Str, id: Str, version: Int) -> Draft {
   draft
 }
 
+// Returns 0 if the font has no revision yet.
+pub fn State.latest_number(self, font: Str) -> Int { @revisions.count_under(font) }
+
+// A draft that was made from an older revision would silently undo the ones since.
+pub fn State.check_base(self, font: Str, base: Int) {
+  latest = @latest_number(font)
+  if base != latest {
+    fail error.conflict(
+      "The draft's base has to be {latest}, the latest revision.",
+      code: "wrong_base",
+    )
+  }
+}
+
+// The spacing that this draft would replace.
+pub fn State.base_of(self, font: Str, draft: Draft) -> Frozen<Spacing>? {
+  @revisions.get((font, draft.base))?.spacing
+}
+
 pub State is saved_state.Stored {
   keeps_members = true
 
   // This runs after every change, whichever route made it. If a rule is broken, nothing is saved.
   fn rules(before: State, after: State, edit tx: Tx) {
-    State { fonts, drafts } = after  // A new table won't compile until it's listed here.
+    State { fonts, drafts, revisions } = after  // A new table won't compile until it's listed here.
 
     is_staff = tx.role >= roles.designer
     tx.guard_rule("only staff add fonts", fonts.all_changes(before.fonts, (_, _, _) => is_staff))
@@ -65,5 +95,36 @@ pub State is saved_state.Stored {
 
     kept_versions = tx.keeps_rule("each edit gives a draft a new version", counts_edits)
     proved require kept_versions
+
+    is_foundry = tx.role >= roles.foundry
+    tx.guard_rule(
+      "only the foundry releases",
+      revisions.all_changes(before.revisions, (_, _, _) => is_foundry),
+    )
+
+    in_order = revisions.all_changes(
+      before.revisions,
+      ((font, number), _, _) => number == before.latest_number(font) + 1,
+    )
+    kept_order = tx.keeps_rule("revisions are numbered in order", in_order)
+    proved require kept_order
+
+    is_final = revisions.all_old_rows(before.revisions, _ => false)
+    kept_revisions = tx.keeps_rule("a revision never changes", is_final)
+    proved require kept_revisions
+
+    // Every revision's label is true of it and the one before. This is too slow to test here.
+    if not tx.skips_proof {
+      proved require every font: Text, number: Int {
+        if revisions.row((font, number)) is some(revision)
+            and before.revisions.row((font, number)) is none {
+          is_true_label(
+            revision.label,
+            before.revisions.row((font, number - 1))?.spacing,
+            revision.spacing,
+          )
+        }
+      }
+    }
   }
 }

@@ -6,12 +6,23 @@ import ./examples { ledger_with }
 fn ledger() -> Font { Font { name: "Ledger", units_per_em: 1000 } }
 
 fn draft(version: Int, summary: Summary) -> Draft {
-  Draft { version, summary, spacing: Frozen.of(ledger_with([])) }
+  Draft { version, base: 1, summary, spacing: Frozen.of(ledger_with([])) }
+}
+
+fn revision(label: Label) -> Revision {
+  Revision {
+    spacing: Frozen.of(ledger_with([])),
+    label,
+    note_count: 0,
+    summary: "",
+    released_at: Moment.epoch(),
+  }
 }
 
 fn example_state() -> State {
   var state = State {}
   state.fonts.insert("ledger", ledger())
+  state.revisions.insert(("ledger", 1), revision(:first))
   state.drafts.insert(("ledger", "d"), draft(1, "Tidy"))
   state
 }
@@ -45,4 +56,17 @@ test "each edit gives a draft a new version" {
   key = ("ledger", "d")
   expect is_allowed("dee", roles.designer, state => state.drafts.put(key, draft(2, "Tidier")))
   expect not is_allowed("dee", roles.designer, state => state.drafts.put(key, draft(1, "Tidier")))
+}
+
+test "only the foundry releases" {
+  next = revision(:layout_safe)
+  expect is_allowed("fay", roles.foundry, state => state.revisions.insert(("ledger", 2), next))
+  expect not is_allowed("dee", roles.designer, state => state.revisions.insert(("ledger", 2), next))
+}
+
+test "revisions are numbered in order, and never change" {
+  next = revision(:layout_safe)
+  expect not is_allowed("fay", roles.foundry, state => state.revisions.insert(("ledger", 3), next))
+  expect not is_allowed("fay", roles.foundry, state => state.revisions.put(("ledger", 1), next))
+  expect not is_allowed("fay", roles.foundry, state => state.revisions.remove(("ledger", 1)))
 }

@@ -1,0 +1,63 @@
+// Releasing a draft as a font's next revision.
+import error
+import json { Json }
+import server/http { Created, Reply, Request, Response, Staff }
+import server/verbs { Verbs }
+import ./notes { Window }
+import ./reviews { Label, Review }
+import ./roles
+import ./state { database, Revision }
+
+pub fn add_routes(edit router: http.Router<Text>) {
+  router.write("POST /fonts/:font/drafts/:id/release", release)
+}
+
+data RevisionView is Json {
+  number: Int,
+  label: Label,
+  note_count: Int,
+  summary: Text,
+  released_at: Moment,
+}
+
+fn view_of(number: Int, revision: Revision) -> RevisionView {
+  Revision { label, note_count, summary, released_at, .. } = revision
+  RevisionView { number, label, note_count, summary, released_at }
+}
+
+// The version of the draft that the foundry reviewed.
+data Release is Json { version: Int }
+
+fn release(caller: Staff<Text>, request: Request, font: Str, id: Str, wanted: Release) -> Response {
+  if caller.role < roles.foundry { fail error.forbidden() }
+
+  // A review is too slow to make inside a change. A missing draft is left for the change to refuse,
+  // so that a repeat of a release that succeeded still gets its first response.
+  prepared = database.read(request, state => {
+    draft = try state.drafts.get((font, id))
+    some(Review(state.base_of(font, draft), draft.spacing, Window { offset: 0, limit: 0 }))
+  })
+
+  database.write(request, caller, (state, tx) => {
+    draft = state.draft_at(font, id, wanted.version)
+    state.check_base(font, draft.base)
+    review = prepared else fail changed_during_review()
+    if not review.is_of(state.base_of(font, draft), draft.spacing) { fail changed_during_review() }
+
+    revision = Revision {
+      spacing: review.after,
+      label: review.label,
+      note_count: review.notes.total,
+      summary: draft.summary,
+      released_at: tx.now,
+    }
+
+    state.revisions.insert((font, draft.base + 1), revision)
+    state.drafts.remove((font, id))
+    Created(view_of(draft.base + 1, revision)).respond()
+  })
+}
+
+fn changed_during_review() -> error.Error {
+  error.conflict("The draft changed while it was being reviewed.", code: "draft_changed")
+}

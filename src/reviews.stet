@@ -1,0 +1,49 @@
+// The compatibility label that an update earns.
+import json { Json }
+import ./notes { Note, Notes, Window, keeps_spacing }
+import ./spacing { Spacing }
+
+// A font's first revision has nothing to be compatible with.
+pub type Label = first | layout_safe | may_move_text
+pub Label is Json
+
+pub spec fn is_true_label(label: Label, before: Frozen<Spacing>?, after: Spacing) -> Bool {
+  match before {
+    none => label is :first
+    some(earlier) => label
+      == if keeps_spacing(earlier, after) { Label.layout_safe } else { Label.may_move_text }
+  }
+}
+
+// The notes on an update. It holds the spacings that were compared, so its label can't be put on
+// others.
+pub type Review {
+  pub readonly before: Frozen<Spacing>?,
+  pub readonly after: Frozen<Spacing>,
+  pub readonly label: Label,
+  pub readonly notes: Notes,
+}
+  claim is_true_label(@label, @before, @after)
+
+pub fn Review.new(
+  take before: Frozen<Spacing>?,
+  take after: Frozen<Spacing>,
+  window: Window,
+) -> Review {
+  earlier = before else return Review { before, after, label: :first, notes: Notes {} }
+  found = notes.between(earlier, after, window)
+  label: Label = if found.total == 0 { :layout_safe } else { :may_move_text }
+  Review { before, after, label, notes: found }
+}
+
+// Whether this is a review of that update.
+pub fn Review.is_of(self, before: Frozen<Spacing>?, after: Frozen<Spacing>) -> Bool {
+  claim if result { is_true_label(@label, before, @after) }
+
+  if @before != before or @after != after { return false }
+  if @before is some(reviewed) and before is some(same) {
+    proof notes.order_is_ignored(reviewed, same, @after)
+  }
+
+  true
+}
