@@ -155,3 +155,25 @@ test "whatever fails, a release that's retried is made once" with scenarios {
     expect release(foundry, font, ledger_json, base: 1) == "layout_safe"
   })
 }
+
+test "anyone can see what's released, and a customer can download its spacing" with scenarios {
+  with_server(() => {
+    (foundry, guest) = (log_in("foundry"), anonymous())
+    font = add_font(foundry)
+    expect guest.get("/fonts/{font}").int_at("latest_revision") == 0
+    _ = release(foundry, font, ledger_json)
+    _ = release(foundry, font, ledger_json.replace("-80", "-81"), base: 1)
+    expect guest.get("/fonts").int_at("items.0.latest_revision") == 2
+
+    newest = guest.get("/fonts/{font}/revisions?limit=1")
+    expect newest.text_at("items.0.label") == "may_move_text"
+    expect newest.int_at("items.0.note_count") == 3
+    older = guest.get("/fonts/{font}/revisions?from={newest.text_at("next")}")
+    expect older.int_at("items.0.number") == 1 and older.json_at("next") == "null"
+
+    ann = sign_up("ann")
+    expect ann.get("/fonts/{font}/revisions/1").json_at("spacing") == ledger_json
+    expect ann.get("/fonts/{font}/revisions/3").status() == 404
+    expect guest.get("/fonts/{font}/revisions/1").status() == 401
+  })
+}

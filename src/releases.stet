@@ -1,15 +1,19 @@
-// Releasing a draft as a font's next revision.
+// Releasing a draft as a font's next revision, and reading what's been released.
 import error
 import json { Json }
-import server/http { Created, Reply, Request, Response, Staff }
+import server/http { Anyone, Created, Reply, Request, Response, SignedIn, Staff }
 import server/verbs { Verbs }
 import ./notes { Window }
+import ./paging { Page, Wanted }
 import ./reviews { Label, Review }
 import ./roles
+import ./spacing { Design }
 import ./state { database, Revision }
 
 pub fn add_routes(edit router: http.Router<Text>) {
   router.write("POST /fonts/:font/drafts/:id/release", release)
+  router.read("GET /fonts/:font/revisions", list)
+  router.read("GET /fonts/:font/revisions/:number", show)
 }
 
 data RevisionView is Json {
@@ -18,11 +22,29 @@ data RevisionView is Json {
   note_count: Int,
   summary: Text,
   released_at: Moment,
+  spacing: Design? = none,
 }
 
 fn view_of(number: Int, revision: Revision) -> RevisionView {
   Revision { label, note_count, summary, released_at, .. } = revision
   RevisionView { number, label, note_count, summary, released_at }
+}
+
+// The newest comes first.
+fn list(_: Anyone, request: Request, font: Str, wanted: Wanted) -> Page<RevisionView> {
+  database.read(request, state => {
+    _ = state.font(font)
+    revisions = state.revisions.all().under(font).reversed()
+    page = revisions.page(wanted.from, wanted.limit, ((_, number), it) => view_of(number, it))
+    Page { items: page.items, next: page.next }
+  })
+}
+
+fn show(_: SignedIn<Text>, request: Request, font: Str, number: Int) -> RevisionView {
+  database.read(request, state => {
+    revision = state.revision(font, number)
+    RevisionView { ..view_of(number, revision), spacing: revision.spacing.design() }
+  })
 }
 
 // The version of the draft that the foundry reviewed.

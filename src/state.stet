@@ -48,6 +48,10 @@ pub fn State.draft_at(self, font: Str, id: Str, version: Int) -> Draft {
   draft
 }
 
+pub fn State.revision(self, font: Str, number: Int) -> Revision {
+  error.found(@revisions.get((font, number)))
+}
+
 // Returns 0 if the font has no revision yet.
 pub fn State.latest_number(self, font: Str) -> Int { @revisions.count_under(font) }
 
