@@ -11,6 +11,7 @@ import server/saved_state
 import ./accounts
 import ./drafts
 import ./fonts
+import ./release_notes
 import ./releases
 import ./roles
 import ./state { database }
@@ -20,6 +21,7 @@ fn add_routes(edit router: http.Router<Text>) {
   fonts.add_routes(edit router)
   drafts.add_routes(edit router)
   releases.add_routes(edit router)
+  release_notes.add_routes(edit router)
   router.health("/healthz", () => true)
 }
 
@@ -33,6 +35,7 @@ fn main() {
   port = settings.port("PORT") else 8080
   http_config = http.Config {
     max_body: 65_536,
+    calls_per_tenant: 8,  // Comparisons are costly, so one customer mustn't take every slot.
     staff_role: roles.designer,
     logged_params: ["font", "id"],
   }

@@ -177,3 +177,39 @@ test "anyone can see what's released, and a customer can download its spacing" w
     expect guest.get("/fonts/{font}/revisions/1").status() == 401
   })
 }
+
+test "a draft's notes show its real changes before it's released" with scenarios {
+  with_server(() => {
+    foundry = log_in("foundry")
+    font = add_font(foundry)
+    _ = release(foundry, font, ledger_json)
+    updated = ledger_json.replace("-80", "-70").replace(`"o":500`, `"o":500,"z":450`)
+    draft = add_draft(foundry, font, updated, base: 1)
+    expect foundry.get("{draft}/notes?offset=1&limit=1").body
+      == [
+        `{"version":1,"since":1,"label":"may_move_text","added_glyphs":["z"],"note_count":3,`,
+        `"notes":[{"kind":"pair","left":"A","right":"W","before":-80,"after":-70}]}`,
+      ].join("")
+    expect sign_up("ann").get("{draft}/notes").status() == 403
+  })
+}
+
+test "a customer who skipped revisions gets the notes since their own" with scenarios {
+  with_server(() => {
+    (foundry, ann) = (log_in("foundry"), sign_up("ann"))
+    font = add_font(foundry)
+    tighter = ledger_json.replace("-80", "-81")
+    for base, design in [ledger_json, tighter, tighter.replace("@A", "@apex"), ledger_json] {
+      _ = release(foundry, font, design, base)
+    }
+
+    revisions = "/fonts/{font}/revisions"
+    expect ann.get("{revisions}/1/notes").text_at("label") == "first"
+    expect ann.get("{revisions}/3/notes").json_at("notes") == "[]"
+    expect ann.get("{revisions}/3/notes?since=1").text_at("label") == "may_move_text"
+    expect ann.get("{revisions}/4/notes?since=1").text_at("label") == "layout_safe"
+    for since in [-1, 0, 5] {
+      expect ann.get("{revisions}/4/notes?since={since}").status() == 404
+    }
+  })
+}

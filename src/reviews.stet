@@ -1,5 +1,6 @@
 // The compatibility label that an update earns.
 import json { Json }
+import ./glyphs { Glyph }
 import ./notes { Note, Notes, Window, keeps_spacing }
 import ./spacing { Spacing }
 
@@ -34,6 +35,10 @@ pub fn Review.new(
   found = notes.between(earlier, after, window)
   label: Label = if found.total == 0 { :layout_safe } else { :may_move_text }
   Review { before, after, label, notes: found }
+}
+
+pub fn Review.added_glyphs(self) -> List<Glyph> {
+  @after.widths.keys().filter(glyph => not (@before is some(earlier) and earlier.widths.has(glyph)))
 }
 
 // Whether this is a review of that update.
