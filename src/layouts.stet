@@ -8,7 +8,7 @@ import ./spacing { Spacing, UnitsPerEm }
 pub const max_text_size = 250_000
 
 pub type LayoutText = Text where 1 <= it.size <= max_text_size
-type Points = Decimal(2)
+pub type Points = Decimal(2)
 pub type Length = Points where 0.01 <= it <= 100_000
 pub type LinesPerPage = Int where it >= 1
 

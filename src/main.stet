@@ -7,14 +7,21 @@ import server/auth
 import server/config
 import server/http
 import server/members
+import server/private_rows
 import server/saved_state
+import ./access
 import ./accounts
 import ./drafts
 import ./fonts
 import ./release_notes
 import ./releases
 import ./roles
+import ./samples
 import ./state { database }
+
+// A saved sample can only be read for its owner, once they've signed in or in a change that's made
+// for them. That takes this claim and the three in access.stet.
+claim never uses private_rows.read_as except [access.viewer_for, access.writer_for]
 
 fn add_routes(edit router: http.Router<Text>) {
   accounts.add_routes(edit router)
@@ -22,6 +29,7 @@ fn add_routes(edit router: http.Router<Text>) {
   drafts.add_routes(edit router)
   releases.add_routes(edit router)
   release_notes.add_routes(edit router)
+  samples.add_routes(edit router)
   router.health("/healthz", () => true)
 }
 

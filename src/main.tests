@@ -1,10 +1,10 @@
 // These tests run the real server on a simulated network, disk and clock.
 import tasks
-import server/scenarios { anonymous, day, wait }
+import server/scenarios { anonymous, day, power_loss, start, wait }
 import ./examples { ledger_json }
 import ./scenes {
-  add_draft, add_font, draft_json, log_in, new_designer, release, release_draft, server_settings,
-  sign_up,
+  add_draft, add_font, add_sample, draft_json, layout_json, sample_json, log_in, new_designer,
+  release, release_draft, server_settings, sign_up,
 }
 
 fn with_server(scene: fn()) { scenarios.run(main, settings: server_settings, scene) }
@@ -210,6 +210,57 @@ test "a customer who skipped revisions gets the notes since their own" with scen
     expect ann.get("{revisions}/4/notes?since=1").text_at("label") == "layout_safe"
     for since in [-1, 0, 5] {
       expect ann.get("{revisions}/4/notes?since={since}").status() == 404
+    }
+  })
+}
+
+// Returns the id of a font whose revision 1 is Ledger.
+fn released_font() -> Text {
+  foundry = log_in("foundry")
+  font = add_font(foundry)
+  _ = release(foundry, font, ledger_json)
+  font
+}
+
+test "a customer saves, edits and deletes a sample, which outlasts a power failure" with scenarios {
+  with_server(() => {
+    (font, ann) = (released_font(), sign_up("ann"))
+    sample = add_sample(ann, font, "oo oo")
+    expect ann.put(sample, "\{\"name\":\"Final\",\"layout\":{layout_json("AV")}}").status() == 200
+
+    power_loss()
+    start([])
+    expect ann.get(sample).json_at("layout") == layout_json("AV")
+    expect ann.get("/samples").text_at("items.0.name") == "Final"
+    expect ann.get("/fonts/{font}/revisions/1").json_at("spacing") == ledger_json
+
+    expect ann.delete(sample).status() == 204
+    expect ann.get("/samples").json_at("items") == "[]"
+  })
+}
+
+test "a sample needs a released revision, and a layout that can be set" with scenarios {
+  with_server(() => {
+    (font, ann) = (released_font(), sign_up("ann"))
+    body = sample_json("Report", font, "oo")
+    expect ann.post("/samples", body.replace(`"revision":1`, `"revision":2`)).status() == 404
+    for (from, to) in [
+      ("10.00", "0"),
+      ("22.50", "22.505"),
+      (`page":2`, `page":0`),
+      (`"oo"`, `""`),
+    ] {
+      expect ann.post("/samples", body.replace(from, to)).status() == 400
+    }
+  })
+}
+
+test "neither another customer nor the foundry can reach a sample" with scenarios {
+  with_server(() => {
+    sample = add_sample(sign_up("ann"), released_font(), "oo oo")
+    for other in [sign_up("bo"), log_in("foundry")] {
+      expect other.get(sample).status() == 404 and other.delete(sample).status() == 404
+      expect other.get("/samples").json_at("items") == "[]"
     }
   })
 }

@@ -1,4 +1,5 @@
 // Helpers for the tests that run the real server on a simulated network, disk and clock.
+import json
 import server/scenarios { Reply, TestClient, anonymous, as_user }
 
 pub const server_settings: List<Text> = [
@@ -44,4 +45,19 @@ pub fn release_draft(foundry: TestClient, draft: Str, version: Int = 1) -> Reply
 // Drafts and releases the revision after `base`, and returns its label.
 pub fn release(foundry: TestClient, font: Str, design_json: Str, base: Int = 0) -> Text {
   release_draft(foundry, add_draft(foundry, font, design_json, base)).text_at("label")
+}
+
+// In Ledger, "oo oo" fills one of these lines exactly.
+pub fn layout_json(text: Str) -> Text {
+  "\{\"text\":{json.quote(text)},\"size\":10.00,\"line_width\":22.50,\"lines_per_page\":2}"
+}
+
+pub fn sample_json(name: Str, font: Str, text: Str) -> Text {
+  "\{\"name\":\"{name}\",\"font\":\"{font}\",\"revision\":1,\"layout\":{layout_json(text)}}"
+}
+
+// Saves a sample in revision 1, and returns its path.
+pub fn add_sample(customer: TestClient, font: Str, text: Str) -> Text {
+  id = customer.post("/samples", sample_json("{customer.name} report", font, text)).text_at("id")
+  "/samples/{id}"
 }

@@ -1,10 +1,14 @@
 // The stored data, and the rules that every change to it follows.
 import error
+import server/private_rows { Private }
 import server/saved_state { Tx }
 import server/store
+import ./layouts { Layout }
 import ./reviews { Label, is_true_label }
 import ./roles
 import ./spacing { Spacing, UnitsPerEm }
+
+const max_samples = 200
 
 pub type Name = Text where 1 <= it.char_count() <= 100
 pub type Summary = Text where it.size <= 10_000
@@ -24,10 +28,14 @@ pub data Revision {
   released_at: Moment,
 }
 
+// A customer's saved layout, and the revision that they've adopted for it.
+pub data Sample { name: Name, font: Text, revision: Int, layout: Layout }
+
 pub type State {
   pub fonts: store.Table<Text, Font> = store.Table(),
-  pub drafts: store.Table<(Text, Text), Draft> = store.Table(),       // by font and id
+  pub drafts: store.Table<(Text, Text), Draft> = store.Table(),  // by font and id
   pub revisions: store.Table<(Text, Int), Revision> = store.Table(),  // by font and number, from 1
+  pub samples: store.Table<(Text, Text), Private<Sample>> = store.Table(),  // by customer and id
 }
 
 pub State is store.Tables
@@ -71,12 +79,20 @@ pub fn State.base_of(self, font: Str, draft: Draft) -> Frozen<Spacing>? {
   @revisions.get((font, draft.base))?.spacing
 }
 
+// Deletes a removed member's samples. The library calls it as that member.
+pub fn State.remove_member(edit self, edit tx: Tx, _member_id: Str) {
+  // A new table won't compile until it's listed here.
+  State { fonts: _, drafts: _, revisions: _, samples: _ } = self
+  _ = @samples.remove_range(:under(tx.user_id))
+}
+
 pub State is saved_state.Stored {
   keeps_members = true
 
   // This runs after every change, whichever route made it. If a rule is broken, nothing is saved.
   fn rules(before: State, after: State, edit tx: Tx) {
-    State { fonts, drafts, revisions } = after  // A new table won't compile until it's listed here.
+    // A new table won't compile until it's listed here.
+    State { fonts, drafts, revisions, samples } = after
 
     is_staff = tx.role >= roles.designer
     tx.guard_rule("only staff add fonts", fonts.all_changes(before.fonts, (_, _, _) => is_staff))
@@ -116,6 +132,21 @@ pub State is saved_state.Stored {
     is_final = revisions.all_old_rows(before.revisions, _ => false)
     kept_revisions = tx.keeps_rule("a revision never changes", is_final)
     proved require kept_revisions
+
+    only_own = samples.all_changes(before.samples, ((owner, _), _, _) => owner == tx.user_id)
+    kept_own = tx.keeps_rule("a customer changes only their own samples", only_own)
+    proved require kept_own
+
+    // A sample's owner decides who can read it.
+    true_owner = samples.all_new_values(before.samples, row => row.owner, id => id == tx.user_id)
+    kept_owner = tx.keeps_rule("a sample belongs to the customer who wrote it", true_owner)
+    proved require kept_owner
+
+    tx.guard_rule(
+      "a customer has at most 200 samples",
+      samples.count_under(tx.user_id) <= max_samples,
+      message: "You have too many samples.",
+    )
 
     // Every revision's label is true of it and the one before. This is too slow to test here.
     if not tx.skips_proof {

@@ -19,11 +19,21 @@ fn revision(label: Label) -> Revision {
   }
 }
 
+fn sample_of(owner: Str) -> Private<Sample> {
+  layout = Layout { text: "AV", size: 10, line_width: 100, lines_per_page: 40 }
+  Private(owner, Sample { name: "Report", font: "ledger", revision: 1, layout })
+}
+
+fn add_samples(edit state: State, owner: Str, count: Int) {
+  for number in 0..count { state.samples.insert((owner, "{number}"), sample_of(owner)) }
+}
+
 fn example_state() -> State {
   var state = State {}
   state.fonts.insert("ledger", ledger())
   state.revisions.insert(("ledger", 1), revision(:first))
   state.drafts.insert(("ledger", "d"), draft(1, "Tidy"))
+  add_samples(edit state, "ann", 1)
   state
 }
 
@@ -69,4 +79,30 @@ test "revisions are numbered in order, and never change" {
   expect not is_allowed("fay", roles.foundry, state => state.revisions.insert(("ledger", 3), next))
   expect not is_allowed("fay", roles.foundry, state => state.revisions.put(("ledger", 1), next))
   expect not is_allowed("fay", roles.foundry, state => state.revisions.remove(("ledger", 1)))
+}
+
+test "a customer changes only their own samples" {
+  expect is_allowed("ann", roles.customer, state => state.samples.remove(("ann", "0")))
+  expect not is_allowed("fay", roles.foundry, state => state.samples.remove(("ann", "0")))
+  expect not is_allowed("bo", roles.customer, state => add_samples(edit state, "cy", 1))
+}
+
+test "a sample belongs to the customer who wrote it" {
+  expect not is_allowed(
+    "bo",
+    roles.customer,
+    state => state.samples.put(("bo", "0"), sample_of("ann")),
+  )
+}
+
+test "a customer has at most 200 samples" {
+  expect is_allowed("bo", roles.customer, state => add_samples(edit state, "bo", 200))
+  expect not is_allowed("bo", roles.customer, state => add_samples(edit state, "bo", 201))
+}
+
+test "a removed member's samples are deleted, and nobody else's are" {
+  var state = example_state(), tx = saved_state.fake_tx("bo", Moment.epoch())
+  add_samples(edit state, "bo", 2)
+  state.remove_member(edit tx, "bo")
+  expect state.samples.all().keys() == [("ann", "0")]
 }
