@@ -18,6 +18,7 @@ import ./releases
 import ./roles
 import ./samples
 import ./state { database }
+import ./updates
 
 // A saved sample can only be read for its owner, once they've signed in or in a change that's made
 // for them. That takes this claim and the three in access.stet.
@@ -30,6 +31,7 @@ fn add_routes(edit router: http.Router<Text>) {
   releases.add_routes(edit router)
   release_notes.add_routes(edit router)
   samples.add_routes(edit router)
+  updates.add_routes(edit router)
   router.health("/healthz", () => true)
 }
 

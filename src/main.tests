@@ -264,3 +264,58 @@ test "neither another customer nor the foundry can reach a sample" with scenario
     }
   })
 }
+
+fn wider_o() -> Text { ledger_json.replace(`"o":500`, `"o":501`) }
+
+test "a customer sees that an update would add a page, and nothing moves until they adopt it"
+    with scenarios {
+  with_server(() => {
+    (font, ann) = (released_font(), sign_up("ann"))
+    sample = add_sample(ann, font, "AV\noo oo")
+    _ = release(log_in("foundry"), font, wider_o(), base: 1)
+
+    update = ann.get("{sample}/comparison")
+    expect update.text_at("verdict") == "page_count_changes"
+    expect update.json_at("revisions") == `{"before":1,"after":2}`
+    expect update.json_at("pages") == `{"before":1,"after":2}`
+    expect update.text_at("reflows.0.before.0.text") == "oo oo"
+    expect ann.get(sample).int_at("revision") == 1
+
+    expect ann.put("{sample}/revision", `{"revision":3}`).status() == 404
+    expect ann.put("{sample}/revision", `{"revision":2}`).status() == 204
+    expect ann.get("{sample}/comparison").text_at("verdict") == "unchanged"
+    expect ann.get("{sample}/comparison?revision=1").int_at("pages.after") == 1
+    expect ann.get("{sample}/comparison?revision=3").status() == 404
+  })
+}
+
+test "a layout-safe revision doesn't hide a change that the customer skipped" with scenarios {
+  with_server(() => {
+    (font, foundry, ann) = (released_font(), log_in("foundry"), sign_up("ann"))
+    for text in ["oo oo", "AV"] { _ = add_sample(ann, font, text) }
+    _ = add_sample(ann, released_font(), "in another font")
+    _ = release(foundry, font, wider_o(), base: 1)
+    expect release(foundry, font, wider_o(), base: 2) == "layout_safe"
+
+    impact = ann.get("/fonts/{font}/revisions/3/impact")
+    expect impact.int_at("items.size") == 2
+    expect impact.text_at("items.0.verdict") == "lines_change"
+    expect impact.text_at("items.1.verdict") == "unchanged"
+    expect foundry.get("/fonts/{font}/revisions/3/impact").json_at("items") == "[]"
+  })
+}
+
+test "an edit and an adoption at the same time are both kept" with scenarios {
+  with_server(() => {
+    (font, ann) = (released_font(), sign_up("ann"))
+    sample = add_sample(ann, font, "oo")
+    _ = release(log_in("foundry"), font, wider_o(), base: 1)
+    calls = [
+      (sample, "\{\"name\":\"Final\",\"layout\":{layout_json("AV")}}"),
+      ("{sample}/revision", "\{\"revision\":2}"),
+    ]
+
+    _ = simulate(only: [], () => tasks.map_index(2, i => ann.put(calls[i].0, calls[i].1)))
+    expect ann.get(sample).int_at("revision") == 2 and ann.get(sample).text_at("name") == "Final"
+  })
+}

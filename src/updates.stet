@@ -1,0 +1,88 @@
+// Testing a customer's samples against another revision, and adopting it.
+import format { Flat }
+import json { Json }
+import server/http { Request, Response, SignedIn }
+import server/private_rows { Private }
+import server/verbs { Verbs }
+import ./access
+import ./layouts { Both, Comparison, Verdict }
+import ./paging { Page, Wanted }
+import ./state { database, Sample, State }
+
+pub fn add_routes(edit router: http.Router<Text>) {
+  router.write("PUT /samples/:id/revision", adopt)
+
+  router.with(http.Options { time_limit: 60s }, group => {
+    group.read("GET /samples/:id/comparison", compare_one)
+    group.read("GET /fonts/:font/revisions/:number/impact", compare_all)
+  })
+}
+
+// This sets the text in both revisions whatever their labels are, since a label says nothing about
+// revisions that were skipped or characters that were missing.
+fn compare(state: State, sample: Sample, number: Int) -> Comparison {
+  layouts.compare(
+    sample.layout,
+    state.font(sample.font).units_per_em,
+    before: state.revision(sample.font, sample.revision).spacing,
+    after: state.revision(sample.font, number).spacing,
+  )
+}
+
+// The latest revision, unless another is named.
+data Target is http.Query { revision: Int? = none }
+data ComparisonView is Json { revisions: Both<Int>, comparison: Flat<Comparison> }
+
+fn compare_one(
+  caller: SignedIn<Text>,
+  request: Request,
+  id: Str,
+  target: Target,
+) -> ComparisonView {
+  database.read(request, state => {
+    sample = access.sample(state, access.viewer_for(caller), id)
+    number = target.revision else state.latest_number(sample.font)
+    ComparisonView {
+      revisions: Both { before: sample.revision, after: number },
+      comparison: Flat(compare(state, sample, number)),
+    }
+  })
+}
+
+data Impact is Json { id: Text, name: Text, revision: Int, verdict: Verdict, pages: Both<Int> }
+
+// What a revision would do to each of the caller's samples in that font.
+fn compare_all(
+  caller: SignedIn<Text>,
+  request: Request,
+  font: Str,
+  number: Int,
+  wanted: Wanted,
+) -> Page<Impact> {
+  database.read(request, state => {
+    _ = state.revision(font, number)
+    viewer = access.viewer_for(caller)
+    rows = state.samples.all().under(viewer.customer())
+    page = rows.page(wanted.from, wanted.limit, ((_, id), stored) => {
+      sample = try access.read_sample(viewer, stored)
+      if sample.font != font { return none }
+      Comparison { verdict, pages, .. } = compare(state, sample, number)
+      some(Impact { id, name: sample.name, revision: sample.revision, verdict, pages })
+    })
+
+    Page { items: page.items, next: page.next }
+  })
+}
+
+// It has to be named, so that nobody adopts a revision that came out after their test.
+data Adoption is Json { revision: Int }
+
+fn adopt(caller: SignedIn<Text>, request: Request, id: Str, adoption: Adoption) -> Response {
+  database.write(request, caller, (state, tx) => {
+    viewer = access.writer_for(tx)
+    sample = Sample { ..access.sample(state, viewer, id), revision: adoption.revision }
+    _ = state.revision(sample.font, sample.revision)
+    state.samples.put(viewer.key(id), Private(tx.user_id, sample))
+    http.empty(204)
+  })
+}
