@@ -17,6 +17,7 @@ import ./release_notes
 import ./releases
 import ./roles
 import ./samples
+import ./specimens
 import ./state { database }
 import ./updates
 
@@ -30,6 +31,7 @@ fn add_routes(edit router: http.Router<Text>) {
   drafts.add_routes(edit router)
   releases.add_routes(edit router)
   release_notes.add_routes(edit router)
+  specimens.add_routes(edit router)
   samples.add_routes(edit router)
   updates.add_routes(edit router)
   router.health("/healthz", () => true)

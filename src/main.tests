@@ -1,10 +1,13 @@
 // These tests run the real server on a simulated network, disk and clock.
 import tasks
+import server/access_test { Customer }
+import server/request_search
 import server/scenarios { anonymous, day, power_loss, start, wait }
+import server/two_worlds
 import ./examples { ledger_json }
 import ./scenes {
-  add_draft, add_font, add_sample, draft_json, layout_json, sample_json, log_in, new_designer,
-  release, release_draft, server_settings, sign_up,
+  add_draft, add_font, add_sample, draft_json, layout_json, named_layout_json, sample_json, log_in,
+  new_designer, release, release_draft, server_settings, sign_up,
 }
 
 fn with_server(scene: fn()) { scenarios.run(main, settings: server_settings, scene) }
@@ -226,7 +229,7 @@ test "a customer saves, edits and deletes a sample, which outlasts a power failu
   with_server(() => {
     (font, ann) = (released_font(), sign_up("ann"))
     sample = add_sample(ann, font, "oo oo")
-    expect ann.put(sample, "\{\"name\":\"Final\",\"layout\":{layout_json("AV")}}").status() == 200
+    expect ann.put(sample, named_layout_json("Final", "AV")).status() == 200
 
     power_loss()
     start([])
@@ -310,12 +313,96 @@ test "an edit and an adoption at the same time are both kept" with scenarios {
     (font, ann) = (released_font(), sign_up("ann"))
     sample = add_sample(ann, font, "oo")
     _ = release(log_in("foundry"), font, wider_o(), base: 1)
-    calls = [
-      (sample, "\{\"name\":\"Final\",\"layout\":{layout_json("AV")}}"),
-      ("{sample}/revision", "\{\"revision\":2}"),
-    ]
+    calls = [(sample, named_layout_json("Final", "AV")), ("{sample}/revision", "\{\"revision\":2}")]
 
     _ = simulate(only: [], () => tasks.map_index(2, i => ann.put(calls[i].0, calls[i].1)))
     expect ann.get(sample).int_at("revision") == 2 and ann.get(sample).text_at("name") == "Final"
+  })
+}
+
+test "a designer sees the foundry's specimens reset in a draft" with scenarios {
+  with_server(() => {
+    (font, dee) = (released_font(), new_designer("dee"))
+    specimens = "/fonts/{font}/specimens"
+    id = log_in("foundry").post(specimens, named_layout_json("Rounds", "oo oo")).text_at("id")
+    expect dee.get(specimens).json_at("items.0.layout") == layout_json("oo oo")
+
+    draft = add_draft(dee, font, wider_o(), base: 1)
+    reset = dee.get("{draft}/specimens")
+    expect reset.text_at("items.0.verdict") == "lines_change"
+    expect reset.json_at("items.0.lines") == `{"before":1,"after":2}`
+
+    expect dee.delete("{specimens}/{id}").status() == 204
+    expect dee.delete("{specimens}/{id}").status() == 404
+    expect dee.get("{draft}/specimens").json_at("items") == "[]"
+  })
+}
+
+test "a first draft's specimens show the characters that it lacks" with scenarios {
+  with_server(() => {
+    dee = new_designer("dee")
+    font = add_font(dee)
+    _ = dee.post("/fonts/{font}/specimens", named_layout_json("Zoo", "zoo"))
+    reset = dee.get("{add_draft(dee, font, ledger_json)}/specimens")
+    expect reset.json_at("items.0.missing_characters.after") == `["z"]`
+  })
+}
+
+// Makes a customer who has tested and adopted an update to a font of their own. The next three
+// tests find each route by themselves, and learn from these requests how to make one work.
+fn set_up_customer(name: Str) -> Customer {
+  (foundry, owner, spare) = (log_in("foundry"), sign_up(name), log_in(name))
+  font = add_font(foundry)
+  _ = release(foundry, font, ledger_json)
+  _ = release(foundry, font, wider_o(), base: 1)
+  _ = foundry.post("/fonts/{font}/specimens", named_layout_json("Rounds", "oo oo"))
+  draft = add_draft(foundry, font, ledger_json, base: 2)
+  _ = foundry.put(draft, draft_json(wider_o(), base: 2, version: 1))
+
+  sample = add_sample(owner, font, "oo oo {name}")
+  _ = owner.put(sample, named_layout_json("{name} final", "oo oo {name}"))
+  _ = owner.put("{sample}/revision", `{"revision":1}`)
+  _ = owner.get("/fonts/{font}/revisions/2/impact")
+  Customer {
+    people: [owner],
+    leavers: [(spare, spare.new_request("POST", "/logout", ""))],
+    staff: [foundry],
+    staff_only: [
+      "POST /fonts", "/fonts/:font/drafts/*", "/fonts/:font/specimens/*", "/designers/*",
+    ],
+  }
+}
+
+test "each route keeps customers apart" with scenarios {
+  set_time_limit(5m)
+  published: List<access_test.Exception> = [
+    :shared("GET /fonts"),
+    :shared("GET /fonts/:font"),
+    :shared("GET /fonts/:font/revisions"),
+    :shared("GET /fonts/:font/revisions/:number"),
+    :shared("GET /fonts/:font/revisions/:number/notes"),
+    :shared_input("GET /fonts/:font/revisions/:number/impact", "font"),
+    :shared_input("POST /samples", "font"),
+  ]
+
+  access_test.run(with_server, set_up_customer, published)
+}
+
+test "no sequence of requests breaks a rule" (seed: request_search.Seed) with scenarios {
+  set_time_limit(5m)
+  request_search.run(with_server, seed, set_up_customer)
+}
+
+// Ann saves her sample in only one of two worlds, and the others have to see the same in both.
+test "nobody else can tell that Ann has a sample, not even the foundry" with scenarios {
+  set_time_limit(5m)
+  two_worlds.run(with_server, worlds => {
+    (ann, bo) = (set_up_customer("ann"), set_up_customer("bo"))
+    font = anonymous().get("/fonts").text_at("items.0.id")
+    _ = worlds.secretly(
+      owner: ann.people[0],
+      outsiders: [bo.people[0], bo.staff[0], anonymous()],
+      () => ann.people[0].post("/samples", sample_json("Merger", font, "oo oo")),
+    )
   })
 }

@@ -52,6 +52,10 @@ pub fn layout_json(text: Str) -> Text {
   "\{\"text\":{json.quote(text)},\"size\":10.00,\"line_width\":22.50,\"lines_per_page\":2}"
 }
 
+pub fn named_layout_json(name: Str, text: Str) -> Text {
+  "\{\"name\":\"{name}\",\"layout\":{layout_json(text)}}"
+}
+
 pub fn sample_json(name: Str, font: Str, text: Str) -> Text {
   "\{\"name\":\"{name}\",\"font\":\"{font}\",\"revision\":1,\"layout\":{layout_json(text)}}"
 }

@@ -28,6 +28,9 @@ pub data Revision {
   released_at: Moment,
 }
 
+// The foundry's own sample, which all staff share.
+pub data Specimen { name: Name, layout: Layout }
+
 // A customer's saved layout, and the revision that they've adopted for it.
 pub data Sample { name: Name, font: Text, revision: Int, layout: Layout }
 
@@ -35,6 +38,7 @@ pub type State {
   pub fonts: store.Table<Text, Font> = store.Table(),
   pub drafts: store.Table<(Text, Text), Draft> = store.Table(),  // by font and id
   pub revisions: store.Table<(Text, Int), Revision> = store.Table(),  // by font and number, from 1
+  pub specimens: store.Table<(Text, Text), Specimen> = store.Table(),  // by font and id
   pub samples: store.Table<(Text, Text), Private<Sample>> = store.Table(),  // by customer and id
 }
 
@@ -82,7 +86,7 @@ pub fn State.base_of(self, font: Str, draft: Draft) -> Frozen<Spacing>? {
 // Deletes a removed member's samples. The library calls it as that member.
 pub fn State.remove_member(edit self, edit tx: Tx, _member_id: Str) {
   // A new table won't compile until it's listed here.
-  State { fonts: _, drafts: _, revisions: _, samples: _ } = self
+  State { fonts: _, drafts: _, revisions: _, specimens: _, samples: _ } = self
   _ = @samples.remove_range(:under(tx.user_id))
 }
 
@@ -92,7 +96,7 @@ pub State is saved_state.Stored {
   // This runs after every change, whichever route made it. If a rule is broken, nothing is saved.
   fn rules(before: State, after: State, edit tx: Tx) {
     // A new table won't compile until it's listed here.
-    State { fonts, drafts, revisions, samples } = after
+    State { fonts, drafts, revisions, specimens, samples } = after
 
     is_staff = tx.role >= roles.designer
     tx.guard_rule("only staff add fonts", fonts.all_changes(before.fonts, (_, _, _) => is_staff))
@@ -103,6 +107,11 @@ pub State is saved_state.Stored {
     tx.guard_rule(
       "only staff edit drafts",
       drafts.all_changes(before.drafts, (_, _, _) => is_staff),
+    )
+
+    tx.guard_rule(
+      "only staff edit specimens",
+      specimens.all_changes(before.specimens, (_, _, _) => is_staff),
     )
 
     // So a version names exactly one spacing.

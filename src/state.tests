@@ -19,8 +19,9 @@ fn revision(label: Label) -> Revision {
   }
 }
 
+const layout = Layout { text: "AV", size: 10, line_width: 100, lines_per_page: 40 }
+
 fn sample_of(owner: Str) -> Private<Sample> {
-  layout = Layout { text: "AV", size: 10, line_width: 100, lines_per_page: 40 }
   Private(owner, Sample { name: "Report", font: "ledger", revision: 1, layout })
 }
 
@@ -60,6 +61,13 @@ test "a font never changes" {
 test "only staff edit drafts" {
   expect is_allowed("dee", roles.designer, state => state.drafts.remove(("ledger", "d")))
   expect not is_allowed("ann", roles.customer, state => state.drafts.remove(("ledger", "d")))
+}
+
+test "only staff edit specimens" {
+  key = ("ledger", "s")
+  specimen = Specimen { name: "Caps", layout }
+  expect is_allowed("dee", roles.designer, state => state.specimens.insert(key, specimen))
+  expect not is_allowed("ann", roles.customer, state => state.specimens.insert(key, specimen))
 }
 
 test "each edit gives a draft a new version" {

@@ -1,0 +1,78 @@
+// The foundry's own sample paragraphs for each font, which staff reset in a draft.
+import error
+import format { Flat }
+import json { Json }
+import server/http { Created, Reply, Request, Response, Staff }
+import server/verbs { Verbs }
+import ./layouts { Comparison, Layout }
+import ./paging { Page, Wanted }
+import ./samples { layout_options }
+import ./state { database, Name, Specimen }
+
+pub fn add_routes(edit router: http.Router<Text>) {
+  router.read("GET /fonts/:font/specimens", list)
+  router.write("DELETE /fonts/:font/specimens/:id", delete)
+  router.with(layout_options, group => group.write("POST /fonts/:font/specimens", create))
+
+  router.with(http.Options { time_limit: 60s }, group => {
+    group.read("GET /fonts/:font/drafts/:id/specimens", reset_in_draft)
+  })
+}
+
+data SpecimenView is Json { id: Text, name: Text, layout: Layout? = none }
+
+fn list(_: Staff<Text>, request: Request, font: Str, wanted: Wanted) -> Page<SpecimenView> {
+  database.read(request, state => {
+    _ = state.font(font)
+    rows = state.specimens.all().under(font)
+    page = rows.page(wanted.from, wanted.limit, ((_, id), specimen) => {
+      SpecimenView { id, name: specimen.name, layout: specimen.layout }
+    })
+
+    Page { items: page.items, next: page.next }
+  })
+}
+
+data NewSpecimen is Json { name: Name, layout: Layout }
+
+fn create(caller: Staff<Text>, request: Request, font: Str, new: NewSpecimen) -> Response {
+  database.write(request, caller, (state, tx) => {
+    _ = state.font(font)
+    id = tx.new_id()
+    state.specimens.insert((font, id), Specimen { name: new.name, layout: new.layout })
+    Created(SpecimenView { id, name: new.name }).respond()
+  })
+}
+
+fn delete(caller: Staff<Text>, request: Request, font: Str, id: Str) -> Response {
+  database.write(request, caller, (state, _) => {
+    if not state.specimens.has((font, id)) { fail error.not_found() }
+    state.specimens.remove((font, id))
+    http.empty(204)
+  })
+}
+
+data ResetSpecimen is Json { id: Text, name: Text, comparison: Flat<Comparison> }
+
+// A font's first draft has no base, so it's compared with itself, which still counts its pages and
+// finds missing characters.
+fn reset_in_draft(
+  _: Staff<Text>,
+  request: Request,
+  font: Str,
+  id: Str,
+  wanted: Wanted,
+) -> Page<ResetSpecimen> {
+  database.read(request, state => {
+    draft = state.draft(font, id)
+    before = state.base_of(font, draft) else draft.spacing
+    units_per_em = state.font(font).units_per_em
+    rows = state.specimens.all().under(font)
+    page = rows.page(wanted.from, wanted.limit, ((_, specimen_id), specimen) => {
+      comparison = layouts.compare(specimen.layout, units_per_em, before, draft.spacing)
+      ResetSpecimen { id: specimen_id, name: specimen.name, comparison: Flat(comparison) }
+    })
+
+    Page { items: page.items, next: page.next }
+  })
+}
