@@ -11,7 +11,7 @@ pub fn add_routes(edit router: http.Router<Text>) {
   router.read("GET /fonts/:font/drafts", list)
   router.write("DELETE /fonts/:font/drafts/:id", discard)
 
-  router.with(http.Options { max_body: 4_000_000, cpu: 1s }, group => {
+  router.with(http.Options { max_body: 8_000_000, cpu: 1s }, group => {
     group.write("POST /fonts/:font/drafts", create)
     group.read("GET /fonts/:font/drafts/:id", show)
     group.write("PUT /fonts/:font/drafts/:id", revise)
