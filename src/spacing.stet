@@ -147,8 +147,10 @@ fn members_by_group(group_of: Map<Glyph, Group>) -> Map<Group, List<Glyph>> {
   groups
 }
 
-// Whether each of these characters has a glyph.
 pub fn Spacing.covers(self, characters: [Char]) -> Bool {
+  // The claims about labels rest on this one.
+  claim result == every character in characters { @widths.has(:character(character)) }
+
   characters.all(character => @widths.has(:character(character)))
 }
 
