@@ -79,7 +79,6 @@ pub proof fn equal_spacings_kern_alike(one: Spacing, same: Spacing, left: Glyph,
     equal_spacings_share_rules(one, same, first, second)
   }
 
-  prove one.left_group_of.get(left) == same.left_group_of.get(left)
   prove one.right_group_of.get(right) == same.right_group_of.get(right)
 }
 
@@ -89,9 +88,5 @@ proof fn equal_spacings_share_rules(one: Spacing, same: Spacing, left: Side?, ri
 
   if left is some(first) and right is some(second) {
     prove one.kerning.get(first) == same.kerning.get(first)
-    if one.kerning.get(first) is some(rules) and same.kerning.get(first) is some(same_rules) {
-      prove rules == same_rules
-      prove rules.get(second) == same_rules.get(second)
-    }
   }
 }

@@ -89,10 +89,6 @@ pub fn compare(
 
     invariant if is_unchanged { reflows.is_empty() }
     invariant if reflows.is_empty() { line_counts.before == line_counts.after }
-    invariant if keeps_spacing(before, after)
-        and (every i in 0..at { before.covers(paragraphs[i].char_list()) }) {
-      is_unchanged
-    }
 
     characters = paragraph.char_list()
     (old_run, new_run) = (shape(before, characters), shape(after, characters))

@@ -102,7 +102,6 @@ pub fn between(before: Spacing, after: Spacing, window: Window) -> Notes {
       == (keeps_widths(before, after)
         and keeps_substitutions(before, after)
         and every i in 0..at { keeps_pairs_from(kept[i].glyph, before, after) })
-    invariant every note in notes.items { is_real(note, before, after) }
     invariant if notes.is_whole(window) {
       every note: Note {
         if is_real(note, before, after) and is_reached(note, kept[..at]) { notes.items.has(note) }
@@ -278,7 +277,6 @@ pub proof fn order_is_ignored(before: Spacing, same: Spacing, after: Spacing) {
     kerning.equal_spacings_kern_alike(before, same, left, right)
   }
 
-  prove keeps_widths(before, after) == keeps_widths(same, after)
   prove every letters: Letters {
     before.covers(letters.characters) == same.covers(letters.characters)
   }

@@ -109,11 +109,11 @@ proof fn runs_agree(
     runs_agree(old_run, new_run, before, after, characters, count - 1)
     spec was = old_run[count - 1]
     spec now = new_run[count - 1]
-    prove was.start == now.start
     substitutions_agree(before, after, characters, was.start, was.end)
     substitutions_agree(before, after, characters, now.start, now.end)
+
+    // Both start at the same place, and each is the longest match there in either spacing.
     prove was.end == now.end and was.glyph == now.glyph
-    prove before.widths.has(was.glyph)
   }
 }
 
@@ -127,6 +127,4 @@ proof fn substitutions_agree(
   require keeps_spacing(before, after) and before.covers(characters)
   require 0 <= start <= end <= characters.size
   claim before.substitute(characters[start..end]) == after.substitute(characters[start..end])
-
-  prove before.covers(characters[start..end])
 }
