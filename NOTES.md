@@ -20,3 +20,22 @@
 5. A released revision and its label never change, and my sample stays on its revision until I
    adopt another.
 6. Only the foundry releases, and what it releases is the version of the draft that it reviewed.
+
+## Other rules that a user would notice
+- One server is one foundry. Its staff share all fonts, drafts and specimens, and can't see
+  customers' samples either.
+- A font's name is public as soon as it's created. Neither the font nor its em can change, and a
+  revision can't be withdrawn. To undo one, release the earlier spacing again.
+- A new ligature of existing letters is a spacing change, and so is renaming a ligature's glyph or
+  changing a glyph that nothing uses. A new glyph, its kerning, and a ligature with a new letter in
+  it aren't. The pairs of a removed glyph get no notes of their own.
+- A draft is refused if it names a glyph or a group that it doesn't define, has an empty group, or
+  puts a glyph in two groups on one side. A substitution joins 2 to 8 characters, with no spaces.
+- A draft can be saved or released only while its `base` is the latest revision (409 `wrong_base`),
+  and only at the version that the caller names (409 `draft_changed`). Releasing it removes it.
+- Each sample adopts a revision by itself, and may go back to an earlier one.
+- Text isn't normalized, so a tab or a combining accent needs its own glyph. A missing character is
+  taken to be half an em wide, so any lines and pages that are shown for it are estimates.
+- Spaces at the end of a line take no room, and those at the start of a paragraph do. A word that's
+  too long overflows its line, and a blank paragraph is one line.
+- Deleting an account deletes its samples. A designer's drafts stay with the foundry.

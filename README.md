@@ -1,4 +1,125 @@
 # Font updates that move text
 
 An HTTP service that publishes font revisions with notes on their spacing, and shows each customer
-whether an update would alter their saved layouts.
+whether an update would alter their saved layouts. Designers draft widths, substitutions and
+kerning, the foundry releases a draft with a label that the service works out, and customers test
+their private samples before they adopt it.
+
+## Running it
+
+    stet build
+    FOUNDRY_NAME=foundry FOUNDRY_PASSWORD='a long password' tmp/main
+
+It listens on `HOST` (127.0.0.1) and `PORT` (8080), and keeps its data in the folder `DATA` (data).
+The two `FOUNDRY_` settings create the foundry's account. Anyone else can join as a customer, and
+the foundry makes some of them designers.
+
+In this example, an `o` that's one unit wider adds a page to Ann's report:
+
+```sh
+api=127.0.0.1:8080
+field() { python3 -c "import json, sys; print(json.load(sys.stdin)['$1'])"; }
+foundry=$(curl -s $api/login --json '{"name":"foundry","password":"a long password"}' | field token)
+ann=$(curl -s $api/join --json '{"name":"ann","password":"another password"}' | field token)
+as() { token=$1 route=$2; shift 2; curl -s -w '\n' -H "Authorization: Bearer $token" "$api$route" "$@"; }
+
+font=$(as $foundry /fonts --json '{"name":"Ledger","units_per_em":1000}' | field id)
+release() {  # the revision that it's based on, and the width of o
+  draft=$(as $foundry /fonts/$font/drafts --json '{"base":'$1',"summary":"Spacing","spacing":{
+    "widths": {" ":250, "A":600, "Á":600, "V":600, "f":300, "i":250, "f_i":520, "o":'$2'},
+    "substitutions": {"fi":"f_i"},
+    "left_groups": {"@A":["A","Á"]},
+    "right_groups": {"@V":["V"]},
+    "kerning": {"@A":{"@V":-80}, "Á":{"V":-60}}}}' | field id)
+  as $foundry /fonts/$font/drafts/$draft/release --json '{"version":1}'
+}
+
+release 0 500  # "label":"first"
+sample=$(as $ann /samples --json '{"name":"Report","font":"'$font'","revision":1,
+  "layout":{"text":"AV fi\noo oo","size":10,"line_width":22.5,"lines_per_page":2}}' | field id)
+release 1 501  # "label":"may_move_text"
+
+as $ann /fonts/$font/revisions/2/notes  # {"kind":"glyph","glyph":"o","before":500,"after":501}
+as $ann /samples/$sample/comparison     # "verdict":"page_count_changes"
+as $ann /samples/$sample/revision -X PUT --json '{"revision":2}'
+```
+
+## Routes
+
+| Who | Route | Body or query |
+|-|-|-|
+| Anyone | `POST /join`, `POST /login` | `name`, `password` |
+| | `GET /fonts`, `/fonts/:font`, `/fonts/:font/revisions`, `/healthz` | |
+| Signed in | `GET /fonts/:font/revisions/:number`, with its spacing | |
+| | `GET /fonts/:font/revisions/:number/notes` | `?since=` a revision (the one before), `offset`, `limit` |
+| | `GET /fonts/:font/revisions/:number/impact`, a verdict on each of your samples | |
+| | `POST /samples` | `name`, `font`, `revision`, `layout` |
+| | `GET /samples`, and `GET` or `DELETE /samples/:id` | |
+| | `PUT /samples/:id` | `name`, `layout` |
+| | `GET /samples/:id/comparison` | `?revision=` (the latest) |
+| | `PUT /samples/:id/revision`, to adopt one | `revision` |
+| | `POST /logout`, `DELETE /me` | |
+| Designers and the foundry | `POST /fonts` | `name`, `units_per_em` |
+| | `POST /fonts/:font/drafts` | `base` (the latest revision, or 0), `summary`, `spacing` |
+| | `PUT /fonts/:font/drafts/:id` | the same, and the `version` that was edited |
+| | `GET /fonts/:font/drafts`, and `GET` or `DELETE /fonts/:font/drafts/:id` | |
+| | `GET /fonts/:font/drafts/:id/notes` | `?offset=`, `limit` |
+| | `POST /fonts/:font/specimens`, the foundry's own samples | `name`, `layout` |
+| | `GET /fonts/:font/specimens`, `DELETE /fonts/:font/specimens/:id` | |
+| | `GET /fonts/:font/drafts/:id/specimens`, each compared in the draft | |
+| The foundry | `POST /fonts/:font/drafts/:id/release` | the `version` that was reviewed |
+| | `PUT` or `DELETE /designers/:name` | |
+
+A list has `items` and `next`, and takes `?limit=` and `?from=` (the last page's `next`). An error
+has `error` and `message`. A write that repeats an `Idempotency-Key` header is done once.
+
+**Spacing** is in whole font units. A glyph is one character, or a longer name for one that a
+substitution puts in. A group's name starts with `@`. `kerning` goes by left side and then right,
+and the first of these rules that exists wins, even if it's 0: glyph and glyph, glyph and group,
+group and glyph, group and group.
+
+**Notes** are of three kinds: `glyph` (a width changed, or the glyph was removed), `substitution`
+and `pair`. A revision with none is `layout_safe`, and one with any is `may_move_text`. A font's
+first is labeled `first`.
+
+**A layout's** `size` and `line_width` are in points, and each line of its `text` is a paragraph.
+Text is set from left to right, with the longest substitution at each point. Each line takes as
+many words as fit, and may end after a space or after a hyphen inside a word. A comparison has the
+counts of lines and pages, any characters that the font lacks, the lines of each paragraph that
+breaks differently, and a verdict:
+
+| Verdict | Meaning |
+|-|-|
+| `unchanged` | Every glyph stays where it is |
+| `same_breaks` | Glyphs change or shift within their lines |
+| `uncertain` | The breaks seem to hold, but the font lacks a character, whose width was guessed |
+| `lines_change` | A line breaks elsewhere, or starts or stops overflowing |
+| `page_count_changes` | Lines change, and so does the number of pages |
+
+**Limits.** A font has up to 4,000 glyphs in a draft of up to 8 MB. A customer has up to 200 samples
+of 250,000 bytes, and 8 requests open at once. At those sizes, a release or a page of notes takes a
+second or two, and a sample's comparison about 0.1 s. All data is also kept in memory.
+
+## What's proved, and what's tested
+
+Proved, for calls that return, and trusting the server library's store and sign-in:
+- A stored revision is labeled layout-safe exactly when it keeps the existing widths, substitutions
+  and effective pair adjustments of the one before, whichever route stores it.
+- Such an update moves no glyph of any text whose characters the earlier revision had, and the
+  verdict on that text is `unchanged`.
+- Every note is a real change with its true values, so regrouping alone gives none. When the notes
+  fit on the first page, every real change is among them.
+- A verdict says that the lines hold exactly when this typesetter breaks every paragraph alike in
+  both revisions.
+- A released revision never changes, and each edit of a draft gives it a new version.
+- A stored sample can be read only for the customer who saved it, and changed only by them.
+
+Checked on every change: only staff edit fonts, drafts and specimens, only the foundry releases,
+and a customer keeps to their quota.
+
+Only tested: where the typesetter breaks lines (also against a slow model) and how it counts pages,
+that pages of notes join up, reading and writing JSON, that each route compares the right
+revisions, that a release is of the version that was named, and that a sample keeps its revision
+until another is adopted. So is that no reply gives away another customer's sample or shows a
+customer a draft, and what happens in races, crashes and disk failures. test/largest.stet runs the
+largest font and samples through the built server.
