@@ -32,6 +32,11 @@ pub fn read_sample(viewer: Viewer, stored: Private<Sample>) -> Sample? {
   stored.read(viewer.reader)
 }
 
+// A stored sample, as its owner would see it. Only claims can call this.
+pub spec fn stored_sample(state: State, owner: Str, id: Str) -> Sample? {
+  state.samples.row((owner, id))?.read(private_rows.read_as(owner))
+}
+
 // Someone else's sample gets 404, as if it didn't exist.
 pub fn sample(state: State, viewer: Viewer, id: Str) -> Sample {
   stored = error.found(state.samples.get(viewer.key(id)))

@@ -18,12 +18,25 @@ import ./releases
 import ./roles
 import ./samples
 import ./specimens
-import ./state { database }
+import ./state { database, State }
 import ./updates
 
 // A saved sample can only be read for its owner, once they've signed in or in a change that's made
 // for them. That takes this claim and the three in access.stet.
 claim never uses private_rows.read_as except [access.viewer_for, access.writer_for]
+
+// A sample stays on its font and its revision until its owner adopts another. These two claims
+// cover every route, and `updates.adopt` claims that it passes on what was asked for.
+claim before State.rules(before, after, _) inside http.run_route,
+  members.on_removed,
+  members.add_admin_from_env {
+    updates.moves_no_sample(before, after)
+      or any updates.move_sample(_, viewer, id, number) returned _ {
+        updates.moves_only(before, after, viewer.customer(), id, number)
+      }
+  }
+
+claim never uses updates.move_sample except [updates.adopt]
 
 fn add_routes(edit router: http.Router<Text>) {
   accounts.add_routes(edit router)

@@ -292,6 +292,19 @@ test "a customer sees that an update would add a page, and nothing moves until t
   })
 }
 
+test "a sample that's saved or edited after a release stays on its own revision" with scenarios {
+  with_server(() => {
+    (font, ann) = (released_font(), sign_up("ann"))
+    early = add_sample(ann, font, "AV")
+    _ = release(log_in("foundry"), font, wider_o(), base: 1)
+    for sample in [early, add_sample(ann, font, "AV")] {
+      expect ann.put(sample, named_layout_json("Final", "oo oo")).int_at("revision") == 1
+      expect ann.get(sample).int_at("revision") == 1
+      expect ann.get("{sample}/comparison").text_at("verdict") == "lines_change"
+    }
+  })
+}
+
 test "a layout-safe revision doesn't hide a change that the customer skipped" with scenarios {
   with_server(() => {
     (font, foundry, ann) = (released_font(), log_in("foundry"), sign_up("ann"))

@@ -4,7 +4,7 @@ import json { Json }
 import server/http { Request, Response, SignedIn }
 import server/private_rows { Private }
 import server/verbs { Verbs }
-import ./access
+import ./access { Viewer }
 import ./layouts { Both, Comparison, Verdict }
 import ./paging { Page, Wanted }
 import ./state { database, Sample, State }
@@ -78,11 +78,41 @@ fn compare_all(
 data Adoption is Json { revision: Int }
 
 fn adopt(caller: SignedIn<Text>, request: Request, id: Str, adoption: Adoption) -> Response {
+  claim before move_sample(_, _, moved, number) { moved == id and number == adoption.revision }
+
   database.write(request, caller, (state, tx) => {
-    viewer = access.writer_for(tx)
-    sample = Sample { ..access.sample(state, viewer, id), revision: adoption.revision }
-    _ = state.revision(sample.font, sample.revision)
-    state.samples.put(viewer.key(id), Private(tx.user_id, sample))
+    move_sample(edit state, access.writer_for(tx), id, adoption.revision)
     http.empty(204)
   })
+}
+
+fn move_sample(edit state: State, viewer: Viewer, id: Str, number: Int) {
+  claim if succeeds { moves_only(old state, state, viewer.customer(), id, number) }
+
+  sample = Sample { ..access.sample(state, viewer, id), revision: number }
+  _ = state.revision(sample.font, number)
+  state.samples.put(viewer.key(id), Private(viewer.customer(), sample))
+}
+
+// Whether a change leaves this sample on its font and its revision. It may add or delete it.
+spec fn stays(before: State, after: State, owner: Str, id: Str) -> Bool {
+  if access.stored_sample(before, owner, id) is some(was)
+      and access.stored_sample(after, owner, id) is some(now) {
+    now.font == was.font and now.revision == was.revision
+  } else {
+    true
+  }
+}
+
+pub spec fn moves_no_sample(before: State, after: State) -> Bool {
+  every owner: Text, id: Text { stays(before, after, owner, id) }
+}
+
+// Whether a change moves this sample to that revision, and moves no other.
+pub spec fn moves_only(before: State, after: State, owner: Str, id: Str, number: Int) -> Bool {
+  access.stored_sample(before, owner, id) is some(was)
+    and access.stored_sample(after, owner, id) == Sample { ..was, revision: number }
+    and every other_owner: Text, other_id: Text {
+      (other_owner == owner and other_id == id) or stays(before, after, other_owner, other_id)
+    }
 }
