@@ -38,6 +38,19 @@ claim before State.rules(before, after, _) inside http.run_route,
 
 claim never uses updates.move_sample except [updates.adopt]
 
+// The same for releases: a new revision is the version of the draft that the foundry named. If a
+// route breaks a claim of this form, the prover's message is about tasks, but look for a bug first.
+claim before State.rules(before, after, _) inside http.run_route,
+  members.on_removed,
+  members.add_admin_from_env {
+    releases.releases_nothing(before, after)
+      or any releases.publish(_, font, id, version, _, _) returned _ {
+        releases.releases_only(before, after, font, id, version)
+      }
+  }
+
+claim never uses releases.publish except [releases.release]
+
 fn add_routes(edit router: http.Router<Text>) {
   accounts.add_routes(edit router)
   fonts.add_routes(edit router)

@@ -106,12 +106,17 @@ test "a release is labeled by how it differs from the revision before" with scen
 test "only the foundry releases, and only the version that it reviewed" with scenarios {
   with_server(() => {
     (foundry, dee) = (log_in("foundry"), new_designer("dee"))
-    draft = add_draft(dee, add_font(dee), ledger_json)
+    font = add_font(dee)
+    draft = add_draft(dee, font, ledger_json)
     expect release_draft(dee, draft).status() == 403
 
-    expect dee.put(draft, draft_json(ledger_json, version: 1)).status() == 200
-    expect release_draft(foundry, draft, version: 1).text_at("error") == "draft_changed"
+    expect dee.put(draft, draft_json(wider_o(), version: 1)).status() == 200
+    for version in [0, 1, 3] {
+      expect release_draft(foundry, draft, version).text_at("error") == "draft_changed"
+    }
+
     expect release_draft(foundry, draft, version: 2).int_at("number") == 1
+    expect foundry.get("/fonts/{font}/revisions/1").json_at("spacing") == wider_o()
     expect release_draft(foundry, draft, version: 2).status() == 404
   })
 }

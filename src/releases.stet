@@ -8,7 +8,7 @@ import ./paging { Page, Wanted }
 import ./reviews { Label, Review }
 import ./roles
 import ./spacing { Design }
-import ./state { database, Revision }
+import ./state { database, Revision, State }
 
 pub fn add_routes(edit router: http.Router<Text>) {
   router.write("POST /fonts/:font/drafts/:id/release", release)
@@ -51,6 +51,10 @@ fn show(_: SignedIn<Text>, request: Request, font: Str, number: Int) -> Revision
 data Release is Json { version: Int }
 
 fn release(caller: Staff<Text>, request: Request, font: Str, id: Str, wanted: Release) -> Response {
+  claim before publish(_, its_font, its_id, version, _, _) {
+    its_font == font and its_id == id and version == wanted.version
+  }
+
   if caller.role < roles.foundry { fail error.forbidden() }
 
   // A review is too slow to make inside a change. A missing draft is left for the change to refuse,
@@ -61,25 +65,61 @@ fn release(caller: Staff<Text>, request: Request, font: Str, id: Str, wanted: Re
   })
 
   database.write(request, caller, (state, tx) => {
-    draft = state.draft_at(font, id, wanted.version)
-    state.check_base(font, draft.base)
-    review = prepared else fail changed_during_review()
-    if not review.is_of(state.base_of(font, draft), draft.spacing) { fail changed_during_review() }
-
-    revision = Revision {
-      spacing: review.after,
-      label: review.label,
-      note_count: review.notes.total,
-      summary: draft.summary,
-      released_at: tx.now,
-    }
-
-    state.revisions.insert((font, draft.base + 1), revision)
-    state.drafts.remove((font, id))
-    Created(view_of(draft.base + 1, revision)).respond()
+    Created(publish(edit state, font, id, wanted.version, prepared, tx.now)).respond()
   })
+}
+
+fn publish(
+  edit state: State,
+  font: Str,
+  id: Str,
+  version: Int,
+  prepared: Review?,
+  now: Moment,
+) -> RevisionView {
+  draft = state.draft_at(font, id, version)
+  state.check_base(font, draft.base)
+  review = prepared else fail changed_during_review()
+  if not review.is_of(state.base_of(font, draft), draft.spacing) { fail changed_during_review() }
+
+  revision = Revision {
+    spacing: review.after,
+    label: review.label,
+    note_count: review.notes.total,
+    summary: draft.summary,
+    released_at: now,
+  }
+
+  state.revisions.insert((font, draft.base + 1), revision)
+  state.drafts.remove((font, id))
+  view_of(draft.base + 1, revision)
 }
 
 fn changed_during_review() -> error.Error {
   error.conflict("The draft changed while it was being reviewed.", code: "draft_changed")
+}
+
+spec fn is_new(before: State, after: State, font: Str, number: Int) -> Bool {
+  before.revisions.row((font, number)) is none and after.revisions.row((font, number)) is not none
+}
+
+pub spec fn releases_nothing(before: State, after: State) -> Bool {
+  every font: Text, number: Int { not is_new(before, after, font, number) }
+}
+
+// Whether a change releases nothing but that version of the draft, as the revision after its base,
+// and removes the draft so that it can't be released twice.
+pub spec fn releases_only(before: State, after: State, font: Str, id: Str, version: Int) -> Bool {
+  before.drafts.row((font, id)) is some(draft)
+    and draft.version == version
+    and after.drafts.row((font, id)) is none
+    and every any_font: Text, number: Int {
+      if after.revisions.row((any_font, number)) is some(revision)
+          and is_new(before, after, any_font, number) {
+        any_font == font
+          and number == draft.base + 1
+          and revision.spacing == draft.spacing
+          and revision.summary == draft.summary
+      }
+    }
 }
