@@ -35,7 +35,8 @@
   and only at the version that the caller names (409 `draft_changed`). Releasing it removes it.
 - Each sample adopts a revision by itself, and may go back to an earlier one.
 - Text isn't normalized, so a tab or a combining accent needs its own glyph. A missing character is
-  taken to be half an em wide, so any lines and pages that are shown for it are estimates.
+  taken to be half an em wide, rounded down to a whole unit, so any lines and pages that are shown
+  for it are estimates.
 - Spaces at the end of a line take no room, and those at the start of a paragraph do. A word that's
   too long overflows its line, and a blank paragraph is one line.
 - Deleting an account deletes its samples. A designer's drafts stay with the foundry.

@@ -17,6 +17,13 @@ pub data Layout { text: LayoutText, size: Length, line_width: Length, lines_per_
 pub Layout is Json
 
 fn Layout.measure(self, units_per_em: UnitsPerEm) -> Measure {
+  // Text of this many font units is `units * size / units_per_em` points wide.
+  claim every units: Int {
+    (units <= result.line_width) == (units * @size.units <= @line_width.units * units_per_em)
+  }
+
+  claim units_per_em - 1 <= 2 * result.missing_width <= units_per_em
+
   // Rounding down loses nothing, since a line is a whole number of units wide.
   line_width = @line_width.units * units_per_em / @size.units
   Measure { line_width, missing_width: units_per_em / 2 }

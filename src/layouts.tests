@@ -51,6 +51,12 @@ test "a line's width in points is never rounded up" {
   expect compare(layout, 1000, ledger_with([]), ledger_with([])).lines.after == line_count
 }
 
+test "a missing character is half an em wide, rounded down to a whole unit" {
+  (units_per_em, width) = each((16, 8), (1000, 500), (1001, 500), (2048, 1024), (16_384, 8192))
+  layout = Layout { text: "z", size: 10, line_width: 10, lines_per_page: 1 }
+  expect layout.measure(units_per_em) == Measure { line_width: units_per_em, missing_width: width }
+}
+
 test "any layout can be compared, and going back undoes an update" (
   layout: Layout,
   units_per_em: UnitsPerEm,

@@ -13,6 +13,7 @@ import ./access
 import ./accounts
 import ./drafts
 import ./fonts
+import ./layouts
 import ./release_notes
 import ./releases
 import ./roles
@@ -50,6 +51,9 @@ claim before State.rules(before, after, _) inside http.run_route,
   }
 
 claim never uses releases.publish except [releases.release]
+
+// Each of these two claims that it compares the right spacings, in the font's own em.
+claim never uses layouts.compare except [updates.compare, specimens.compare]
 
 fn add_routes(edit router: http.Router<Text>) {
   accounts.add_routes(edit router)

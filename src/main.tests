@@ -356,6 +356,29 @@ test "a designer sees the foundry's specimens reset in a draft" with scenarios {
   })
 }
 
+test "samples and specimens are measured in their font's own em" with scenarios {
+  with_server(() => {
+    (foundry, ann) = (log_in("foundry"), sign_up("ann"))
+    font = add_font(foundry, units_per_em: 2048)
+
+    // A line is 4,608 units wide. "oo oo" fills it exactly, and so does "zz zz", as z is missing.
+    design = `{"widths":{" ":512,"o":1024}}`
+    text = "oo oo\nzz zz"
+    _ = release(foundry, font, design)
+    _ = foundry.post("/fonts/{font}/specimens", named_layout_json("Rounds", text))
+    sample = add_sample(ann, font, text)
+    draft = add_draft(foundry, font, design.replace("512", "513"), base: 1)
+    reset = foundry.get("{draft}/specimens")
+    expect reset.json_at("items.0.lines") == `{"before":2,"after":4}`
+    expect reset.json_at("items.0.pages") == `{"before":1,"after":2}`
+
+    expect release_draft(foundry, draft).status() == 201
+    expect ann.get("{sample}/comparison").json_at("lines") == `{"before":2,"after":4}`
+    impact = ann.get("/fonts/{font}/revisions/2/impact")
+    expect impact.json_at("items.0.pages") == `{"before":1,"after":2}`
+  })
+}
+
 test "a first draft's specimens show the characters that it lacks" with scenarios {
   with_server(() => {
     dee = new_designer("dee")

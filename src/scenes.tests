@@ -17,8 +17,8 @@ pub fn log_in(name: Str) -> TestClient {
 }
 
 // Returns the new font's id.
-pub fn add_font(staff: TestClient) -> Text {
-  staff.post("/fonts", `{"name":"Ledger","units_per_em":1000}`).text_at("id")
+pub fn add_font(staff: TestClient, units_per_em: Int = 1000) -> Text {
+  staff.post("/fonts", "\{\"name\":\"Ledger\",\"units_per_em\":{units_per_em}}").text_at("id")
 }
 
 pub fn new_designer(name: Str) -> TestClient {

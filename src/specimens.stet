@@ -7,7 +7,7 @@ import server/verbs { Verbs }
 import ./layouts { Comparison, Layout }
 import ./paging { Page, Wanted }
 import ./samples { layout_options }
-import ./state { database, Name, Specimen }
+import ./state { database, Draft, Name, Specimen, State }
 
 pub fn add_routes(edit router: http.Router<Text>) {
   router.read("GET /fonts/:font/specimens", list)
@@ -54,8 +54,6 @@ fn delete(caller: Staff<Text>, request: Request, font: Str, id: Str) -> Response
 
 data ResetSpecimen is Json { id: Text, name: Text, comparison: Flat<Comparison> }
 
-// A font's first draft has no base, so it's compared with itself, which still counts its pages and
-// finds missing characters.
 fn reset_in_draft(
   _: Staff<Text>,
   request: Request,
@@ -65,14 +63,25 @@ fn reset_in_draft(
 ) -> Page<ResetSpecimen> {
   database.read(request, state => {
     draft = state.draft(font, id)
-    before = state.base_of(font, draft) else draft.spacing
-    units_per_em = state.font(font).units_per_em
     rows = state.specimens.all().under(font)
     page = rows.page(wanted.from, wanted.limit, ((_, specimen_id), specimen) => {
-      comparison = layouts.compare(specimen.layout, units_per_em, before, draft.spacing)
+      comparison = compare(state, font, draft, specimen.layout)
       ResetSpecimen { id: specimen_id, name: specimen.name, comparison: Flat(comparison) }
     })
 
     Page { items: page.items, next: page.next }
   })
+}
+
+// A font's first draft has no base, so it's compared with itself, which still counts its pages and
+// finds missing characters.
+fn compare(state: State, font: Str, draft: Draft, layout: Layout) -> Comparison {
+  claim if succeeds {
+    base = state.revisions.row((font, draft.base))?.spacing else draft.spacing
+    state.fonts.row(font) is some(stored)
+      and result == layouts.compare(layout, stored.units_per_em, base, draft.spacing)
+  }
+
+  before = state.base_of(font, draft) else draft.spacing
+  layouts.compare(layout, state.font(font).units_per_em, before, draft.spacing)
 }

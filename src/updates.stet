@@ -21,6 +21,14 @@ pub fn add_routes(edit router: http.Router<Text>) {
 // This sets the text in both revisions whatever their labels are, since a label says nothing about
 // revisions that were skipped or characters that were missing.
 fn compare(state: State, sample: Sample, number: Int) -> Comparison {
+  claim if succeeds {
+    state.fonts.row(sample.font) is some(font)
+      and state.revisions.row((sample.font, sample.revision)) is some(adopted)
+      and state.revisions.row((sample.font, number)) is some(offered)
+      and result
+        == layouts.compare(sample.layout, font.units_per_em, adopted.spacing, offered.spacing)
+  }
+
   layouts.compare(
     sample.layout,
     state.font(sample.font).units_per_em,
