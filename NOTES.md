@@ -38,5 +38,6 @@
   taken to be half an em wide, rounded down to a whole unit, so any lines and pages that are shown
   for it are estimates.
 - Spaces at the end of a line take no room, and those at the start of a paragraph do. A word that's
-  too long overflows its line, and a blank paragraph is one line.
+  too long overflows its line, and a blank paragraph is one line. A line never ends inside a
+  ligature, even one that has a hyphen.
 - Deleting an account deletes its samples. A designer's drafts stay with the foundry.

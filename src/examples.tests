@@ -33,16 +33,19 @@ pub const small_glyphs: List<Glyph> = [
   :character(' '),
   :named("x_1"),
   :named("x_2"),
+  :character('-'),
 ]
 
 pub const small_letters: List<Letters> = [
   Letters { characters: ['a', 'b'] },
   Letters { characters: ['b', 'c'] },
   Letters { characters: ['a', 'b', 'c'] },
+  Letters { characters: ['a', '-'] },
+  Letters { characters: ['-', 'b'] },
 ]
 
-pub type GlyphIndex = Int where 0 <= it < 6
-pub type LettersIndex = Int where 0 <= it < 3
+pub type GlyphIndex = Int where 0 <= it < 7
+pub type LettersIndex = Int where 0 <= it < 5
 pub type GroupName = p | q
 pub type Amount = Int where 0 <= it <= 2
 pub type SmallSide = glyph(GlyphIndex) | group(GroupName)
@@ -56,10 +59,10 @@ pub type Edit =
 
 // Starts from a font that lacks c and x_2. What refers to a missing glyph or group is left out.
 pub fn small_font(edits: [Edit]) -> Spacing {
-  var widths: [Amount?; 6] = [1, 1, none, 1, 1, none]
-  var joins: [GlyphIndex?; 3] = [4, none, none]
-  var lefts: [GroupName?; 6] = [:p, :p, none, none, :q, none]
-  var rights: [GroupName?; 6] = [:p, :q, :q, none, none, none]
+  var widths: [Amount?; 7] = [1, 1, none, 1, 1, none, 0]
+  var joins: [GlyphIndex?; 5] = [4, none, none, none, none]
+  var lefts: [GroupName?; 7] = [:p, :p, none, none, :q, none, :p]
+  var rights: [GroupName?; 7] = [:p, :q, :q, none, none, none, :q]
   var rules: List<(SmallSide, SmallSide, Amount)> = [(:group(:p), :group(:q), 1)]
   for step in edits {
     match step {

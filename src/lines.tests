@@ -41,6 +41,11 @@ test "a line may end after a hyphen inside a word" {
   expect broken("-o", 500) == "-o!"
 }
 
+test "a line may end after a ligature, but not inside one" {
+  expect broken("oo-oo", 1100, [(`"fi":"f_i"`, `"o-":"f_i"`)]) == "oo-|oo"
+  expect broken("oo-oo", 1100, [(`"fi":"f_i"`, `"-o":"f_i"`)]) == "oo-oo!"
+}
+
 test "a word that's too long overflows on a line of its own" {
   expect broken("o oooo o", 1000) == "o |oooo !|o"
 }
@@ -63,23 +68,23 @@ fn width_alone(spacing: Spacing, line: [Char]) -> Int {
   shape(spacing, line[..=last]).sum(it => it.kerning + (it.width else 500))
 }
 
-type Letter = Int where 0 <= it < 4
-type LineWidth = Int where 0 <= it <= 5_000
+// Where each word but the first starts, and then where the last one ends.
+fn word_ends(spacing: Spacing, characters: [Char]) -> List<Int> {
+  var ends = List<Int>()
+  for placed in shape(spacing, characters) {
+    (done, next) = (characters[..placed.start], characters[placed.start])
+    token = done[(done.find_last_where(it => it == ' ') else -1) + 1..]
+    follows_space = token.is_empty() and done.any(it => it != ' ')
+    follows_hyphen = token.size >= 2 and token.last() == '-' and next != '-'
+    if next != ' ' and (follows_space or follows_hyphen) { ends.push(placed.start) }
+  }
 
-test "lines match a model that measures each one afresh" (
-  edits: List<Edit>,
-  letters: List<Letter>,
-  line_width: LineWidth,
-) {
-  spacing = small_font(edits)
-  characters = letters.map(at => "abc ".char_list()[at])
+  ends + [characters.size]
+}
+
+fn model_lines(spacing: Spacing, characters: [Char], line_width: Int) -> List<Line> {
   var expected = List<Line>(), start = 0, end: Int? = none
-  for at in 0..=characters.size {
-    starts_word = 0 < at < characters.size
-      and characters[at] != ' '
-      and characters[at - 1] == ' '
-      and characters[..at].any(it => it != ' ')
-    if not starts_word and at < characters.size { continue }
+  for at in word_ends(spacing, characters) {
     if end is some(last_end) and width_alone(spacing, characters[start..at]) > line_width {
       overflows = width_alone(spacing, characters[start..last_end]) > line_width
       expected.push(Line { start, end: last_end, overflows })
@@ -90,6 +95,34 @@ test "lines match a model that measures each one afresh" (
   }
 
   overflows = width_alone(spacing, characters[start..]) > line_width
-  expected.push(Line { start, end: characters.size, overflows })
-  expect lines_of(spacing, characters, line_width) == expected
+  expected + [Line { start, end: characters.size, overflows }]
+}
+
+type Letter = Int where 0 <= it < 5
+type LineWidth = Int where 0 <= it <= 5_000
+
+test "lines match a model that measures each one afresh" (
+  edits: List<Edit>,
+  letters: List<Letter>,
+  line_width: LineWidth,
+) {
+  spacing = small_font(edits)
+  characters = letters.map(at => "abc -".char_list()[at])
+  expect lines_of(spacing, characters, line_width) == model_lines(spacing, characters, line_width)
+}
+
+// Generated texts seldom have a kerned hyphen just where a line ends.
+test "lines match the model for every text of six letters, hyphens and spaces" {
+  spacing = ledger_with([
+    (`"fi":"f_i"`, `"-f":"f_i"`),
+    (`"Á":{"W":0}`, `"-":{"o":-900,"-":70},"o":{"-":40," ":-20}," ":{"o":30}`),
+  ])
+
+  for number in 0..4.pow(6) {
+    characters = List.filled_by(6, place => "of- ".char_list()[number / 4.pow(place) % 4])
+    for line_width in [400, 840, 1340] {
+      expect lines_of(spacing, characters, line_width)
+        == model_lines(spacing, characters, line_width)
+    }
+  }
 }
