@@ -1,5 +1,6 @@
 // Breaks a shaped paragraph into lines, each of which takes as many words as fit.
-import ./shaping { Placed }
+import ./first_fit { Paragraph, starts_word }
+import ./shaping { Placed, end_of, is_in_order }
 
 // In font units. A character that the font lacks comes from some other font, so its width is a
 // guess.
@@ -11,9 +12,30 @@ pub data Line { start: Int, end: Int, overflows: Bool }
 
 // An empty paragraph is one empty line.
 pub fn break_lines(characters: [Char], run: [Placed], measure: Measure) -> List<Line> {
+  spec paragraph = Paragraph { characters, run, measure }
+  proved require is_in_order(run, characters.size)
+  claim paragraph.breaks_into(result)
+
+  // No line runs into the margin if there was anywhere to break it.
+  claim every line in result {
+    paragraph.fits(line.start, line.end) or paragraph.is_one_word(line.start, line.end)
+  }
+
   all_words = words(characters, run, measure)
   var lines = List<Line>(), line = all_words[0]
-  for word in all_words[1..] {
+  for at, word in all_words[1..] {
+    invariant paragraph.starts_with(lines) and line.start == (lines.last()?.end else 0)
+    invariant line.end == all_words[at].end and line.is_measured(paragraph)
+    invariant line.start < line.end or characters.is_empty()
+    invariant paragraph.added_words_fit(line.start, line.end)
+    invariant paragraph.fits(line.start, line.end) or paragraph.is_one_word(line.start, line.end)
+    invariant every done in lines {
+      paragraph.fits(done.start, done.end) or paragraph.is_one_word(done.start, done.end)
+    }
+
+    prove word == all_words[at + 1]
+    prove word.start == line.end and paragraph.may_break(word.start)
+    prove word.end == paragraph.word_end(word.start)
     longer = line.joined(word)
     if longer.width <= measure.line_width {
       line = longer
@@ -31,6 +53,28 @@ pub fn break_lines(characters: [Char], run: [Placed], measure: Measure) -> List<
 // at the start of a line.
 data Stretch { start: Int = 0, end: Int = 0, kerning: Int = 0, width: Int = 0, gap: Int = 0 }
 
+spec fn Stretch.is_measured(self, paragraph: Paragraph) -> Bool {
+  @kerning == paragraph.kerning_at(@start)
+    and @width == paragraph.width(@start, @end)
+    and @gap == paragraph.pen_at(@end) - paragraph.ink_before(@end)
+}
+
+// Whether this is a word, or the start of one, that comes after these others.
+spec fn Stretch.follows(self, earlier: [Stretch], paragraph: Paragraph) -> Bool {
+  @is_measured(paragraph)
+    and paragraph.is_one_word(@start, @end)
+    and 0 <= @start <= @end <= paragraph.characters.size
+    and if earlier.last() is some(last) {
+      @start == last.end and paragraph.may_break(@start) and @start < @end
+    } else {
+      @start == 0
+    }
+}
+
+spec fn are_words(found: [Stretch], paragraph: Paragraph) -> Bool {
+  every i in 0..found.size { found[i].follows(found[..i], paragraph) }
+}
+
 fn Stretch.joined(self, next: Stretch) -> Stretch {
   Stretch { ..self, end: next.end, width: @width + @gap + next.kerning + next.width, gap: next.gap }
 }
@@ -42,9 +86,22 @@ fn Stretch.to_line(self, measure: Measure) -> Line {
 // Spaces at the start of a paragraph are an indent, and belong to its first word. There's always
 // a word, even if it's empty.
 fn words(characters: [Char], run: [Placed], measure: Measure) -> List<Stretch> {
+  spec paragraph = Paragraph { characters, run, measure }
+  proved require is_in_order(run, characters.size)
+  claim are_words(result, paragraph) and result.last()?.end == characters.size
+
+  proof first_fit.starts_at_zero(paragraph)
   indent = characters.find_where(character => character != ' ') else characters.size
   var found = List<Stretch>(), word = Stretch {}
-  for placed in run {
+  for at, placed in run {
+    invariant are_words(found, paragraph)
+    invariant word.follows(found, paragraph) and word.end == end_of(run[..at])
+
+    proof first_fit.passes_glyph(paragraph, at)
+    prove placed.start == word.end
+    prove (placed.start > indent and may_break_before(characters, placed.start))
+      == starts_word(characters, placed.start)
+    prove starts_word(characters, placed.start) == paragraph.may_break(placed.start)
     var advance = placed.kerning + (placed.width else measure.missing_width)
     if placed.start > indent and may_break_before(characters, placed.start) {
       found.push(word)

@@ -23,7 +23,19 @@ spec fn follows(run: [Placed], spacing: Spacing, characters: [Char]) -> Bool {
   }
 }
 
-spec fn end_of(run: [Placed]) -> Int { run.last()?.end else 0 }
+// Whether the run stands for this many characters, each once and in order.
+pub spec fn is_in_order(run: [Placed], size: Int) -> Bool {
+  end_of(run) == size
+    and (run.first()?.kerning else 0) == 0
+    and (every i in 0..run.size {
+      run[i].start == end_of(run[..i]) and 0 <= run[i].start < run[i].end <= size
+    })
+    and every i in 0..run.size {
+      every j in i + 1..run.size { run[i].end <= run[j].start }
+    }
+}
+
+pub spec fn end_of(run: [Placed]) -> Int { run.last()?.end else 0 }
 
 spec fn is_longest_match(
   glyph: Glyph,
@@ -46,12 +58,14 @@ spec fn is_longest_match(
 // Goes from left to right, and takes the longest substitution at each point.
 pub fn shape(spacing: Spacing, characters: [Char]) -> List<Placed> {
   claim follows(result, spacing, characters) and end_of(result) == characters.size
+  claim is_in_order(result, characters.size)
 
   var run = List<Placed>(), start = 0
   while start < characters.size {
     invariant follows(run, spacing, characters)
       and start == end_of(run)
       and 0 <= start <= characters.size
+    invariant is_in_order(run, start)
 
     (glyph, end) = longest_match(spacing, characters, start)
     adjustment = if run.last() is some(left) {
