@@ -62,6 +62,15 @@ fn lines_in(spacing: Spacing, paragraph: Str, measure: Measure) -> List<Line> {
   break_lines(characters, shape(spacing, characters), measure)
 }
 
+spec fn covers_all(spacing: Spacing, paragraphs: [Str]) -> Bool {
+  every paragraph in paragraphs { spacing.covers(paragraph.char_list()) }
+}
+
+// Whether the lines fit on these pages, and wouldn't on fewer.
+spec fn Layout.fills(self, line_count: Int, page_count: Int) -> Bool {
+  (page_count - 1) * @lines_per_page < line_count <= page_count * @lines_per_page
+}
+
 pub fn compare(
   layout: Layout,
   units_per_em: UnitsPerEm,
@@ -79,10 +88,31 @@ pub fn compare(
     == every paragraph in layout.text.lines() { keeps_glyphs(paragraph, before, after) }
   claim (result.verdict is :page_count_changes) == (result.pages.before != result.pages.after)
 
+  // Where glyphs move, a promise that the breaks hold never rests on a guessed width.
+  claim if result.verdict is :same_breaks | :uncertain {
+    (result.verdict is :same_breaks)
+      == (covers_all(before, layout.text.lines()) and covers_all(after, layout.text.lines()))
+  }
+
   // A layout-safe update leaves alone any layout whose characters the font already had.
   claim if keeps_spacing(before, after)
       and (every paragraph in layout.text.lines() { before.covers(paragraph.char_list()) }) {
     result.verdict is :unchanged
+  }
+
+  // Every line is counted, and the pages are as few as can hold them.
+  claim result.lines.before
+    == layout.text.lines().sum(it => lines_in(before, it, layout.measure(units_per_em)).size)
+  claim result.lines.after
+    == layout.text.lines().sum(it => lines_in(after, it, layout.measure(units_per_em)).size)
+  claim layout.fills(result.lines.before, result.pages.before)
+  claim layout.fills(result.lines.after, result.pages.after)
+
+  // A paragraph is shown exactly when it breaks differently.
+  claim every at, paragraph in layout.text.lines() {
+    (any reflow in result.reflows { reflow.paragraph == at + 1 })
+      == (lines_in(before, paragraph, layout.measure(units_per_em))
+        != lines_in(after, paragraph, layout.measure(units_per_em)))
   }
 
   measure = layout.measure(units_per_em)
@@ -94,6 +124,14 @@ pub fn compare(
       lines_in(before, paragraphs[i], measure) == lines_in(after, paragraphs[i], measure)
     }
 
+    invariant every reflow in reflows { reflow.paragraph <= at }
+    invariant every i in 0..at {
+      (any reflow in reflows { reflow.paragraph == i + 1 })
+        == (lines_in(before, paragraphs[i], measure) != lines_in(after, paragraphs[i], measure))
+    }
+
+    invariant line_counts.before == paragraphs[..at].sum(it => lines_in(before, it, measure).size)
+    invariant line_counts.after == paragraphs[..at].sum(it => lines_in(after, it, measure).size)
     invariant if is_unchanged { reflows.is_empty() }
     invariant if reflows.is_empty() { line_counts.before == line_counts.after }
 
@@ -160,9 +198,17 @@ fn texts_of(broken: [Line], characters: [Char]) -> List<LineText> {
 
 // Each character that has no glyph, once.
 fn missing_from(spacing: Spacing, paragraphs: [Str]) -> List<Text> {
+  claim result.is_empty() == covers_all(spacing, paragraphs)
+
   var missing = Set<Char>()
-  for paragraph in paragraphs {
-    for character in paragraph.chars {
+  for at, paragraph in paragraphs {
+    invariant missing.is_empty() == covers_all(spacing, paragraphs[..at])
+
+    characters = paragraph.char_list()
+    for seen, character in characters {
+      invariant missing.is_empty()
+        == (covers_all(spacing, paragraphs[..at]) and spacing.covers(characters[..seen]))
+
       if not spacing.widths.has(:character(character)) { missing.add(character) }
     }
   }

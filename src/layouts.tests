@@ -34,9 +34,18 @@ test "blank lines count toward the pages" {
   expect compare_after("\n", 100, []).pages == Both { before: 1, after: 1 }
 }
 
+test "a last page that's partly full counts, and an empty one doesn't" {
+  (line_count, page_count) = each((1, 1), (2, 1), (3, 2), (4, 2), (5, 3))
+  comparison = compare_after("oo ".repeat(line_count), 10, [])
+  expect comparison.lines.after == line_count and comparison.pages.after == page_count
+}
+
 test "breaks aren't promised to hold where a width was guessed" {
   expect compare_after("oz", 100, wider_o).verdict == :uncertain
   expect compare_after("Az", 100, wider_o).verdict == :unchanged
+
+  // A glyph that's removed is guessed at from then on.
+  expect compare_after("oA", 100, [(`"o":500,`, "")]).verdict == :uncertain
 
   // This update is layout-safe, and the new z is even as wide as the guess.
   added = compare_after("zoz", 100, [(`"o":500`, `"o":500,"z":500`)])
