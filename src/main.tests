@@ -1,10 +1,12 @@
 // These tests run the real server on a simulated network, disk and clock.
+import json
 import tasks
 import server/access_test { Customer }
 import server/request_search
 import server/scenarios { anonymous, day, power_loss, start, wait }
 import server/two_worlds
 import ./examples { ledger_json }
+import ./notes { Note }
 import ./scenes {
   add_draft, add_font, add_sample, draft_json, layout_json, named_layout_json, sample_json, log_in,
   new_designer, release, release_draft, server_settings, sign_up,
@@ -218,6 +220,43 @@ test "a customer who skipped revisions gets the notes since their own" with scen
     expect ann.get("{revisions}/4/notes?since=1").text_at("label") == "layout_safe"
     for since in [-1, 0, 5] {
       expect ann.get("{revisions}/4/notes?since={since}").status() == 404
+    }
+  })
+}
+
+// A font of 80 letters, with the first 40 kerned against the last 30 by their groups.
+fn accented_font(amount: Int, space_width: Int) -> Text {
+  letters = List.filled_by(80, i => "\"{Char(u8(176 + i))}\"")
+  widths = letters.map(letter => "{letter}:500").join(",")
+  [
+    "\{\"widths\":\{\" \":{space_width},{widths}},",
+    "\"left_groups\":\{\"@l\":[{letters[..40].join(",")}]},",
+    "\"right_groups\":\{\"@r\":[{letters[50..].join(",")}]},",
+    "\"kerning\":\{\"@l\":\{\"@r\":{amount}}}}",
+  ].join("")
+}
+
+test "the pages of a draft's notes, and of its release's, have each change once" with scenarios {
+  with_server(() => {
+    foundry = log_in("foundry")
+    font = add_font(foundry)
+    _ = release(foundry, font, accented_font(-10, space_width: 250))
+    draft = add_draft(foundry, font, accented_font(-12, space_width: 251), base: 1)
+    change_count = 1 + 40 * 30
+    for path in [draft, "/fonts/{font}/revisions/2"] {
+      if path != draft {
+        expect release_draft(foundry, draft).int_at("note_count") == change_count
+      }
+
+      var seen = Set<Text>()
+      for (query, size) in [("", 1000), ("?offset=1000", 201), ("?offset=1201", 0)] {
+        page = json.parse(foundry.get("{path}/notes{query}").body)
+        listed = page.at("notes").decode<List<Note>>()
+        expect page.at("note_count").int() == change_count and listed.size == size
+        seen.extend(listed.map(note => json.encode(note)))
+      }
+
+      expect seen.size == change_count
     }
   })
 }

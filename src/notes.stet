@@ -1,5 +1,6 @@
 // The real changes between two spacings, and the label that they earn.
 import json { Json }
+import ./changes { all_notes, of_glyphs, of_row, of_rows, of_substitutions }
 import ./glyphs { Glyph, Letters }
 import ./kerning { Column, Row, effective_adjustment }
 import ./spacing { Spacing }
@@ -49,7 +50,7 @@ spec fn keeps_pairs_from(left: Glyph, before: Spacing, after: Spacing) -> Bool {
   }
 }
 
-spec fn is_kept(glyph: Glyph, before: Spacing, after: Spacing) -> Bool {
+pub spec fn is_kept(glyph: Glyph, before: Spacing, after: Spacing) -> Bool {
   before.widths.has(glyph) and after.widths.has(glyph)
 }
 
@@ -81,8 +82,15 @@ spec fn Notes.is_whole(self, window: Window) -> Bool {
   window.offset == 0 and @total <= window.limit
 }
 
+// Whether these count all of a list, and hold just the part of it that's in the window.
+pub spec fn Notes.is_page_of(self, all: [Note], window: Window) -> Bool {
+  @total == all.size
+    and @items == all[min(window.offset, all.size)..min(window.offset + window.limit, all.size)]
+}
+
 // Glyphs come first, then substitutions and then pairs, in an order that's the same on every call.
 pub fn between(before: Spacing, after: Spacing, window: Window) -> Notes {
+  claim result.is_page_of(all_notes(before, after), window)
   claim (result.total == 0) == keeps_spacing(before, after)
   claim every note in result.items { is_real(note, before, after) }
   claim if result.is_whole(window) {
@@ -95,38 +103,29 @@ pub fn between(before: Spacing, after: Spacing, window: Window) -> Notes {
   notes.add(glyph_notes(before, after), window)
   notes.add(substitution_notes(before, after), window)
 
+  spec earlier = of_glyphs(before, after, before.widths.keys())
+    + of_substitutions(before, after, before.substitutions.keys())
+    + of_substitutions(before, after, changes.new_letters(before, after))
+  spec lefts = changes.kept_glyphs(before, after)
   kept = kept_glyphs(before, after)
   for at, left in kept {
-    invariant notes.total >= 0
-    invariant (notes.total == 0)
-      == (keeps_widths(before, after)
-        and keeps_substitutions(before, after)
-        and every i in 0..at { keeps_pairs_from(kept[i].glyph, before, after) })
-    invariant if notes.is_whole(window) {
-      every note: Note {
-        if is_real(note, before, after) and is_reached(note, kept[..at]) { notes.items.has(note) }
-      }
-    }
+    invariant notes.is_page_of(earlier + of_rows(before, after, lefts[..at]), window)
 
     notes.add(pair_notes(before, after, left.glyph, kept), window)
+  }
+
+  proof {
+    unfold all_notes(before, after)
+    changes.none_if_spacing_is_kept(before, after)
   }
 
   notes
 }
 
-spec fn is_reached(note: Note, lefts: [KeptGlyph]) -> Bool {
-  if note is :pair(it) {
-    any left in lefts { left.glyph == it.left }
-  } else {
-    true
-  }
-}
-
 fn Notes.add(edit self, more: [Note], window: Window) {
-  proved require @total >= 0
-  claim @total == old @total + more.size
-  claim every note in @items { (old @items).has(note) or more.has(note) }
-  claim if @is_whole(window) { @items == old @items + more }
+  claim every earlier: List<Note> {
+    if (old self).is_page_of(earlier, window) { @is_page_of(earlier + more, window) }
+  }
 
   start = (window.offset - @total).clamp(0, more.size)
   end = (window.offset + window.limit - @total).clamp(0, more.size)
@@ -135,17 +134,12 @@ fn Notes.add(edit self, more: [Note], window: Window) {
 }
 
 fn glyph_notes(before: Spacing, after: Spacing) -> List<Note> {
-  claim result.is_empty() == keeps_widths(before, after)
-  claim every note in result { is_real(note, before, after) }
-  claim every it: GlyphNote {
-    if is_real(:glyph(it), before, after) { result.has(:glyph(it)) }
-  }
+  claim result == of_glyphs(before, after, before.widths.keys())
 
   var notes = List<Note>()
   for glyph, width in before.widths {
-    invariant every it: GlyphNote {
-      if is_real(:glyph(it), before, after) and not _rest.has(it.glyph) { notes.has(:glyph(it)) }
-    }
+    invariant notes
+      == of_glyphs(before, after, before.widths.keys()[..before.widths.size - _rest.size()])
 
     new_width = after.widths.get(glyph)
     if new_width != width {
@@ -157,21 +151,16 @@ fn glyph_notes(before: Spacing, after: Spacing) -> List<Note> {
 }
 
 fn substitution_notes(before: Spacing, after: Spacing) -> List<Note> {
-  claim result.is_empty() == keeps_substitutions(before, after)
-  claim every note in result { is_real(note, before, after) }
-  claim every it: SubstitutionNote {
-    if is_real(:substitution(it), before, after) { result.has(:substitution(it)) }
-  }
+  spec of_existing = of_substitutions(before, after, before.substitutions.keys())
+  claim result == of_existing + of_substitutions(before, after, changes.new_letters(before, after))
 
   var notes = List<Note>()
   for letters, glyph in before.substitutions {
-    invariant every it: SubstitutionNote {
-      if is_real(:substitution(it), before, after)
-          and it.before is not none
-          and not _rest.has(it.letters) {
-        notes.has(:substitution(it))
-      }
-    }
+    invariant notes == of_substitutions(
+      before,
+      after,
+      before.substitutions.keys()[..before.substitutions.size - _rest.size()],
+    )
 
     new_glyph = after.substitutions.get(letters)
     if new_glyph != glyph {
@@ -180,12 +169,11 @@ fn substitution_notes(before: Spacing, after: Spacing) -> List<Note> {
   }
 
   for letters, glyph in after.substitutions {
-    invariant every it: SubstitutionNote {
-      if is_real(:substitution(it), before, after)
-          and (it.before is not none or not _rest.has(it.letters)) {
-        notes.has(:substitution(it))
-      }
-    }
+    spec seen = after.substitutions.keys()[..after.substitutions.size - _rest.size()]
+
+    invariant notes
+      == of_existing
+        + of_substitutions(before, after, seen.filter(it => not before.substitutions.has(it)))
 
     if not before.substitutions.has(letters) and before.covers(letters.characters) {
       notes.push(:substitution(SubstitutionNote { letters, before: none, after: glyph }))
@@ -199,61 +187,30 @@ fn substitution_notes(before: Spacing, after: Spacing) -> List<Note> {
 data KeptGlyph { glyph: Glyph, before: Column, after: Column }
 
 spec fn lists_kept_glyphs(kept: [KeptGlyph], before: Spacing, after: Spacing) -> Bool {
-  (every it in kept {
+  kept.map(it => it.glyph) == changes.kept_glyphs(before, after) and every it in kept {
     is_kept(it.glyph, before, after)
       and it.before.is_for(before, it.glyph)
       and it.after.is_for(after, it.glyph)
-  })
-    and every glyph: Glyph {
-      if is_kept(glyph, before, after) {
-        any it in kept { it.glyph == glyph }
-      }
-    }
+  }
 }
 
 fn kept_glyphs(before: Spacing, after: Spacing) -> List<KeptGlyph> {
   claim lists_kept_glyphs(result, before, after)
 
-  var kept = List<KeptGlyph>()
-  for glyph, _ in before.widths {
-    invariant every seen: Glyph {
-      if is_kept(seen, before, after) and not _rest.has(seen) {
-        any it in kept { it.glyph == seen }
-      }
-    }
-
-    if after.widths.has(glyph) {
-      kept.push(KeptGlyph { glyph, before: Column(before, glyph), after: Column(after, glyph) })
-    }
-  }
-
-  kept
+  before.widths.keys()
+    .filter(glyph => after.widths.has(glyph))
+    .map(glyph => KeptGlyph { glyph, before: Column(before, glyph), after: Column(after, glyph) })
 }
 
 fn pair_notes(before: Spacing, after: Spacing, left: Glyph, rights: [KeptGlyph]) -> List<Note> {
+  spec glyphs = changes.kept_glyphs(before, after)
   proved require is_kept(left, before, after) and lists_kept_glyphs(rights, before, after)
-  claim result.is_empty() == keeps_pairs_from(left, before, after)
-  claim every note in result { is_real(note, before, after) }
-  claim every it: PairNote {
-    if it.left == left and is_real(:pair(it), before, after) { result.has(:pair(it)) }
-  }
+  claim result == of_row(before, after, left, glyphs)
 
   (old_row, new_row) = (Row(before, left), Row(after, left))
   var notes = List<Note>()
   for at, right in rights {
-    invariant notes.is_empty() == every i in 0..at {
-      effective_adjustment(before, left, rights[i].glyph)
-        == effective_adjustment(after, left, rights[i].glyph)
-    }
-
-    invariant every note in notes { is_real(note, before, after) }
-    invariant every it: PairNote {
-      if it.left == left
-          and is_real(:pair(it), before, after)
-          and (any i in 0..at { rights[i].glyph == it.right }) {
-        notes.has(:pair(it))
-      }
-    }
+    invariant notes == of_row(before, after, left, glyphs[..at])
 
     (was, now) = (old_row.at(right.before), new_row.at(right.after))
     prove was == effective_adjustment(before, left, right.glyph)
