@@ -184,3 +184,22 @@ pub proof fn none_if_spacing_is_kept(before: Spacing, after: Spacing) {
     }
   }
 }
+
+// The order in which a designer wrote things changes the order of the notes, but not their number.
+pub proof fn count_ignores_order(before: Spacing, same: Spacing, after: Spacing) {
+  require before == same
+  claim all_notes(before, after).size == all_notes(same, after).size
+
+  prove every note: Note { is_real(note, before, after) == is_real(note, same, after) } by {
+    if note is :pair(it) {
+      kerning.equal_spacings_kern_alike(before, same, it.left, it.right)
+    }
+
+    if note is :substitution(it) {
+      prove before.covers(it.letters.characters) == same.covers(it.letters.characters)
+    }
+  }
+
+  pigeonhole(all_notes(before, after), it => it, all_notes(same, after))
+  pigeonhole(all_notes(same, after), it => it, all_notes(before, after))
+}

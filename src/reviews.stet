@@ -1,5 +1,6 @@
 // The compatibility label that an update earns.
 import json { Json }
+import ./changes { all_notes }
 import ./glyphs { Glyph }
 import ./notes { Note, Notes, Window, keeps_spacing }
 import ./spacing { Spacing }
@@ -16,6 +17,12 @@ pub spec fn is_true_label(label: Label, before: Frozen<Spacing>?, after: Spacing
   }
 }
 
+// The number of real changes in an update. A font's first revision has none.
+pub spec fn change_count(before: Frozen<Spacing>?, after: Spacing) -> Int {
+  earlier = before else return 0
+  all_notes(earlier, after).size
+}
+
 // The notes on an update. It holds the spacings that were compared, so its label can't be put on
 // others.
 pub type Review {
@@ -25,12 +32,16 @@ pub type Review {
   pub readonly notes: Notes,
 }
   claim is_true_label(@label, @before, @after)
+  claim @notes.total == change_count(@before, @after)
 
 pub fn Review.new(
   take before: Frozen<Spacing>?,
   take after: Frozen<Spacing>,
   window: Window,
 ) -> Review {
+  claim identical(result.before, before) and identical(result.after, after)
+  claim if before is some(earlier) { result.notes.is_page_of(all_notes(earlier, after), window) }
+
   earlier = before else return Review { before, after, label: :first, notes: Notes {} }
   found = notes.between(earlier, after, window)
   label: Label = if found.total == 0 { :layout_safe } else { :may_move_text }
@@ -44,10 +55,12 @@ pub fn Review.added_glyphs(self) -> List<Glyph> {
 // Whether this is a review of that update.
 pub fn Review.is_of(self, before: Frozen<Spacing>?, after: Frozen<Spacing>) -> Bool {
   claim if result { is_true_label(@label, before, @after) }
+  claim if result { @notes.total == change_count(before, @after) }
 
   if @before != before or @after != after { return false }
   if @before is some(reviewed) and before is some(same) {
     proof notes.order_is_ignored(reviewed, same, @after)
+    proof changes.count_ignores_order(reviewed, same, @after)
   }
 
   true

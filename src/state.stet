@@ -4,7 +4,7 @@ import server/private_rows { Private }
 import server/saved_state { Tx }
 import server/store
 import ./layouts { Layout }
-import ./reviews { Label, is_true_label }
+import ./reviews { Label, change_count, is_true_label }
 import ./roles
 import ./spacing { Spacing, UnitsPerEm }
 
@@ -157,16 +157,15 @@ pub State is saved_state.Stored {
       message: "You have too many samples.",
     )
 
-    // Every revision's label is true of it and the one before. This is too slow to test here.
+    // Every revision's label and count of notes are true of it and the one before. This is too slow
+    // to test here.
     if not tx.skips_proof {
       proved require every font: Text, number: Int {
         if revisions.row((font, number)) is some(revision)
             and before.revisions.row((font, number)) is none {
-          is_true_label(
-            revision.label,
-            before.revisions.row((font, number - 1))?.spacing,
-            revision.spacing,
-          )
+          earlier = before.revisions.row((font, number - 1))?.spacing
+          is_true_label(revision.label, earlier, revision.spacing)
+            and revision.note_count == change_count(earlier, revision.spacing)
         }
       }
     }
