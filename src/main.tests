@@ -1,4 +1,5 @@
 // These tests run the real server on a simulated network, disk and clock.
+import arrays
 import json
 import tasks
 import server/access_test { Customer }
@@ -484,5 +485,36 @@ test "nobody else can tell that Ann has a sample, not even the foundry" with sce
       outsiders: [bo.people[0], bo.staff[0], anonymous()],
       () => ann.people[0].post("/samples", sample_json("Merger", font, "oo oo")),
     )
+  })
+}
+
+// Here both worlds start with her samples. Each pair of worlds takes over a minute, so one secret
+// holds all four acts, on samples of their own so that none can undo another.
+test "nobody else can tell that Ann has edited, compared, adopted or deleted one" with scenarios {
+  set_time_limit(5m)
+  two_worlds.run(with_server, worlds => {
+    (ann, bo) = (set_up_customer("ann").people[0], set_up_customer("bo"))
+    font = anonymous().get("/fonts").text_at("items.0.id")
+    [edited, compared, adopted, deleted] =
+      arrays.map([1, 2, 3, 4], it => add_sample(ann, font, "oo oo\n{it}"))
+    outsiders = [bo.people[0], bo.staff[0], anonymous()]
+    _ = worlds.secretly(owner: ann, outsiders, () => {
+      expect ann.get("{compared}/comparison").text_at("verdict") == "page_count_changes"
+      expect ann.get("/fonts/{font}/revisions/2/impact").status() == 200
+      expect ann.put("{adopted}/revision", `{"revision":2}`).status() == 204
+      expect ann.delete(deleted).status() == 204
+      edit_reply = ann.put(edited, named_layout_json("Merger", "zoo"))
+      expect edit_reply.status() == 200
+      edit_reply
+    })
+
+    // The search changes one input at a time, so it may not try each write on each sample.
+    for outsider in outsiders {
+      for sample in [edited, compared, adopted, deleted] {
+        _ = outsider.put(sample, named_layout_json("Mine", "oo"))
+        _ = outsider.put("{sample}/revision", `{"revision":2}`)
+        _ = outsider.delete(sample)
+      }
+    }
   })
 }
