@@ -14,6 +14,7 @@ import ./accounts
 import ./drafts
 import ./fonts
 import ./layouts
+import ./privacy
 import ./release_notes
 import ./releases
 import ./roles

@@ -1,0 +1,35 @@
+// Proves that asking for a sample by its id gives away nothing about anyone else's. Nothing calls
+// this code. Every route that names a sample finds it by `access.sample`.
+import error
+import server/private_rows { Private }
+import ./access { Viewer }
+import ./state { Sample, State }
+
+type Outcome = found(Sample) | refused(error.Error)
+
+fn look_up(state: State, viewer: Viewer, id: Str) -> Outcome {
+  :found(access.sample(state, viewer, id) catch refusal { return :refused(refusal) })
+}
+
+// Saving, changing or deleting another customer's sample makes no difference, even to a refusal.
+pub fn ignores_other_customers(
+  edit state: State,
+  viewer: Viewer,
+  asked_id: Str,
+  owner: Str,
+  id: Str,
+  replacement: Private<Sample>?,
+) -> ProofOnly<Bool> fails nothing {
+  claim result
+
+  if owner == viewer.customer() { return proof_only(true) }
+  before = look_up(state, viewer, asked_id)
+  if replacement is some(row) {
+    state.samples.put((owner, id), row)
+  } else {
+    state.samples.remove((owner, id))
+  }
+
+  after = look_up(state, viewer, asked_id)
+  proof_only(identical(before, after))
+}
