@@ -37,6 +37,8 @@
 - Text isn't normalized, so a tab or a combining accent needs its own glyph. A missing character is
   taken to be half an em wide, rounded down to a whole unit, so any lines and pages that are shown
   for it are estimates.
+- A paragraph ends at LF or CR LF, and the last one's ending is optional. A byte order mark at the
+  start of a text is dropped.
 - Spaces at the end of a line take no room, and those at the start of a paragraph do. A word that's
   too long overflows its line, and a blank paragraph is one line. A line never ends inside a
   ligature, even one that has a hyphen.

@@ -16,6 +16,15 @@ pub type LinesPerPage = Int where it >= 1
 pub data Layout { text: LayoutText, size: Length, line_width: Length, lines_per_page: LinesPerPage }
 pub Layout is Json
 
+// `lines` drops a byte order mark, which is all that some editors save for an empty file.
+fn Layout.paragraphs(self) -> List<Str> {
+  claim not result.is_empty()
+  claim result == @text.lines() or (@text.lines().is_empty() and result == [""])
+
+  found = @text.lines()
+  if found.is_empty() { [""] } else { found }
+}
+
 fn Layout.measure(self, units_per_em: UnitsPerEm) -> Measure {
   // Text of this many font units is `units * size / units_per_em` points wide.
   claim every units: Int {
@@ -79,37 +88,38 @@ pub fn compare(
 ) -> Comparison {
   // Nobody is told that their lines hold when one would change, or the other way around.
   claim (result.verdict is :unchanged | :same_breaks | :uncertain)
-    == every paragraph in layout.text.lines() {
+    == every paragraph in layout.paragraphs() {
       lines_in(before, paragraph, layout.measure(units_per_em))
         == lines_in(after, paragraph, layout.measure(units_per_em))
     }
 
   claim (result.verdict is :unchanged)
-    == every paragraph in layout.text.lines() { keeps_glyphs(paragraph, before, after) }
+    == every paragraph in layout.paragraphs() { keeps_glyphs(paragraph, before, after) }
   claim (result.verdict is :page_count_changes) == (result.pages.before != result.pages.after)
 
   // Where glyphs move, a promise that the breaks hold never rests on a guessed width.
   claim if result.verdict is :same_breaks | :uncertain {
     (result.verdict is :same_breaks)
-      == (covers_all(before, layout.text.lines()) and covers_all(after, layout.text.lines()))
+      == (covers_all(before, layout.paragraphs()) and covers_all(after, layout.paragraphs()))
   }
 
   // A layout-safe update leaves alone any layout whose characters the font already had.
   claim if keeps_spacing(before, after)
-      and (every paragraph in layout.text.lines() { before.covers(paragraph.char_list()) }) {
+      and (every paragraph in layout.paragraphs() { before.covers(paragraph.char_list()) }) {
     result.verdict is :unchanged
   }
 
   // Every line is counted, and the pages are as few as can hold them.
   claim result.lines.before
-    == layout.text.lines().sum(it => lines_in(before, it, layout.measure(units_per_em)).size)
+    == layout.paragraphs().sum(it => lines_in(before, it, layout.measure(units_per_em)).size)
   claim result.lines.after
-    == layout.text.lines().sum(it => lines_in(after, it, layout.measure(units_per_em)).size)
+    == layout.paragraphs().sum(it => lines_in(after, it, layout.measure(units_per_em)).size)
   claim layout.fills(result.lines.before, result.pages.before)
   claim layout.fills(result.lines.after, result.pages.after)
+  claim result.pages.before >= 1 and result.pages.after >= 1
 
   // A paragraph is shown exactly when it breaks differently.
-  claim every at, paragraph in layout.text.lines() {
+  claim every at, paragraph in layout.paragraphs() {
     (any reflow in result.reflows { reflow.paragraph == at + 1 })
       == (lines_in(before, paragraph, layout.measure(units_per_em))
         != lines_in(after, paragraph, layout.measure(units_per_em)))
@@ -117,7 +127,7 @@ pub fn compare(
 
   measure = layout.measure(units_per_em)
   var line_counts = Both { before: 0, after: 0 }, reflows = List<Reflow>(), is_unchanged = true
-  paragraphs = layout.text.lines()
+  paragraphs = layout.paragraphs()
   for at, paragraph in paragraphs {
     invariant is_unchanged == every i in 0..at { keeps_glyphs(paragraphs[i], before, after) }
     invariant reflows.is_empty() == every i in 0..at {
@@ -132,6 +142,7 @@ pub fn compare(
 
     invariant line_counts.before == paragraphs[..at].sum(it => lines_in(before, it, measure).size)
     invariant line_counts.after == paragraphs[..at].sum(it => lines_in(after, it, measure).size)
+    invariant line_counts.before >= at and line_counts.after >= at
     invariant if is_unchanged { reflows.is_empty() }
     invariant if reflows.is_empty() { line_counts.before == line_counts.after }
 

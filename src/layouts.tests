@@ -34,6 +34,11 @@ test "blank lines count toward the pages" {
   expect compare_after("\n", 100, []).pages == Both { before: 1, after: 1 }
 }
 
+test "a text that's only a byte order mark is one blank line" {
+  comparison = compare_after("\u{feff}", 100, [])
+  expect comparison.lines.after == 1 and comparison.pages.after == 1
+}
+
 test "a last page that's partly full counts, and an empty one doesn't" {
   (line_count, page_count) = each((1, 1), (2, 1), (3, 2), (4, 2), (5, 3))
   comparison = compare_after("oo ".repeat(line_count), 10, [])
