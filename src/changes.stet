@@ -194,10 +194,6 @@ pub proof fn count_ignores_order(before: Spacing, same: Spacing, after: Spacing)
     if note is :pair(it) {
       kerning.equal_spacings_kern_alike(before, same, it.left, it.right)
     }
-
-    if note is :substitution(it) {
-      prove before.covers(it.letters.characters) == same.covers(it.letters.characters)
-    }
   }
 
   pigeonhole(all_notes(before, after), it => it, all_notes(same, after))

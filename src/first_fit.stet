@@ -55,7 +55,7 @@ pub spec fn Paragraph.may_break(self, at: Int) -> Bool {
 }
 
 // After the spaces that follow a word, or after a word's hyphens.
-pub spec fn starts_word(characters: [Char], at: Int) -> Bool {
+spec fn starts_word(characters: [Char], at: Int) -> Bool {
   0 < at < characters.size
     and characters[at] != ' '
     and ((characters[at - 1] == ' ' and any i in 0..at { characters[i] != ' ' })
@@ -106,13 +106,6 @@ spec fn Paragraph.without_last_spaces(self, glyphs: [Placed]) -> [Placed] {
   }
 }
 
-pub proof fn starts_at_zero(paragraph: Paragraph) {
-  require is_in_order(paragraph.run, paragraph.characters.size)
-  claim paragraph.pen_at(0) == 0 and paragraph.ink_before(0) == 0 and paragraph.kerning_at(0) == 0
-
-  prove paragraph.glyphs_before(0) == []
-}
-
 // What one more glyph does to each distance.
 pub proof fn passes_glyph(paragraph: Paragraph, index: Int) {
   require is_in_order(paragraph.run, paragraph.characters.size), 0 <= index < paragraph.run.size
@@ -134,7 +127,6 @@ pub proof fn passes_glyph(paragraph: Paragraph, index: Int) {
 
   splits_at(paragraph, placed.start, index)
   splits_at(paragraph, placed.end, index + 1)
-  prove paragraph.run[..index + 1] == paragraph.run[..index] + [placed]
 }
 
 proof fn splits_at(paragraph: Paragraph, at: Int, count: Int) {
@@ -143,6 +135,4 @@ proof fn splits_at(paragraph: Paragraph, at: Int, count: Int) {
   claim paragraph.glyphs_before(at) == paragraph.run[..count]
 
   filter_join(paragraph.run[..count], paragraph.run[count..], it => it.start < at)
-  filter_all(paragraph.run[..count], it => it.start < at)
-  filter_none(paragraph.run[count..], it => it.start < at)
 }

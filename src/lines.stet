@@ -1,5 +1,5 @@
 // Breaks a shaped paragraph into lines, each of which takes as many words as fit.
-import ./first_fit { Paragraph, starts_word }
+import ./first_fit { Paragraph }
 import ./shaping { Placed, end_of, is_in_order }
 
 // In font units. A character that the font lacks comes from some other font, so its width is a
@@ -35,6 +35,8 @@ pub fn break_lines(characters: [Char], run: [Placed], measure: Measure) -> List<
 
     prove word == all_words[at + 1]
     prove word.start == line.end and paragraph.may_break(word.start)
+
+    // So this tries the same word that `is_line` asks about.
     prove word.end == paragraph.word_end(word.start)
     longer = line.joined(word)
     if longer.width <= measure.line_width {
@@ -90,7 +92,6 @@ fn words(characters: [Char], run: [Placed], measure: Measure) -> List<Stretch> {
   proved require is_in_order(run, characters.size)
   claim are_words(result, paragraph) and result.last()?.end == characters.size
 
-  proof first_fit.starts_at_zero(paragraph)
   indent = characters.find_where(character => character != ' ') else characters.size
   var found = List<Stretch>(), word = Stretch {}
   for at, placed in run {
@@ -98,10 +99,6 @@ fn words(characters: [Char], run: [Placed], measure: Measure) -> List<Stretch> {
     invariant word.follows(found, paragraph) and word.end == end_of(run[..at])
 
     proof first_fit.passes_glyph(paragraph, at)
-    prove placed.start == word.end
-    prove (placed.start > indent and may_break_before(characters, placed.start))
-      == starts_word(characters, placed.start)
-    prove starts_word(characters, placed.start) == paragraph.may_break(placed.start)
     var advance = placed.kerning + (placed.width else measure.missing_width)
     if placed.start > indent and may_break_before(characters, placed.start) {
       found.push(word)

@@ -138,6 +138,7 @@ fn glyph_notes(before: Spacing, after: Spacing) -> List<Note> {
 
   var notes = List<Note>()
   for glyph, width in before.widths {
+    // A Map's loop visits its keys in the order of `keys`, which is what fixes the notes' order.
     invariant notes
       == of_glyphs(before, after, before.widths.keys()[..before.widths.size - _rest.size()])
 

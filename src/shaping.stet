@@ -65,7 +65,6 @@ pub fn shape(spacing: Spacing, characters: [Char]) -> List<Placed> {
     invariant follows(run, spacing, characters)
       and start == end_of(run)
       and 0 <= start <= characters.size
-    invariant is_in_order(run, start)
 
     (glyph, end) = longest_match(spacing, characters, start)
     adjustment = if run.last() is some(left) {
