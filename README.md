@@ -102,24 +102,52 @@ second or two, and a sample's comparison about 0.1 s. All data is also kept in m
 
 ## What's proved, and what's tested
 
-Proved, for calls that return, and trusting the server library's store and sign-in:
-- A stored revision is labeled layout-safe exactly when it keeps the existing widths, substitutions
-  and effective pair adjustments of the one before, whichever route stores it.
-- Such an update moves no glyph of any text whose characters the earlier revision had, and the
-  verdict on that text is `unchanged`.
-- Every note is a real change with its true values, so regrouping alone gives none. When the notes
-  fit on the first page, every real change is among them.
+The proofs are about calls that return, and trust the server library's store and sign-in. They stop
+at the values that a handler is given and returns: reading and writing JSON, and which handler a
+path leads to, are only tested. So is that a valid request is accepted.
+
+**Labels.** Proved: a stored revision is labeled layout-safe exactly when it keeps the existing
+widths, substitutions and effective pair adjustments of the one before, whichever route stores it.
+Such an update moves no glyph of any text whose characters the earlier revision had, and the verdict
+on that text is `unchanged`.
+
+**Notes.** Proved: the pages of notes on an update are parts of one list, which has every real
+change exactly once, with its true values, and nothing else. So regrouping alone gives none. Each
+page's count, and a stored revision's `note_count`, is the number of real changes. Only tested: that
+the two routes for notes pick the right revisions and page and pass on the answer, and
+`added_glyphs`.
+
+**Lines and pages.** Proved:
+- The typesetter's lines hold each character of a paragraph once and in order, end only where a line
+  may, and take words until the next wouldn't fit. A line is marked as overflowing exactly when it's
+  too wide, and then it's a single word. src/first_fit.stet has the exact rule.
+- Text is measured in its font's own em, and a missing character as half of that.
+- A sample is compared in the revision that it's on and another, and a specimen in a draft and that
+  draft's base.
 - A verdict says that the lines hold exactly when this typesetter breaks every paragraph alike in
-  both revisions.
-- A released revision never changes, and each edit of a draft gives it a new version.
-- A stored sample can be read only for the customer who saved it, and changed only by them.
+  both revisions, and `same_breaks` never rests on a guessed width.
+- The counts of lines and pages are right, and a paragraph is listed exactly when it breaks
+  differently.
 
-Checked on every change: only staff edit fonts, drafts and specimens, only the foundry releases,
-and a customer keeps to their quota.
+Only tested: that a route picks the sample, draft and other revision that were asked for, the text
+that's shown for each line, and which characters are listed as missing. The typesetter and
+customers' comparisons are also tested against slow models. Nothing checks that any other program
+breaks lines as this typesetter does.
 
-Only tested: where the typesetter breaks lines (also against a slow model) and how it counts pages,
-that pages of notes join up, reading and writing JSON, that each route compares the right
-revisions, that a release is of the version that was named, and that a sample keeps its revision
-until another is adopted. So is that no reply gives away another customer's sample or shows a
-customer a draft, and what happens in races, crashes and disk failures. test/largest.stet runs the
-largest font and samples through the built server.
+**Revisions.** Proved for every route: a released revision never changes, each edit of a draft gives
+it a new version, and a new revision has the spacing and summary of just the version of the draft
+that the release named. A sample stays on its font and revision, except when its owner adopts
+another, which moves that sample alone to the revision that they named. Only tested: that a new
+sample starts on the revision that was named.
+
+**Privacy.** Proved: a stored sample can be read only for the customer who saved it, and changed
+only by them. Looking a sample up by its id gives the same answer or refusal whatever other
+customers have stored. Only tested: that no whole reply, such as a list, gives away that another
+customer has saved, edited, compared, adopted or deleted a sample, and that none shows a customer a
+draft. How long a reply takes isn't checked.
+
+**Checked at run time, on every change:** only staff edit fonts, drafts and specimens, only the
+foundry releases, and a customer keeps to their quota.
+
+Races, crashes and disk failures are tested in simulation, and test/largest.stet runs the largest
+font and samples through the built server.
