@@ -1,5 +1,4 @@
 // These tests run the real server on a simulated network, disk and clock.
-import arrays
 import json
 import tasks
 import server/access_test { Customer }
@@ -591,8 +590,8 @@ test "nobody else can tell that Ann has edited, compared, adopted or deleted one
   two_worlds.run(with_server, worlds => {
     (ann, bo) = (set_up_customer("ann").people[0], set_up_customer("bo"))
     font = anonymous().get("/fonts").text_at("items.0.id")
-    [edited, compared, adopted, deleted] =
-      arrays.map([1, 2, 3, 4], it => add_sample(ann, font, "oo oo\n{it}"))
+    samples = List.filled_by(4, i => add_sample(ann, font, "oo oo\n{i}"))
+    (edited, compared, adopted, deleted) = (samples[0], samples[1], samples[2], samples[3])
     outsiders = [bo.people[0], bo.staff[0], anonymous()]
     _ = worlds.secretly(owner: ann, outsiders, () => {
       expect ann.get("{compared}/comparison").text_at("verdict") == "page_count_changes"
@@ -606,7 +605,7 @@ test "nobody else can tell that Ann has edited, compared, adopted or deleted one
 
     // The search changes one input at a time, so it may not try each write on each sample.
     for outsider in outsiders {
-      for sample in [edited, compared, adopted, deleted] {
+      for sample in samples {
         _ = outsider.put(sample, named_layout_json("Mine", "oo"))
         _ = outsider.put("{sample}/revision", `{"revision":2}`)
         _ = outsider.delete(sample)
