@@ -1,0 +1,122 @@
+// What the scripts share: the built server, and the largest inputs that it takes. PROGRAM is the
+// server's path, and URL is its address.
+import exec
+import json { Json }
+import settings
+import web
+
+const group_count = 200
+
+// With 4,000 glyphs, this brings a draft close to its limit of 8 MB.
+pub const exception_count = 60
+const text_size = 250_000
+
+data Login is Json { name: Text, password: Text }
+
+pub data Design is Json {
+  widths: Map<Text, Int> = Map(),
+  substitutions: Map<Text, Text> = Map(),
+  left_groups: Map<Text, List<Text>> = Map(),
+  right_groups: Map<Text, List<Text>> = Map(),
+  kerning: Map<Text, Map<Text, Int>> = Map(),
+}
+
+data Draft is Json { base: Int, summary: Text, spacing: Design }
+data Layout is Json { text: Text, size: Int, line_width: Int, lines_per_page: Int }
+data Sample is Json { name: Text, font: Text, revision: Int, layout: Layout }
+
+// Every pair of glyphs is kerned by `amount` through its groups, except that each glyph has some
+// exceptions.
+pub fn kerned_font(glyph_count: Int, group_prefix: Str, amount: Int) -> Design {
+  glyphs = List.filled_by(glyph_count, i => if i < 95 {
+    "{Char(u8(32 + i))}"
+  } else {
+    "glyph_number_{i}.alt"
+  })
+
+  groups = List.filled_by(group_count, i => "@{group_prefix}{i}")
+  var design = Design {}
+  for i, glyph in glyphs {
+    design.widths[glyph] = 500
+    design.left_groups.get_or_insert(groups[i % group_count], []).push(glyph)
+    for step in 0..exception_count {
+      design.kerning.get_or_insert(glyph, Map())[glyphs[(i + step) % glyph_count]] = -5
+    }
+  }
+
+  design.right_groups = design.left_groups
+  design.substitutions["fi"] = glyphs[95]
+  for left in groups {
+    design.kerning[left] = Map.of(groups, right => (right, amount))
+  }
+
+  design
+}
+
+pub fn start() -> exec.Child {
+  program = settings.program("PROGRAM") else panic("PROGRAM isn't set")
+  options = exec.Start {
+    output: :pipe,
+    error: :inherit,
+    settings: [
+      exec.EnvVar { name: "FOUNDRY_NAME", value: "foundry" },
+      exec.EnvVar { name: "FOUNDRY_PASSWORD", value: "a long password" },
+    ],
+    overrides: exec.any_environment(),
+  }
+
+  :started(server) = exec.start(program, options) else panic("the server didn't start")
+  if Exec.stream(server, :output)?.next() is none { panic("the server didn't start") }
+  server
+}
+
+// `route` is /join or /login.
+pub fn sign_in(route: Url, name: Str) -> web.Client {
+  url = settings.url("URL") else panic("URL isn't set")
+  var api = web.Client { site: web.site(url), timeout: 120s }
+  login = json.encode(Login { name, password: "a long password" })
+  api.auth = web.bearer_from_secret(copy call(api, route, login).at("token").text(), url)
+  api
+}
+
+pub fn call(api: web.Client, path: Url, body: Str? = none) -> json.Doc {
+  began = Clock.monotonic()
+  request = if body is some(text) {
+    web.Request { method: "POST", body: :bytes("application/json", text) }
+  } else {
+    web.Request {}
+  }
+
+  response = api.request(path, request)
+  Console.print(
+    "{request.method} {Str(path)}: {Clock.monotonic() - began}, {response.body.size} bytes"
+  )
+  json.parse(response.body)
+}
+
+pub fn check(holds: Bool, what: Literal) {
+  if not holds { panic("wrong: {what}") }
+}
+
+// These three return the new id.
+pub fn add_font(staff: web.Client) -> Text {
+  call(staff, "/fonts", `{"name":"Huge","units_per_em":1000}`).at("id").text()
+}
+
+pub fn add_draft(staff: web.Client, font: Str, base: Int, spacing: Design) -> Text {
+  draft = json.encode(Draft { base, summary: "", spacing })
+  call(staff, "/fonts/{font}/drafts", draft).at("id").text()
+}
+
+// The words are repeated to make the longest text that's allowed.
+pub fn add_sample(customer: web.Client, font: Str, words: Str, line_width: Int) -> Text {
+  text = words.repeat(text_size).first_bytes(text_size)
+  layout = Layout { text, size: 10, line_width, lines_per_page: 40 }
+  sample = json.encode(Sample { name: "Report", font, revision: 1, layout })
+  call(customer, "/samples", sample).at("id").text()
+}
+
+// Returns the new revision's label.
+pub fn release(foundry: web.Client, font: Str, draft: Str) -> Text {
+  call(foundry, "/fonts/{font}/drafts/{draft}/release", `{"version":1}`).at("label").text()
+}
