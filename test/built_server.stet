@@ -53,7 +53,7 @@ pub fn kerned_font(glyph_count: Int, group_prefix: Str, amount: Int) -> Design {
   design
 }
 
-pub fn start() -> exec.Child {
+pub fn start(core_count: Setting = "4") -> exec.Child {
   program = settings.program("PROGRAM") else panic("PROGRAM isn't set")
   options = exec.Start {
     output: :pipe,
@@ -61,6 +61,7 @@ pub fn start() -> exec.Child {
     settings: [
       exec.EnvVar { name: "FOUNDRY_NAME", value: "foundry" },
       exec.EnvVar { name: "FOUNDRY_PASSWORD", value: "a long password" },
+      exec.EnvVar { name: "STET_CORES", value: core_count },
     ],
     overrides: exec.any_environment(),
   }
