@@ -9,11 +9,13 @@ import server/http
 import server/members
 import server/private_rows
 import server/saved_state
+import server/slots
 import ./access
 import ./accounts
 import ./drafts
 import ./fonts
 import ./layouts
+import ./notes
 import ./privacy
 import ./release_notes
 import ./releases
@@ -55,6 +57,16 @@ claim never uses releases.publish except [releases.release]
 
 // Each of these two claims that it compares the right spacings, in the font's own em.
 claim never uses layouts.compare except [updates.compare, specimens.compare]
+
+// Anyone can join, so a customer's costly work has to wait for a slot, or it could crowd out the
+// foundry's.
+claim before notes.between(_, _, _) inside http.run_route {
+  slots.run_when_free called or releases.release called or release_notes.on_draft called
+}
+
+claim before layouts.compare(_, _, _, _) inside http.run_route {
+  slots.run_when_free called or specimens.reset_in_draft called
+}
 
 fn add_routes(edit router: http.Router<Text>) {
   accounts.add_routes(edit router)
