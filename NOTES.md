@@ -42,4 +42,6 @@
 - Spaces at the end of a line take no room, and those at the start of a paragraph do. A word that's
   too long overflows its line, and a blank paragraph is one line. A line never ends inside a
   ligature, even one that has a hyphen.
+- Customers take turns at a revision's notes, at a comparison and at an impact list, one of each at
+  a time. A request that gets no turn in 40 s fails with 503 `busy`. A release never waits for one.
 - Deleting an account deletes its samples. A designer's drafts stay with the foundry.

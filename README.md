@@ -146,6 +146,10 @@ customers have stored. Only tested: that no whole reply, such as a list, gives a
 customer has saved, edited, compared, adopted or deleted a sample, and that none shows a customer a
 draft. How long a reply takes isn't checked.
 
+**Load.** Proved: apart from three routes for staff, notes and comparisons are worked out only while
+they hold a slot. Only tested: that there are few enough slots for a release to get through a crowd
+of customers, and that a newcomer gets a turn (test/crowd.stet).
+
 **Checked at run time, on every change:** only staff edit fonts, drafts and specimens, only the
 foundry releases, and a customer keeps to their quota.
 

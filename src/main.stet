@@ -58,14 +58,15 @@ claim never uses releases.publish except [releases.release]
 // Each of these two claims that it compares the right spacings, in the font's own em.
 claim never uses layouts.compare except [updates.compare, specimens.compare]
 
-// Anyone can join, so a customer's costly work has to wait for a slot, or it could crowd out the
-// foundry's.
-claim before notes.between(_, _, _) inside http.run_route {
-  slots.run_when_free called or releases.release called or release_notes.on_draft called
+// Anyone can join, so costly work runs only while it holds a slot, or in a route that's for staff.
+claim before notes.between(_, _, _) inside slots.run_when_free,
+    releases.release,
+    release_notes.on_draft {
+  true
 }
 
-claim before layouts.compare(_, _, _, _) inside http.run_route {
-  slots.run_when_free called or specimens.reset_in_draft called
+claim before layouts.compare(_, _, _, _) inside slots.run_when_free, specimens.reset_in_draft {
+  true
 }
 
 fn add_routes(edit router: http.Router<Text>) {
@@ -97,7 +98,7 @@ fn main() {
 
   // Check the settings first, since opening the data may upgrade it, and that can't be undone.
   http_config.validate(host)
-  with saved_state.Store = database.open() {
+  with saved_state.Store = database.open(), slots.Slots = slots.SlotTable.new() {
     members.add_admin_from_env("FOUNDRY_NAME", "FOUNDRY_PASSWORD", database, role: roles.foundry)
     cores.each(config.core_count(port), _ => {
       http.serve(

@@ -6,10 +6,11 @@ import ./glyphs { Glyph }
 import ./notes { Note, Window }
 import ./reviews { Label, Review }
 import ./state { database }
+import ./turns
 
 pub fn add_routes(edit router: http.Router<Text>) {
   // Comparing every pair of the largest fonts takes a second or two.
-  router.with(http.Options { time_limit: 60s }, group => {
+  router.with(turns.route_options, group => {
     group.read("GET /fonts/:font/drafts/:id/notes", on_draft)
     group.read("GET /fonts/:font/revisions/:number/notes", on_revision)
   })
@@ -65,7 +66,7 @@ fn on_revision(
   asked: Since,
   wanted: WantedNotes,
 ) -> NotesView {
-  database.read(request, state => {
+  turns.read(request, :notes, state => {
     after = state.revision(font, number).spacing
     since = asked.since else (number - 1)
     before = if since == 0 and number == 1 {

@@ -8,11 +8,12 @@ import ./access { Viewer }
 import ./layouts { Both, Comparison, Verdict }
 import ./paging { Page, Wanted }
 import ./state { database, Sample, State }
+import ./turns
 
 pub fn add_routes(edit router: http.Router<Text>) {
   router.write("PUT /samples/:id/revision", adopt)
 
-  router.with(http.Options { time_limit: 60s }, group => {
+  router.with(turns.route_options, group => {
     group.read("GET /samples/:id/comparison", compare_one)
     group.read("GET /fonts/:font/revisions/:number/impact", compare_all)
   })
@@ -47,7 +48,7 @@ fn compare_one(
   id: Str,
   target: Target,
 ) -> ComparisonView {
-  database.read(request, state => {
+  turns.read(request, :comparison, state => {
     sample = access.sample(state, access.viewer_for(caller), id)
     number = target.revision else state.latest_number(sample.font)
     ComparisonView {
@@ -67,7 +68,7 @@ fn compare_all(
   number: Int,
   wanted: Wanted,
 ) -> Page<Impact> {
-  database.read(request, state => {
+  turns.read(request, :impact, state => {
     _ = state.revision(font, number)
     viewer = access.viewer_for(caller)
     rows = state.samples.all().under(viewer.customer())
