@@ -29,6 +29,14 @@ test "a word that starts to overflow changes its line" {
   expect compare_after("oo", 10, wider_o).verdict == :lines_change
 }
 
+test "a line is shown with the tab that makes it overflow" {
+  tabbed = (`" ":250`, `" ":250,"\t":1000`)
+  layout = Layout { text: "ooo\t ", size: 10, line_width: 25, lines_per_page: 2 }
+  comparison = compare(layout, 1000, ledger_with([tabbed]), ledger_with([tabbed, wider_o[0]]))
+  expect comparison.reflows[0].before == [LineText { text: "ooo\t", overflows: false }]
+  expect comparison.reflows[0].after == [LineText { text: "ooo\t", overflows: true }]
+}
+
 test "blank lines count toward the pages" {
   expect compare_after("o\n\no", 100, []).pages == Both { before: 2, after: 2 }
   expect compare_after("\n", 100, []).pages == Both { before: 1, after: 1 }
