@@ -125,6 +125,21 @@ pub fn compare(
         != lines_in(after, paragraph, layout.measure(units_per_em)))
   }
 
+  // And it's shown as it was set in each spacing.
+  claim every reflow in result.reflows {
+    layout.paragraphs().get(reflow.paragraph - 1) is some(paragraph)
+      and shows(
+        reflow.before,
+        lines_in(before, paragraph, layout.measure(units_per_em)),
+        paragraph.char_list(),
+      )
+      and shows(
+        reflow.after,
+        lines_in(after, paragraph, layout.measure(units_per_em)),
+        paragraph.char_list(),
+      )
+  }
+
   measure = layout.measure(units_per_em)
   var line_counts = Both { before: 0, after: 0 }, reflows = List<Reflow>(), is_unchanged = true
   paragraphs = layout.paragraphs()
@@ -134,7 +149,13 @@ pub fn compare(
       lines_in(before, paragraphs[i], measure) == lines_in(after, paragraphs[i], measure)
     }
 
-    invariant every reflow in reflows { reflow.paragraph <= at }
+    invariant every reflow in reflows { 1 <= reflow.paragraph <= at }
+    invariant every reflow in reflows {
+      shown = paragraphs[reflow.paragraph - 1]
+      shows(reflow.before, lines_in(before, shown, measure), shown.char_list())
+        and shows(reflow.after, lines_in(after, shown, measure), shown.char_list())
+    }
+
     invariant every i in 0..at {
       (any reflow in reflows { reflow.paragraph == i + 1 })
         == (lines_in(before, paragraphs[i], measure) != lines_in(after, paragraphs[i], measure))
@@ -199,7 +220,22 @@ table judge(
   false | false | _     | false => :uncertain
 }
 
+spec fn shows(shown: [LineText], broken: [Line], characters: [Char]) -> Bool {
+  shown.size == broken.size and every i in 0..broken.size { shown[i].is_of(broken[i], characters) }
+}
+
+// Whether this has all of the line's characters, apart from spaces at its end.
+spec fn LineText.is_of(self, line: Line, characters: [Char]) -> Bool {
+  end = line.start + @text.char_list().size
+  0 <= line.start <= end <= line.end <= characters.size
+    and @text.char_list() == characters[line.start..end]
+    and (every at in end..line.end { characters[at] == ' ' })
+    and @overflows == line.overflows
+}
+
 fn texts_of(broken: [Line], characters: [Char]) -> List<LineText> {
+  claim shows(result, broken, characters)
+
   broken.map(line => {
     var text = ""
     for character in characters[line.start..line.end] { text.push_char(character) }
