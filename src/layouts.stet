@@ -236,11 +236,22 @@ spec fn LineText.is_of(self, line: Line, characters: [Char]) -> Bool {
 fn texts_of(broken: [Line], characters: [Char]) -> List<LineText> {
   claim shows(result, broken, characters)
 
-  broken.map(line => {
-    var text = ""
-    for character in characters[line.start..line.end] { text.push_char(character) }
-    LineText { text: text.trim_end(), overflows: line.overflows }
-  })
+  broken.map(line => LineText(line, characters))
+}
+
+fn LineText.new(line: Line, characters: [Char]) -> LineText {
+  claim result.is_of(line, characters)
+
+  whole = characters[line.start..line.end]
+  shown = whole[..(whole.find_last_where(character => character != ' ') else -1) + 1]
+  var text = ""
+  for at, character in shown {
+    invariant text.char_list() == shown[..at]
+
+    text.push_char(character)
+  }
+
+  LineText { text, overflows: line.overflows }
 }
 
 // Each character that has no glyph, once.
