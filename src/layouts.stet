@@ -140,6 +140,9 @@ pub fn compare(
       )
   }
 
+  claim lists_missing(result.missing_characters.before, before, layout.paragraphs())
+  claim lists_missing(result.missing_characters.after, after, layout.paragraphs())
+
   measure = layout.measure(units_per_em)
   var line_counts = Both { before: 0, after: 0 }, reflows = List<Reflow>(), is_unchanged = true
   paragraphs = layout.paragraphs()
@@ -254,18 +257,36 @@ fn LineText.new(line: Line, characters: [Char]) -> LineText {
   LineText { text, overflows: line.overflows }
 }
 
+spec fn is_missing(character: Char, spacing: Spacing, paragraphs: [Str]) -> Bool {
+  not spacing.widths.has(:character(character))
+    and any paragraph in paragraphs { paragraph.char_list().has(character) }
+}
+
+spec fn lists_missing(listed: [Text], spacing: Spacing, paragraphs: [Str]) -> Bool {
+  every character: Char {
+    listed.has("{character}") == is_missing(character, spacing, paragraphs)
+  }
+}
+
 // Each character that has no glyph, once.
 fn missing_from(spacing: Spacing, paragraphs: [Str]) -> List<Text> {
   claim result.is_empty() == covers_all(spacing, paragraphs)
+  claim lists_missing(result, spacing, paragraphs)
 
   var missing = Set<Char>()
   for at, paragraph in paragraphs {
     invariant missing.is_empty() == covers_all(spacing, paragraphs[..at])
+    invariant every it: Char { missing.has(it) == is_missing(it, spacing, paragraphs[..at]) }
 
     characters = paragraph.char_list()
     for seen, character in characters {
       invariant missing.is_empty()
         == (covers_all(spacing, paragraphs[..at]) and spacing.covers(characters[..seen]))
+      invariant every it: Char {
+        missing.has(it)
+          == (is_missing(it, spacing, paragraphs[..at])
+            or (characters[..seen].has(it) and not spacing.widths.has(:character(it))))
+      }
 
       if not spacing.widths.has(:character(character)) { missing.add(character) }
     }

@@ -66,6 +66,11 @@ test "breaks aren't promised to hold where a width was guessed" {
   expect added.missing_characters.before == ["z"] and added.missing_characters.after == []
 }
 
+test "each missing character is listed once, whichever paragraph it's in" {
+  missing = compare_after("zéz\noyz", 100, [(`"o":500,`, `"y":500,`)]).missing_characters
+  expect missing.before == ["z", "é", "y"] and missing.after == ["z", "é", "o"]
+}
+
 test "a line's width in points is never rounded up" {
   // At 7 points, "oo oo" is 15.75 points wide.
   (line_width, line_count) = each((Length(15.75), 1), (Length(15.74), 2))
