@@ -193,11 +193,11 @@ test "a draft's notes show its real changes before it's released" with scenarios
     foundry = log_in("foundry")
     font = add_font(foundry)
     _ = release(foundry, font, ledger_json)
-    updated = ledger_json.replace("-80", "-70").replace(`"o":500`, `"o":500,"z":450`)
+    updated = ledger_json.replace("-80", "-70").replace(`"o":500`, `"o":500,"z":450,"z.sc":400`)
     draft = add_draft(foundry, font, updated, base: 1)
     expect foundry.get("{draft}/notes?offset=1&limit=1").body
       == [
-        `{"version":1,"since":1,"label":"may_move_text","added_glyphs":["z"],"note_count":3,`,
+        `{"version":1,"since":1,"label":"may_move_text","added_glyphs":["z","z.sc"],"note_count":3,`,
         `"notes":[{"kind":"pair","left":"A","right":"W","before":-80,"after":-70}]}`,
       ].join("")
     expect sign_up("ann").get("{draft}/notes").status() == 403
@@ -215,6 +215,7 @@ test "a customer who skipped revisions gets the notes since their own" with scen
 
     revisions = "/fonts/{font}/revisions"
     expect ann.get("{revisions}/1/notes").text_at("label") == "first"
+    expect ann.get("{revisions}/1/notes").int_at("added_glyphs.size") == 10
     expect ann.get("{revisions}/3/notes").json_at("notes") == "[]"
     expect ann.get("{revisions}/3/notes?since=1").text_at("label") == "may_move_text"
     expect ann.get("{revisions}/4/notes?since=1").text_at("label") == "layout_safe"

@@ -40,7 +40,11 @@ pub fn Review.new(
   window: Window,
 ) -> Review {
   claim identical(result.before, before) and identical(result.after, after)
-  claim if before is some(earlier) { result.notes.is_page_of(all_notes(earlier, after), window) }
+  claim if before is some(earlier) {
+    result.notes.is_page_of(all_notes(earlier, after), window)
+  } else {
+    result.notes.items.is_empty()
+  }
 
   earlier = before else return Review { before, after, label: :first, notes: Notes {} }
   found = notes.between(earlier, after, window)
@@ -48,7 +52,15 @@ pub fn Review.new(
   Review { before, after, label, notes: found }
 }
 
+pub spec fn lists_added(listed: [Glyph], before: Frozen<Spacing>?, after: Spacing) -> Bool {
+  every glyph: Glyph {
+    listed.has(glyph) == (after.widths.has(glyph) and before?.widths.get(glyph) is none)
+  }
+}
+
 pub fn Review.added_glyphs(self) -> List<Glyph> {
+  claim lists_added(result, @before, @after)
+
   @after.widths.keys().filter(glyph => not (@before is some(earlier) and earlier.widths.has(glyph)))
 }
 
