@@ -366,6 +366,19 @@ test "a layout-safe revision doesn't hide a change that the customer skipped" wi
   })
 }
 
+test "a sample is compared with the latest revision, however far behind it is" with scenarios {
+  with_server(() => {
+    (font, foundry, ann) = (released_font(), log_in("foundry"), sign_up("ann"))
+    sample = add_sample(ann, font, "oo oo")
+    _ = release(foundry, font, ledger_json, base: 1)
+    _ = release(foundry, font, wider_o(), base: 2)
+
+    update = ann.get("{sample}/comparison")
+    expect update.json_at("revisions") == `{"before":1,"after":3}`
+    expect update.text_at("verdict") == "lines_change"
+  })
+}
+
 test "an edit and an adoption at the same time are both kept" with scenarios {
   with_server(() => {
     (font, ann) = (released_font(), sign_up("ann"))

@@ -50,6 +50,10 @@ fn show(caller: SignedIn<Text>, request: Request, id: Str) -> SampleView {
 data NewSample is Json { name: Name, font: Text, revision: Int, layout: Layout }
 
 fn create(caller: SignedIn<Text>, request: Request, new: NewSample) -> Response {
+  claim before Private<Sample>.new(_, saved) {
+    saved.font == new.font and saved.revision == new.revision
+  }
+
   sample = Sample { name: new.name, font: new.font, revision: new.revision, layout: new.layout }
   database.write(request, caller, (state, tx) => {
     _ = state.revision(sample.font, sample.revision)

@@ -49,13 +49,22 @@ fn compare_one(
   target: Target,
 ) -> ComparisonView {
   turns.read(request, :comparison, state => {
-    sample = access.sample(state, access.viewer_for(caller), id)
-    number = target.revision else state.latest_number(sample.font)
-    ComparisonView {
-      revisions: Both { before: sample.revision, after: number },
-      comparison: Flat(compare(state, sample, number)),
-    }
+    compare_with(state, access.sample(state, access.viewer_for(caller), id), target)
   })
+}
+
+fn compare_with(state: State, sample: Sample, target: Target) -> ComparisonView {
+  claim if succeeds {
+    number = target.revision else state.revisions.count_under(sample.font)
+    result.revisions == Both { before: sample.revision, after: number }
+      and result.comparison == Flat(compare(state, sample, number))
+  }
+
+  number = target.revision else state.latest_number(sample.font)
+  ComparisonView {
+    revisions: Both { before: sample.revision, after: number },
+    comparison: Flat(compare(state, sample, number)),
+  }
 }
 
 data Impact is Json { id: Text, name: Text, revision: Int, verdict: Verdict, pages: Both<Int> }
