@@ -29,6 +29,9 @@ import ./updates
 // for them. That takes this claim and the three in access.stet.
 claim never uses private_rows.read_as except [access.viewer_for, access.writer_for]
 
+// Nor may an index look inside one, since any code can search an index.
+claim never uses private_rows.Private.read_for_index
+
 // A sample stays on its font and its revision until its owner adopts another. These two claims
 // cover every route, and `updates.adopt` claims that it passes on what was asked for.
 claim before State.rules(before, after, _) inside http.run_route,
