@@ -3,7 +3,7 @@ import json
 import tasks
 import server/access_test { Customer }
 import server/request_search
-import server/scenarios { TestClient, anonymous, day, power_loss, start, wait }
+import server/scenarios { TestClient, anonymous, day, power_loss, start, stored_rows, wait }
 import server/two_worlds
 import ./examples { ledger_json }
 import ./notes { Note }
@@ -80,6 +80,19 @@ test "a mistake in a draft is refused, with its place" with scenarios {
     for (from, to) in [("-80", "-80.5"), (`"W":0`, `"W":0,"W":5`), ("kerning", "kernings")] {
       expect dee.post(drafts, draft_json(ledger_json.replace(from, to))).status() == 400
     }
+  })
+}
+
+test "a release has the summary of the draft's last edit" with scenarios {
+  with_server(() => {
+    foundry = log_in("foundry")
+    font = add_font(foundry)
+    draft = add_draft(foundry, font, ledger_json)
+    reworded = draft_json(ledger_json, version: 1).replace("Spacing", "Tighter capitals")
+    expect foundry.put(draft, reworded).status() == 200
+    expect release_draft(foundry, draft, version: 2).status() == 201
+    revisions = anonymous().get("/fonts/{font}/revisions")
+    expect revisions.text_at("items.0.summary") == "Tighter capitals"
   })
 }
 
@@ -313,6 +326,16 @@ test "neither another customer nor the foundry can reach a sample" with scenario
   })
 }
 
+test "deleting an account deletes its samples from the disk, and nobody else's" with scenarios {
+  with_server(() => {
+    (font, ann, bo) = (released_font(), sign_up("ann"), sign_up("bo"))
+    for owner in [ann, ann, bo] { _ = add_sample(owner, font, "oo") }
+    expect ann.delete("/me").status() == 204
+    wait(1m)
+    expect stored_rows("samples").size == 1 and bo.get("/samples").int_at("items.size") == 1
+  })
+}
+
 fn wider_o() -> Text { ledger_json.replace(`"o":500`, `"o":501`) }
 
 test "a customer sees that an update would add a page, and nothing moves until they adopt it"
@@ -452,6 +475,52 @@ test "a first draft's specimens show the characters that it lacks" with scenario
     _ = dee.post("/fonts/{font}/specimens", named_layout_json("Zoo", "zoo"))
     reset = dee.get("{add_draft(dee, font, ledger_json)}/specimens")
     expect reset.json_at("items.0.missing_characters.after") == `["z"]`
+  })
+}
+
+// One field of each item of a list, which is read in pages of two.
+fn listed(client: TestClient, path: Str, field: Str = "id") -> List<Text> {
+  var found = List<Text>(), from = ""
+  loop {
+    page = client.get("{path}?limit=2&from={from}")
+    size = page.int_at("items.size")
+    expect size <= 2
+    for at in 0..size {
+      found.push(page.json_at("items.{at}.{field}").trim_chars("\""))
+    }
+
+    if page.json_at("next") == "null" { return found }
+    from = page.text_at("next")
+  }
+}
+
+fn id_in(path: Str) -> Text { path.cut_last('/').1 else panic("a path has a slash") }
+
+test "the pages of each list have all that belongs there, and nothing of another font"
+    with scenarios {
+  with_server(() => {
+    (foundry, ann) = (log_in("foundry"), sign_up("ann"))
+    fonts = List.filled_by(3, _ => released_font())
+    var drafts = List.filled(3, List<Text>()), specimens = copy drafts, samples = copy drafts
+    for base in 1..=3 {
+      for at, font in fonts {
+        drafts[at].push(id_in(add_draft(foundry, font, ledger_json, base)))
+        specimen = foundry.post("/fonts/{font}/specimens", named_layout_json("Rounds", "oo"))
+        specimens[at].push(specimen.text_at("id"))
+        samples[at].push(id_in(add_sample(ann, font, "oo")))
+        _ = release(foundry, font, ledger_json, base)
+      }
+    }
+
+    expect listed(anonymous(), "/fonts") == fonts
+    expect listed(ann, "/samples") == samples.flat_map(ids => ids).sorted()
+    for at, font in fonts {
+      expect listed(ann, "/fonts/{font}/revisions", "number") == ["4", "3", "2", "1"]
+      expect listed(ann, "/fonts/{font}/revisions/4/impact") == samples[at]
+      expect listed(foundry, "/fonts/{font}/drafts") == drafts[at]
+      expect listed(foundry, "/fonts/{font}/specimens") == specimens[at]
+      expect listed(foundry, "/fonts/{font}/drafts/{drafts[at][0]}/specimens") == specimens[at]
+    }
   })
 }
 
