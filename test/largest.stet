@@ -7,6 +7,7 @@ import ./built_server {
 }
 
 const glyph_count = 4_000
+const max_samples = 200
 
 fn main() {
   var server = start()
@@ -45,6 +46,12 @@ fn main() {
     expected = if at == 1 { "unchanged" } else { "page_count_changes" }
     check(call(api, "/samples/{id}/comparison").at("verdict").text() == expected, "a verdict")
   }
+
+  // The most work that one request can ask for.
+  ann = sign_in("/join", "ann")
+  for _ in 0..max_samples { _ = add_sample(ann, font, "the first figures ", 300) }
+  whole_impact = call(ann, "{revisions}/3/impact?limit={max_samples}")
+  check(whole_impact.at("items").items().count() == max_samples, "the size of the largest impact")
 
   check(exec.stop(server, :term, 10s) is :exited(0), "the server's exit")
 }
