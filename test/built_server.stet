@@ -121,3 +121,11 @@ pub fn add_sample(customer: web.Client, font: Str, words: Str, line_width: Int) 
 pub fn release(foundry: web.Client, font: Str, draft: Str) -> Text {
   call(foundry, "/fonts/{font}/drafts/{draft}/release", `{"version":1}`).at("label").text()
 }
+
+// Has a new customer save this many of the largest samples, and test them all in one request.
+pub fn check_impact(font: Str, revision: Int, sample_count: Int) {
+  ann = sign_in("/join", "ann")
+  for _ in 0..sample_count { _ = add_sample(ann, font, "the first figures ", 300) }
+  impact = call(ann, "/fonts/{font}/revisions/{revision}/impact?limit={sample_count}")
+  check(impact.at("items").items().count() == sample_count, "the size of the impact list")
+}

@@ -2,12 +2,11 @@
 // they're on the disk.
 import exec
 import ./built_server {
-  Design, add_draft, add_font, add_sample, call, check, exception_count, kerned_font, release,
-  sign_in, start,
+  Design, add_draft, add_font, add_sample, call, check, check_impact, exception_count, kerned_font,
+  release, sign_in, start,
 }
 
 const glyph_count = 4_000
-const max_samples = 200
 
 fn main() {
   var server = start()
@@ -47,11 +46,7 @@ fn main() {
     check(call(api, "/samples/{id}/comparison").at("verdict").text() == expected, "a verdict")
   }
 
-  // The most work that one request can ask for.
-  ann = sign_in("/join", "ann")
-  for _ in 0..max_samples { _ = add_sample(ann, font, "the first figures ", 300) }
-  whole_impact = call(ann, "{revisions}/3/impact?limit={max_samples}")
-  check(whole_impact.at("items").items().count() == max_samples, "the size of the largest impact")
-
+  // That's over 10 s of work in a test's build. slow/largest_impact.stet has all 200.
+  check_impact(font, revision: 3, sample_count: 80)
   check(exec.stop(server, :term, 10s) is :exited(0), "the server's exit")
 }

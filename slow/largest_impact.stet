@@ -1,0 +1,18 @@
+// Asks the built server for the most work that one request can: the impact of the largest font on a
+// full quota of the largest samples. AGENTS.md says how to run it.
+import exec
+import /test/built_server {
+  add_draft, add_font, check, check_impact, kerned_font, release, sign_in, start,
+}
+
+fn main() {
+  var server = start()
+  foundry = sign_in("/login", "foundry")
+  font = add_font(foundry)
+  for base in 0..2 {
+    _ = release(foundry, font, add_draft(foundry, font, base, kerned_font(4_000, "a", base)))
+  }
+
+  check_impact(font, revision: 2, sample_count: 200)
+  check(exec.stop(server, :term, 10s) is :exited(0), "the server's exit")
+}
