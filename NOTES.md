@@ -4,11 +4,22 @@
 - **Is a revision that only adds characters layout-safe?** Yes here, since the spec speaks of
   *existing* widths. But text that already used such a character drew it from a fallback font, and
   can move. So the label only speaks for text that the earlier revision covered, and a customer's
-  own comparison never relies on the label.
+  own comparison never relies on the label. Adding a `z` can add a page under a `layout_safe` label.
+  The alternative is `may_move_text` for every new character.
 - **Does "in whole font units" mean that fractions are rounded?** Here they're refused, so that
   rounding can't hide a change.
 - **Which program's line breaks?** The spec names none. README.md describes the plain typesetter
   that's used, and a program that hyphenates or justifies will break lines elsewhere.
+- **May anyone become a customer?** Here they may, and each can store 50 MB. Fifteen accounts fill
+  a server that has 1 GB in seconds. No customer can then save a sample (507), and the foundry can
+  still release but has no route to remove them. The alternatives are to join by invitation, or to
+  let the foundry remove accounts.
+- **May the foundry delete its own account?** Here it may, and then nobody can release until the
+  server is started with a new `FOUNDRY_NAME`. Anyone can take the old name, as a customer. The
+  alternative is to refuse.
+- **Should a verdict say that it's an estimate?** With a missing character, `lines_change` and
+  `page_count_changes` rest on a guessed width. A comparison lists those characters, but an impact
+  list doesn't. The alternative is `uncertain` for every such change.
 
 ## Rules that must always hold
 1. A revision is labeled layout-safe only if existing widths, substitutions and effective pair
@@ -42,6 +53,8 @@
 - Spaces at the end of a line take no room, and those at the start of a paragraph do. A word that's
   too long overflows its line, and a blank paragraph is one line. A line never ends inside a
   ligature, even one that has a hyphen.
+- Only U+0020 is a space, and only `-` is a hyphen. A line may end after a run of hyphens, as in
+  `--verbose`, but not after a single one that starts a word, as in `-5`.
 - Customers take turns at a revision's notes, at a comparison and at an impact list, one of each at
   a time. A request that gets no turn in 40 s fails with 503 `busy`. A release never waits for one.
 - Deleting an account deletes its samples. A designer's drafts stay with the foundry.

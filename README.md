@@ -113,38 +113,42 @@ on that text is `unchanged`.
 
 **Notes.** Proved: the pages of notes on an update are parts of one list, which has every real
 change exactly once, with its true values, and nothing else. So regrouping alone gives none. Each
-page's count, and a stored revision's `note_count`, is the number of real changes. Only tested: that
-the two routes for notes pick the right revisions and page and pass on the answer, and
-`added_glyphs`.
+page's count, and a stored revision's `note_count`, is the number of real changes. A page has the
+label, notes and added glyphs of the draft or revisions that were looked up. Only tested: that each
+of the two routes hands its path and query to that lookup.
 
 **Lines and pages.** Proved:
 - The typesetter's lines hold each character of a paragraph once and in order, end only where a line
   may, and take words until the next wouldn't fit. A line is marked as overflowing exactly when it's
   too wide, and then it's a single word. src/first_fit.stet has the exact rule.
 - Text is measured in its font's own em, and a missing character as half of that.
-- A sample is compared in the revision that it's on and another, and a specimen in a draft and that
-  draft's base.
+- A sample is compared in the revision that it's on and the one that's named, or else the latest. A
+  specimen is compared in a draft and that draft's base.
 - A verdict says that the lines hold exactly when this typesetter breaks every paragraph alike in
   both revisions, and `same_breaks` never rests on a guessed width.
 - The counts of lines and pages are right, and a paragraph is listed exactly when it breaks
-  differently.
+  differently. Its lines are shown as they were set, with nothing left out but spaces at their ends.
+- A character of the text is listed as missing exactly when the font lacks it.
 
-Only tested: that a route picks the sample, draft and other revision that were asked for, the text
-that's shown for each line, and which characters are listed as missing. The typesetter and
+Only tested: that a route hands on the sample, draft and revision that were asked for, and that an
+impact list has each of a customer's samples in the font, with its verdict. The typesetter and
 customers' comparisons are also tested against slow models. Nothing checks that any other program
 breaks lines as this typesetter does.
 
 **Revisions.** Proved for every route: a released revision never changes, each edit of a draft gives
 it a new version, and a new revision has the spacing and summary of just the version of the draft
 that the release named. A sample stays on its font and revision, except when its owner adopts
-another, which moves that sample alone to the revision that they named. Only tested: that a new
-sample starts on the revision that was named.
+another, which moves that sample alone to the revision that they named. The route that saves a
+new sample starts it on the revision that was named. Only tested: that a draft or a sample holds
+what was sent, and that the spacing that a customer downloads is the one that's stored.
 
 **Privacy.** Proved: a stored sample can be read only for the customer who saved it, and changed
 only by them. Looking a sample up by its id gives the same answer or refusal whatever other
-customers have stored. Only tested: that no whole reply, such as a list, gives away that another
-customer has saved, edited, compared, adopted or deleted a sample, and that none shows a customer a
-draft. How long a reply takes isn't checked.
+customers have stored. That doesn't stop code from counting samples, or from testing an exact guess
+at one. Only tested: that no whole reply, such as a list, gives away that another customer has
+saved, edited, compared, adopted or deleted a sample, that none shows a customer a draft, and that
+deleting an account deletes its samples. How long a reply takes isn't checked, and a wait shows that
+someone else is busy. The data folder isn't encrypted, so whoever runs the server can read it.
 
 **Load.** Proved: apart from three routes for staff, notes and comparisons are worked out only while
 they hold a slot. Only tested: that there are few enough slots for a release to get through a crowd

@@ -1,5 +1,5 @@
 // Proves that asking for a sample by its id gives away nothing about anyone else's. Nothing calls
-// this code. Every route that names a sample finds it by `access.sample`.
+// this code. It covers the routes that find a sample by `access.sample`, and no claim makes them.
 import error
 import server/private_rows { Private }
 import ./access { Viewer }
