@@ -1,5 +1,5 @@
 // Proves that asking for a sample by its id gives away nothing about anyone else's. Nothing calls
-// this code. It covers the routes that find a sample by `access.sample`, and no claim makes them.
+// this code. It's about `access.sample`, so find a sample that way in every route that names one.
 import error
 import server/private_rows { Private }
 import ./access { Viewer }
