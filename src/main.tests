@@ -415,11 +415,12 @@ test "an edit and an adoption at the same time are both kept" with scenarios {
 }
 
 test "customers who ask for many comparisons at once each get their own" with scenarios {
+  call_count = each(3, 16)  // With fewer calls, more of their orders are tried.
   with_server(() => {
     (font, owners) = (released_font(), [sign_up("ann"), sign_up("bo")])
     samples = [add_sample(owners[0], font, "oo oo"), add_sample(owners[1], font, "AV")]
     _ = release(log_in("foundry"), font, wider_o(), base: 1)
-    verdicts = simulate(only: [], () => tasks.map_index(16, i => {
+    verdicts = simulate(only: [], () => tasks.map_index(call_count, i => {
       owners[i % 2].get("{samples[i % 2]}/comparison").text_at("verdict")
     }))
 
