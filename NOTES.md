@@ -1,15 +1,6 @@
 # Notes
 
 ## Open questions about the spec
-- **Is a revision that only adds characters layout-safe?** Yes here, since the spec speaks of
-  *existing* widths. But text that already used such a character drew it from a fallback font, and
-  can move. So the label only speaks for text that the earlier revision covered, and a customer's
-  own comparison never relies on the label. Adding a `z` can add a page under a `layout_safe` label.
-  The alternative is `may_move_text` for every new character.
-- **Does "in whole font units" mean that fractions are rounded?** Here they're refused, so that
-  rounding can't hide a change.
-- **Which program's line breaks?** The spec names none. README.md describes the plain typesetter
-  that's used, and a program that hyphenates or justifies will break lines elsewhere.
 - **May anyone become a customer?** Here they may, and each can store 50 MB. Fifteen accounts fill
   a server that has 1 GB in seconds. No customer can then save a sample (507), and the foundry can
   still release but has no route to remove them. The alternatives are to join by invitation, or to
@@ -37,6 +28,10 @@
   customers' samples either.
 - A font's name is public as soon as it's created. Neither the font nor its em can change, and a
   revision can't be withdrawn. To undo one, release the earlier spacing again.
+- A revision that only adds characters is layout-safe. The label speaks only for text that the
+  revision before it covered, so a customer's own comparison never relies on it.
+- A fraction of a font unit is refused, and never rounded.
+- Lines break as the plain typesetter in README.md breaks them. It neither hyphenates nor justifies.
 - A new ligature of existing letters is a spacing change, and so is renaming a ligature's glyph or
   changing a glyph that nothing uses. A new glyph, its kerning, and a ligature with a new letter in
   it aren't. The pairs of a removed glyph get no notes of their own.

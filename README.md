@@ -80,7 +80,8 @@ group and glyph, group and group.
 
 **Notes** are of three kinds: `glyph` (a width changed, or the glyph was removed), `substitution`
 and `pair`. A revision with none is `layout_safe`, and one with any is `may_move_text`. A font's
-first is labeled `first`.
+first is labeled `first`. **A `layout_safe` revision may add characters, and text that already used
+those characters can move,** even onto another page. A sample's comparison shows whether it does.
 
 **A layout's** `size` and `line_width` are in points, and each line of its `text` is a paragraph.
 Text is set from left to right, with the longest substitution at each point. Each line takes as
