@@ -3,7 +3,7 @@ import json
 import tasks
 import server/access_test { Customer }
 import server/request_search
-import server/scenarios { TestClient, anonymous, day, power_loss, start, stored_rows, wait }
+import server/scenarios { Reply, TestClient, anonymous, day, power_loss, start, stored_rows, wait }
 import server/two_worlds
 import ./examples { ledger_json }
 import ./notes { Note }
@@ -32,6 +32,59 @@ test "an old session needs the password to delete the account" with scenarios {
     wait(day)
     expect ann.delete("/me").status() == 403
     expect ann.call("DELETE", "/me", `{"password":"ann password"}`).status() == 204
+  })
+}
+
+const right_code = "sixteen-letters!"
+
+// `code` is JSON.
+fn join_with(name: Str, code: Str?) -> Reply {
+  field = if code is some(sent) { ",\"code\":{sent}" } else { "" }
+  anonymous().post("/join", "\{\"name\":\"{name}\",\"password\":\"{name} password\"{field}}")
+}
+
+fn is_refusal(reply: Reply, status: Int, code: Str) -> Bool {
+  reply.status() == status and reply.text_at("error") == code
+}
+
+fn can_log_in(name: Str) -> Bool {
+  anonymous().post("/login", "name={name}&password={name}+password", :form).status() == 200
+}
+
+test "with a join code set, nobody joins without exactly that code" with scenarios {
+  with_server(() => {
+    start(["JOIN_CODE={right_code}"])
+    expect join_with("ann", json.quote(right_code)).status() == 200
+
+    near_misses = ["", "Sixteen-letters!", "sixteen-letters", "{right_code} ", "{right_code}\u{0}"]
+    wrong_codes = near_misses.map(code => json.quote(code)) + ["null", "16", "true", "[]"]
+    rows = stored_rows()
+    for name in ["bo", "ann"] {
+      expect is_refusal(join_with(name, none), 403, "bad_join_code")
+      for code in wrong_codes {
+        expect is_refusal(join_with(name, code), 403, "bad_join_code")
+      }
+    }
+
+    expect stored_rows() == rows and not can_log_in("bo")
+    expect join_with("ann", json.quote(right_code)).status() == 409
+    form = "name=bo&password=bo+password&code={right_code.percent_encode()}"
+    expect anonymous().post("/join", form, :form).status() == 200
+  })
+}
+
+test "a new join code keeps the accounts, and without one anyone joins" with scenarios {
+  with_server(() => {
+    start(["JOIN_CODE={right_code}"])
+    expect join_with("ann", json.quote(right_code)).status() == 200
+
+    start(["JOIN_CODE=different-code16"])
+    expect can_log_in("ann")
+    expect is_refusal(join_with("bo", json.quote(right_code)), 403, "bad_join_code")
+
+    start(["JOIN_CODE="])  // A scene takes this to unset it.
+    expect join_with("bo", none).status() == 200
+    expect join_with("cy", `"wrong"`).status() == 200 and join_with("di", "16").status() == 200
   })
 }
 
