@@ -14,6 +14,7 @@ import ./access
 import ./accounts
 import ./drafts
 import ./fonts
+import ./join_code
 import ./layouts
 import ./notes
 import ./privacy
@@ -71,6 +72,17 @@ claim before notes.between(_, _, _) inside slots.run_when_free,
 claim before layouts.compare(_, _, _, _) inside slots.run_when_free, specimens.reset_in_draft {
   true
 }
+
+// Nobody joins unless the join code has let them in, and there's no other way to get an account.
+claim before members.sign_up_by_name(_, _) inside http.run_route {
+  join_code.JoinCode.admits returned true
+}
+
+claim never uses members.sign_up
+claim never uses members.sign_up_and_log_in except [members.sign_up_by_name]
+claim never uses members.sign_up_as_guest
+claim never uses members.sign_up_with_identity
+claim never uses members.add_account except [members.add_admin_from_env]
 
 fn add_routes(edit router: http.Router<Text>) {
   accounts.add_routes(edit router)
