@@ -22,10 +22,13 @@
 5. A released revision and its label never change, and my sample stays on its revision until I
    adopt another.
 6. Only the foundry releases, and what it releases is the version of the draft that it reviewed.
+7. With a join code set, nobody joins without it. The code is never logged or shown.
 
 ## Other rules that a user would notice
 - One server is one foundry. Its staff share all fonts, drafts and specimens, and can't see
   customers' samples either.
+- A join code's length is counted in characters, and nothing is trimmed from it. A `code` that isn't
+  text counts as missing. The code is checked before the name and the password.
 - A font's name is public as soon as it's created. Neither the font nor its em can change, and a
   revision can't be withdrawn. To undo one, release the earlier spacing again.
 - A revision that only adds characters is layout-safe. The label speaks only for text that the

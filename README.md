@@ -11,8 +11,12 @@ their private samples before they adopt it.
     FOUNDRY_NAME=foundry FOUNDRY_PASSWORD='a long password' tmp/main
 
 It listens on `HOST` (127.0.0.1) and `PORT` (8080), and keeps its data in the folder `DATA` (data).
-The two `FOUNDRY_` settings create the foundry's account. Anyone else can join as a customer, and
-the foundry makes some of them designers.
+The two `FOUNDRY_` settings create the foundry's account. Others join as customers, and the foundry
+makes some of them designers.
+
+Anyone can join, unless you set `JOIN_CODE`. Joining then takes exactly that `code`, or gets 403
+`bad_join_code`, and existing accounts log in without it. The server won't start with a code of
+under 16 characters, even an empty one. Choose a random one, since wrong guesses aren't limited.
 
 In this example, an `o` that's one unit wider adds a page to Ann's report:
 
@@ -48,7 +52,8 @@ as $ann /samples/$sample/revision -X PUT --json '{"revision":2}'
 
 | Who | Route | Body or query |
 |-|-|-|
-| Anyone | `POST /join`, `POST /login` | `name`, `password` |
+| Anyone | `POST /join` | `name`, `password`, and `code` if there's a join code |
+| | `POST /login` | `name`, `password` |
 | | `GET /fonts`, `/fonts/:font`, `/fonts/:font/revisions`, `/healthz` | |
 | Signed in | `GET /fonts/:font/revisions/:number`, with its spacing | |
 | | `GET /fonts/:font/revisions/:number/notes` | `?since=` a revision (the one before), `offset`, `limit` |

@@ -1,9 +1,11 @@
 // Signing up, logging in and leaving, and who is a designer.
 import error
+import settings
 import server/account
 import server/http { Anyone, NoLimit, Request, Response, SignedIn, Staff }
 import server/members
 import server/verbs { Verbs }
+import ./join_code { JoinCode }
 import ./roles
 import ./state { database, State }
 
@@ -22,8 +24,15 @@ pub fn add_routes(edit router: http.Router<Text>) {
   members.on_removed(edit router, database, State.remove_member)
 }
 
-// server/members limits the rate of these two itself.
+// server/members limits the rate of sign-ups and logins itself.
 fn join(_: Anyone<NoLimit>, request: Request) -> Response {
+  // The code comes first, so that a stranger can't learn which names are taken. One that isn't text
+  // counts as missing.
+  sent = account.text_if_sent(request, "code") catch error.Error { status: 400, .. } { none }
+  if not settings.Given<JoinCode>.get().admits(sent) {
+    fail error.forbidden("Joining takes the foundry's join code.", code: "bad_join_code")
+  }
+
   members.sign_up_by_name(request, database)
 }
 

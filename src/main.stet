@@ -14,7 +14,7 @@ import ./access
 import ./accounts
 import ./drafts
 import ./fonts
-import ./join_code
+import ./join_code { JoinCode }
 import ./layouts
 import ./notes
 import ./privacy
@@ -74,9 +74,7 @@ claim before layouts.compare(_, _, _, _) inside slots.run_when_free, specimens.r
 }
 
 // Nobody joins unless the join code has let them in, and there's no other way to get an account.
-claim before members.sign_up_by_name(_, _) inside http.run_route {
-  join_code.JoinCode.admits returned true
-}
+claim before members.sign_up_by_name(_, _) inside http.run_route { JoinCode.admits returned true }
 
 claim never uses members.sign_up
 claim never uses members.sign_up_and_log_in except [members.sign_up_by_name]
@@ -113,7 +111,10 @@ fn main() {
 
   // Check the settings first, since opening the data may upgrade it, and that can't be undone.
   http_config.validate(host)
-  with saved_state.Store = database.open(), slots.Slots = slots.SlotTable.new() {
+  code = JoinCode.from_env()
+  with settings.Given = settings.give(code),
+      saved_state.Store = database.open(),
+      slots.Slots = slots.SlotTable.new() {
     members.add_admin_from_env("FOUNDRY_NAME", "FOUNDRY_PASSWORD", database, role: roles.foundry)
     cores.each(config.core_count(port), _ => {
       http.serve(

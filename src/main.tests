@@ -3,7 +3,10 @@ import json
 import tasks
 import server/access_test { Customer }
 import server/request_search
-import server/scenarios { Reply, TestClient, anonymous, day, power_loss, start, stored_rows, wait }
+import server/scenarios {
+  Reply, TestClient, anonymous, checkpoint, count_writes_containing, day, power_loss, start,
+  stored_rows, wait,
+}
 import server/two_worlds
 import ./examples { ledger_json }
 import ./notes { Note }
@@ -85,6 +88,22 @@ test "a new join code keeps the accounts, and without one anyone joins" with sce
     start(["JOIN_CODE="])  // A scene takes this to unset it.
     expect join_with("bo", none).status() == 200
     expect join_with("cy", `"wrong"`).status() == 200 and join_with("di", "16").status() == 200
+  })
+}
+
+test "the join code is never logged, stored or shown" with scenarios {
+  with_server(() => {
+    since = checkpoint()
+    start(["JOIN_CODE={right_code}"])
+    for code in [right_code, right_code, "wrong", "{right_code}?"] {
+      body =
+        json.object().put("name", "ann").put("password", "ann password").put("code", code).finish()
+      joiner = anonymous().with_header("idempotency-key", "join-{code.size}")
+      expect not joiner.post("/join", body).contains(right_code)
+    }
+
+    wait(1m)
+    expect since.places_reached(right_code) == [] and count_writes_containing(right_code) == 0
   })
 }
 
