@@ -408,6 +408,115 @@ test "deleting an account deletes its samples from the disk, and nobody else's" 
   })
 }
 
+test "the foundry lists each account once, with nothing but its name and role" with scenarios {
+  with_server(() => {
+    (font, foundry) = (released_font(), log_in("foundry"))
+    (ann, _) = (sign_up("ann"), new_designer("dee"))
+    expected: List<Text> = [
+      `{"name":"foundry","role":"foundry"}`,
+      `{"name":"ann","role":"customer"}`,
+      `{"name":"dee","role":"designer"}`,
+    ]
+
+    for _ in 0..2 {
+      var from = ""
+      for item in expected {
+        page = foundry.get("/accounts?limit=1&from={from}")
+        expect page.json_at("items") == "[{item}]"
+        expect (page.json_at("next") == "null") == (item == expected[2])
+        if item != expected[2] { from = page.text_at("next") }
+      }
+
+      _ = add_sample(ann, font, "oo")
+    }
+
+    expect foundry.get("/accounts?limit=0").status() == 400
+  })
+}
+
+test "removing accounts while reading their list skips no other" with scenarios {
+  with_server(() => {
+    foundry = log_in("foundry")
+    for name in ["ann", "bo", "cy"] { _ = sign_up(name) }
+    next = foundry.get("/accounts?limit=2").text_at("next")
+    for name in ["ann", "bo"] { expect foundry.delete("/accounts/{name}").status() == 204 }
+    expect foundry.get("/accounts?from={next}").json_at("items")
+      == `[{"name":"cy","role":"customer"}]`
+  })
+}
+
+test "only the foundry lists and removes accounts" with scenarios {
+  with_server(() => {
+    callers = [(sign_up("ann"), 403), (new_designer("dee"), 403), (anonymous(), 401)]
+    for (caller, status) in callers {
+      for query in ["", "?limit=0"] { expect caller.get("/accounts{query}").status() == status }
+      for name in ["ann", "dee", "foundry", "nobody"] {
+        expect caller.delete("/accounts/{name}").status() == status
+      }
+    }
+
+    expect can_log_in("ann") and can_log_in("dee")
+  })
+}
+
+test "a removed account loses its sessions, samples and name, but not its drafts" with scenarios {
+  with_server(() => {
+    (font, foundry) = (released_font(), log_in("foundry"))
+    (ann, bo, dee) = (sign_up("ann"), sign_up("bo"), new_designer("dee"))
+    (anns, bos) = (add_sample(ann, font, "oo"), add_sample(bo, font, "oo"))
+    draft = add_draft(dee, font, ledger_json, base: 1)
+    for name in ["ann", "dee"] { expect foundry.delete("/accounts/{name}").status() == 204 }
+
+    next_ann = sign_up("ann")
+    for _ in 0..2 {
+      expect ann.get("/samples").status() == 401 and dee.get(draft).status() == 401
+      expect next_ann.get("/samples").json_at("items") == "[]"
+        and next_ann.get(anns).status() == 404
+      expect bo.get(bos).status() == 200 and foundry.get(draft).status() == 200
+      power_loss()
+      start([])
+    }
+
+    wait(1m)
+    expect stored_rows("samples").size == 1
+    expect foundry.delete("/accounts/dee").status() == 404
+    expect foundry.delete("/accounts/foundry").status() == 403
+  })
+}
+
+test "no choice of name keeps an account from being removed" with scenarios {
+  with_server(() => {
+    foundry = log_in("foundry")
+    for name in ["ann@example.com", "a@b", "a b", "a%2Fb", "É?#", "...", "*"] {
+      expect join_with(name, none).status() == 200
+      expect foundry.delete("/accounts/{name.percent_encode()}").status() == 204
+    }
+
+    expect foundry.get("/accounts").int_at("items.size") == 1
+
+    // A path couldn't name these.
+    for name in ["a/b", "a/b@example.com", ".", ".."] {
+      expect join_with(name, none).status() == 400
+    }
+  })
+}
+
+test "a sample that's saved as its owner is removed doesn't stay behind" with scenarios {
+  with_server(() => {
+    (font, foundry, ann) = (released_font(), log_in("foundry"), sign_up("ann"))
+    replies = simulate(only: [], () => tasks.map_index(2, i => {
+      if i == 0 {
+        foundry.delete("/accounts/ann")
+      } else {
+        ann.post("/samples", sample_json("Late", font, "oo"))
+      }
+    }))
+
+    wait(1m)
+    expect replies[0].status() == 204 and stored_rows("samples").is_empty()
+  })
+}
+
 fn wider_o() -> Text { ledger_json.replace(`"o":500`, `"o":501`) }
 
 test "a customer sees that an update would add a page, and nothing moves until they adopt it"
@@ -749,6 +858,21 @@ test "nobody else can tell that Ann has a sample, not even the foundry" with sce
       outsiders: [bo.people[0], bo.staff[0], anonymous()],
       () => ann.people[0].post("/samples", sample_json("Merger", font, "oo oo")),
     )
+  })
+}
+
+test "removing Ann doesn't tell the foundry whether she had a sample" with scenarios {
+  set_time_limit(5m)
+  two_worlds.run(with_server, worlds => {
+    (font, foundry, ann) = (released_font(), log_in("foundry"), sign_up("ann"))
+    _ = worlds.secretly(
+      owner: ann,
+      outsiders: [foundry],
+      () => ann.post("/samples", sample_json("Merger", font, "oo oo")),
+    )
+    _ = ann.get("/samples")
+    _ = foundry.get("/accounts")
+    expect foundry.delete("/accounts/ann").status() == 204
   })
 }
 
