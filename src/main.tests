@@ -4,8 +4,8 @@ import tasks
 import server/access_test { Customer }
 import server/request_search
 import server/scenarios {
-  Reply, TestClient, anonymous, checkpoint, count_writes_containing, day, power_loss, start,
-  stored_rows, wait,
+  Reply, TestClient, anonymous, as_user, checkpoint, count_writes_containing, day, power_loss,
+  start, stored_rows, wait,
 }
 import server/two_worlds
 import ./examples { ledger_json }
@@ -798,6 +798,71 @@ test "each customer's comparisons agree with a plain model" (actions: Actions) w
       }
 
       for at, owner in owners { expect_as_modeled(owner, samples[at], font, o_widths) }
+    }
+  })
+}
+
+type Person = foundry | second | ann | bo
+type Role = customer | designer | foundry
+type AccountAction = join(Person) | leave(Person) | appoint(Person, Person) | remove(Person, Person)
+type AccountActions = List<AccountAction> where it.size <= 12
+
+// The reply that `caller` should get when they appoint or remove `target`.
+fn status_over(accounts: Map<Person, Role>, caller: Person, target: Person) -> Int {
+  match (accounts.get(caller), accounts.get(target)) {
+    (none, _) => 401
+    (some(:customer | :designer), _) | (_, some(:foundry)) => 403
+    (_, none) => 404
+    else => 204
+  }
+}
+
+test "the accounts agree with a plain model" (actions: AccountActions) with scenarios {
+  set_time_limit(2m)
+  with_server(() => {
+    start(["FOUNDRY_NAME=second", "FOUNDRY_PASSWORD=second password"])
+    var clients = [log_in("foundry"), log_in("second"), sign_up("ann"), new_designer("bo")]
+    var accounts = Map<Person, Role>.of_pairs([
+      (:foundry, :foundry),
+      (:second, :foundry),
+      (:ann, :customer),
+      (:bo, :designer),
+    ])
+    for action in actions {
+      match action {
+        :join(who) => {
+          reply = join_with(who.name, none)
+          expect reply.status() == if accounts.has(who) { 409 } else { 200 }
+          if not accounts.has(who) {
+            clients[Int(who)] = as_user(who.name).with_login(reply)
+            accounts[who] = :customer
+          }
+        }
+        :leave(who) => {
+          if accounts.get(who) == :foundry { continue }
+          expect clients[Int(who)].delete("/me").status()
+            == if accounts.has(who) { 204 } else { 401 }
+          accounts.retain((person, _) => person != who)
+        }
+        :appoint(caller, target) => {
+          status = status_over(accounts, caller, target)
+          expect clients[Int(caller)].put("/designers/{target}", "").status() == status
+          if status == 204 { accounts[target] = :designer }
+        }
+        :remove(caller, target) => {
+          status = status_over(accounts, caller, target)
+          expect clients[Int(caller)].delete("/accounts/{target}").status() == status
+          if status == 204 { accounts.retain((person, _) => person != target) }
+        }
+      }
+
+      for who in Person.all {
+        expect clients[Int(who)].get("/samples").status()
+          == if accounts.has(who) { 200 } else { 401 }
+        if accounts.get(who) != :foundry { continue }
+        expect listed(clients[Int(who)], "/accounts", "name") == accounts.keys().map(it => "{it}")
+        expect listed(clients[Int(who)], "/accounts", "role") == accounts.values().map(it => "{it}")
+      }
     }
   })
 }
