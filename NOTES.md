@@ -1,10 +1,6 @@
 # Notes
 
 ## Open questions about the spec
-- **May anyone become a customer?** Here they may, and each can store 50 MB. Fifteen accounts fill
-  a server that has 1 GB in seconds. No customer can then save a sample (507), and the foundry can
-  still release but has no route to remove them. The alternatives are to join by invitation, or to
-  let the foundry remove accounts.
 - **May the foundry delete its own account?** Here it may, and then nobody can release until the
   server is started with a new `FOUNDRY_NAME`. Anyone can take the old name, as a customer. The
   alternative is to refuse.
@@ -17,12 +13,14 @@
    adjustments are unchanged, so adopting it never moves text that the revision before it covered.
 2. The notes list every real spacing change and nothing else. Regrouping letters without changing
    their spacing produces no note.
-3. My samples are never shown to anyone else, or changed by them.
+3. My samples are never shown to anyone else, or changed by them, except that they go if the foundry
+   removes my whole account. Even then, it doesn't learn whether I had any.
 4. I'm never told that my layout stays as it is when an update would move its lines.
 5. A released revision and its label never change, and my sample stays on its revision until I
    adopt another.
 6. Only the foundry releases, and what it releases is the version of the draft that it reviewed.
 7. With a join code set, nobody joins without it. The code is never logged or shown.
+8. Only the foundry removes someone else's account.
 
 ## Other rules that a user would notice
 - One server is one foundry. Its staff share all fonts, drafts and specimens, and can't see
@@ -55,4 +53,5 @@
   `--verbose`, but not after a single one that starts a word, as in `-5`.
 - Customers take turns at a revision's notes, at a comparison and at an impact list, one of each at
   a time. A request that gets no turn in 40 s fails with 503 `busy`. A release never waits for one.
-- Deleting an account deletes its samples. A designer's drafts stay with the foundry.
+- Accounts are listed in the order that they joined. A name in a path matches in any case.
+- Removing an account doesn't ban anyone. Whoever has the join code can join again.

@@ -74,9 +74,15 @@ as $ann /samples/$sample/revision -X PUT --json '{"revision":2}'
 | | `GET /fonts/:font/drafts/:id/specimens`, each compared in the draft | |
 | The foundry | `POST /fonts/:font/drafts/:id/release` | the `version` that was reviewed |
 | | `PUT` or `DELETE /designers/:name` | |
+| | `GET /accounts`, with each one's `name` and `role` | |
+| | `DELETE /accounts/:name`, of a customer or a designer | |
 
 A list has `items` and `next`, and takes `?limit=` and `?from=` (the last page's `next`). An error
 has `error` and `message`. A write that repeats an `Idempotency-Key` header is done once.
+
+**An account's** `role` is `customer`, `designer` or `foundry`. Whether its owner deletes it or the
+foundry does, its sessions end, its samples are deleted and its name is free. A designer's drafts
+stay.
 
 **Spacing** is in whole font units. A glyph is one character, or a longer name for one that a
 substitution puts in. A group's name starts with `@`. `kerning` goes by left side and then right,

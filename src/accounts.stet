@@ -1,16 +1,21 @@
-// Signing up, logging in and leaving, and who is a designer.
+// Signing up, logging in and leaving, and the foundry's say over who has an account and what role.
 import error
+import json { Json }
 import settings
 import server/account
 import server/http { Anyone, NoLimit, Request, Response, SignedIn, Staff }
 import server/members
-import server/verbs { Verbs }
+import server/saved_state { Tx }
+import server/verbs { HasRole, Verbs }
 import ./join_code { JoinCode }
+import ./paging { Page, Wanted }
 import ./roles
 import ./state { database, State }
 
 pub fn add_routes(edit router: http.Router<Text>) {
   router.write("POST /logout", log_out)
+  router.read("GET /accounts", list)
+  router.write("DELETE /accounts/:name", remove)
   router.write("PUT /designers/:name", appoint_designer)
   router.write("DELETE /designers/:name", dismiss_designer)
 
@@ -48,6 +53,35 @@ fn log_out(caller: SignedIn<Text>, request: Request) -> Response {
 fn leave(caller: SignedIn<Text>, request: Request) -> Response {
   password = account.password_if_sent(request)
   members.delete_account(request, caller, password, database, password_grace: 600s)
+}
+
+data AccountView is Json { name: Text, role: Text }
+
+fn list(_: HasRole<Text, roles.foundry>, wanted: Wanted) -> Page<AccountView> {
+  page = database.members().list(wanted.from, wanted.limit)
+  items = page.items.map(it => AccountView { name: it.name, role: roles.name_of(it.role) })
+  Page { items, next: page.next }
+}
+
+fn remove(caller: Staff<Text>, request: Request, name: Str) -> Response {
+  database.write(request, caller, (_, tx) => {
+    if tx.role < roles.foundry { fail error.forbidden() }
+
+    // `by_name` doesn't find a name that looks like an email address, which anyone can choose.
+    member = error.found(tx.members.any_by_name(name))
+    if member.role >= roles.foundry { fail error.forbidden() }
+    close_account(edit tx, member.id, members.as_staff(caller))
+    http.empty(204)
+  })
+}
+
+// `State.remove_member` deletes their samples afterward, so the reply can't depend on those.
+fn close_account(edit tx: Tx, id: Str, permission: members.Permission) {
+  // Only the foundry removes someone else's account.
+  proved require id == tx.user_id or tx.role >= roles.foundry
+
+  tx.allow_when_full()
+  members.remove_account(edit tx, id, permission, database)
 }
 
 fn appoint_designer(caller: Staff<Text>, request: Request, name: Str) -> Response {

@@ -82,6 +82,9 @@ claim never uses members.sign_up_as_guest
 claim never uses members.sign_up_with_identity
 claim never uses members.add_account except [members.add_admin_from_env]
 
+// `close_account` says who may remove an account.
+claim never uses members.remove_account except [accounts.close_account, accounts.leave]
+
 fn add_routes(edit router: http.Router<Text>) {
   accounts.add_routes(edit router)
   fonts.add_routes(edit router)

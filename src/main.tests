@@ -488,7 +488,8 @@ test "no choice of name keeps an account from being removed" with scenarios {
   with_server(() => {
     foundry = log_in("foundry")
     for name in ["ann@example.com", "a@b", "a b", "a%2Fb", "É?#", "...", "*"] {
-      expect join_with(name, none).status() == 200
+      login = json.object().put("name", name).put("password", "a long password").finish()
+      expect anonymous().post("/join", login).status() == 200
       expect foundry.delete("/accounts/{name.percent_encode()}").status() == 204
     }
 
@@ -496,7 +497,7 @@ test "no choice of name keeps an account from being removed" with scenarios {
 
     // A path couldn't name these.
     for name in ["a/b", "a/b@example.com", ".", ".."] {
-      expect join_with(name, none).status() == 400
+      expect is_refusal(join_with(name, none), 400, "bad_name")
     }
   })
 }
@@ -882,12 +883,17 @@ fn set_up_customer(name: Str) -> Customer {
   _ = owner.put(sample, named_layout_json("{name} final", "oo oo {name}"))
   _ = owner.put("{sample}/revision", `{"revision":1}`)
   _ = owner.get("/fonts/{font}/revisions/2/impact")
+
+  _ = new_designer("{name}s_guest")
+  _ = foundry.delete("/designers/{name}s_guest")
+  _ = foundry.delete("/accounts/{name}s_guest")
   Customer {
     people: [owner],
     leavers: [(spare, spare.new_request("POST", "/logout", ""))],
     staff: [foundry],
     staff_only: [
       "POST /fonts", "/fonts/:font/drafts/*", "/fonts/:font/specimens/*", "/designers/*",
+      "/accounts/*",
     ],
   }
 }
@@ -936,6 +942,10 @@ test "removing Ann doesn't tell the foundry whether she had a sample" with scena
       () => ann.post("/samples", sample_json("Merger", font, "oo oo")),
     )
     _ = ann.get("/samples")
+    _ = foundry.put(
+      add_draft(foundry, font, ledger_json, base: 1),
+      draft_json(wider_o(), 1, version: 1),
+    )
     _ = foundry.get("/accounts")
     expect foundry.delete("/accounts/ann").status() == 204
   })
