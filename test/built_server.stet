@@ -53,9 +53,9 @@ pub fn kerned_font(glyph_count: Int, group_prefix: Str, amount: Int) -> Design {
   design
 }
 
-pub fn start(core_count: Setting = "4") -> exec.Child {
+pub fn start(core_count: Setting = "4", memory: Setting? = none) -> exec.Child {
   program = settings.program("PROGRAM") else panic("PROGRAM isn't set")
-  options = exec.Start {
+  var options = exec.Start {
     output: :pipe,
     error: :inherit,
     settings: [
@@ -64,6 +64,10 @@ pub fn start(core_count: Setting = "4") -> exec.Child {
       exec.EnvVar { name: "STET_CORES", value: core_count },
     ],
     overrides: exec.any_environment(),
+  }
+
+  if memory is some(value) {
+    options.settings.push(exec.EnvVar { name: "STET_MEMORY", value })
   }
 
   :started(server) = exec.start(program, options) else panic("the server didn't start")
