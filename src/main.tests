@@ -107,6 +107,42 @@ test "the join code is never logged, stored or shown" with scenarios {
   })
 }
 
+test "the only foundry account can't delete itself, and stays signed in" with scenarios {
+  with_server(() => {
+    (foundry, _) = (log_in("foundry"), new_designer("dee"))
+    expect is_refusal(foundry.delete("/me"), 409, "last_foundry")
+
+    wait(day)
+    for body in ["", `{"password":"foundry password"}`] {
+      expect is_refusal(foundry.call("DELETE", "/me", body), 409, "last_foundry")
+    }
+
+    expect release(foundry, add_font(foundry), ledger_json) == "first"
+  })
+}
+
+const second_foundry: List<Text> = ["FOUNDRY_NAME=second", "FOUNDRY_PASSWORD=second password"]
+
+test "of two foundry accounts that delete themselves at once, one stays" with scenarios {
+  with_server(() => {
+    start(second_foundry)
+    foundries = [log_in("foundry"), log_in("second")]
+    replies = simulate(only: [], () => tasks.map_index(2, i => foundries[i].delete("/me")))
+    last = if replies[0].status() == 204 { 1 } else { 0 }
+    expect replies[1 - last].status() == 204 and is_refusal(replies[last], 409, "last_foundry")
+    expect release(foundries[last], add_font(foundries[last]), ledger_json) == "first"
+  })
+}
+
+test "whatever fails while two foundry accounts leave, one is left" with scenarios {
+  with_server(() => {
+    start(second_foundry)
+    foundries = [log_in("foundry"), log_in("second")]
+    _ = simulate(() => tasks.map_index(2, i => foundries[i].delete("/me")))
+    expect can_log_in("foundry") or can_log_in("second")
+  })
+}
+
 test "only the foundry appoints and dismisses designers" with scenarios {
   with_server(() => {
     (foundry, dee, ann) = (log_in("foundry"), new_designer("dee"), sign_up("ann"))
@@ -821,7 +857,7 @@ fn status_over(accounts: Map<Person, Role>, caller: Person, target: Person) -> I
 test "the accounts agree with a plain model" (actions: AccountActions) with scenarios {
   set_time_limit(2m)
   with_server(() => {
-    start(["FOUNDRY_NAME=second", "FOUNDRY_PASSWORD=second password"])
+    start(second_foundry)
     var clients = [log_in("foundry"), log_in("second"), sign_up("ann"), new_designer("bo")]
     var accounts = Map<Person, Role>.of_pairs([
       (:foundry, :foundry),
