@@ -4,7 +4,7 @@ import json { Json }
 import settings
 import server/account
 import server/http { Anyone, NoLimit, Request, Response, SignedIn, Staff }
-import server/members
+import server/members { Members }
 import server/saved_state { Tx }
 import server/verbs { HasRole, Verbs }
 import ./join_code { JoinCode }
@@ -80,8 +80,19 @@ fn close_account(edit tx: Tx, id: Str, permission: members.Permission) {
   // Only the foundry removes someone else's account.
   proved require id == tx.user_id or tx.role >= roles.foundry
 
+  proved require leaves_a_foundry(tx.members, id)
+
   tx.allow_when_full()
   members.remove_account(edit tx, id, permission, database)
+}
+
+// Whether there's another foundry account, if this is one.
+spec fn leaves_a_foundry(accounts: Members, id: Str) -> Bool {
+  if accounts.get(id) is some(leaver) and leaver.role >= roles.foundry {
+    any other in accounts.list().items { other.id != id and other.role >= roles.foundry }
+  } else {
+    true
+  }
 }
 
 fn appoint_designer(caller: Staff<Text>, request: Request, name: Str) -> Response {

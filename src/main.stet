@@ -82,8 +82,12 @@ claim never uses members.sign_up_as_guest
 claim never uses members.sign_up_with_identity
 claim never uses members.add_account except [members.add_admin_from_env]
 
-// `close_account` says who may remove an account.
-claim never uses members.remove_account except [accounts.close_account, accounts.leave]
+// `close_account` says who may remove an account, and that a foundry account is always left.
+claim never uses members.remove_account except [accounts.close_account]
+
+// Nor can one be shut out, or lose its role, which `as_staff` allows only for a lower one.
+claim never uses members.disable
+claim never uses members.allowed_by_app except [members.add_admin_from_env]
 
 fn add_routes(edit router: http.Router<Text>) {
   accounts.add_routes(edit router)

@@ -876,10 +876,15 @@ test "the accounts agree with a plain model" (actions: AccountActions) with scen
           }
         }
         :leave(who) => {
-          if accounts.get(who) == :foundry { continue }
-          expect clients[Int(who)].delete("/me").status()
-            == if accounts.has(who) { 204 } else { 401 }
-          accounts.retain((person, _) => person != who)
+          foundry_count = accounts.values().count(role => role == :foundry)
+          status = match accounts.get(who) {
+            none => 401
+            some(:foundry) if foundry_count == 1 => 409
+            else => 204
+          }
+
+          expect clients[Int(who)].delete("/me").status() == status
+          if status == 204 { accounts.retain((person, _) => person != who) }
         }
         :appoint(caller, target) => {
           status = status_over(accounts, caller, target)
