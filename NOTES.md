@@ -1,9 +1,6 @@
 # Notes
 
 ## Open questions about the spec
-- **May the foundry delete its own account?** Here it may, and then nobody can release until the
-  server is started with a new `FOUNDRY_NAME`. Anyone can take the old name, as a customer. The
-  alternative is to refuse.
 - **Should a verdict say that it's an estimate?** With a missing character, `lines_change` and
   `page_count_changes` rest on a guessed width. A comparison lists those characters, but an impact
   list doesn't. The alternative is `uncertain` for every such change.
@@ -21,6 +18,7 @@
 6. Only the foundry releases, and what it releases is the version of the draft that it reviewed.
 7. With a join code set, nobody joins without it. The code is never logged or shown.
 8. Only the foundry removes someone else's account.
+9. No request, or race of requests, leaves a server that had a foundry account without one.
 
 ## Other rules that a user would notice
 - One server is one foundry. Its staff share all fonts, drafts and specimens, and can't see
@@ -54,4 +52,5 @@
 - Customers take turns at a revision's notes, at a comparison and at an impact list, one of each at
   a time. A request that gets no turn in 40 s fails with 503 `busy`. A release never waits for one.
 - Accounts are listed in the order that they joined. A name in a path matches in any case.
+- The last foundry account gets its 409 before it's asked for a password.
 - Removing an account doesn't ban anyone. Whoever has the join code can join again.

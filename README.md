@@ -82,7 +82,8 @@ has `error` and `message`. A write that repeats an `Idempotency-Key` header is d
 
 **An account's** `role` is `customer`, `designer` or `foundry`. Whether its owner deletes it or the
 foundry does, its sessions end, its samples are deleted and its name is free. A designer's drafts
-stay.
+stay. A foundry account can be deleted only by itself, and the last one gets 409 `last_foundry`. To
+add another, restart with a new `FOUNDRY_NAME`.
 
 **Spacing** is in whole font units. A glyph is one character, or a longer name for one that a
 substitution puts in. A group's name starts with `@`. `kerning` goes by left side and then right,

@@ -51,8 +51,22 @@ fn log_out(caller: SignedIn<Text>, request: Request) -> Response {
 
 // Ten minutes after logging in, a member has to send their password to do this.
 fn leave(caller: SignedIn<Text>, request: Request) -> Response {
+  // No password would help, so don't ask for one.
+  check_may_leave(database.members(), caller.id)
   password = account.password_if_sent(request)
-  members.delete_account(request, caller, password, database, password_grace: 600s)
+  members.confirm_caller(request, caller, password, database, grace: 600s)
+  database.write(request, caller, (_, tx) => {
+    check_may_leave(tx.members, tx.user_id)  // The other foundry account may have left since.
+    close_account(edit tx, tx.user_id, members.as_self())
+    http.empty(204)
+  })
+}
+
+fn check_may_leave(accounts: Members, id: Str) {
+  is_foundry = accounts.get(id) is some(leaver) and leaver.role >= roles.foundry
+  if is_foundry and not accounts.list().items.any(it => it.id != id and it.role >= roles.foundry) {
+    fail error.conflict("The foundry's last account can't be deleted.", code: "last_foundry")
+  }
 }
 
 data AccountView is Json { name: Text, role: Text }
