@@ -607,6 +607,40 @@ test "a layout-safe revision doesn't hide a change that the customer skipped" wi
   })
 }
 
+// An item of an impact list, as its verdict, its pages before and after, and `estimated`.
+fn impact_on(owner: TestClient, font: Str, number: Int, at: Int) -> (Text, Int, Int, Bool) {
+  list = json.parse(owner.get("/fonts/{font}/revisions/{number}/impact").body)
+  item = list.at("items").item(at)
+  (
+    item.at("verdict").text(),
+    item.at("pages").at("before").int(),
+    item.at("pages").at("after").int(),
+    item.at("estimated").bool(),
+  )
+}
+
+test "an impact list says which verdicts rest on a guessed width" with scenarios {
+  with_server(() => {
+    (foundry, ann) = (log_in("foundry"), sign_up("ann"))
+    font = add_font(foundry)
+    _ = release(foundry, font, `{"widths":{" ":250,"o":500}}`)
+    _ = release(foundry, font, `{"widths":{" ":250,"o":501,"z":500}}`, base: 1)
+    ids = ["oo oo", "oq oq", "qq qq", "oz oz"].map(text => {
+      body = sample_json("Report", font, text).replace(`page":2`, `page":1`)
+      ann.post("/samples", body).text_at("id")
+    })
+
+    expect impact_on(ann, font, 2, at: 0) == ("page_count_changes", 1, 2, false)
+    expect impact_on(ann, font, 2, at: 1) == ("page_count_changes", 1, 2, true)
+    expect impact_on(ann, font, 2, at: 2) == ("unchanged", 1, 1, true)
+    expect impact_on(ann, font, 2, at: 3) == ("page_count_changes", 1, 2, true)
+
+    expect ann.put("/samples/{ids[3]}/revision", `{"revision":2}`).status() == 204
+    expect impact_on(ann, font, 2, at: 3) == ("unchanged", 2, 2, false)
+    expect impact_on(ann, font, 1, at: 3) == ("page_count_changes", 2, 1, true)
+  })
+}
+
 test "a sample is compared with the latest revision, however far behind it is" with scenarios {
   with_server(() => {
     (font, foundry, ann) = (released_font(), log_in("foundry"), sign_up("ann"))
