@@ -75,6 +75,10 @@ spec fn covers_all(spacing: Spacing, paragraphs: [Str]) -> Bool {
   every paragraph in paragraphs { spacing.covers(paragraph.char_list()) }
 }
 
+pub spec fn Layout.is_covered_by(self, spacing: Spacing) -> Bool {
+  covers_all(spacing, @paragraphs())
+}
+
 // Whether the lines fit on these pages, and wouldn't on fewer.
 spec fn Layout.fills(self, line_count: Int, page_count: Int) -> Bool {
   (page_count - 1) * @lines_per_page < line_count <= page_count * @lines_per_page
@@ -142,6 +146,8 @@ pub fn compare(
 
   claim lists_missing(result.missing_characters.before, before, layout.paragraphs())
   claim lists_missing(result.missing_characters.after, after, layout.paragraphs())
+  claim result.missing_characters.before.is_empty() == layout.is_covered_by(before)
+  claim result.missing_characters.after.is_empty() == layout.is_covered_by(after)
 
   measure = layout.measure(units_per_em)
   var line_counts = Both { before: 0, after: 0 }, reflows = List<Reflow>(), is_unchanged = true

@@ -67,7 +67,35 @@ fn compare_with(state: State, sample: Sample, target: Target) -> ComparisonView 
   }
 }
 
-data Impact is Json { id: Text, name: Text, revision: Int, verdict: Verdict, pages: Both<Int> }
+data Impact is Json {
+  id: Text,
+  name: Text,
+  revision: Int,
+  verdict: Verdict,
+  pages: Both<Int>,
+  estimated: Bool,
+}
+
+fn impact_on(state: State, id: Str, sample: Sample, number: Int) -> Impact {
+  claim if succeeds {
+    comparison = compare(state, sample, number)
+    missing = comparison.missing_characters
+    result.verdict == comparison.verdict
+      and result.pages == comparison.pages
+      and result.estimated == (missing.before.size + missing.after.size > 0)
+  }
+
+  // Unless the customer is told otherwise, both revisions had a width for all of their text.
+  claim if succeeds and not result.estimated {
+    state.revisions.row((sample.font, sample.revision)) is some(adopted)
+      and state.revisions.row((sample.font, number)) is some(offered)
+      and sample.layout.is_covered_by(adopted.spacing)
+      and sample.layout.is_covered_by(offered.spacing)
+  }
+
+  Comparison { verdict, pages, .. } = compare(state, sample, number)
+  Impact { id, name: sample.name, revision: sample.revision, verdict, pages, estimated: false }
+}
 
 // What a revision would do to each of the caller's samples in that font.
 fn compare_all(
@@ -84,8 +112,7 @@ fn compare_all(
     page = rows.page(wanted.from, wanted.limit, ((_, id), stored) => {
       sample = try access.read_sample(viewer, stored)
       if sample.font != font { return none }
-      Comparison { verdict, pages, .. } = compare(state, sample, number)
-      some(Impact { id, name: sample.name, revision: sample.revision, verdict, pages })
+      some(impact_on(state, id, sample, number))
     })
 
     Page { items: page.items, next: page.next }
