@@ -1,9 +1,7 @@
 # Notes
 
 ## Open questions about the spec
-- **Should a verdict say that it's an estimate?** With a missing character, `lines_change` and
-  `page_count_changes` rest on a guessed width. A comparison lists those characters, but an impact
-  list doesn't. The alternative is `uncertain` for every such change.
+None.
 
 ## Rules that must always hold
 1. A revision is labeled layout-safe only if existing widths, substitutions and effective pair
@@ -19,6 +17,7 @@
 7. With a join code set, nobody joins without it. The code is never logged or shown.
 8. Only the foundry removes someone else's account.
 9. No request, or race of requests, leaves a server that had a foundry account without one.
+10. I'm never given a verdict that rests on a guessed width without being told so.
 
 ## Other rules that a user would notice
 - One server is one foundry. Its staff share all fonts, drafts and specimens, and can't see

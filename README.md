@@ -109,6 +109,9 @@ breaks differently, and a verdict:
 | `lines_change` | A line breaks elsewhere, or starts or stops overflowing |
 | `page_count_changes` | Lines change, and so does the number of pages |
 
+**An impact list** has each sample's `verdict` and `pages`, and `estimated`. That's true when its
+comparison lists a missing character, before or after, so that a width was guessed.
+
 **Limits.** A font has up to 4,000 glyphs in a draft of up to 8 MB. A customer has up to 200 samples
 of 250,000 bytes, and 8 requests open at once. At those sizes, a release or a page of notes takes a
 second or two, and a sample's comparison about 0.1 s. All data is also kept in memory.

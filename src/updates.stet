@@ -93,8 +93,9 @@ fn impact_on(state: State, id: Str, sample: Sample, number: Int) -> Impact {
       and sample.layout.is_covered_by(offered.spacing)
   }
 
-  Comparison { verdict, pages, .. } = compare(state, sample, number)
-  Impact { id, name: sample.name, revision: sample.revision, verdict, pages, estimated: false }
+  Comparison { verdict, pages, missing_characters, .. } = compare(state, sample, number)
+  estimated = not (missing_characters.before.is_empty() and missing_characters.after.is_empty())
+  Impact { id, name: sample.name, revision: sample.revision, verdict, pages, estimated }
 }
 
 // What a revision would do to each of the caller's samples in that font.
