@@ -961,7 +961,8 @@ fn set_up_customer(name: Str) -> Customer {
 
   _ = new_designer("{name}s_guest")
   _ = foundry.delete("/designers/{name}s_guest")
-  _ = foundry.delete("/accounts/{name}s_guest")
+  _ = sign_up("{name}s_visitor")
+  _ = foundry.delete("/accounts/{name}s_visitor")
   Customer {
     people: [owner],
     leavers: [(spare, spare.new_request("POST", "/logout", ""))],
@@ -1021,6 +1022,7 @@ test "removing Ann doesn't tell the foundry whether she had a sample" with scena
       add_draft(foundry, font, ledger_json, base: 1),
       draft_json(wider_o(), 1, version: 1),
     )
+    _ = foundry.delete("/me")
     _ = foundry.get("/accounts")
     expect foundry.delete("/accounts/ann").status() == 204
   })
