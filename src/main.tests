@@ -69,6 +69,10 @@ test "with a join code set, nobody joins without exactly that code" with scenari
       }
     }
 
+    for body in ["", "[", right_code] {
+      expect is_refusal(anonymous().post("/join", body, :text), 403, "bad_join_code")
+    }
+
     expect stored_rows() == rows and not can_log_in("bo")
     expect join_with("ann", json.quote(right_code)).status() == 409
     form = "name=bo&password=bo+password&code={right_code.percent_encode()}"
