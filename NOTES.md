@@ -1,7 +1,10 @@
 # Notes
 
 ## Open questions about the spec
-None.
+- **Should wrong join codes be limited?** The ticket gives no limit, so there's none, and a code
+  that's easy to guess will be guessed. A limit for each address could shut out a whole office.
+- **May someone whose name has an `@` be a designer?** They're listed and can be removed, but
+  `PUT /designers/:name` gets 404, since anyone could have typed that address.
 
 ## Rules that must always hold
 1. A revision is labeled layout-safe only if existing widths, substitutions and effective pair

@@ -114,7 +114,8 @@ comparison lists a missing character, before or after, so that a width was guess
 
 **Limits.** A font has up to 4,000 glyphs in a draft of up to 8 MB. A customer has up to 200 samples
 of 250,000 bytes, and 8 requests open at once. At those sizes, a release or a page of notes takes a
-second or two, and a sample's comparison about 0.1 s. All data is also kept in memory.
+second or two, and a sample's comparison about 0.1 s. All data is also kept in memory. Once that's
+nearly full, new samples are refused, and the foundry can make room by removing accounts.
 
 ## What's proved, and what's tested
 
@@ -145,9 +146,11 @@ of the two routes hands its path and query to that lookup.
 - The counts of lines and pages are right, and a paragraph is listed exactly when it breaks
   differently. Its lines are shown as they were set, with nothing left out but spaces at their ends.
 - A character of the text is listed as missing exactly when the font lacks it.
+- An item of an impact list has its comparison's verdict and pages, and is `estimated` exactly when
+  that lists a missing character. If it isn't, both revisions have every character of its text.
 
 Only tested: that a route hands on the sample, draft and revision that were asked for, and that an
-impact list has each of a customer's samples in the font, with its verdict. The typesetter and
+impact list has such an item for each of a customer's samples in the font. The typesetter and
 customers' comparisons are also tested against slow models. Nothing checks that any other program
 breaks lines as this typesetter does.
 
@@ -159,12 +162,25 @@ new sample starts it on the revision that was named. Only tested: that a draft o
 what was sent, and that the spacing that a customer downloads is the one that's stored.
 
 **Privacy.** Proved: a stored sample can be read only for the customer who saved it, and changed
-only by them. Looking a sample up by its id gives the same answer or refusal whatever other
-customers have stored. That doesn't stop code from counting samples, or from testing an exact guess
-at one. Only tested: that no whole reply, such as a list, gives away that another customer has
-saved, edited, compared, adopted or deleted a sample, that none shows a customer a draft, and that
-deleting an account deletes its samples. How long a reply takes isn't checked, and a wait shows that
-someone else is busy. The data folder isn't encrypted, so whoever runs the server can read it.
+only by them, or in their name once their account is removed. Looking a sample up by its id gives
+the same answer or refusal whatever other customers have stored. That doesn't stop code from
+counting samples, or from testing an exact guess at one. Only tested: that no whole reply, such as a
+list, gives away that another customer has saved, edited, compared, adopted or deleted a sample,
+that removing an account doesn't show whether it had any, that no reply shows a customer a draft,
+and that deleting an account deletes its samples. How long a reply takes isn't checked, and a wait
+shows that someone else is busy. On a full server, room that's freed shows that someone stored
+something. The data folder isn't encrypted, so whoever runs the server can read it.
+
+**Accounts.** Proved for every route:
+- Nobody joins unless the check of the join code has passed in that request, and with a code set,
+  it passes for exactly that text.
+- Only the foundry removes someone else's account.
+- A foundry account is removed only in a change that finds another. The library is trusted to make
+  changes one at a time, and to refuse to lower a foundry account's role.
+
+Only tested: that `JOIN_CODE` is read and the request's `code` is what's checked, that the code is
+never logged or shown, who may list the accounts and what the list holds, that the account removed
+is the one that was named, and that removing strangers makes room on a full server.
 
 **Load.** Proved: apart from three routes for staff, notes and comparisons are worked out only while
 they hold a slot. Only tested: that there are few enough slots for a release to get through a crowd
