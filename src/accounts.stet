@@ -31,9 +31,9 @@ pub fn add_routes(edit router: http.Router<Text>) {
 
 // server/members limits the rate of sign-ups and logins itself.
 fn join(_: Anyone<NoLimit>, request: Request) -> Response {
-  // The code comes first, so that a stranger can't learn which names are taken. One that isn't text
-  // counts as missing.
-  sent = account.text_if_sent(request, "code") catch error.Error { status: 400, .. } { none }
+  // The code comes first, so that a stranger can't learn which names are taken. One that can't be
+  // read counts as missing.
+  sent = account.text_if_sent(request, "code") catch _ { none }
   if not settings.Given<JoinCode>.get().admits(sent) {
     fail error.forbidden("Joining takes the foundry's join code.", code: "bad_join_code")
   }
@@ -51,7 +51,7 @@ fn log_out(caller: SignedIn<Text>, request: Request) -> Response {
 
 // Ten minutes after logging in, a member has to send their password to do this.
 fn leave(caller: SignedIn<Text>, request: Request) -> Response {
-  // No password would help, so don't ask for one.
+  // The last foundry account is refused first, since no password would help it.
   check_may_leave(database.members(), caller.id)
   password = account.password_if_sent(request)
   members.confirm_caller(request, caller, password, database, grace: 600s)
@@ -91,9 +91,8 @@ fn remove(caller: Staff<Text>, request: Request, name: Str) -> Response {
 
 // `State.remove_member` deletes their samples afterward, so the reply can't depend on those.
 fn close_account(edit tx: Tx, id: Str, permission: members.Permission) {
-  // Only the foundry removes someone else's account.
+  // Only the foundry removes someone else's account, and one of its own is always left.
   proved require id == tx.user_id or tx.role >= roles.foundry
-
   proved require leaves_a_foundry(tx.members, id)
 
   tx.allow_when_full()

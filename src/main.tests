@@ -71,6 +71,7 @@ test "with a join code set, nobody joins without exactly that code" with scenari
 
     for body in ["", "[", right_code] {
       expect is_refusal(anonymous().post("/join", body, :text), 403, "bad_join_code")
+      expect is_refusal(anonymous().post("/join", body, :json), 403, "bad_join_code")
     }
 
     expect stored_rows() == rows and not can_log_in("bo")
