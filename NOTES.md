@@ -1,18 +1,16 @@
 # Notes
 
 ## Open questions about the spec
-- **Should wrong join codes be limited?** The ticket gives no limit, so there's none, and a code
-  that's easy to guess will be guessed. A limit for each address could shut out a whole office.
-- **May someone whose name has an `@` be a designer?** They're listed and can be removed, but
-  `PUT /designers/:name` gets 404, since anyone could have typed that address.
+- **May a block's text be empty?** A sample's can't, but the ticket gives a block no such limit. So
+  it may, and it's one blank paragraph.
 
 ## Rules that must always hold
 1. A revision is labeled layout-safe only if existing widths, substitutions and effective pair
    adjustments are unchanged, so adopting it never moves text that the revision before it covered.
 2. The notes list every real spacing change and nothing else. Regrouping letters without changing
    their spacing produces no note.
-3. My samples are never shown to anyone else, or changed by them, except that they go if the foundry
-   removes my whole account. Even then, it doesn't learn whether I had any.
+3. My samples and documents are never shown to anyone else, or changed by them, except that they go
+   if the foundry removes my whole account. Even then, it doesn't learn whether I had any.
 4. I'm never told that my layout stays as it is when an update would move its lines.
 5. A released revision and its label never change, and my sample stays on its revision until I
    adopt another.
@@ -21,12 +19,17 @@
 8. Only the foundry removes someone else's account.
 9. No request, or race of requests, leaves a server that had a foundry account without one.
 10. I'm never given a verdict that rests on a guessed width without being told so.
+11. Every line of a document is on exactly one page, in order, and no page is overfull.
+12. A page that isn't in `changed_pages` has exactly the same lines afterward.
+13. My document's revisions change only when I adopt, all together or not at all.
 
 ## Other rules that a user would notice
 - One server is one foundry. Its staff share all fonts, drafts and specimens, and can't see
-  customers' samples either.
+  customers' samples or documents either.
 - A join code's length is counted in characters, and nothing is trimmed from it. A `code` that isn't
   text counts as missing. The code is checked before the name and the password.
+- Wrong join codes aren't limited.
+- Someone whose name has an `@` can't be a designer (404), but is listed and can be removed.
 - A font's name is public as soon as it's created. Neither the font nor its em can change, and a
   revision can't be withdrawn. To undo one, release the earlier spacing again.
 - A revision that only adds characters is layout-safe. The label speaks only for text that the
@@ -40,7 +43,7 @@
   puts a glyph in two groups on one side. A substitution joins 2 to 8 characters, with no spaces.
 - A draft can be saved or released only while its `base` is the latest revision (409 `wrong_base`),
   and only at the version that the caller names (409 `draft_changed`). Releasing it removes it.
-- Each sample adopts a revision by itself, and may go back to an earlier one.
+- Each sample or document adopts revisions by itself, and may go back to earlier ones.
 - Text isn't normalized, so a tab or a combining accent needs its own glyph. A missing character is
   taken to be half an em wide, rounded down to a whole unit, so any lines and pages that are shown
   for it are estimates.
@@ -51,6 +54,12 @@
   ligature, even one that has a hyphen.
 - Only U+0020 is a space, and only `-` is a hyphen. A line may end after a run of hyphens, as in
   `--verbose`, but not after a single one that starts a word, as in `-5`.
+- A style applies to each paragraph of its block, so in a `new_page` block each one starts a page.
+  The end of a document always ends a page, even after a `keep_with_next` paragraph.
+- A document's lengths have two decimal places and are at most 100,000, as a sample's are. A style
+  is checked even if no block uses it, and a font is compared even if no style uses it.
+- A request about a document that earns both a 400 and a 404 for a font or a revision gets the 400.
+- An impact list has samples and documents together, in the order that they were saved.
 - Customers take turns at a revision's notes, at a comparison and at an impact list, one of each at
   a time. A request that gets no turn in 40 s fails with 503 `busy`. A release never waits for one.
 - Accounts are listed in the order that they joined. A name in a path matches in any case.
