@@ -16,26 +16,31 @@ pub type LinesPerPage = Int where it >= 1
 pub data Layout { text: LayoutText, size: Length, line_width: Length, lines_per_page: LinesPerPage }
 pub Layout is Json
 
-// `lines` drops a byte order mark, which is all that some editors save for an empty file.
-fn Layout.paragraphs(self) -> List<Str> {
-  claim not result.is_empty()
-  claim result == @text.lines() or (@text.lines().is_empty() and result == [""])
+fn Layout.paragraphs(self) -> List<Str> { paragraphs_of(@text) }
 
-  found = @text.lines()
+fn Layout.measure(self, units_per_em: UnitsPerEm) -> Measure {
+  measure_of(@size, @line_width, units_per_em)
+}
+
+// `lines` drops a byte order mark, which is all that some editors save for an empty file.
+pub fn paragraphs_of(text: Str) -> List<Str> {
+  claim not result.is_empty()
+  claim result == text.lines() or (text.lines().is_empty() and result == [""])
+
+  found = text.lines()
   if found.is_empty() { [""] } else { found }
 }
 
-fn Layout.measure(self, units_per_em: UnitsPerEm) -> Measure {
+pub fn measure_of(size: Length, line_width: Length, units_per_em: UnitsPerEm) -> Measure {
   // Text of this many font units is `units * size / units_per_em` points wide.
   claim every units: Int {
-    (units <= result.line_width) == (units * @size.units <= @line_width.units * units_per_em)
+    (units <= result.line_width) == (units * size.units <= line_width.units * units_per_em)
   }
 
   claim units_per_em - 1 <= 2 * result.missing_width <= units_per_em
 
   // Rounding down loses nothing, since a line is a whole number of units wide.
-  line_width = @line_width.units * units_per_em / @size.units
-  Measure { line_width, missing_width: units_per_em / 2 }
+  Measure { line_width: line_width.units * units_per_em / size.units, missing_width: units_per_em / 2 }
 }
 
 pub type Verdict =
