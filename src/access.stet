@@ -1,9 +1,10 @@
-// The only way to look inside a customer's sample. No role, not even the foundry's, gives a way in.
+// The only way to look inside a customer's sample or document. No role, not even the foundry's,
+// gives a way in.
 import error
 import server/http
 import server/private_rows { Private, Reader }
 import server/saved_state { Tx }
-import ./state { Sample, State }
+import ./state { Document, Sample, State }
 
 // Who is asking. The field is private, so that handlers can't read a row themselves.
 pub check Viewer { reader: Reader }
@@ -41,4 +42,20 @@ pub spec fn stored_sample(state: State, owner: Str, id: Str) -> Sample? {
 pub fn sample(state: State, viewer: Viewer, id: Str) -> Sample {
   stored = error.found(state.samples.get(viewer.key(id)))
   error.found(read_sample(viewer, stored))
+}
+
+// The same three for documents.
+pub fn read_document(viewer: Viewer, stored: Private<Document>) -> Document? {
+  claim (result is not none) == (stored.owner == viewer.reader.owner)
+
+  stored.read(viewer.reader)
+}
+
+pub spec fn stored_document(state: State, owner: Str, id: Str) -> Document? {
+  state.documents.row((owner, id))?.read(private_rows.read_as(owner))
+}
+
+pub fn document(state: State, viewer: Viewer, id: Str) -> Document {
+  stored = error.found(state.documents.get(viewer.key(id)))
+  error.found(read_document(viewer, stored))
 }

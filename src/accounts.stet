@@ -89,7 +89,7 @@ fn remove(caller: Staff<Text>, request: Request, name: Str) -> Response {
   })
 }
 
-// `State.remove_member` deletes their samples afterward, so the reply can't depend on those.
+// `State.remove_member` deletes what they saved afterward, so the reply can't depend on that.
 fn close_account(edit tx: Tx, id: Str, permission: members.Permission) {
   // Only the foundry removes someone else's account, and one of its own is always left.
   proved require id == tx.user_id or tx.role >= roles.foundry

@@ -39,6 +39,10 @@ pub data DocumentLayout { page_height: Length, styles: Styles, blocks: Blocks }
 
 pub DocumentLayout is Json
 
+pub fn DocumentLayout.uses_only<T>(self, fonts: Map<Text, T>) -> Bool {
+  @styles.all((_, style) => fonts.has(style.font))
+}
+
 pub data Paragraph { text: Str, style: read Style }
 
 pub fn DocumentLayout.paragraphs(self) -> List<Paragraph> {

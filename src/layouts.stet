@@ -40,7 +40,10 @@ pub fn measure_of(size: Length, line_width: Length, units_per_em: UnitsPerEm) ->
   claim units_per_em - 1 <= 2 * result.missing_width <= units_per_em
 
   // Rounding down loses nothing, since a line is a whole number of units wide.
-  Measure { line_width: line_width.units * units_per_em / size.units, missing_width: units_per_em / 2 }
+  Measure {
+    line_width: line_width.units * units_per_em / size.units,
+    missing_width: units_per_em / 2,
+  }
 }
 
 pub type Verdict =

@@ -12,6 +12,7 @@ import server/saved_state
 import server/slots
 import ./access
 import ./accounts
+import ./documents
 import ./drafts
 import ./fonts
 import ./join_code { JoinCode }
@@ -26,8 +27,8 @@ import ./specimens
 import ./state { database, State }
 import ./updates
 
-// A saved sample can only be read for its owner, once they've signed in or in a change that's made
-// for them. That takes this claim and the three in access.stet.
+// A saved sample or document can only be read for its owner, once they've signed in or in a change
+// that's made for them. That takes this claim and those in access.stet.
 claim never uses private_rows.read_as except [access.viewer_for, access.writer_for]
 
 // Nor may an index look inside one, since any code can search an index.
@@ -97,6 +98,7 @@ fn add_routes(edit router: http.Router<Text>) {
   release_notes.add_routes(edit router)
   specimens.add_routes(edit router)
   samples.add_routes(edit router)
+  documents.add_routes(edit router)
   updates.add_routes(edit router)
   router.health("/healthz", () => true)
 }

@@ -11,8 +11,9 @@ import server/two_worlds
 import ./examples { ledger_json }
 import ./notes { Note }
 import ./scenes {
-  add_draft, add_font, add_sample, draft_json, layout_json, named_layout_json, sample_json, log_in,
-  new_designer, release, release_draft, server_settings, sign_up,
+  Fonts, add_document, edit_json, released_fonts, add_draft, add_font, add_sample, draft_json,
+  layout_json, named_layout_json, sample_json, log_in, new_designer, release, release_draft,
+  server_settings, sign_up,
 }
 
 fn with_server(scene: fn()) { scenarios.run(main, settings: server_settings, scene) }
@@ -782,6 +783,100 @@ test "the pages of each list have all that belongs there, and nothing of another
   })
 }
 
+test "a customer saves, edits and deletes a document, which outlasts a power failure"
+    with scenarios {
+  with_server(() => {
+    (fonts, ann) = (released_fonts(), sign_up("ann"))
+    saved = ann.post("/documents", fonts.document_json("Annual", fonts.layout_json()))
+    document = "/documents/{saved.text_at("id")}"
+    expect saved.status() == 201 and ann.get(document).json_at("layout") == fonts.layout_json()
+
+    edited = fonts.layout_json(head: "o")
+    expect ann.put(document, edit_json("Final", edited)).status() == 200
+
+    power_loss()
+    start([])
+    expect ann.get(document).json_at("layout") == edited
+    expect ann.get("/documents").json_at("items")
+      == fonts.fill(`[{"id":"ID","name":"Final","fonts":{"TEXT":1,"BOLD":1}}]`)
+        .replace("ID", id_in(document))
+    expect ann.get("/samples").json_at("items") == "[]"
+
+    expect ann.delete(document).status() == 204 and ann.delete(document).status() == 404
+    expect ann.get("/documents").json_at("items") == "[]"
+  })
+}
+
+test "a document needs released revisions, and a layout that they can set" with scenarios {
+  with_server(() => {
+    (fonts, ann) = (released_fonts(), sign_up("ann"))
+    body = fonts.document_json("Annual", fonts.layout_json())
+    unknown_fonts = List.filled_by(7, i => ",\"unknown{i}\":1")
+    changes: List<(Text, Text, Int)> = [
+      (`"leading":10.00`, `"leading":30.01`, 400),
+      (`"leading":10.00`, `"leading":30`, 201),
+      (`"space_before":0.00`, `"space_before":100`, 201),
+      (`"space_before":0.00`, `"space_before":-1`, 400),
+      (`"style":"head"`, `"style":"title"`, 400),
+      (`,"BOLD":1`, "", 400),
+      (`"TEXT":1,"BOLD":1`, "", 400),
+      (`"BOLD":1`, `"BOLD":1,"BOLD":2`, 400),
+      (`"BOLD":1`, `"BOLD":3`, 404),
+      (`"BOLD":1`, `"BOLD":1` + unknown_fonts[1..].join(""), 404),
+      (`"BOLD":1`, `"BOLD":1` + unknown_fonts.join(""), 400),
+    ]
+
+    for (from, to, status) in changes {
+      changed = body.replace(fonts.fill(from), fonts.fill(to))
+      expect ann.post("/documents", changed).status() == status
+    }
+
+    expect ann.get("/documents").int_at("items.size") == 2
+  })
+}
+
+test "an edit can't change a document's fonts, or use another" with scenarios {
+  with_server(() => {
+    (fonts, ann) = (released_fonts(), sign_up("ann"))
+    document = add_document(ann, fonts)
+    saved = ann.get(document).body
+    in_another_font = fonts.layout_json().replace(fonts.bold, released_font())
+    expect ann.put(document, edit_json("Final", in_another_font)).status() == 400
+    expect ann.put(document, fonts.document_json("Final", fonts.layout_json())).status() == 400
+    expect ann.get(document).body == saved
+  })
+}
+
+test "neither another customer nor the foundry can reach a document" with scenarios {
+  with_server(() => {
+    (fonts, ann) = (released_fonts(), sign_up("ann"))
+    document = add_document(ann, fonts)
+    saved = ann.get(document).body
+    for other in [sign_up("bo"), log_in("foundry")] {
+      expect other.get(document).status() == 404 and other.delete(document).status() == 404
+      expect other.put(document, edit_json("Mine", fonts.layout_json())).status() == 404
+      expect other.get("/documents").json_at("items") == "[]"
+    }
+
+    expect ann.get(document).body == saved
+  })
+}
+
+test "documents count toward the quota of samples, and go with the account" with scenarios {
+  with_server(() => {
+    (fonts, ann, bo) = (released_fonts(), sign_up("ann"), sign_up("bo"))
+    for _ in 0..199 { _ = add_sample(ann, fonts.text, "oo") }
+    (anns, bos) = (add_document(ann, fonts), add_document(bo, fonts))
+    expect ann.post("/samples", sample_json("More", fonts.text, "oo")).status() == 409
+    expect ann.post("/documents", fonts.document_json("More", fonts.layout_json())).status() == 409
+    expect ann.put(anns, edit_json("Final", fonts.layout_json())).status() == 200
+
+    expect log_in("foundry").delete("/accounts/ann").status() == 204
+    wait(1m)
+    expect stored_rows("documents").size == 1 and bo.get(bos).status() == 200
+  })
+}
+
 type Owner = ann | bo
 type RevisionNumber = Int where 1 <= it <= 4
 type OWidth = Int where 499 <= it <= 501
@@ -962,6 +1057,10 @@ fn set_up_customer(name: Str) -> Customer {
   sample = add_sample(owner, font, "oo oo {name}")
   _ = owner.put(sample, named_layout_json("{name} final", "oo oo {name}"))
   _ = owner.put("{sample}/revision", `{"revision":1}`)
+
+  fonts = Fonts { text: font, bold: released_font() }
+  document = add_document(owner, fonts, body: "oo oo {name}")
+  _ = owner.put(document, edit_json("{name} yearly", fonts.layout_json(body: "oo oo {name}")))
   _ = owner.get("/fonts/{font}/revisions/2/impact")
 
   _ = new_designer("{name}s_guest")
@@ -989,6 +1088,7 @@ test "each route keeps customers apart" with scenarios {
     :shared("GET /fonts/:font/revisions/:number/notes"),
     :shared_input("GET /fonts/:font/revisions/:number/impact", "font"),
     :shared_input("POST /samples", "font"),
+    :shared_input("POST /documents", ""),  // The keys of `fonts` have no field name.
   ]
 
   access_test.run(with_server, set_up_customer, published)

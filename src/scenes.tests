@@ -65,3 +65,54 @@ pub fn add_sample(customer: TestClient, font: Str, text: Str) -> Text {
   id = customer.post("/samples", sample_json("{customer.name} report", font, text)).text_at("id")
   "/samples/{id}"
 }
+
+// The ids of the two fonts that documents are set in.
+pub data Fonts { text: Text, bold: Text }
+
+// In both, "oo oo" is one line in revision 1, and two in revision 2.
+pub fn released_fonts() -> Fonts {
+  foundry = log_in("foundry")
+  fonts = Fonts { text: add_font(foundry), bold: add_font(foundry, units_per_em: 2000) }
+  _ = release(foundry, fonts.text, `{"widths":{" ":250,"o":500}}`)
+  _ = release(foundry, fonts.text, `{"widths":{" ":250,"o":501}}`, base: 1)
+  _ = release(foundry, fonts.bold, `{"widths":{" ":500,"o":1000}}`)
+  _ = release(foundry, fonts.bold, `{"widths":{" ":500,"o":1002}}`, base: 1)
+  fonts
+}
+
+// Puts the fonts' ids in place of TEXT and BOLD.
+pub fn Fonts.fill(self, template: Str) -> Text {
+  template.replace("TEXT", @text).replace("BOLD", @bold)
+}
+
+// A page of three lines, with a heading in Bold and a body in Text.
+pub fn Fonts.layout_json(self, head: Str = "oo oo", body: Str = "oo oo") -> Text {
+  style = [
+    `{"font":"FONT","size":10.00,"line_width":22.50,"leading":10.00,"space_before":0.00,`,
+    `"new_page":false,"keep_with_next":false,"widow_control":false}`,
+  ].join("")
+
+  [
+    `{"page_height":30.00,"styles":{"head":` + style.replace("FONT", @bold),
+    `,"body":` + style.replace("FONT", @text),
+    `},"blocks":[{"style":"head","text":` + json.quote(head),
+    `},{"style":"body","text":` + json.quote(body) + `}]}`,
+  ].join("")
+}
+
+pub fn edit_json(name: Str, layout: Str) -> Text { "\{\"name\":\"{name}\",\"layout\":{layout}}" }
+
+pub fn Fonts.document_json(self, name: Str, layout: Str) -> Text {
+  "\{\"name\":\"{name}\",\"fonts\":{@fill(`{"TEXT":1,"BOLD":1}`)},\"layout\":{layout}}"
+}
+
+// Saves a document with both fonts on revision 1, and returns its path.
+pub fn add_document(
+  customer: TestClient,
+  fonts: Fonts,
+  head: Str = "oo oo",
+  body: Str = "oo oo",
+) -> Text {
+  document = fonts.document_json("{customer.name} annual", fonts.layout_json(head, body))
+  "/documents/{customer.post("/documents", document).text_at("id")}"
+}

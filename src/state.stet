@@ -3,12 +3,14 @@ import error
 import server/private_rows { Private }
 import server/saved_state { Tx }
 import server/store
+import ./document_layouts { DocumentLayout }
 import ./layouts { Layout }
 import ./reviews { Label, change_count, is_true_label }
 import ./roles
 import ./spacing { Spacing, UnitsPerEm }
 
-const max_samples = 200
+const quota = 200  // of samples and documents together
+const max_document_fonts = 8
 
 pub type Name = Text where 1 <= it.char_count() <= 100
 pub type Summary = Text where it.size <= 10_000
@@ -34,12 +36,20 @@ pub data Specimen { name: Name, layout: Layout }
 // A customer's saved layout, and the revision that they've adopted for it.
 pub data Sample { name: Name, font: Text, revision: Int, layout: Layout }
 
+// A revision's number for each of some fonts, by the font's id.
+pub type FontRevisions = Map<Text, Int> where 1 <= it.size <= max_document_fonts
+
+// The same as a sample, but in several fonts and styles.
+pub data Document { name: Name, fonts: FontRevisions, layout: DocumentLayout }
+  where layout.uses_only(fonts)
+
 pub type State {
   pub fonts: store.Table<Text, Font> = store.Table(),
   pub drafts: store.Table<(Text, Text), Draft> = store.Table(),  // by font and id
   pub revisions: store.Table<(Text, Int), Revision> = store.Table(),  // by font and number, from 1
   pub specimens: store.Table<(Text, Text), Specimen> = store.Table(),  // by font and id
   pub samples: store.Table<(Text, Text), Private<Sample>> = store.Table(),  // by customer and id
+  pub documents: store.Table<(Text, Text), Private<Document>> = store.Table(),  // likewise
 }
 
 pub State is store.Tables
@@ -64,6 +74,10 @@ pub fn State.revision(self, font: Str, number: Int) -> Revision {
   error.found(@revisions.get((font, number)))
 }
 
+pub fn State.check_released(self, fonts: FontRevisions) {
+  for font, number in fonts { _ = @revision(font, number) }
+}
+
 // Returns 0 if the font has no revision yet.
 pub fn State.latest_number(self, font: Str) -> Int { @revisions.count_under(font) }
 
@@ -83,11 +97,12 @@ pub fn State.base_of(self, font: Str, draft: Draft) -> Frozen<Spacing>? {
   @revisions.get((font, draft.base))?.spacing
 }
 
-// Deletes a removed member's samples. The library calls it as that member.
+// Deletes a removed member's samples and documents. The library calls it as that member.
 pub fn State.remove_member(edit self, edit tx: Tx, _member_id: Str) {
   // A new table won't compile until it's listed here.
-  State { fonts: _, drafts: _, revisions: _, specimens: _, samples: _ } = self
+  State { fonts: _, drafts: _, revisions: _, specimens: _, samples: _, documents: _ } = self
   _ = @samples.remove_range(:under(tx.user_id))
+  _ = @documents.remove_range(:under(tx.user_id))
 }
 
 pub State is saved_state.Stored {
@@ -96,7 +111,7 @@ pub State is saved_state.Stored {
   // This runs after every change, whichever route made it. If a rule is broken, nothing is saved.
   fn rules(before: State, after: State, edit tx: Tx) {
     // A new table won't compile until it's listed here.
-    State { fonts, drafts, revisions, specimens, samples } = after
+    State { fonts, drafts, revisions, specimens, samples, documents } = after
 
     is_staff = tx.role >= roles.designer
     tx.guard_rule("only staff add fonts", fonts.all_changes(before.fonts, (_, _, _) => is_staff))
@@ -151,10 +166,22 @@ pub State is saved_state.Stored {
     kept_owner = tx.keeps_rule("a sample belongs to the customer who wrote it", true_owner)
     proved require kept_owner
 
+    kept_own_documents = tx.keeps_rule(
+      "a customer changes only their own documents",
+      documents.all_changes(before.documents, ((owner, _), _, _) => owner == tx.user_id),
+    )
+    proved require kept_own_documents
+
+    kept_document_owner = tx.keeps_rule(
+      "a document belongs to the customer who wrote it",
+      documents.all_new_values(before.documents, row => row.owner, id => id == tx.user_id),
+    )
+    proved require kept_document_owner
+
     tx.guard_rule(
-      "a customer has at most 200 samples",
-      samples.count_under(tx.user_id) <= max_samples,
-      message: "You have too many samples.",
+      "a customer has at most 200 samples and documents",
+      samples.count_under(tx.user_id) + documents.count_under(tx.user_id) <= quota,
+      message: "You have too many samples and documents.",
     )
 
     // Every revision's label and count of notes are true of it and the one before. This is too slow

@@ -1,6 +1,7 @@
 // These tests break each rule in `State.rules` on purpose. The routes never do, so nothing else
 // would notice if a rule were weakened or removed.
 
+import ./document_layouts { Block, Style }
 import ./examples { ledger_with }
 
 fn ledger() -> Font { Font { name: "Ledger", units_per_em: 1000 } }
@@ -29,12 +30,34 @@ fn add_samples(edit state: State, owner: Str, count: Int) {
   for number in 0..count { state.samples.insert((owner, "{number}"), sample_of(owner)) }
 }
 
+fn document_of(owner: Str) -> Private<Document> {
+  style = Style { font: "ledger", size: 10, line_width: 100, leading: 12 }
+  document = Document {
+    name: "Report",
+    fonts: Map.of_pairs([("ledger", 1)]),
+    layout: DocumentLayout {
+      page_height: 700,
+      styles: Map.of_pairs([("body", style)]),
+      blocks: [Block { style: "body", text: "AV" }],
+    },
+  }
+
+  Private(owner, document)
+}
+
+fn add_documents(edit state: State, owner: Str, count: Int) {
+  for number in 0..count {
+    state.documents.insert((owner, "{number}"), document_of(owner))
+  }
+}
+
 fn example_state() -> State {
   var state = State {}
   state.fonts.insert("ledger", ledger())
   state.revisions.insert(("ledger", 1), revision(:first))
   state.drafts.insert(("ledger", "d"), draft(1, "Tidy"))
   add_samples(edit state, "ann", 1)
+  add_documents(edit state, "ann", 1)
   state
 }
 
@@ -108,9 +131,32 @@ test "a customer has at most 200 samples" {
   expect not is_allowed("bo", roles.customer, state => add_samples(edit state, "bo", 201))
 }
 
-test "a removed member's samples are deleted, and nobody else's are" {
+test "a customer changes only their own documents" {
+  expect is_allowed("ann", roles.customer, state => state.documents.remove(("ann", "0")))
+  expect not is_allowed("fay", roles.foundry, state => state.documents.remove(("ann", "0")))
+}
+
+test "a document belongs to the customer who wrote it" {
+  anns = document_of("ann")
+  expect not is_allowed("bo", roles.customer, state => state.documents.put(("bo", "0"), anns))
+}
+
+test "documents share the quota of samples" {
+  document_count = each(1, 200)
+  sample_count = each(200, 201) - document_count
+  is_within = is_allowed("bo", roles.customer, state => {
+    add_samples(edit state, "bo", sample_count)
+    add_documents(edit state, "bo", document_count)
+  })
+
+  expect is_within == (sample_count + document_count == 200)
+}
+
+test "a removed member's samples and documents are deleted, and nobody else's are" {
   var state = example_state(), tx = saved_state.fake_tx("bo", Moment.epoch())
   add_samples(edit state, "bo", 2)
+  add_documents(edit state, "bo", 2)
   state.remove_member(edit tx, "bo")
   expect state.samples.all().keys() == [("ann", "0")]
+  expect state.documents.all().keys() == [("ann", "0")]
 }

@@ -1,0 +1,98 @@
+// Each customer's private documents.
+import error
+import json { Json }
+import server/http { Created, Reply, Request, Response, SignedIn }
+import server/private_rows { Private }
+import server/verbs { Verbs }
+import ./access
+import ./document_layouts { DocumentLayout, max_blocks, max_styles }
+import ./layouts
+import ./paging { Page, Wanted }
+import ./state { database, Document, FontRevisions, Name }
+
+// Besides the text, each block and style has a name, which JSON may spend 480 bytes on.
+const layout_options = http.Options {
+  max_body: 6 * layouts.max_text_size + 1_000 * (max_blocks + max_styles) + 10_000,
+}
+
+pub fn add_routes(edit router: http.Router<Text>) {
+  router.read("GET /documents", list)
+  router.read("GET /documents/:id", show)
+  router.write("DELETE /documents/:id", delete)
+
+  router.with(layout_options, group => {
+    group.write("POST /documents", create)
+    group.write("PUT /documents/:id", revise)
+  })
+}
+
+data DocumentView is Json {
+  id: Text,
+  name: Text,
+  fonts: FontRevisions,
+  layout: DocumentLayout? = none,
+}
+
+fn view_of(id: Str, document: Document) -> DocumentView {
+  DocumentView { id, name: document.name, fonts: document.fonts }
+}
+
+fn list(caller: SignedIn<Text>, request: Request, wanted: Wanted) -> Page<DocumentView> {
+  database.read(request, state => {
+    viewer = access.viewer_for(caller)
+    rows = state.documents.all().under(viewer.customer())
+    page = rows.page(wanted.from, wanted.limit, ((_, id), stored) => {
+      view_of(id, try access.read_document(viewer, stored))
+    })
+
+    Page { items: page.items, next: page.next }
+  })
+}
+
+fn show(caller: SignedIn<Text>, request: Request, id: Str) -> DocumentView {
+  database.read(request, state => {
+    document = access.document(state, access.viewer_for(caller), id)
+    DocumentView { ..view_of(id, document), layout: document.layout }
+  })
+}
+
+fn checked(name: Name, fonts: FontRevisions, layout: DocumentLayout) -> Document {
+  if not layout.uses_only(fonts) {
+    refusal = error.bad_request("has a style whose font isn't one of the document's")
+    fail error.with_field(refusal, "layout")
+  }
+
+  Document { name, fonts, layout }
+}
+
+data NewDocument is Json { name: Name, fonts: FontRevisions, layout: DocumentLayout }
+
+fn create(caller: SignedIn<Text>, request: Request, new: NewDocument) -> Response {
+  document = checked(new.name, new.fonts, new.layout)
+  database.write(request, caller, (state, tx) => {
+    state.check_released(document.fonts)
+    id = tx.new_id()
+    state.documents.insert(access.writer_for(tx).key(id), Private(tx.user_id, document))
+    Created(view_of(id, document)).respond()
+  })
+}
+
+data RevisedDocument is Json { name: Name, layout: DocumentLayout }
+
+fn revise(caller: SignedIn<Text>, request: Request, id: Str, new: RevisedDocument) -> Response {
+  database.write(request, caller, (state, tx) => {
+    viewer = access.writer_for(tx)
+    document = checked(new.name, access.document(state, viewer, id).fonts, new.layout)
+    state.documents.put(viewer.key(id), Private(tx.user_id, document))
+    http.json_of(200, view_of(id, document))
+  })
+}
+
+fn delete(caller: SignedIn<Text>, request: Request, id: Str) -> Response {
+  database.write(request, caller, (state, tx) => {
+    viewer = access.writer_for(tx)
+    _ = access.document(state, viewer, id)
+    state.documents.remove(viewer.key(id))
+    http.empty(204)
+  })
+}
