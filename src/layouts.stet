@@ -52,6 +52,7 @@ pub type Verdict =
   // The breaks seem to hold, but that rests on the guessed width of a missing character.
   | uncertain
   | lines_change
+  | page_breaks_change  // Only a document gets this one.
   | page_count_changes
 
 pub data Both<T> { before: T, after: T }
@@ -108,6 +109,7 @@ pub fn compare(
   claim (result.verdict is :unchanged)
     == every paragraph in layout.paragraphs() { keeps_glyphs(paragraph, before, after) }
   claim (result.verdict is :page_count_changes) == (result.pages.before != result.pages.after)
+  claim result.verdict is not :page_breaks_change
 
   // Where glyphs move, a promise that the breaks hold never rests on a guessed width.
   claim if result.verdict is :same_breaks | :uncertain {
@@ -224,7 +226,7 @@ pub fn compare(
   Comparison { verdict, lines: line_counts, pages, missing_characters: missing, reflows }
 }
 
-table judge(
+pub table judge(
   is_unchanged: Bool,
   has_reflows: Bool,
   keeps_page_count: Bool,
@@ -250,7 +252,7 @@ spec fn LineText.is_of(self, line: Line, characters: [Char]) -> Bool {
     and @overflows == line.overflows
 }
 
-fn texts_of(broken: [Line], characters: [Char]) -> List<LineText> {
+pub fn texts_of(broken: [Line], characters: [Char]) -> List<LineText> {
   claim shows(result, broken, characters)
 
   broken.map(line => LineText(line, characters))
@@ -283,7 +285,7 @@ spec fn lists_missing(listed: [Text], spacing: Spacing, paragraphs: [Str]) -> Bo
 }
 
 // Each character that has no glyph, once.
-fn missing_from(spacing: Spacing, paragraphs: [Str]) -> List<Text> {
+pub fn missing_from(spacing: Spacing, paragraphs: [Str]) -> List<Text> {
   claim result.is_empty() == covers_all(spacing, paragraphs)
   claim lists_missing(result, spacing, paragraphs)
 
