@@ -1,6 +1,8 @@
+import random
 import ./document_layouts { Block, Style }
 import ./examples { spacing_from }
 import ./layouts { Length }
+import ./pagination { Space }
 
 fn spacing_with(space_width: Int, o_width: Int) -> Frozen<Spacing> {
   Frozen.of(spacing_from("\{\"widths\":\{\" \":{space_width},\"o\":{o_width}}}"))
@@ -29,7 +31,7 @@ const chapter = Style { ..head, new_page: true }
 const kept = Style { ..head, keep_with_next: true }
 
 // A / stands for a line feed.
-fn layout_of(page_height: Length, blocks: [(Style, Str)]) -> DocumentLayout {
+fn layout_of(page_height: Length, blocks: [(Style, Text)]) -> DocumentLayout {
   DocumentLayout {
     page_height,
     styles: Map.of_pairs(List.filled_by(blocks.size, at => ("{at}", blocks[at].0))),
@@ -109,4 +111,155 @@ test "a guess in the font that stays makes the verdict uncertain" {
 test "an update to a font that no block uses changes nothing" {
   found = compare(layout_of(30, [(body, "oo oo")]), updates(to_text: false))
   expect found.verdict == :unchanged and found.missing_characters.keys() == ["text", "bold"]
+}
+
+// A slow model, from the ticket's words. It only sets words of o's, with one space between them.
+data ModelLine { paragraph: Int, start: Int, end: Int, overflows: Bool }
+
+// A line, and which one it is of the `count` in its paragraph.
+data ModelSlot { line: ModelLine, style: Style, index: Int, count: Int }
+
+// An o is `o_width` thousandths of an em in either font, and a space is 250.
+fn model_paragraph(paragraph: Int, text: Str, style: Style, o_width: Int) -> List<ModelLine> {
+  room = style.line_width.units * 1000
+  var lines = List<ModelLine>(), start = 0
+  loop {
+    ends = List
+      .filled_by(text.size - start + 1, it => start + it)
+      .filter(end => end == text.size or (end > start and text[end - 1] == ' '))
+    fitting = ends.filter(end => {
+      ink = text[start..end].trim()
+      (ink.count("o") * o_width + ink.count(" ") * 250) * style.size.units <= room
+    })
+
+    end = fitting.last() else ends[0]
+    lines.push(ModelLine { paragraph, start, end, overflows: fitting.is_empty() })
+    if end == text.size { return lines }
+    start = end
+  }
+}
+
+fn model_slots(blocks: [(Style, Text)], wider_fonts: [Text]) -> List<ModelSlot> {
+  var slots = List<ModelSlot>(), number = 0
+  for (style, text) in blocks {
+    for paragraph in text.split('/') {
+      number += 1
+      o_width = if wider_fonts.has(style.font) { 501 } else { 500 }
+      lines = model_paragraph(number, paragraph, style, o_width)
+      for index, line in lines {
+        slots.push(ModelSlot { line, style, index, count: lines.size })
+      }
+    }
+  }
+
+  slots
+}
+
+fn ModelSlot.must_start_page(self) -> Bool { @index == 0 and @style.new_page }
+
+fn model_fits(page: [ModelSlot], page_height: Length) -> Bool {
+  spaces = page[1..].filter(it => it.index == 0).sum(it => it.style.space_before.units)
+  page.sum(it => it.style.leading.units) + spaces <= page_height.units
+    and not page[1..].any(it => it.must_start_page())
+}
+
+fn model_may_end(rest: [ModelSlot], size: Int) -> Bool {
+  if size == rest.size or rest[size].must_start_page() { return true }
+  last = rest[size - 1]
+  lines_left = last.count - 1 - last.index
+  if lines_left == 0 { return not last.style.keep_with_next }
+  not (last.style.widow_control and (last.index == 0 or lines_left == 1))
+}
+
+// Tries every size for each page.
+fn model_pages(slots: [ModelSlot], page_height: Length) -> List<List<ModelLine>> {
+  var pages = List<List<ModelLine>>(), rest = slots
+  while not rest.is_empty() {
+    sizes =
+      List.filled_by(rest.size, it => it + 1).filter(it => model_fits(rest[..it], page_height))
+    size = sizes.filter(it => model_may_end(rest, it)).max() else sizes[sizes.size - 1]
+    pages.push(rest[..size].map(it => it.line))
+    rest = rest[size..]
+  }
+
+  pages
+}
+
+fn model_page_of(paragraph: Int, pages: [List<ModelLine>]) -> Int {
+  at = pages.find_where(page => page.any(it => it.paragraph == paragraph))
+  (at else panic("every paragraph is on a page")) + 1
+}
+
+fn model_lines_of(paragraph: Int, slots: [ModelSlot]) -> List<ModelLine> {
+  slots.map(it => it.line).filter(it => it.paragraph == paragraph)
+}
+
+fn expect_as_modeled(page_height: Length, blocks: [(Style, Text)], wider_fonts: [Text]) -> Verdict {
+  layout = layout_of(page_height, blocks.map(((style, text)) => (style, "{text}/")))
+  found = compare(layout, updates(wider_fonts.has("text"), wider_fonts.has("bold")))
+
+  (old_slots, new_slots) = (model_slots(blocks, []), model_slots(blocks, wider_fonts))
+  (before, after) = (model_pages(old_slots, page_height), model_pages(new_slots, page_height))
+  expect found.lines == both(old_slots.size, new_slots.size)
+  expect found.pages == both(before.size, after.size)
+
+  numbers = old_slots.filter(it => it.index == 0).map(it => it.line.paragraph)
+  reflowed = numbers.filter(it => model_lines_of(it, old_slots) != model_lines_of(it, new_slots))
+  expect found.reflowed() == reflowed
+  expect found.moved()
+    == numbers
+      .map(it => (it, model_page_of(it, before), model_page_of(it, after)))
+      .filter(it => it.1 != it.2)
+  expect found.changed_pages == List
+    .filled_by(before.size + after.size, it => it + 1)
+    .filter(it => before.get(it - 1) != after.get(it - 1))
+
+  old_starts = before.map(page => (page[0].paragraph, page[0].start))
+  new_starts = after.map(page => (page[0].paragraph, page[0].start))
+  shifts = blocks.any(((style, text)) => wider_fonts.has(style.font) and text.has('o'))
+  expect found.verdict == model_verdict(
+    before.size != after.size,
+    old_starts != new_starts,
+    not reflowed.is_empty(),
+    shifts,
+  )
+  found.verdict
+}
+
+table model_verdict(adds_pages: Bool, moves_starts: Bool, reflows: Bool, shifts: Bool) -> Verdict {
+  true | _    | _    | _    => :page_count_changes
+  _    | true | _    | _    => :page_breaks_change
+  _    | _    | true | _    => :lines_change
+  _    | _    | _    | true => :same_breaks
+  _    | _    | _    | _    => :unchanged
+}
+
+fn random_block(edit rng: random.Rng) -> (Style, Text) {
+  style = Style {
+    font: if rng.below(2) == 0 { "text" } else { "bold" },
+    size: 10,
+    line_width: if rng.below(4) == 0 { 15 } else { 22.5 },
+    leading: if rng.below(3) == 0 { 15 } else { 10 },
+    space_before: Space(5 * rng.below(3)),
+    new_page: rng.below(6) == 0,
+    keep_with_next: rng.below(3) == 0,
+    widow_control: rng.below(2) == 0,
+  }
+
+  paragraphs = List.filled_by(1 + rng.below(3), _ => {
+    List.filled_by(rng.below(7), _ => "o".repeat(1 + rng.below(3))).join(" ")
+  })
+
+  (style, paragraphs.join("/"))
+}
+
+test "documents compare as they do in a slow model" {
+  var rng = random.new(1), verdicts = Set<Verdict>()
+  for _ in 0..3_000 {
+    blocks = List.filled_by(1 + rng.below(5), _ => random_block(edit rng))
+    wider_fonts = updates().keys().filter(_ => rng.below(4) > 0)
+    verdicts.add(expect_as_modeled(Length(15 + 5 * rng.below(12)), blocks, wider_fonts))
+  }
+
+  expect verdicts.size == 5  // That's all of them but `uncertain`.
 }
