@@ -12,6 +12,7 @@ import server/saved_state
 import server/slots
 import ./access
 import ./accounts
+import ./document_updates
 import ./documents
 import ./drafts
 import ./fonts
@@ -100,6 +101,7 @@ fn add_routes(edit router: http.Router<Text>) {
   samples.add_routes(edit router)
   documents.add_routes(edit router)
   updates.add_routes(edit router)
+  document_updates.add_routes(edit router)
   router.health("/healthz", () => true)
 }
 

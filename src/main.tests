@@ -11,9 +11,9 @@ import server/two_worlds
 import ./examples { ledger_json }
 import ./notes { Note }
 import ./scenes {
-  Fonts, add_document, edit_json, released_fonts, add_draft, add_font, add_sample, draft_json,
-  layout_json, named_layout_json, sample_json, log_in, new_designer, release, release_draft,
-  server_settings, sign_up,
+  add_document, edit_json, released_fonts, add_draft, add_font, add_sample, draft_json, layout_json,
+  named_layout_json, sample_json, log_in, new_designer, release, release_draft, server_settings,
+  sign_up,
 }
 
 fn with_server(scene: fn()) { scenarios.run(main, settings: server_settings, scene) }
@@ -855,6 +855,7 @@ test "neither another customer nor the foundry can reach a document" with scenar
     for other in [sign_up("bo"), log_in("foundry")] {
       expect other.get(document).status() == 404 and other.delete(document).status() == 404
       expect other.put(document, edit_json("Mine", fonts.layout_json())).status() == 404
+      expect other.get("{document}/comparison").status() == 404
       expect other.get("/documents").json_at("items") == "[]"
     }
 
@@ -874,6 +875,66 @@ test "documents count toward the quota of samples, and go with the account" with
     expect log_in("foundry").delete("/accounts/ann").status() == 204
     wait(1m)
     expect stored_rows("documents").size == 1 and bo.get(bos).status() == 200
+  })
+}
+
+test "a document is compared in every font's latest revision, or in those that are named"
+    with scenarios {
+  with_server(() => {
+    (fonts, ann) = (released_fonts(), sign_up("ann"))
+    document = add_document(ann, fonts)
+    reflow = [
+      `"before":[{"text":"oo oo","overflows":false}],`,
+      `"after":[{"text":"oo","overflows":false},{"text":"oo","overflows":false}]`,
+    ].join("")
+
+    expected = [
+      `{"revisions":{"TEXT":{"before":1,"after":2},"BOLD":{"before":1,"after":2}},`,
+      `"verdict":"page_count_changes","lines":{"before":2,"after":4},`,
+      `"pages":{"before":1,"after":2},"missing_characters":`,
+      `{"TEXT":{"before":[],"after":[]},"BOLD":{"before":[],"after":[]}},`,
+      `"estimated":false,"changed_pages":[1,2],"moves":[],`,
+      `"reflows":[{"paragraph":1,REFLOW},{"paragraph":2,REFLOW}]}`,
+    ].join("")
+
+    for query in ["", "?to=BOLD:2,TEXT:2", "?to=TEXT%3A2%2CBOLD%3A2"] {
+      expect ann.get("{document}/comparison{fonts.fill(query)}").body
+        == fonts.fill(expected).replace("REFLOW", reflow)
+    }
+
+    for (named, other, paragraph) in [(fonts.text, fonts.bold, 2), (fonts.bold, fonts.text, 1)] {
+      one = ann.get("{document}/comparison?to={named}:2")
+      expect one.text_at("verdict") == "lines_change" and one.json_at("changed_pages") == "[1]"
+      expect one.int_at("reflows.size") == 1 and one.int_at("reflows.0.paragraph") == paragraph
+      expect one.json_at("revisions.{named}") == `{"before":1,"after":2}`
+      expect one.json_at("revisions.{other}") == `{"before":1,"after":1}`
+    }
+  })
+}
+
+test "a document's comparison says which paragraphs move to another page" with scenarios {
+  with_server(() => {
+    (fonts, ann) = (released_fonts(), sign_up("ann"))
+    update = ann.get("{add_document(ann, fonts, body: "o\no\no")}/comparison")
+    expect update.text_at("verdict") == "page_breaks_change"
+    expect update.json_at("moves") == `[{"paragraph":3,"before":1,"after":2}]`
+  })
+}
+
+test "`to` has to name some of the document's fonts, once each, at released revisions"
+    with scenarios {
+  with_server(() => {
+    (fonts, other_font, ann) = (released_fonts(), released_font(), sign_up("ann"))
+    comparison = "{add_document(ann, fonts)}/comparison"
+    unreadable: List<Text> = ["TEXT", "TEXT:", ":2", "TEXT:two", "TEXT:2,", "TEXT:2:2", "TEXT:2.0"]
+    repeated: List<Text> = ["TEXT:2,TEXT:2", "TEXT:1,TEXT:2", "TEXT:2&to=TEXT:2"]
+    for to in unreadable + repeated + ["", "{other_font}:1", "TEXT:9,unknown:1"] {
+      expect ann.get("{comparison}?to={fonts.fill(to)}").status() == 400
+    }
+
+    for to in ["TEXT:3", "TEXT:0", "TEXT:-1", "TEXT:2,BOLD:9"] {
+      expect ann.get("{comparison}?to={fonts.fill(to)}").status() == 404
+    }
   })
 }
 
@@ -1057,10 +1118,6 @@ fn set_up_customer(name: Str) -> Customer {
   sample = add_sample(owner, font, "oo oo {name}")
   _ = owner.put(sample, named_layout_json("{name} final", "oo oo {name}"))
   _ = owner.put("{sample}/revision", `{"revision":1}`)
-
-  fonts = Fonts { text: font, bold: released_font() }
-  document = add_document(owner, fonts, body: "oo oo {name}")
-  _ = owner.put(document, edit_json("{name} yearly", fonts.layout_json(body: "oo oo {name}")))
   _ = owner.get("/fonts/{font}/revisions/2/impact")
 
   _ = new_designer("{name}s_guest")
@@ -1078,6 +1135,17 @@ fn set_up_customer(name: Str) -> Customer {
   }
 }
 
+// The same, with a document too. `two_worlds` tries each pair of a scene's words on each route, and
+// can't finish a scene this large, so documents get a small one of their own.
+fn set_up_with_document(name: Str) -> Customer {
+  customer = set_up_customer(name)
+  (owner, fonts) = (customer.people[0], released_fonts())
+  document = add_document(owner, fonts, body: "oo oo {name}")
+  _ = owner.put(document, edit_json("{name} yearly", fonts.layout_json(body: "oo oo {name}")))
+  _ = owner.get("{document}/comparison?to={fonts.text}:2")
+  customer
+}
+
 test "each route keeps customers apart" with scenarios {
   set_time_limit(5m)
   published: List<access_test.Exception> = [
@@ -1091,12 +1159,12 @@ test "each route keeps customers apart" with scenarios {
     :shared_input("POST /documents", ""),  // The keys of `fonts` have no field name.
   ]
 
-  access_test.run(with_server, set_up_customer, published)
+  access_test.run(with_server, set_up_with_document, published)
 }
 
 test "no sequence of requests breaks a rule" (seed: request_search.Seed) with scenarios {
   set_time_limit(5m)
-  request_search.run(with_server, seed, set_up_customer)
+  request_search.run(with_server, seed, set_up_with_document)
 }
 
 // Ann saves her sample in only one of two worlds, and the others have to see the same in both.
