@@ -2,15 +2,18 @@
 import error
 import format { Flat }
 import json { Json }
-import server/http { Request, SignedIn }
+import server/http { Request, Response, SignedIn }
+import server/private_rows { Private }
 import server/verbs { Verbs }
-import ./access
+import ./access { Viewer }
 import ./document_comparisons { DocumentComparison, FontUpdate, FontUpdates }
 import ./layouts { Both }
-import ./state { Document, FontRevisions, State }
+import ./state { database, Document, FontRevisions, State }
 import ./turns
 
 pub fn add_routes(edit router: http.Router<Text>) {
+  router.write("PUT /documents/:id/revisions", adopt)
+
   router.with(turns.route_options, group => {
     group.read("GET /documents/:id/comparison", compare_one)
   })
@@ -95,4 +98,19 @@ fn compare_with(state: State, document: Document, named: FontRevisions?) -> Comp
 
 fn latest_revisions(state: State, document: Document) -> FontRevisions {
   Map.of(document.fonts.keys(), font => (font, state.latest_number(font)))
+}
+
+data Adoption is Json { fonts: FontRevisions }
+
+fn adopt(caller: SignedIn<Text>, request: Request, id: Str, adoption: Adoption) -> Response {
+  database.write(request, caller, (state, tx) => {
+    move_document(edit state, access.writer_for(tx), id, adoption.fonts)
+    http.empty(204)
+  })
+}
+
+fn move_document(edit state: State, viewer: Viewer, id: Str, named: FontRevisions) {
+  document = access.document(state, viewer, id)
+  adopted = Document { ..document, fonts: moved(state, document, named, "fonts") }
+  state.documents.put(viewer.key(id), Private(viewer.customer(), adopted))
 }

@@ -856,6 +856,7 @@ test "neither another customer nor the foundry can reach a document" with scenar
       expect other.get(document).status() == 404 and other.delete(document).status() == 404
       expect other.put(document, edit_json("Mine", fonts.layout_json())).status() == 404
       expect other.get("{document}/comparison").status() == 404
+      expect other.put("{document}/revisions", fonts.adoption_json(`{"TEXT":2}`)).status() == 404
       expect other.get("/documents").json_at("items") == "[]"
     }
 
@@ -935,6 +936,75 @@ test "`to` has to name some of the document's fonts, once each, at released revi
     for to in ["TEXT:3", "TEXT:0", "TEXT:-1", "TEXT:2,BOLD:9"] {
       expect ann.get("{comparison}?to={fonts.fill(to)}").status() == 404
     }
+  })
+}
+
+test "a document adopts all the revisions that are named, or none" with scenarios {
+  with_server(() => {
+    (fonts, other_font, ann) = (released_fonts(), released_font(), sign_up("ann"))
+    (document, twin) = (add_document(ann, fonts), add_document(ann, fonts))
+    attempts = [
+      (`{"TEXT":2,"BOLD":9}`, 404, `{"TEXT":1,"BOLD":1}`),
+      (`{}`, 400, `{"TEXT":1,"BOLD":1}`),
+      (`{"TEXT":2,"TEXT":2}`, 400, `{"TEXT":1,"BOLD":1}`),
+      (`{"TEXT":2,"OTHER":1}`, 400, `{"TEXT":1,"BOLD":1}`),
+      (`{"TEXT":9,"unknown":1}`, 400, `{"TEXT":1,"BOLD":1}`),
+      (`{"BOLD":2,"TEXT":2}`, 204, `{"TEXT":2,"BOLD":2}`),
+      (`{"TEXT":1}`, 204, `{"TEXT":1,"BOLD":2}`),
+    ]
+
+    for (named, status, adopted) in attempts {
+      body = fonts.adoption_json(named.replace("OTHER", other_font))
+      expect ann.put("{document}/revisions", body).status() == status
+      expect ann.get(document).json_at("fonts") == fonts.fill(adopted)
+      expect ann.get(twin).json_at("fonts") == fonts.fill(`{"TEXT":1,"BOLD":1}`)
+    }
+  })
+}
+
+test "what a document has adopted outlasts an edit and a restart" with scenarios {
+  with_server(() => {
+    (fonts, ann) = (released_fonts(), sign_up("ann"))
+    document = add_document(ann, fonts)
+    expect ann.put("{document}/revisions", fonts.adoption_json(`{"TEXT":2}`)).status() == 204
+    expect ann.put(document, edit_json("Final", fonts.layout_json())).status() == 200
+
+    power_loss()
+    start([])
+    update = ann.get("{document}/comparison")
+    expect update.json_at("revisions")
+      == fonts.fill(`{"TEXT":{"before":2,"after":2},"BOLD":{"before":1,"after":2}}`)
+    expect update.json_at("lines") == `{"before":3,"after":4}`
+    expect update.json_at("pages") == `{"before":1,"after":2}`
+  })
+}
+
+test "a document's edit and two adoptions at the same time are all kept" with scenarios {
+  with_server(() => {
+    (fonts, ann) = (released_fonts(), sign_up("ann"))
+    document = add_document(ann, fonts)
+    calls = [
+      (document, edit_json("Final", fonts.layout_json())),
+      ("{document}/revisions", fonts.adoption_json(`{"TEXT":2}`)),
+      ("{document}/revisions", fonts.adoption_json(`{"BOLD":2}`)),
+    ]
+
+    _ = simulate(only: [], () => tasks.map_index(3, i => ann.put(calls[i].0, calls[i].1)))
+    expect ann.get(document).json_at("fonts") == fonts.fill(`{"TEXT":2,"BOLD":2}`)
+    expect ann.get(document).text_at("name") == "Final"
+  })
+}
+
+test "whatever fails, a document's fonts move together or not at all" with scenarios {
+  with_server(() => {
+    (fonts, ann) = (released_fonts(), sign_up("ann"))
+    document = add_document(ann, fonts)
+    both = fonts.adoption_json(`{"TEXT":2,"BOLD":2}`)
+    reply = simulate(() => ann.put("{document}/revisions", both))
+
+    saved = ann.get(document)
+    expect saved.int_at("fonts.{fonts.text}") == saved.int_at("fonts.{fonts.bold}")
+    if reply.end is :status(204) { expect saved.int_at("fonts.{fonts.text}") == 2 }
   })
 }
 
@@ -1142,6 +1212,7 @@ fn set_up_with_document(name: Str) -> Customer {
   (owner, fonts) = (customer.people[0], released_fonts())
   document = add_document(owner, fonts, body: "oo oo {name}")
   _ = owner.put(document, edit_json("{name} yearly", fonts.layout_json(body: "oo oo {name}")))
+  _ = owner.put("{document}/revisions", fonts.adoption_json(`{"TEXT":1,"BOLD":2}`))
   _ = owner.get("{document}/comparison?to={fonts.text}:2")
   customer
 }

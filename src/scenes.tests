@@ -116,3 +116,6 @@ pub fn add_document(
   document = fonts.document_json("{customer.name} annual", fonts.layout_json(head, body))
   "/documents/{customer.post("/documents", document).text_at("id")}"
 }
+
+// `named` is the JSON of the fonts to move, as `Fonts.fill` takes it.
+pub fn Fonts.adoption_json(self, named: Str) -> Text { "\{\"fonts\":{@fill(named)}}" }
