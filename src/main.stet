@@ -16,6 +16,7 @@ import ./document_updates
 import ./documents
 import ./drafts
 import ./fonts
+import ./impacts
 import ./join_code { JoinCode }
 import ./layouts
 import ./notes
@@ -102,6 +103,7 @@ fn add_routes(edit router: http.Router<Text>) {
   documents.add_routes(edit router)
   updates.add_routes(edit router)
   document_updates.add_routes(edit router)
+  impacts.add_routes(edit router)
   router.health("/healthz", () => true)
 }
 
