@@ -27,7 +27,8 @@ pub fn Viewer.customer(self) -> Str { @reader.owner }
 pub fn Viewer.key(self, id: Str) -> (Text, Text) { (@customer(), id) }
 
 // Returns none if the sample is someone else's.
-pub fn read_sample(viewer: Viewer, stored: Private<Sample>) -> Sample? {
+pub fn read_sample(viewer: Viewer, stored: Private<Sample>) -> read Sample? {
+  from stored
   claim (result is not none) == (stored.owner == viewer.reader.owner)
 
   stored.read(viewer.reader)
@@ -45,7 +46,8 @@ pub fn sample(state: State, viewer: Viewer, id: Str) -> Sample {
 }
 
 // The same three for documents.
-pub fn read_document(viewer: Viewer, stored: Private<Document>) -> Document? {
+pub fn read_document(viewer: Viewer, stored: Private<Document>) -> read Document? {
+  from stored
   claim (result is not none) == (stored.owner == viewer.reader.owner)
 
   stored.read(viewer.reader)

@@ -36,7 +36,7 @@ fn moved(state: State, document: Document, named: FontRevisions, field: Str) -> 
 }
 
 // `offered` has a revision for each of the document's fonts.
-fn compare(state: State, document: Document, offered: FontRevisions) -> DocumentComparison {
+pub fn compare(state: State, document: Document, offered: FontRevisions) -> DocumentComparison {
   var updates = FontUpdates()
   for font, adopted in document.fonts {
     updates[font] = FontUpdate {

@@ -2,10 +2,12 @@
 import json { Json }
 import server/http { Request, SignedIn }
 import server/verbs { Verbs }
-import ./access
+import ./access { Viewer }
+import ./document_comparisons { DocumentComparison }
+import ./document_updates
 import ./layouts { Both, Comparison, Verdict }
 import ./paging { Page, Wanted }
-import ./state { Sample, State }
+import ./state { Document, Sample, State }
 import ./turns
 import ./updates
 
@@ -15,7 +17,11 @@ pub fn add_routes(edit router: http.Router<Text>) {
   })
 }
 
+type Kind = sample | document
+
+// `revision` is the one that it has adopted.
 data Impact is Json {
+  kind: Kind,
   id: Text,
   name: Text,
   revision: Int,
@@ -24,7 +30,7 @@ data Impact is Json {
   estimated: Bool,
 }
 
-fn impact_on(state: State, id: Str, sample: Sample, number: Int) -> Impact {
+fn impact_on_sample(state: State, id: Str, sample: Sample, number: Int) -> Impact {
   claim if succeeds {
     comparison = updates.compare(state, sample, number)
     missing = comparison.missing_characters
@@ -43,10 +49,27 @@ fn impact_on(state: State, id: Str, sample: Sample, number: Int) -> Impact {
 
   Comparison { verdict, pages, missing_characters, .. } = updates.compare(state, sample, number)
   estimated = not (missing_characters.before.is_empty() and missing_characters.after.is_empty())
-  Impact { id, name: sample.name, revision: sample.revision, verdict, pages, estimated }
+  Impact {
+    kind: :sample,
+    id,
+    name: sample.name,
+    revision: sample.revision,
+    verdict,
+    pages,
+    estimated,
+  }
 }
 
-// What a revision would do to each of the caller's samples in that font.
+// The document's other fonts stay as they were adopted.
+fn impact_on_document(state: State, id: Str, document: Document, font: Str, number: Int) -> Impact {
+  var offered = copy document.fonts
+  offered[font] = number
+  DocumentComparison { verdict, pages, estimated, .. } =
+    document_updates.compare(state, document, offered)
+  revision = document.fonts[font]
+  Impact { kind: :document, id, name: document.name, revision, verdict, pages, estimated }
+}
+
 fn compare_all(
   caller: SignedIn<Text>,
   request: Request,
@@ -54,16 +77,41 @@ fn compare_all(
   number: Int,
   wanted: Wanted,
 ) -> Page<Impact> {
+  // The list comes from two tables, so its cursor is the last item's id. As in every list, anything
+  // else gets the first page.
+  last_id = if is_id(wanted.from) { wanted.from } else { "" }
   turns.read(request, :impact, state => {
     _ = state.revision(font, number)
     viewer = access.viewer_for(caller)
-    rows = state.samples.all().under(viewer.customer())
-    page = rows.page(wanted.from, wanted.limit, ((_, id), stored) => {
-      sample = try access.read_sample(viewer, stored)
-      if sample.font != font { return none }
-      some(impact_on(state, id, sample, number))
+    rest = saved_in(state, viewer, font).filter(((id, _)) => id > last_id)
+    items = rest.first_items(wanted.limit).map(((id, kind)) => match kind {
+      :sample => impact_on_sample(state, id, access.sample(state, viewer, id), number)
+      :document => impact_on_document(state, id, access.document(state, viewer, id), font, number)
     })
 
-    Page { items: page.items, next: page.next }
+    next = if rest.size > items.size { items.last()?.id } else { none }
+    Page { items, next }
   })
+}
+
+fn is_id(text: Str) -> Bool {
+  text.size == 32 and text.bytes.all(byte => byte is '0'..='9' | 'a'..='f')
+}
+
+// The viewer's samples and documents in this font. Ids sort in the order that they were made.
+fn saved_in(state: State, viewer: Viewer, font: Str) -> List<(Text, Kind)> {
+  var found = List<(Text, Kind)>()
+  for row in state.samples.all().under(viewer.customer()) {
+    if row.read(stored => access.read_sample(viewer, stored)?.font == font) {
+      found.push((row.key().1, :sample))
+    }
+  }
+
+  for row in state.documents.all().under(viewer.customer()) {
+    if row.read(stored => access.read_document(viewer, stored) is some(it) and it.fonts.has(font)) {
+      found.push((row.key().1, :document))
+    }
+  }
+
+  found.sorted_by(((id, _)) => id)
 }

@@ -858,6 +858,7 @@ test "neither another customer nor the foundry can reach a document" with scenar
       expect other.get("{document}/comparison").status() == 404
       expect other.put("{document}/revisions", fonts.adoption_json(`{"TEXT":2}`)).status() == 404
       expect other.get("/documents").json_at("items") == "[]"
+      expect other.get("/fonts/{fonts.text}/revisions/2/impact").json_at("items") == "[]"
     }
 
     expect ann.get(document).body == saved
@@ -1005,6 +1006,66 @@ test "whatever fails, a document's fonts move together or not at all" with scena
     saved = ann.get(document)
     expect saved.int_at("fonts.{fonts.text}") == saved.int_at("fonts.{fonts.bold}")
     if reply.end is :status(204) { expect saved.int_at("fonts.{fonts.text}") == 2 }
+  })
+}
+
+test "an impact list moves just one of a document's fonts" with scenarios {
+  with_server(() => {
+    (fonts, ann) = (released_fonts(), sign_up("ann"))
+    document = add_document(ann, fonts)
+    expect impact_on(ann, fonts.bold, 2, at: 0) == ("lines_change", 1, 1, false)
+
+    expect ann.put("{document}/revisions", fonts.adoption_json(`{"TEXT":2}`)).status() == 204
+    expect impact_on(ann, fonts.bold, 2, at: 0) == ("page_count_changes", 1, 2, false)
+    expect impact_on(ann, fonts.text, 2, at: 0) == ("unchanged", 1, 1, false)
+    for (font, adopted) in [(fonts.text, 2), (fonts.bold, 1)] {
+      expect ann.get("/fonts/{font}/revisions/2/impact").int_at("items.0.revision") == adopted
+    }
+  })
+}
+
+test "an impact list marks a guess in a document's other font" with scenarios {
+  with_server(() => {
+    (fonts, ann) = (released_fonts(), sign_up("ann"))
+    document = add_document(ann, fonts, head: "q", body: "oo")
+    update = ann.get("{document}/comparison?to={fonts.text}:2")
+    expect update.text_at("verdict") == "uncertain" and update.json_at("estimated") == "true"
+    expect update.json_at("missing_characters")
+      == fonts.fill(`{"TEXT":{"before":[],"after":[]},"BOLD":{"before":["q"],"after":["q"]}}`)
+
+    expected = [
+      `[{"kind":"document","id":"ID","name":"ann annual","revision":1,"verdict":"uncertain",`,
+      `"pages":{"before":1,"after":1},"estimated":true}]`,
+    ].join("")
+
+    expect ann.get("/fonts/{fonts.text}/revisions/2/impact").json_at("items")
+      == expected.replace("ID", id_in(document))
+  })
+}
+
+test "the pages of an impact list have each sample and document in the font once" with scenarios {
+  with_server(() => {
+    (fonts, other_fonts, ann) = (released_fonts(), released_fonts(), sign_up("ann"))
+    kinds: List<Text> = ["document", "sample", "sample", "document", "document", "sample"]
+    paths = kinds.map(kind => {
+      if kind == "sample" { add_sample(ann, fonts.text, "oo") } else { add_document(ann, fonts) }
+    })
+
+    _ = (add_sample(ann, fonts.bold, "oo"), add_document(ann, other_fonts))
+    impact = "/fonts/{fonts.text}/revisions/2/impact"
+    expect listed(ann, impact) == paths.map(path => id_in(path))
+    expect listed(ann, impact, "kind") == kinds and listed(ann, "/documents").size == 4
+    expect ann.get("{impact}?from=zzz").int_at("items.size") == 6
+
+    // Deleting the item that a cursor ends at skips no other.
+    var from = ""
+    for at, path in paths {
+      page = ann.get("{impact}?limit=1&from={from}")
+      expect page.int_at("items.size") == 1 and page.text_at("items.0.id") == id_in(path)
+      expect (page.json_at("next") == "null") == (at == 5)
+      if at < 5 { from = page.text_at("next") }
+      expect ann.delete(path).status() == 204
+    }
   })
 }
 
@@ -1214,6 +1275,7 @@ fn set_up_with_document(name: Str) -> Customer {
   _ = owner.put(document, edit_json("{name} yearly", fonts.layout_json(body: "oo oo {name}")))
   _ = owner.put("{document}/revisions", fonts.adoption_json(`{"TEXT":1,"BOLD":2}`))
   _ = owner.get("{document}/comparison?to={fonts.text}:2")
+  _ = owner.get("/fonts/{fonts.text}/revisions/2/impact")
   customer
 }
 
@@ -1277,7 +1339,7 @@ test "removing Ann doesn't tell the foundry whether she had a sample" with scena
 test "nobody else can tell that Ann has edited, compared, adopted or deleted one" with scenarios {
   set_time_limit(5m)
   two_worlds.run(with_server, worlds => {
-    (ann, bo) = (set_up_customer("ann").people[0], set_up_customer("bo"))
+    (ann, bo) = (sign_up("ann"), set_up_customer("bo"))
     font = anonymous().get("/fonts").text_at("items.0.id")
     samples = List.filled_by(4, i => add_sample(ann, font, "oo oo\n{i}"))
     (edited, compared, adopted, deleted) = (samples[0], samples[1], samples[2], samples[3])
