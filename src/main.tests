@@ -11,9 +11,9 @@ import server/two_worlds
 import ./examples { ledger_json }
 import ./notes { Note }
 import ./scenes {
-  add_document, edit_json, released_fonts, add_draft, add_font, add_sample, draft_json, layout_json,
-  named_layout_json, sample_json, log_in, new_designer, release, release_draft, server_settings,
-  sign_up,
+  Fonts, add_document, edit_json, released_fonts, add_draft, add_font, add_sample, draft_json,
+  layout_json, named_layout_json, sample_json, log_in, new_designer, release, release_draft,
+  server_settings, sign_up,
 }
 
 fn with_server(scene: fn()) { scenarios.run(main, settings: server_settings, scene) }
@@ -1362,5 +1362,62 @@ test "nobody else can tell that Ann has edited, compared, adopted or deleted one
         _ = outsider.delete(sample)
       }
     }
+  })
+}
+
+// Has each outsider try the routes whose inputs the search can't make up.
+fn try_document_routes(outsiders: [TestClient], fonts: Fonts, documents: [Text]) {
+  for outsider in outsiders {
+    _ = outsider.post("/documents", fonts.document_json("Mine", fonts.layout_json()))
+    for document in documents {
+      _ = outsider.put(document, edit_json("Mine", fonts.layout_json()))
+      _ = outsider.put(document, edit_json("Mine", fonts.layout_json().replace(fonts.bold, "Mine")))
+      for to in ["TEXT:2", "TEXT:3", "Mine:1"] {
+        _ = outsider.get("{document}/comparison?to={fonts.fill(to)}")
+      }
+
+      for named in [`{"TEXT":2}`, `{"TEXT":3}`, `{"Mine":1}`] {
+        _ = outsider.put("{document}/revisions", fonts.adoption_json(named))
+      }
+
+      _ = outsider.delete(document)
+    }
+  }
+}
+
+test "nobody else can tell that Ann has saved, edited, compared, adopted or deleted a document"
+    with scenarios {
+  set_time_limit(5m)
+  two_worlds.run(with_server, worlds => {
+    (fonts, ann) = (released_fonts(), sign_up("ann"))
+    outsiders = [sign_up("bo"), log_in("foundry"), anonymous()]
+    (edited, adopted, deleted) =
+      (add_document(ann, fonts), add_document(ann, fonts), add_document(ann, fonts))
+    saved = worlds.secretly(owner: ann, outsiders, () => {
+      expect ann.put(edited, edit_json("Merger", fonts.layout_json(body: "zoo"))).status() == 200
+      expect ann.get("{adopted}/comparison").text_at("verdict") == "page_count_changes"
+      expect ann.get("/fonts/{fonts.text}/revisions/2/impact").status() == 200
+      expect ann.put("{adopted}/revisions", fonts.adoption_json(`{"TEXT":2}`)).status() == 204
+      expect ann.delete(deleted).status() == 204
+      ann.post("/documents", fonts.document_json("Merger", fonts.layout_json()))
+    })
+
+    documents = [edited, adopted, deleted, "/documents/{saved.text_at("id")}"]
+    try_document_routes(outsiders, fonts, documents)
+  })
+}
+
+test "removing Ann doesn't tell the foundry whether she had a document" with scenarios {
+  set_time_limit(5m)
+  two_worlds.run(with_server, worlds => {
+    (fonts, foundry, ann) = (released_fonts(), log_in("foundry"), sign_up("ann"))
+    saved = worlds.secretly(
+      owner: ann,
+      outsiders: [foundry],
+      () => ann.post("/documents", fonts.document_json("Merger", fonts.layout_json())),
+    )
+    _ = ann.get("/documents")
+    expect foundry.delete("/accounts/ann").status() == 204
+    try_document_routes([foundry], fonts, ["/documents/{saved.text_at("id")}"])
   })
 }
