@@ -111,6 +111,8 @@ fn adopt(caller: SignedIn<Text>, request: Request, id: Str, adoption: Adoption) 
 
 fn move_document(edit state: State, viewer: Viewer, id: Str, named: FontRevisions) {
   document = access.document(state, viewer, id)
+
+  // allow(slow-guard): a document has at most 50 styles
   adopted = Document { ..document, fonts: moved(state, document, named, "fonts") }
   state.documents.put(viewer.key(id), Private(viewer.customer(), adopted))
 }

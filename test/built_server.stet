@@ -25,6 +25,11 @@ data Draft is Json { base: Int, summary: Text, spacing: Design }
 data Layout is Json { text: Text, size: Int, line_width: Int, lines_per_page: Int }
 data Sample is Json { name: Text, font: Text, revision: Int, layout: Layout }
 
+data Style { font: Text, size: Int, line_width: Int, leading: Int, keep_with_next: Bool }
+data Block { style: Text, text: Text }
+data DocumentLayout { page_height: Int, styles: Map<Text, Style>, blocks: List<Block> }
+data Document is Json { name: Text, fonts: Map<Text, Int>, layout: DocumentLayout }
+
 // Every pair of glyphs is kerned by `amount` through its groups, except that each glyph has some
 // exceptions.
 pub fn kerned_font(glyph_count: Int, group_prefix: Str, amount: Int) -> Design {
@@ -103,7 +108,7 @@ pub fn check(holds: Bool, what: Literal) {
   if not holds { panic("wrong: {what}") }
 }
 
-// These three return the new id.
+// These four return the new id.
 pub fn add_font(staff: web.Client) -> Text {
   call(staff, "/fonts", `{"name":"Huge","units_per_em":1000}`).at("id").text()
 }
@@ -119,6 +124,29 @@ pub fn add_sample(customer: web.Client, font: Str, words: Str, line_width: Int) 
   layout = Layout { text, size: 10, line_width, lines_per_page: 40 }
   sample = json.encode(Sample { name: "Report", font, revision: 1, layout })
   call(customer, "/samples", sample).at("id").text()
+}
+
+// It has the most styles, blocks and text that are allowed. Every paragraph is kept with the next,
+// so a page has the fewest places to end.
+pub fn add_document(
+  customer: web.Client,
+  fonts: [Text],
+  words: Str,
+  line_width: Int,
+  lines_per_page: Int,
+) -> Text {
+  names = List.filled_by(50, i => "{i}".pad_start(40, 'x'))
+  var styles = Map<Text, Style>()
+  for i, name in names {
+    font = fonts[i % fonts.size]
+    styles[name] = Style { font, size: 10, line_width, leading: 1, keep_with_next: true }
+  }
+
+  text = words.repeat(50).first_bytes(50)
+  blocks = List.filled_by(text_size / 50, i => Block { style: names[i % 50], text })
+  layout = DocumentLayout { page_height: lines_per_page, styles, blocks }
+  document = Document { name: "Annual", fonts: Map.of(fonts, font => (font, 1)), layout }
+  call(customer, "/documents", json.encode(document)).at("id").text()
 }
 
 // Returns the new revision's label.
