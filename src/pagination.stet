@@ -1,6 +1,7 @@
 // Cuts a document's lines into pages.
 import ./layouts { Length, Points }
 import ./lines { Line }
+import ./page_rules { Galley, hold_lines, more_lines_take_more }
 
 pub type Space = Points where 0 <= it <= 100_000
 
@@ -20,8 +21,18 @@ pub data SetLine { paragraph: Int, line: Line, flow: Flow }
 pub data Page { start: Int, end: Int }
 
 pub fn paginate(lines: [SetLine], page_height: Length) -> List<Page> {
+  spec galley = Galley { lines, page_height: page_height.units }
+  claim galley.breaks_into(result)
+
+  // Whatever the keeps ask for, no line is lost or repeated, and none runs off its page.
+  claim hold_lines(result, lines.size)
+  claim every page in result { galley.height(page.start, page.end) <= page_height.units }
+
   var pages = List<Page>(), start = 0
   while start < lines.size {
+    invariant hold_lines(pages, start) and 0 <= start <= lines.size
+    invariant every page in pages { galley.is_page(page.start, page.end) }
+
     end = page_end(lines, start, page_height)
     pages.push(Page { start, end })
     start = end
@@ -33,9 +44,20 @@ pub fn paginate(lines: [SetLine], page_height: Length) -> List<Page> {
 fn page_end(lines: [SetLine], start: Int, page_height: Length) -> Int {
   require 0 <= start < lines.size
   require lines[start].flow.leading <= page_height
+  spec galley = Galley { lines, page_height: page_height.units }
+  claim start < result <= lines.size
+  claim galley.is_page(start, result)
 
   var room = page_height.units - lines[start].flow.leading.units, last_allowed: Int? = none
   for at in start + 1..lines.size {
+    invariant room == page_height.units - galley.height(start, at)
+    invariant galley.fits(start, at)
+    invariant if last_allowed is some(end) {
+      start < end < at and galley.fits(start, end) and galley.may_end(end)
+    }
+
+    invariant every place in (last_allowed else start) + 1..at { not galley.may_end(place) }
+
     match break_before(lines, at) {
       :forced => return at
       :allowed => last_allowed = at
@@ -44,7 +66,13 @@ fn page_end(lines: [SetLine], start: Int, page_height: Length) -> Int {
 
     room -= lines[at].flow.leading.units
     if starts_paragraph(lines, at) { room -= lines[at].flow.space_before.units }
-    if room < 0 { return last_allowed else at }
+    if room < 0 {
+      prove every later in at + 1..lines.size + 1 { not galley.fits(start, later) } by {
+        more_lines_take_more(galley, start, at + 1, later)
+      }
+
+      return last_allowed else at
+    }
   }
 
   lines.size
