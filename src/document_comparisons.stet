@@ -1,10 +1,13 @@
 // Sets a document before and after an update to its fonts, and says what moves.
 import json { Json }
 import ./document_layouts { DocumentLayout, Paragraph }
-import ./layouts { Both, Reflow, Verdict, judge, measure_of, missing_from, texts_of }
-import ./lines { Line, break_lines }
-import ./page_changes { Move, Paged, changed_pages, moves }
-import ./pagination { SetLine }
+import ./layouts {
+  Both, Length, Reflow, Verdict, covers_all, judge, keeps_glyphs, lines_in, lists_missing,
+  measure_of, missing_from, shows, texts_of,
+}
+import ./lines { Line, Measure, break_lines }
+import ./page_changes { Move, Paged, are_numbered, changed_pages, moves, paragraph_count }
+import ./pagination { Flow, SetLine, paginate }
 import ./shaping { shape }
 import ./spacing { Spacing, UnitsPerEm }
 
@@ -28,12 +31,60 @@ pub DocumentComparison is Json
 
 pub fn compare(layout: DocumentLayout, fonts: FontUpdates) -> DocumentComparison {
   require layout.uses_only(fonts)
+  spec set = reset(layout.paragraphs(), fonts, layout.page_height)
+
+  claim result.lines.before == set.before.lines.size and result.lines.after == set.after.lines.size
+  claim result.pages.before == set.before.pages.size and result.pages.after == set.after.pages.size
+  claim result.changed_pages == changed_pages(set.before, set.after)
+  claim result.moves == moves(set.before, set.after)
+  claim result.reflows == set.reflows
+
+  claim (result.verdict is :unchanged) == set.is_unchanged
+  claim (result.verdict is :unchanged | :same_breaks | :uncertain) == set.reflows.is_empty()
+  claim (result.verdict is :page_count_changes) == (result.pages.before != result.pages.after)
+  claim (result.verdict is :page_breaks_change)
+    == (result.pages.before == result.pages.after
+      and set.before.page_starts() != set.after.page_starts())
+  claim if result.verdict is :same_breaks | :uncertain {
+    (result.verdict is :uncertain) == result.estimated
+  }
+
+  // Nobody is told that their lines hold while there's a page to proofread again.
+  claim if result.verdict is :unchanged | :same_breaks | :uncertain {
+    result.changed_pages.is_empty()
+  }
+
+  claim identical(result.missing_characters, missing_by_font(layout.paragraphs(), fonts))
+  claim result.estimated
+    == any _, missing in result.missing_characters { missing.before.size + missing.after.size > 0 }
+
+  // Unless the customer is told otherwise, no width was guessed in any font.
+  claim if not result.estimated {
+    every paragraph in layout.paragraphs() {
+      fonts.get(paragraph.style.font) is some(font)
+        and font.before.covers(paragraph.text.char_list())
+        and font.after.covers(paragraph.text.char_list())
+    }
+  }
 
   paragraphs = layout.paragraphs()
-  Reset { old_lines, new_lines, reflows, is_unchanged } = take reset(paragraphs, fonts)
-  (before, after) = (Paged(old_lines, layout.page_height), Paged(new_lines, layout.page_height))
+  Reset { before, after, reflows, is_unchanged } = take reset(paragraphs, fonts, layout.page_height)
   missing = missing_by_font(paragraphs, fonts)
   is_covered = missing.all((_, it) => it.before.is_empty() and it.after.is_empty())
+  prove every paragraph in paragraphs {
+    if is_covered {
+      font = fonts[paragraph.style.font]
+      font.before.covers(paragraph.text.char_list())
+        and font.after.covers(paragraph.text.char_list())
+    }
+  } by {
+    spec id = paragraph.style.font
+    spec texts = texts_in(id, paragraphs)
+    prove fonts.has(id) and missing.has(id)
+    prove missing[id].before.is_empty() and missing[id].after.is_empty()
+    prove covers_all(fonts[id].before, texts) and covers_all(fonts[id].after, texts)
+    prove texts.has(paragraph.text)
+  }
 
   var verdict = judge(
     is_unchanged,
@@ -59,29 +110,106 @@ pub fn compare(layout: DocumentLayout, fonts: FontUpdates) -> DocumentComparison
 }
 
 // `is_unchanged` says that every glyph stays where it is.
-data Reset {
-  old_lines: List<SetLine> = [],
-  new_lines: List<SetLine> = [],
-  reflows: List<Reflow> = [],
-  is_unchanged: Bool = true,
+data Reset { before: Paged, after: Paged, reflows: List<Reflow>, is_unchanged: Bool }
+
+fn measure_for(paragraph: Paragraph, fonts: FontUpdates) -> Measure {
+  style = paragraph.style
+  measure_of(style.size, style.line_width, fonts[style.font].units_per_em)
 }
 
-fn reset(paragraphs: [Paragraph], fonts: FontUpdates) -> Reset {
-  var done = Reset {}
+fn lines_before(paragraph: Paragraph, fonts: FontUpdates) -> List<Line> {
+  lines_in(fonts[paragraph.style.font].before, paragraph.text, measure_for(paragraph, fonts))
+}
+
+fn lines_after(paragraph: Paragraph, fonts: FontUpdates) -> List<Line> {
+  lines_in(fonts[paragraph.style.font].after, paragraph.text, measure_for(paragraph, fonts))
+}
+
+fn is_unmoved(paragraph: Paragraph, fonts: FontUpdates) -> Bool {
+  font = fonts[paragraph.style.font]
+  keeps_glyphs(paragraph.text, font.before, font.after)
+}
+
+// The lines of the paragraph with this number, as the document holds them.
+spec fn lines_of(number: Int, lines: [SetLine]) -> [Line] {
+  lines.filter(it => it.paragraph == number).map(it => it.line)
+}
+
+spec fn follow_styles(lines: [SetLine], paragraphs: [Paragraph]) -> Bool {
+  every line in lines {
+    paragraphs.get(line.paragraph - 1) is some(paragraph) and line.flow == paragraph.style.flow()
+  }
+}
+
+fn reset(paragraphs: [Paragraph], fonts: FontUpdates, page_height: Length) -> Reset {
+  proved require every paragraph in paragraphs { fonts.has(paragraph.style.font) }
+
+  // Each side has every line of every paragraph, in its style, and is cut into pages by the rules.
+  claim every at, paragraph in paragraphs {
+    lines_of(at + 1, result.before.lines) == lines_before(paragraph, fonts)
+      and lines_of(at + 1, result.after.lines) == lines_after(paragraph, fonts)
+  }
+
+  claim follow_styles(result.before.lines, paragraphs)
+  claim follow_styles(result.after.lines, paragraphs)
+  claim paragraph_count(result.before.lines) == paragraphs.size
+  claim paragraph_count(result.after.lines) == paragraphs.size
+  claim result.before.pages == paginate(result.before.lines, page_height)
+  claim result.after.pages == paginate(result.after.lines, page_height)
+
+  claim result.is_unchanged == every paragraph in paragraphs { is_unmoved(paragraph, fonts) }
+  claim if result.is_unchanged { result.reflows.is_empty() }
+  claim if result.reflows.is_empty() { result.before == result.after }
+
+  // A paragraph is shown exactly when it breaks differently, and as it was set on each side.
+  claim every at, paragraph in paragraphs {
+    (any reflow in result.reflows { reflow.paragraph == at + 1 })
+      == (lines_before(paragraph, fonts) != lines_after(paragraph, fonts))
+  }
+
+  claim every reflow in result.reflows {
+    paragraphs.get(reflow.paragraph - 1) is some(paragraph)
+      and shows(reflow.before, lines_before(paragraph, fonts), paragraph.text.char_list())
+      and shows(reflow.after, lines_after(paragraph, fonts), paragraph.text.char_list())
+  }
+
+  var before = List<SetLine>(), after = List<SetLine>()
+  var reflows = List<Reflow>(), is_unchanged = true
   for at, paragraph in paragraphs {
-    style = paragraph.style
-    font = fonts[style.font]
-    measure = measure_of(style.size, style.line_width, font.units_per_em)
+    invariant are_numbered(before) and paragraph_count(before) == at
+    invariant are_numbered(after) and paragraph_count(after) == at
+    invariant follow_styles(before, paragraphs[..at]) and follow_styles(after, paragraphs[..at])
+    invariant every i in 0..at {
+      lines_of(i + 1, before) == lines_before(paragraphs[i], fonts)
+    }
+
+    invariant every i in 0..at { lines_of(i + 1, after) == lines_after(paragraphs[i], fonts) }
+    invariant is_unchanged == every i in 0..at { is_unmoved(paragraphs[i], fonts) }
+    invariant if is_unchanged { reflows.is_empty() }
+    invariant if reflows.is_empty() { before == after }
+    invariant every reflow in reflows { 1 <= reflow.paragraph <= at }
+    invariant every reflow in reflows {
+      shown = paragraphs[reflow.paragraph - 1]
+      shows(reflow.before, lines_before(shown, fonts), shown.text.char_list())
+        and shows(reflow.after, lines_after(shown, fonts), shown.text.char_list())
+    }
+
+    invariant every i in 0..at {
+      (any reflow in reflows { reflow.paragraph == i + 1 })
+        == (lines_before(paragraphs[i], fonts) != lines_after(paragraphs[i], fonts))
+    }
+
+    (font, measure) = (fonts[paragraph.style.font], measure_for(paragraph, fonts))
     characters = paragraph.text.char_list()
     (old_run, new_run) = (shape(font.before, characters), shape(font.after, characters))
     old_lines = break_lines(characters, old_run, measure)
     new_lines = break_lines(characters, new_run, measure)
-    add_lines(edit done.old_lines, at + 1, paragraph, old_lines)
-    add_lines(edit done.new_lines, at + 1, paragraph, new_lines)
+    add_paragraph(edit before, at + 1, paragraph.style.flow(), old_lines)
+    add_paragraph(edit after, at + 1, paragraph.style.flow(), new_lines)
 
-    if old_run != new_run { done.is_unchanged = false }
+    if old_run != new_run { is_unchanged = false }
     if old_lines != new_lines {
-      done.reflows.push(Reflow {
+      reflows.push(Reflow {
         paragraph: at + 1,
         before: texts_of(old_lines, characters),
         after: texts_of(new_lines, characters),
@@ -89,15 +217,45 @@ fn reset(paragraphs: [Paragraph], fonts: FontUpdates) -> Reset {
     }
   }
 
-  done
+  Reset {
+    before: Paged(before, page_height),
+    after: Paged(after, page_height),
+    reflows,
+    is_unchanged,
+  }
 }
 
-fn add_lines(edit lines: List<SetLine>, number: Int, paragraph: Paragraph, broken: [Line]) {
-  flow = paragraph.style.flow()
-  for line in broken { lines.push(SetLine { paragraph: number, line, flow }) }
+fn add_paragraph(edit lines: List<SetLine>, number: Int, flow: Flow, broken: [Line]) {
+  proved require are_numbered(lines) and paragraph_count(lines) == number - 1
+  proved require every line in lines { line.paragraph < number }
+  proved require broken.size > 0
+    and every i in 0..broken.size { (broken[i].start == 0) == (i == 0) }
+  claim lines == old lines + broken.map(line => SetLine { paragraph: number, line, flow })
+  claim are_numbered(lines) and paragraph_count(lines) == number
+  claim lines_of(number, lines) == broken
+  claim every other in 1..number { lines_of(other, lines) == lines_of(other, old lines) }
+
+  for at, line in broken {
+    invariant lines
+      == old lines + broken[..at].map(it => SetLine { paragraph: number, line: it, flow })
+    invariant lines_of(number, lines) == broken[..at]
+    invariant every other in 1..number { lines_of(other, lines) == lines_of(other, old lines) }
+
+    lines.push(SetLine { paragraph: number, line, flow })
+  }
 }
 
 fn missing_by_font(paragraphs: [Paragraph], fonts: FontUpdates) -> Map<Text, Both<List<Text>>> {
+  claim every id: Text { result.has(id) == fonts.has(id) }
+  claim every id, font in fonts {
+    texts = texts_in(id, paragraphs)
+    result.get(id) is some(listed)
+      and lists_missing(listed.before, font.before, texts)
+      and lists_missing(listed.after, font.after, texts)
+      and listed.before.is_empty() == covers_all(font.before, texts)
+      and listed.after.is_empty() == covers_all(font.after, texts)
+  }
+
   var missing = Map<Text, Both<List<Text>>>()
   for id, font in fonts {
     texts = texts_in(id, paragraphs)
@@ -112,6 +270,10 @@ fn missing_by_font(paragraphs: [Paragraph], fonts: FontUpdates) -> Map<Text, Bot
 
 fn texts_in(font: Str, paragraphs: [Paragraph]) -> List<Str> {
   from paragraphs
+  claim every paragraph in paragraphs { paragraph.style.font != font or result.has(paragraph.text) }
+  claim every text in result {
+    any paragraph in paragraphs { paragraph.style.font == font and paragraph.text == text }
+  }
 
   paragraphs.filter(it => it.style.font == font).map(it => it.text)
 }

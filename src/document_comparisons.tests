@@ -1,7 +1,6 @@
 import random
 import ./document_layouts { Block, Style }
 import ./examples { spacing_from }
-import ./layouts { Length }
 import ./pagination { Space }
 
 fn spacing_with(space_width: Int, o_width: Int) -> Frozen<Spacing> {

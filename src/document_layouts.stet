@@ -40,12 +40,18 @@ pub data DocumentLayout { page_height: Length, styles: Styles, blocks: Blocks }
 pub DocumentLayout is Json
 
 pub fn DocumentLayout.uses_only<T>(self, fonts: Map<Text, T>) -> Bool {
+  claim result == every _, style in @styles { fonts.has(style.font) }
+
   @styles.all((_, style) => fonts.has(style.font))
 }
 
 pub data Paragraph { text: Str, style: read Style }
 
 pub fn DocumentLayout.paragraphs(self) -> List<Paragraph> {
+  claim every paragraph in result {
+    any _, style in @styles { paragraph.style == style }
+  }
+
   @blocks.flat_map(block => {
     paragraphs_of(block.text).map(text => Paragraph { text, style: @styles[block.style] })
   })

@@ -71,16 +71,16 @@ pub data Comparison {
 
 pub Comparison is Json
 
-fn keeps_glyphs(paragraph: Str, before: Spacing, after: Spacing) -> Bool {
+pub fn keeps_glyphs(paragraph: Str, before: Spacing, after: Spacing) -> Bool {
   shape(before, paragraph.char_list()) == shape(after, paragraph.char_list())
 }
 
-fn lines_in(spacing: Spacing, paragraph: Str, measure: Measure) -> List<Line> {
+pub fn lines_in(spacing: Spacing, paragraph: Str, measure: Measure) -> List<Line> {
   characters = paragraph.char_list()
   break_lines(characters, shape(spacing, characters), measure)
 }
 
-spec fn covers_all(spacing: Spacing, paragraphs: [Str]) -> Bool {
+pub spec fn covers_all(spacing: Spacing, paragraphs: [Str]) -> Bool {
   every paragraph in paragraphs { spacing.covers(paragraph.char_list()) }
 }
 
@@ -239,7 +239,7 @@ pub table judge(
   false | false | _     | false => :uncertain
 }
 
-spec fn shows(shown: [LineText], broken: [Line], characters: [Char]) -> Bool {
+pub spec fn shows(shown: [LineText], broken: [Line], characters: [Char]) -> Bool {
   shown.size == broken.size and every i in 0..broken.size { shown[i].is_of(broken[i], characters) }
 }
 
@@ -278,7 +278,7 @@ spec fn is_missing(character: Char, spacing: Spacing, paragraphs: [Str]) -> Bool
     and any paragraph in paragraphs { paragraph.char_list().has(character) }
 }
 
-spec fn lists_missing(listed: [Text], spacing: Spacing, paragraphs: [Str]) -> Bool {
+pub spec fn lists_missing(listed: [Text], spacing: Spacing, paragraphs: [Str]) -> Bool {
   every character: Char {
     listed.has("{character}") == is_missing(character, spacing, paragraphs)
   }
