@@ -32,7 +32,8 @@ pub fn Paged.lines_on(self, number: Int) -> [SetLine]? {
     found == @lines[@pages[number - 1].start..@pages[number - 1].end]
   }
 
-  page = try @pages.get(number - 1)
+  if not (1 <= number <= @pages.size) { return none }
+  page = @pages[number - 1]
   @lines[page.start..page.end]
 }
 
