@@ -68,6 +68,8 @@ fn checked(name: Name, fonts: FontRevisions, layout: DocumentLayout) -> Document
 data NewDocument is Json { name: Name, fonts: FontRevisions, layout: DocumentLayout }
 
 fn create(caller: SignedIn<Text>, request: Request, new: NewDocument) -> Response {
+  claim before Private<Document>.new(_, saved) { saved.fonts == new.fonts }
+
   document = checked(new.name, new.fonts, new.layout)
   database.write(request, caller, (state, tx) => {
     state.check_released(document.fonts)

@@ -7,7 +7,7 @@ import ./document_comparisons { DocumentComparison }
 import ./document_updates
 import ./layouts { Both, Comparison, Verdict }
 import ./paging { Page, Wanted }
-import ./state { Document, Sample, State }
+import ./state { Document, FontRevisions, Sample, State }
 import ./turns
 import ./updates
 
@@ -60,14 +60,29 @@ fn impact_on_sample(state: State, id: Str, sample: Sample, number: Int) -> Impac
   }
 }
 
-// The document's other fonts stay as they were adopted.
 fn impact_on_document(state: State, id: Str, document: Document, font: Str, number: Int) -> Impact {
-  var offered = copy document.fonts
-  offered[font] = number
+  claim if succeeds {
+    comparison = document_updates.compare(state, document, with_one_moved(document, font, number))
+    result.verdict == comparison.verdict
+      and result.pages == comparison.pages
+      and result.estimated == comparison.estimated
+  }
+
   DocumentComparison { verdict, pages, estimated, .. } =
-    document_updates.compare(state, document, offered)
+    document_updates.compare(state, document, with_one_moved(document, font, number))
   revision = document.fonts[font]
   Impact { kind: :document, id, name: document.name, revision, verdict, pages, estimated }
+}
+
+fn with_one_moved(document: Document, font: Str, number: Int) -> FontRevisions {
+  require document.fonts.has(font)
+  claim every id: Text {
+    result.get(id) == if id == font { some(number) } else { document.fonts.get(id) }
+  }
+
+  var offered = copy document.fonts
+  offered[font] = number
+  offered
 }
 
 fn compare_all(

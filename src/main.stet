@@ -12,6 +12,7 @@ import server/saved_state
 import server/slots
 import ./access
 import ./accounts
+import ./document_comparisons
 import ./document_updates
 import ./documents
 import ./drafts
@@ -49,6 +50,18 @@ claim before State.rules(before, after, _) inside http.run_route,
 
 claim never uses updates.move_sample except [updates.adopt]
 
+// The same for documents, whose fonts move all together or not at all.
+claim before State.rules(before, after, _) inside http.run_route,
+  members.on_removed,
+  members.add_admin_from_env {
+    document_updates.moves_no_document(before, after)
+      or any document_updates.move_document(_, viewer, id, named) returned _ {
+        document_updates.moves_only(before, after, viewer.customer(), id, named)
+      }
+  }
+
+claim never uses document_updates.move_document except [document_updates.adopt]
+
 // The same for releases: a new revision is the version of the draft that the foundry named. If a
 // route breaks a claim of this form, the prover's message is about tasks, but look for a bug first.
 claim before State.rules(before, after, _) inside http.run_route,
@@ -62,8 +75,9 @@ claim before State.rules(before, after, _) inside http.run_route,
 
 claim never uses releases.publish except [releases.release]
 
-// Each of these two claims that it compares the right spacings, in the font's own em.
+// Each of these three claims that it compares the right spacings, in the font's own em.
 claim never uses layouts.compare except [updates.compare, specimens.compare]
+claim never uses document_comparisons.compare except [document_updates.compare]
 
 // Anyone can join, so costly work runs only while it holds a slot, or in a route that's for staff.
 claim before notes.between(_, _, _) inside slots.run_when_free,
@@ -75,6 +89,8 @@ claim before notes.between(_, _, _) inside slots.run_when_free,
 claim before layouts.compare(_, _, _, _) inside slots.run_when_free, specimens.reset_in_draft {
   true
 }
+
+claim before document_comparisons.compare(_, _) inside slots.run_when_free { true }
 
 // Nobody joins unless the join code has let them in, and there's no other way to get an account.
 claim before members.sign_up_by_name(_, _) inside http.run_route { JoinCode.admits returned true }
