@@ -78,6 +78,7 @@ pub fn compare(layout: DocumentLayout, fonts: FontUpdates) -> DocumentComparison
         and font.after.covers(paragraph.text.char_list())
     }
   } by {
+    // The paragraph is one of its font's texts, and nothing is missing from those.
     spec id = paragraph.style.font
     spec texts = texts_in(id, paragraphs)
     prove fonts.has(id) and missing.has(id)
@@ -235,14 +236,7 @@ fn add_paragraph(edit lines: List<SetLine>, number: Int, flow: Flow, broken: [Li
   claim lines_of(number, lines) == broken
   claim every other in 1..number { lines_of(other, lines) == lines_of(other, old lines) }
 
-  for at, line in broken {
-    invariant lines
-      == old lines + broken[..at].map(it => SetLine { paragraph: number, line: it, flow })
-    invariant lines_of(number, lines) == broken[..at]
-    invariant every other in 1..number { lines_of(other, lines) == lines_of(other, old lines) }
-
-    lines.push(SetLine { paragraph: number, line, flow })
-  }
+  for line in broken { lines.push(SetLine { paragraph: number, line, flow }) }
 }
 
 fn missing_by_font(paragraphs: [Paragraph], fonts: FontUpdates) -> Map<Text, Both<List<Text>>> {

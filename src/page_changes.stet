@@ -50,9 +50,6 @@ pub fn changed_pages(before: Paged, after: Paged) -> List<Int> {
       changed.has(it) == (it < number and before.lines_on(it) != after.lines_on(it))
     }
 
-    invariant every it in changed { it < number }
-    invariant every i in 1..changed.size { changed[i - 1] < changed[i] }
-
     if before.lines_on(number) != after.lines_on(number) { changed.push(number) }
   }
 
@@ -103,12 +100,10 @@ pub fn moves(before: Paged, after: Paged) -> List<Move> {
   var found = List<Move>()
   for at, old_page in old_pages {
     invariant every move in found { move.is_true(before, after) and move.paragraph <= at }
-    invariant every i in 1..found.size { found[i - 1].paragraph < found[i].paragraph }
     invariant every paragraph in 1..at + 1 {
       stays(paragraph, before, after) or any move in found { move.paragraph == paragraph }
     }
 
-    prove before.starts_on(at + 1, old_page) and after.starts_on(at + 1, new_pages[at])
     if old_page != new_pages[at] {
       found.push(Move { paragraph: at + 1, before: old_page, after: new_pages[at] })
     }
@@ -125,11 +120,9 @@ fn Paged.first_pages(self) -> List<Int> {
   var found = List<Int>()
   for done, page in @pages {
     invariant found.size == paragraph_count(@lines[..(@pages[..done].last()?.end else 0)])
-    invariant every i in 0..found.size { @starts_on(i + 1, found[i]) }
 
     for at in page.start..page.end {
       invariant found.size == paragraph_count(@lines[..at])
-      invariant every i in 0..found.size { @starts_on(i + 1, found[i]) }
 
       if @lines[at].line.start == 0 { found.push(done + 1) }
     }

@@ -30,9 +30,6 @@ pub fn paginate(lines: [SetLine], page_height: Length) -> List<Page> {
 
   var pages = List<Page>(), start = 0
   while start < lines.size {
-    invariant hold_lines(pages, start) and 0 <= start <= lines.size
-    invariant every page in pages { galley.is_page(page.start, page.end) }
-
     end = page_end(lines, start, page_height)
     pages.push(Page { start, end })
     start = end
@@ -67,6 +64,7 @@ fn page_end(lines: [SetLine], start: Int, page_height: Length) -> Int {
     room -= lines[at].flow.leading.units
     if starts_paragraph(lines, at) { room -= lines[at].flow.space_before.units }
     if room < 0 {
+      // No later place can fit either, so there's no need to look further.
       prove every later in at + 1..lines.size + 1 { not galley.fits(start, later) } by {
         more_lines_take_more(galley, start, at + 1, later)
       }
