@@ -3,7 +3,7 @@
 An HTTP service that publishes font revisions with notes on their spacing, and shows each customer
 whether an update would alter their saved layouts. Designers draft widths, substitutions and
 kerning, the foundry releases a draft with a label that the service works out, and customers test
-their private samples before they adopt it.
+their private samples and documents before they adopt it.
 
 ## Running it
 
@@ -57,12 +57,17 @@ as $ann /samples/$sample/revision -X PUT --json '{"revision":2}'
 | | `GET /fonts`, `/fonts/:font`, `/fonts/:font/revisions`, `/healthz` | |
 | Signed in | `GET /fonts/:font/revisions/:number`, with its spacing | |
 | | `GET /fonts/:font/revisions/:number/notes` | `?since=` a revision (the one before), `offset`, `limit` |
-| | `GET /fonts/:font/revisions/:number/impact`, a verdict on each of your samples | |
+| | `GET /fonts/:font/revisions/:number/impact`, a verdict on each of your samples and documents | |
 | | `POST /samples` | `name`, `font`, `revision`, `layout` |
 | | `GET /samples`, and `GET` or `DELETE /samples/:id` | |
 | | `PUT /samples/:id` | `name`, `layout` |
 | | `GET /samples/:id/comparison` | `?revision=` (the latest) |
 | | `PUT /samples/:id/revision`, to adopt one | `revision` |
+| | `POST /documents` | `name`, `fonts`, `layout` |
+| | `GET /documents`, and `GET` or `DELETE /documents/:id` | |
+| | `PUT /documents/:id` | `name`, `layout` |
+| | `GET /documents/:id/comparison` | `?to=FONT:2,FONT:3` (every font's latest) |
+| | `PUT /documents/:id/revisions`, to adopt some | `fonts` |
 | | `POST /logout`, `DELETE /me` | |
 | Designers and the foundry | `POST /fonts` | `name`, `units_per_em` |
 | | `POST /fonts/:font/drafts` | `base` (the latest revision, or 0), `summary`, `spacing` |
@@ -81,9 +86,9 @@ A list has `items` and `next`, and takes `?limit=` and `?from=` (the last page's
 has `error` and `message`. A write that repeats an `Idempotency-Key` header is done once.
 
 **An account's** `role` is `customer`, `designer` or `foundry`. Whether its owner deletes it or the
-foundry does, its sessions end, its samples are deleted and its name is free. A designer's drafts
-stay. A foundry account can be deleted only by itself, and the last one gets 409 `last_foundry`. To
-add another, restart with a new `FOUNDRY_NAME`.
+foundry does, its sessions end, its samples and documents are deleted and its name is free. A
+designer's drafts stay. A foundry account can be deleted only by itself, and the last one gets 409
+`last_foundry`. To add another, restart with a new `FOUNDRY_NAME`.
 
 **Spacing** is in whole font units. A glyph is one character, or a longer name for one that a
 substitution puts in. A group's name starts with `@`. `kerning` goes by left side and then right,
@@ -95,7 +100,7 @@ and `pair`. A revision with none is `layout_safe`, and one with any is `may_move
 first is labeled `first`. **A `layout_safe` revision may add characters, and text that already used
 those characters can move,** even onto another page. A sample's comparison shows whether it does.
 
-**A layout's** `size` and `line_width` are in points, and each line of its `text` is a paragraph.
+**A sample's** `size` and `line_width` are in points, and each line of its `text` is a paragraph.
 Text is set from left to right, with the longest substitution at each point. Each line takes as
 many words as fit, and may end after a space or after a hyphen inside a word. A comparison has the
 counts of lines and pages, any characters that the font lacks, the lines of each paragraph that
@@ -107,15 +112,48 @@ breaks differently, and a verdict:
 | `same_breaks` | Glyphs change or shift within their lines |
 | `uncertain` | The breaks seem to hold, but the font lacks a character, whose width was guessed |
 | `lines_change` | A line breaks elsewhere, or starts or stops overflowing |
+| `page_breaks_change` | A document keeps its number of pages, but one starts elsewhere in the text |
 | `page_count_changes` | Lines change, and so does the number of pages |
 
-**An impact list** has each sample's `verdict` and `pages`, and `estimated`. That's true when its
-comparison lists a missing character, before or after, so that a width was guessed.
+**A document** has several fonts and styles. `fonts` maps each font's id to its adopted revision,
+and an edit never changes it. Each block's text becomes paragraphs and lines as a sample's does, and
+paragraphs are numbered through the document. Lengths are in points.
+
+```json
+{"name": "Annual report", "fonts": {"TEXT": 1, "BOLD": 1}, "layout": {
+  "page_height": 700,
+  "styles": {
+    "chapter": {"font": "BOLD", "size": 18, "line_width": 450, "leading": 24, "new_page": true},
+    "head": {"font": "BOLD", "size": 12, "line_width": 450, "leading": 15,
+             "space_before": 10, "keep_with_next": true},
+    "body": {"font": "TEXT", "size": 10, "line_width": 450, "leading": 12, "widow_control": true}},
+  "blocks": [{"style": "chapter", "text": "Results"}, {"style": "body", "text": "A good year."}]}}
+```
+
+- A line takes its `leading`, which can't be above the page height. A paragraph's first line also
+  takes `space_before`, except at the top of a page.
+- A `new_page` paragraph always starts a page. Otherwise a page may not end after a `keep_with_next`
+  paragraph, nor just after the first line or just before the last of a `widow_control` one.
+- A page ends at the last allowed place that fits. If there's none, it takes all the lines that fit.
+
+**A document's comparison** moves the fonts that `to` names, and leaves the others as adopted. It
+has `revisions` and `missing_characters` by font id, and `estimated`. `changed_pages` lists the pages
+to proofread again: those on only one side, or with a line that differs in its paragraph, start, end
+or overflow. `moves` has each `paragraph` whose first line changes page, with that page `before` and
+`after`. Adopting moves all the fonts that are named, or none. In both, naming no font, one twice or
+one that isn't the document's gets 400, and an unknown revision gets 404.
+
+**An impact list** has each of your samples and documents in the font, with its `kind` (`sample` or
+`document`), adopted `revision`, `verdict`, `pages` and `estimated`. That's true when its comparison
+lists a missing character, before or after, so that a width was guessed. A document is compared
+with only that font moved.
 
 **Limits.** A font has up to 4,000 glyphs in a draft of up to 8 MB. A customer has up to 200 samples
-of 250,000 bytes, and 8 requests open at once. At those sizes, a release or a page of notes takes a
-second or two, and a sample's comparison about 0.1 s. All data is also kept in memory. Once that's
-nearly full, new samples are refused, and the foundry can make room by removing accounts.
+and documents together, each with 250,000 bytes of text, and 8 requests open at once. A document has
+up to 8 fonts, 50 styles with names of 40 characters, and 5,000 blocks. At those sizes, a release or
+a page of notes takes a second or two, and a comparison about 0.1 s. All data is also kept in
+memory. Once that's nearly full, new samples and documents are refused, and the foundry can make
+room by removing accounts.
 
 ## What's proved, and what's tested
 
@@ -134,7 +172,7 @@ page's count, and a stored revision's `note_count`, is the number of real change
 label, notes and added glyphs of the draft or revisions that were looked up. Only tested: that each
 of the two routes hands its path and query to that lookup.
 
-**Lines and pages.** Proved:
+**Lines, and samples' pages.** Proved:
 - The typesetter's lines hold each character of a paragraph once and in order, end only where a line
   may, and take words until the next wouldn't fit. A line is marked as overflowing exactly when it's
   too wide, and then it's a single word. src/first_fit.stet has the exact rule.
@@ -146,7 +184,7 @@ of the two routes hands its path and query to that lookup.
 - The counts of lines and pages are right, and a paragraph is listed exactly when it breaks
   differently. Its lines are shown as they were set, with nothing left out but spaces at their ends.
 - A character of the text is listed as missing exactly when the font lacks it.
-- An item of an impact list has its comparison's verdict and pages, and is `estimated` exactly when
+- A sample in an impact list has its comparison's verdict and pages, and is `estimated` exactly when
   that lists a missing character. If it isn't, both revisions have every character of its text.
 
 Only tested: that a route hands on the sample, draft and revision that were asked for, and that an
@@ -154,14 +192,35 @@ impact list has such an item for each of a customer's samples in the font. The t
 customers' comparisons are also tested against slow models. Nothing checks that any other program
 breaks lines as this typesetter does.
 
+**Documents.** Proved:
+- Each paragraph is set by that same typesetter, in its style's font and that font's em. One side
+  has the adopted revisions. The other has those that are named, or else the latest.
+- Every line is on exactly one page, in order. No page is empty or overfull, and each ends where the
+  rules above say. src/page_rules.stet has the exact rule.
+- A page is in `changed_pages` exactly when it's on one side only or its lines differ, so any other
+  has exactly the same lines afterward. A paragraph is in `moves` exactly when its first line changes
+  page, with the right pages. Both lists are in order.
+- The counts, reflows and each font's missing characters are right, as a sample's are. `estimated`
+  is true exactly when a character is missing, so without it no width was guessed.
+- The verdict says that the lines hold exactly when every paragraph breaks alike, and then no page
+  has changed. It's `page_breaks_change` exactly when the count holds and a page starts elsewhere.
+- A document in an impact list has the verdict, pages and `estimated` of moving that font alone.
+
+Only tested: splitting blocks into paragraphs and giving each its style's settings, reading `to`,
+that a route hands on the document that was asked for, which requests are refused, and that an impact
+list has each document in the font once. Comparisons are also tested against a slow model.
+
 **Revisions.** Proved for every route: a released revision never changes, each edit of a draft gives
 it a new version, and a new revision has the spacing and summary of just the version of the draft
 that the release named. A sample stays on its font and revision, except when its owner adopts
 another, which moves that sample alone to the revision that they named. The route that saves a
-new sample starts it on the revision that was named. Only tested: that a draft or a sample holds
-what was sent, and that the spacing that a customer downloads is the one that's stored.
+new sample starts it on the revision that was named. The same goes for a document, where adopting
+moves every font that's named in one change, and no other. Only tested: that a draft, a sample or a
+document holds what was sent, and that the spacing that a customer downloads is the one that's
+stored.
 
-**Privacy.** Proved: a stored sample can be read only for the customer who saved it, and changed
+**Privacy.** All that's said here of samples goes for documents too.
+Proved: a stored sample can be read only for the customer who saved it, and changed
 only by them, or in their name once their account is removed. Looking a sample up by its id gives
 the same answer or refusal whatever other customers have stored. That doesn't stop code from
 counting samples, or from testing an exact guess at one. Only tested: that no whole reply, such as a
@@ -189,5 +248,5 @@ of customers, and that a newcomer gets a turn (test/crowd.stet).
 **Checked at run time, on every change:** only staff edit fonts, drafts and specimens, only the
 foundry releases, and a customer keeps to their quota.
 
-Races, crashes and disk failures are tested in simulation, and test/largest.stet runs the largest
-font and samples through the built server.
+Races, crashes and disk failures are tested in simulation, and test/largest.stet and
+test/largest_document.stet run the largest font, samples and documents through the built server.
