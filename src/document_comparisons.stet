@@ -114,6 +114,15 @@ pub fn compare(layout: DocumentLayout, fonts: FontUpdates) -> DocumentComparison
 data Reset { before: Paged, after: Paged, reflows: List<Reflow>, is_unchanged: Bool }
 
 fn measure_for(paragraph: Paragraph, fonts: FontUpdates) -> Measure {
+  require fonts.has(paragraph.style.font)
+  spec em = fonts[paragraph.style.font].units_per_em
+  claim every units: Int {
+    (units <= result.line_width)
+      == (units * paragraph.style.size.units <= paragraph.style.line_width.units * em)
+  }
+
+  claim em - 1 <= 2 * result.missing_width <= em
+
   style = paragraph.style
   measure_of(style.size, style.line_width, fonts[style.font].units_per_em)
 }

@@ -16,9 +16,20 @@ pub type LinesPerPage = Int where it >= 1
 pub data Layout { text: LayoutText, size: Length, line_width: Length, lines_per_page: LinesPerPage }
 pub Layout is Json
 
-fn Layout.paragraphs(self) -> List<Str> { paragraphs_of(@text) }
+fn Layout.paragraphs(self) -> List<Str> {
+  claim not result.is_empty()
+  claim result == @text.lines() or (@text.lines().is_empty() and result == [""])
+
+  paragraphs_of(@text)
+}
 
 fn Layout.measure(self, units_per_em: UnitsPerEm) -> Measure {
+  claim every units: Int {
+    (units <= result.line_width) == (units * @size.units <= @line_width.units * units_per_em)
+  }
+
+  claim units_per_em - 1 <= 2 * result.missing_width <= units_per_em
+
   measure_of(@size, @line_width, units_per_em)
 }
 
