@@ -137,11 +137,11 @@ paragraphs are numbered through the document. Lengths are in points.
 - A page ends at the last allowed place that fits. If there's none, it takes all the lines that fit.
 
 **A document's comparison** moves the fonts that `to` names, and leaves the others as adopted. It
-has `revisions` and `missing_characters` by font id, and `estimated`. `changed_pages` lists the pages
-to proofread again: those on only one side, or with a line that differs in its paragraph, start, end
-or overflow. `moves` has each `paragraph` whose first line changes page, with that page `before` and
-`after`. Adopting moves all the fonts that are named, or none. In both, naming no font, one twice or
-one that isn't the document's gets 400, and an unknown revision gets 404.
+has `revisions` and `missing_characters` by font id, and `estimated`. `changed_pages` lists the
+pages to proofread again: those on only one side, or with a line that differs in its paragraph,
+start, end or overflow. `moves` has each `paragraph` whose first line changes page, with that page
+`before` and `after`. Adopting moves all the fonts that are named, or none. In both, naming no font,
+one twice or one that isn't the document's gets 400, and an unknown revision gets 404.
 
 **An impact list** has each of your samples and documents in the font, with its `kind` (`sample` or
 `document`), adopted `revision`, `verdict`, `pages` and `estimated`. That's true when its comparison
@@ -198,8 +198,8 @@ breaks lines as this typesetter does.
 - Every line is on exactly one page, in order. No page is empty or overfull, and each ends where the
   rules above say. src/page_rules.stet has the exact rule.
 - A page is in `changed_pages` exactly when it's on one side only or its lines differ, so any other
-  has exactly the same lines afterward. A paragraph is in `moves` exactly when its first line changes
-  page, with the right pages. Both lists are in order.
+  has exactly the same lines afterward. A paragraph is in `moves` exactly when its first line
+  changes page, with the right pages. Both lists are in order.
 - The counts, reflows and each font's missing characters are right, as a sample's are. `estimated`
   is true exactly when a character is missing, so without it no width was guessed.
 - The verdict says that the lines hold exactly when every paragraph breaks alike, and then no page
@@ -207,8 +207,8 @@ breaks lines as this typesetter does.
 - A document in an impact list has the verdict, pages and `estimated` of moving that font alone.
 
 Only tested: splitting blocks into paragraphs and giving each its style's settings, reading `to`,
-that a route hands on the document that was asked for, which requests are refused, and that an impact
-list has each document in the font once. Comparisons are also tested against a slow model.
+that a route hands on the document that was asked for, which requests are refused, and that an
+impact list has each document in the font once. Comparisons are also tested against a slow model.
 
 **Revisions.** Proved for every route: a released revision never changes, each edit of a draft gives
 it a new version, and a new revision has the spacing and summary of just the version of the draft
@@ -219,16 +219,16 @@ moves every font that's named in one change, and no other. Only tested: that a d
 document holds what was sent, and that the spacing that a customer downloads is the one that's
 stored.
 
-**Privacy.** All that's said here of samples goes for documents too.
-Proved: a stored sample can be read only for the customer who saved it, and changed
-only by them, or in their name once their account is removed. Looking a sample up by its id gives
-the same answer or refusal whatever other customers have stored. That doesn't stop code from
-counting samples, or from testing an exact guess at one. Only tested: that no whole reply, such as a
-list, gives away that another customer has saved, edited, compared, adopted or deleted a sample,
-that removing an account doesn't show whether it had any, that no reply shows a customer a draft,
-and that deleting an account deletes its samples. How long a reply takes isn't checked, and a wait
-shows that someone else is busy. On a full server, room that's freed shows that someone stored
-something. The data folder isn't encrypted, so whoever runs the server can read it.
+**Privacy.** All that's said here of samples goes for documents too. Proved: a stored sample can be
+read only for the customer who saved it, and changed only by them, or in their name once their
+account is removed. Looking a sample up by its id gives the same answer or refusal whatever other
+customers have stored. That doesn't stop code from counting samples, or from testing an exact guess
+at one. Only tested: that no whole reply, such as a list, gives away that another customer has
+saved, edited, compared, adopted or deleted a sample, that removing an account doesn't show whether
+it had any, that no reply shows a customer a draft, and that deleting an account deletes its
+samples. How long a reply takes isn't checked, and a wait shows that someone else is busy. On a full
+server, room that's freed shows that someone stored something. The data folder isn't encrypted, so
+whoever runs the server can read it.
 
 **Accounts.** Proved for every route:
 - Nobody joins unless the check of the join code has passed in that request, and with a code set,
