@@ -1,8 +1,9 @@
 # Notes
 
 ## Open questions about the spec
-- **May a block's text be empty?** A sample's can't, but the ticket gives a block no such limit. So
-  it may, and it's one blank paragraph.
+- **What's `update` when a layout-safe revision adds a character that my text already uses?** By the
+  labels alone it would be `layout_stays`. But the character's real width replaces a guess, so lines
+  either move (against rule 4) or only seem to hold (against rule 10). So it's `compare_first`.
 
 ## Rules that must always hold
 1. A revision is labeled layout-safe only if existing widths, substitutions and effective pair
@@ -22,6 +23,8 @@
 11. Every line of a document is on exactly one page, in order, and no page is overfull.
 12. A page that isn't in `changed_pages` has exactly the same lines afterward.
 13. My document's revisions change only when I adopt, all together or not at all.
+14. `update` is `none` exactly when there's no later revision to adopt.
+15. `update` is up to date as soon as a release, an adoption or an edit has been answered.
 
 ## Other rules that a user would notice
 - One server is one foundry. Its staff share all fonts, drafts and specimens, and can't see
@@ -54,11 +57,18 @@
   ligature, even one that has a hyphen.
 - Only U+0020 is a space, and only `-` is a hyphen. A line may end after a run of hyphens, as in
   `--verbose`, but not after a single one that starts a word, as in `-5`.
+- A block's text may be empty, and is then one blank paragraph. A sample's can't be.
 - A style applies to each paragraph of its block, so in a `new_page` block each one starts a page.
   The end of a document always ends a page, even after a `keep_with_next` paragraph.
 - A document's lengths have two decimal places and are at most 100,000, as a sample's are. A style
   is checked even if no block uses it, and a font is compared even if no style uses it.
 - A request about a document that earns both a 400 and a 404 for a font or a revision gets the 400.
+- `update` is `layout_stays` when every revision after the adopted one is labeled layout-safe, in
+  every font that's behind, and none adds a character of the text that's set in that font. One that
+  the font still lacks doesn't count, since nothing moves whatever its width is.
+- A later `may_move_text` revision makes `update` `compare_first` even if another undoes it, the text
+  doesn't use what changed, or no style uses the font. Drafts and the adopted revision don't count.
+- Lists of samples and documents stay much quicker than an impact list, and never wait for a turn.
 - An impact list has samples and documents together, in the order that they were saved.
 - Customers take turns at a revision's notes, at a comparison and at an impact list, one of each at
   a time. A request that gets no turn in 40 s fails with 503 `busy`. A release never waits for one.
