@@ -1334,6 +1334,17 @@ test "removing Ann doesn't tell the foundry whether she had a sample" with scena
   })
 }
 
+// The search changes one input at a time, so it may not try each write on each sample.
+fn try_sample_writes(outsiders: [TestClient], samples: [Text]) {
+  for outsider in outsiders {
+    for sample in samples {
+      _ = outsider.put(sample, named_layout_json("Mine", "oo"))
+      _ = outsider.put("{sample}/revision", `{"revision":2}`)
+      _ = outsider.delete(sample)
+    }
+  }
+}
+
 // Here both worlds start with her samples. Each pair of worlds takes over a minute, so one secret
 // holds all four acts, on samples of their own so that none can undo another.
 test "nobody else can tell that Ann has edited, compared, adopted or deleted one" with scenarios {
@@ -1354,14 +1365,31 @@ test "nobody else can tell that Ann has edited, compared, adopted or deleted one
       edit_reply
     })
 
-    // The search changes one input at a time, so it may not try each write on each sample.
-    for outsider in outsiders {
-      for sample in samples {
-        _ = outsider.put(sample, named_layout_json("Mine", "oo"))
-        _ = outsider.put("{sample}/revision", `{"revision":2}`)
-        _ = outsider.delete(sample)
-      }
-    }
+    try_sample_writes(outsiders, samples)
+  })
+}
+
+// The same acts in a font that Bo doesn't use. With two fonts, the search can only finish a scene
+// that has little else.
+test "nor can they tell when her samples are in a font that only she uses" with scenarios {
+  set_time_limit(5m)
+  two_worlds.run(with_server, worlds => {
+    (fonts, ann, bo) = (released_fonts(), sign_up("ann"), sign_up("bo"))
+    _ = add_sample(bo, fonts.text, "oo oo")
+    samples = List.filled_by(4, _ => add_sample(ann, fonts.bold, "oo oo"))
+    (edited, compared, adopted, deleted) = (samples[0], samples[1], samples[2], samples[3])
+    outsiders = [bo, log_in("foundry"), anonymous()]
+    _ = worlds.secretly(owner: ann, outsiders, () => {
+      expect ann.get("{compared}/comparison").text_at("verdict") == "lines_change"
+      expect ann.get("/fonts/{fonts.bold}/revisions/2/impact").int_at("items.size") == 4
+      expect ann.put("{adopted}/revision", `{"revision":2}`).status() == 204
+      expect ann.delete(deleted).status() == 204
+      edit_reply = ann.put(edited, named_layout_json("Merger", "zoo"))
+      expect edit_reply.status() == 200
+      edit_reply
+    })
+
+    try_sample_writes(outsiders, samples)
   })
 }
 
