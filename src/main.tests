@@ -1069,6 +1069,103 @@ test "the pages of an impact list have each sample and document in the font once
   })
 }
 
+// The `update` of a sample or a document, which has to be the same in its list and by its id.
+fn update_of(owner: TestClient, path: Str) -> Text {
+  list = path.cut_last('/').0
+  at = listed(owner, list).find(id_in(path)) else panic("it isn't listed")
+  update = owner.get(path).text_at("update")
+  expect listed(owner, list, "update")[at] == update
+  update
+}
+
+// A font with a space and an o. `more` is the JSON of any other widths.
+fn plain_font(more: Str = "", o_width: Int = 500) -> Text {
+  "\{\"widths\":\{\" \":250,\"o\":{o_width}{more}}}"
+}
+
+fn plain_released_font() -> Text {
+  foundry = log_in("foundry")
+  font = add_font(foundry)
+  _ = release(foundry, font, plain_font())
+  font
+}
+
+test "a sample's update goes by the labels of the revisions after its own" with scenarios {
+  with_server(() => {
+    (font, foundry, ann) = (plain_released_font(), log_in("foundry"), sign_up("ann"))
+    sample = add_sample(ann, font, "oo oo")
+    expect update_of(ann, sample) == "none"
+    _ = add_draft(foundry, font, plain_font(o_width: 501), base: 1)
+    expect update_of(ann, sample) == "none"
+
+    releases = [
+      (600, "layout_safe", "layout_stays"),
+      (600, "layout_safe", "layout_stays"),
+      (601, "may_move_text", "compare_first"),
+      (600, "may_move_text", "compare_first"),
+      (600, "layout_safe", "compare_first"),
+    ]
+
+    for at, (x_width, label, update) in releases {
+      expect release(foundry, font, plain_font(",\"x\":{x_width}"), base: at + 1) == label
+      expect update_of(ann, sample) == update and ann.get(sample).int_at("revision") == 1
+      expect ann.get("{sample}/comparison").text_at("verdict") == "unchanged"
+    }
+
+    for (number, update) in [(5, "layout_stays"), (6, "none"), (3, "compare_first")] {
+      expect ann.put("{sample}/revision", "\{\"revision\":{number}}").status() == 204
+      expect update_of(ann, sample) == update
+    }
+
+    power_loss()
+    start([])
+    expect update_of(ann, sample) == "compare_first"
+  })
+}
+
+test "a sample whose missing character a layout-safe revision adds has to be compared first"
+    with scenarios {
+  with_server(() => {
+    (font, foundry, ann) = (plain_released_font(), log_in("foundry"), sign_up("ann"))
+    sample = add_sample(ann, font, "oo oo")
+
+    // The € is as wide as the guess. Line endings and a byte order mark are never set.
+    added = plain_font(`,"x":600,"€":500,"\n":0,"\r":0,"\ufeff":0`)
+    for base, design in [plain_font(), added, added] {
+      expect release(foundry, font, design, base + 1) == "layout_safe"
+    }
+
+    edits = [
+      ("oo\nox oo", "compare_first", "page_count_changes"),
+      ("oo o€", "compare_first", "uncertain"),
+      ("oo oq", "layout_stays", "unchanged"),
+      ("\u{feff}oo\r\noo\n", "layout_stays", "unchanged"),
+      ("oo\roo", "compare_first", "lines_change"),
+      ("ox oo", "compare_first", "lines_change"),
+    ]
+
+    for (text, update, verdict) in edits {
+      expect ann.put(sample, named_layout_json("Final", text)).status() == 200
+      expect update_of(ann, sample) == update
+      expect ann.get("{sample}/comparison").text_at("verdict") == verdict
+    }
+
+    expect ann.put("{sample}/revision", `{"revision":3}`).status() == 204
+    expect update_of(ann, sample) == "layout_stays"
+  })
+}
+
+test "saving, editing and an impact list say nothing of a sample's update" with scenarios {
+  with_server(() => {
+    (font, ann) = (released_fonts().text, sign_up("ann"))
+    saved = ann.post("/samples", sample_json("Report", font, "oo oo"))
+    id = saved.text_at("id")
+    expect saved.body == "\{\"id\":\"{id}\",\"name\":\"Report\",\"font\":\"{font}\",\"revision\":1}"
+    expect ann.put("/samples/{id}", named_layout_json("Report", "oo")).body == saved.body
+    expect not ann.get("/fonts/{font}/revisions/2/impact").contains("update")
+  })
+}
+
 type Owner = ann | bo
 type RevisionNumber = Int where 1 <= it <= 4
 type OWidth = Int where 499 <= it <= 501

@@ -6,7 +6,8 @@ import server/verbs { Verbs }
 import ./access
 import ./layouts { Layout }
 import ./paging { Page, Wanted }
-import ./state { database, Name, Sample }
+import ./state { database, Name, Sample, State }
+import ./waiting { Update }
 
 // JSON may spend six bytes on each byte of the text.
 pub const layout_options = http.Options { max_body: 6 * layouts.max_text_size + 10_000 }
@@ -22,10 +23,22 @@ pub fn add_routes(edit router: http.Router<Text>) {
   })
 }
 
-data SampleView is Json { id: Text, name: Text, font: Text, revision: Int, layout: Layout? = none }
+data SampleView is Json {
+  id: Text,
+  name: Text,
+  font: Text,
+  revision: Int,
+  update: Update? = none,
+  layout: Layout? = none,
+}
 
 fn view_of(id: Str, sample: Sample) -> SampleView {
   SampleView { id, name: sample.name, font: sample.font, revision: sample.revision }
+}
+
+// Only a read says whether an update is waiting.
+fn view_with_update(state: State, id: Str, sample: Sample) -> SampleView {
+  SampleView { ..view_of(id, sample), update: waiting.for_sample(state, sample) }
 }
 
 fn list(caller: SignedIn<Text>, request: Request, wanted: Wanted) -> Page<SampleView> {
@@ -33,7 +46,7 @@ fn list(caller: SignedIn<Text>, request: Request, wanted: Wanted) -> Page<Sample
     viewer = access.viewer_for(caller)
     rows = state.samples.all().under(viewer.customer())
     page = rows.page(wanted.from, wanted.limit, ((_, id), stored) => {
-      view_of(id, try access.read_sample(viewer, stored))
+      view_with_update(state, id, try access.read_sample(viewer, stored))
     })
 
     Page { items: page.items, next: page.next }
@@ -43,7 +56,7 @@ fn list(caller: SignedIn<Text>, request: Request, wanted: Wanted) -> Page<Sample
 fn show(caller: SignedIn<Text>, request: Request, id: Str) -> SampleView {
   database.read(request, state => {
     sample = access.sample(state, access.viewer_for(caller), id)
-    SampleView { ..view_of(id, sample), layout: sample.layout }
+    SampleView { ..view_with_update(state, id, sample), layout: sample.layout }
   })
 }
 
