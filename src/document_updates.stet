@@ -53,7 +53,7 @@ pub fn compare(state: State, document: Document, offered: FontRevisions) -> Docu
   document_comparisons.compare(document.layout, font_updates(state, document, offered))
 }
 
-fn font_updates(state: State, document: Document, offered: FontRevisions) -> FontUpdates {
+pub fn font_updates(state: State, document: Document, offered: FontRevisions) -> FontUpdates {
   claim if succeeds {
     every id: Text { result.has(id) == document.fonts.has(id) }
   }
@@ -137,7 +137,7 @@ fn compare_with(state: State, document: Document, named: FontRevisions?) -> Comp
   ComparisonView { revisions, comparison: Flat(compare(state, document, offered)) }
 }
 
-fn latest_revisions(state: State, document: Document) -> FontRevisions {
+pub fn latest_revisions(state: State, document: Document) -> FontRevisions {
   claim every font, _ in document.fonts { result.get(font) == state.revisions.count_under(font) }
 
   Map.of(document.fonts.keys(), font => (font, state.latest_number(font)))

@@ -8,7 +8,8 @@ import ./access
 import ./document_layouts { DocumentLayout, max_blocks, max_styles }
 import ./layouts
 import ./paging { Page, Wanted }
-import ./state { database, Document, FontRevisions, Name }
+import ./state { database, Document, FontRevisions, Name, State }
+import ./waiting { Update }
 
 // Besides the text, each block and style has a name, which JSON may spend 480 bytes on.
 const layout_options = http.Options {
@@ -30,6 +31,7 @@ data DocumentView is Json {
   id: Text,
   name: Text,
   fonts: FontRevisions,
+  update: Update? = none,
   layout: DocumentLayout? = none,
 }
 
@@ -37,12 +39,17 @@ fn view_of(id: Str, document: Document) -> DocumentView {
   DocumentView { id, name: document.name, fonts: document.fonts }
 }
 
+// Only a read says whether an update is waiting.
+fn view_with_update(state: State, id: Str, document: Document) -> DocumentView {
+  DocumentView { ..view_of(id, document), update: waiting.for_document(state, document) }
+}
+
 fn list(caller: SignedIn<Text>, request: Request, wanted: Wanted) -> Page<DocumentView> {
   database.read(request, state => {
     viewer = access.viewer_for(caller)
     rows = state.documents.all().under(viewer.customer())
     page = rows.page(wanted.from, wanted.limit, ((_, id), stored) => {
-      view_of(id, try access.read_document(viewer, stored))
+      view_with_update(state, id, try access.read_document(viewer, stored))
     })
 
     Page { items: page.items, next: page.next }
@@ -52,7 +59,7 @@ fn list(caller: SignedIn<Text>, request: Request, wanted: Wanted) -> Page<Docume
 fn show(caller: SignedIn<Text>, request: Request, id: Str) -> DocumentView {
   database.read(request, state => {
     document = access.document(state, access.viewer_for(caller), id)
-    DocumentView { ..view_of(id, document), layout: document.layout }
+    DocumentView { ..view_with_update(state, id, document), layout: document.layout }
   })
 }
 

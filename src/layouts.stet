@@ -16,7 +16,7 @@ pub type LinesPerPage = Int where it >= 1
 pub data Layout { text: LayoutText, size: Length, line_width: Length, lines_per_page: LinesPerPage }
 pub Layout is Json
 
-pub fn Layout.paragraphs(self) -> List<Str> {
+fn Layout.paragraphs(self) -> List<Str> {
   claim not result.is_empty()
   claim result == @text.lines() or (@text.lines().is_empty() and result == [""])
 

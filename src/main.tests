@@ -798,8 +798,9 @@ test "a customer saves, edits and deletes a document, which outlasts a power fai
     start([])
     expect ann.get(document).json_at("layout") == edited
     expect ann.get("/documents").json_at("items")
-      == fonts.fill(`[{"id":"ID","name":"Final","fonts":{"TEXT":1,"BOLD":1}}]`)
-        .replace("ID", id_in(document))
+      == fonts.fill(
+        `[{"id":"ID","name":"Final","fonts":{"TEXT":1,"BOLD":1},"update":"compare_first"}]`
+      ).replace("ID", id_in(document))
     expect ann.get("/samples").json_at("items") == "[]"
 
     expect ann.delete(document).status() == 204 and ann.delete(document).status() == 404
@@ -1163,6 +1164,90 @@ test "saving, editing and an impact list say nothing of a sample's update" with 
     expect saved.body == "\{\"id\":\"{id}\",\"name\":\"Report\",\"font\":\"{font}\",\"revision\":1}"
     expect ann.put("/samples/{id}", named_layout_json("Report", "oo")).body == saved.body
     expect not ann.get("/fonts/{font}/revisions/2/impact").contains("update")
+  })
+}
+
+test "a document's update goes by every font, even one that no style uses" with scenarios {
+  with_server(() => {
+    (foundry, ann) = (log_in("foundry"), sign_up("ann"))
+    fonts = Fonts { text: plain_released_font(), bold: plain_released_font() }
+    for at, x_width in [600, 600, 601, 600, 600] {
+      _ = release(foundry, fonts.text, plain_font(",\"x\":{x_width}"), base: at + 1)
+    }
+
+    body = fonts.fill(
+      [
+        `{"name":"Annual","fonts":{"TEXT":5,"BOLD":1},"layout":{"page_height":30,`,
+        `"styles":{"body":{"font":"TEXT","size":10,"line_width":22.5,"leading":10}},`,
+        `"blocks":[{"style":"body","text":"oo oo"}]}}`,
+      ].join("")
+    )
+
+    document = "/documents/{ann.post("/documents", body).text_at("id")}"
+    expect update_of(ann, document) == "layout_stays"
+    expect ann.put("{document}/revisions", fonts.adoption_json(`{"TEXT":6}`)).status() == 204
+    expect update_of(ann, document) == "none"
+
+    _ = release(foundry, fonts.bold, plain_font(), base: 1)
+    expect update_of(ann, document) == "layout_stays"
+    _ = release(foundry, fonts.bold, plain_font(o_width: 501), base: 2)
+    expect update_of(ann, document) == "compare_first"
+    expect ann.get(document).json_at("fonts") == fonts.fill(`{"TEXT":6,"BOLD":1}`)
+
+    expect ann.put("{document}/revisions", fonts.adoption_json(`{"BOLD":3}`)).status() == 204
+    expect update_of(ann, document) == "none"
+  })
+}
+
+test "an added character counts only in the blocks that are set in its font" with scenarios {
+  with_server(() => {
+    (foundry, ann) = (log_in("foundry"), sign_up("ann"))
+    fonts = Fonts { text: plain_released_font(), bold: plain_released_font() }
+    document = add_document(ann, fonts)
+    expect release(foundry, fonts.text, plain_font(`,"x":600`), base: 1) == "layout_safe"
+    expect release(foundry, fonts.bold, plain_font(`,"z":600`), base: 1) == "layout_safe"
+
+    edits = [
+      ("ox oo", "oz oo", "layout_stays", "unchanged"),
+      ("oo oo", "ox oo", "compare_first", "lines_change"),
+      ("oz oo", "oo oo", "compare_first", "lines_change"),
+    ]
+
+    for (head, body, update, verdict) in edits {
+      expect ann.put(document, edit_json("Final", fonts.layout_json(head, body))).status() == 200
+      expect update_of(ann, document) == update
+      expect ann.get("{document}/comparison").text_at("verdict") == verdict
+    }
+
+    expect ann.put("{document}/revisions", fonts.adoption_json(`{"BOLD":2}`)).status() == 204
+    expect update_of(ann, document) == "layout_stays"
+  })
+}
+
+test "saving, editing and an impact list say nothing of a document's update" with scenarios {
+  with_server(() => {
+    (fonts, ann) = (released_fonts(), sign_up("ann"))
+    saved = ann.post("/documents", fonts.document_json("Annual", fonts.layout_json()))
+    id = saved.text_at("id")
+    expect saved.body
+      == fonts.fill(`{"id":"ID","name":"Annual","fonts":{"TEXT":1,"BOLD":1}}`).replace("ID", id)
+    expect ann.put("/documents/{id}", edit_json("Annual", fonts.layout_json())).body == saved.body
+    expect not ann.get("/fonts/{fonts.text}/revisions/2/impact").contains("update")
+  })
+}
+
+test "a document whose one block is empty has one line on one page" with scenarios {
+  with_server(() => {
+    (font, ann) = (released_fonts().text, sign_up("ann"))
+    body = [
+      `{"name":"Blank","fonts":{"TEXT":1},"layout":{"page_height":30,`,
+      `"styles":{"body":{"font":"TEXT","size":10,"line_width":22.5,"leading":10}},`,
+      `"blocks":[{"style":"body","text":""}]}}`,
+    ].join("")
+
+    id = ann.post("/documents", body.replace("TEXT", font)).text_at("id")
+    comparison = ann.get("/documents/{id}/comparison")
+    for count in ["lines", "pages"] { expect comparison.json_at(count) == `{"before":1,"after":1}` }
   })
 }
 
