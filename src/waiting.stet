@@ -1,6 +1,8 @@
 // Whether a customer's layout has an update waiting, and whether they can adopt it unseen. Lists
 // ask this of every item, so it never sets any text.
+import bitset { BitSet }
 import json { Json }
+import ./document_comparisons { FontUpdate }
 import ./document_updates { font_updates, latest_revisions }
 import ./glyphs { Glyph }
 import ./layouts { paragraphs_of }
@@ -17,7 +19,9 @@ pub fn for_sample(state: State, sample: Sample) -> Update {
 
   before = state.revision(sample.font, sample.revision).spacing
   after = state.revision(sample.font, latest).spacing
-  if gains_glyph(sample.layout.text, before, after) { :compare_first } else { :layout_stays }
+  var cleared = BitSet()
+  if gains_glyph(sample.layout.text, before, after, edit cleared) { return :compare_first }
+  :layout_stays
 }
 
 pub fn for_document(state: State, document: Document) -> Update {
@@ -26,9 +30,12 @@ pub fn for_document(state: State, document: Document) -> Update {
   if not fonts.all((font, adopted) => is_safe_since(state, font, adopted)) { return :compare_first }
 
   updates = font_updates(state, document, latest_revisions(state, document))
+  var cleared_by_font = Map<Text, BitSet>()
   for block in layout.blocks {
-    update = updates[layout.styles[block.style].font]
-    if gains_glyph(block.text, update.before, update.after) { return :compare_first }
+    font = layout.styles[block.style].font
+    FontUpdate { before, after, .. } = updates[font]
+    edit cleared = cleared_by_font.get_or_insert(font, BitSet())
+    if gains_glyph(block.text, before, after, edit cleared) { return :compare_first }
   }
 
   :layout_stays
@@ -44,12 +51,15 @@ fn is_safe_since(state: State, font: Str, adopted: Int) -> Bool {
 }
 
 // Whether the update adds one of this text's characters. No label speaks for such text: a real
-// width replaces the guessed one, and lines can move.
-fn gains_glyph(text: Str, before: Spacing, after: Spacing) -> Bool {
+// width replaces the guessed one, and lines can move. `cleared` gathers the characters that the
+// update doesn't add, so that each is looked up only once.
+fn gains_glyph(text: Str, before: Spacing, after: Spacing, edit cleared: BitSet) -> Bool {
   for paragraph in paragraphs_of(text) {
     for character in paragraph.chars {
+      if cleared.has(Int(character)) { continue }
       glyph = Glyph.character(character)
       if not before.widths.has(glyph) and after.widths.has(glyph) { return true }
+      cleared.add(Int(character))
     }
   }
 
