@@ -1236,6 +1236,33 @@ test "saving, editing and an impact list say nothing of a document's update" wit
   })
 }
 
+test "a release, an adoption and an edit that race each show in the next update" with scenarios {
+  with_server(() => {
+    (font, foundry, ann) = (plain_released_font(), log_in("foundry"), sign_up("ann"))
+    (adopted, edited) = (add_sample(ann, font, "ox"), add_sample(ann, font, "ox"))
+    _ = release(foundry, font, plain_font(`,"x":600`), base: 1)
+    draft = add_draft(foundry, font, plain_font(`,"x":600`), base: 2)
+    released = add_sample(ann, font, "ox")
+    expect ann.put("{released}/revision", `{"revision":2}`).status() == 204
+    samples = [released, adopted, edited]
+    expect samples.map(it => update_of(ann, it)) == ["none", "compare_first", "compare_first"]
+
+    seen = simulate(only: [], () => tasks.map_index(3, i => {
+      _ = match i {
+        0 => release_draft(foundry, draft)
+        1 => ann.put("{adopted}/revision", `{"revision":2}`)
+        else => ann.put(edited, named_layout_json("Final", "oo"))
+      }
+
+      ann.get(samples[i]).text_at("update")
+    }))
+
+    // The adoption may be read before the release or after it.
+    expect seen[0] == "layout_stays" and seen[1] != "compare_first" and seen[2] == "layout_stays"
+    for sample in samples { expect update_of(ann, sample) == "layout_stays" }
+  })
+}
+
 test "a document whose one block is empty has one line on one page" with scenarios {
   with_server(() => {
     (font, ann) = (released_fonts().text, sign_up("ann"))
@@ -1282,6 +1309,16 @@ fn ModelSample.verdict(self, from_width: Int, to_width: Int) -> Str {
 fn expect_as_modeled(owner: TestClient, sample: ModelSample, font: Str, o_widths: [Int]) {
   expect owner.get(sample.path).int_at("revision") == sample.revision
   adopted = o_widths[sample.revision - 1]
+  later = o_widths[sample.revision..]
+  expect update_of(owner, sample.path)
+    == if later.is_empty() {
+      "none"
+    } else if later.all(width => width == adopted) {
+      "layout_stays"
+    } else {
+      "compare_first"
+    }
+
   for at, offered in o_widths {
     verdict = sample.verdict(adopted, offered)
     pages = json.object()
