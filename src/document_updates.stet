@@ -62,9 +62,9 @@ pub fn font_updates(state: State, document: Document, offered: FontRevisions) ->
     every id, update in result {
       state.fonts.row(id)?.units_per_em == update.units_per_em
         and document.fonts.get(id) is some(adopted)
-        and state.revisions.row((id, adopted))?.spacing == update.before
+        and identical(state.revisions.row((id, adopted))?.spacing, some(update.before))
         and offered.get(id) is some(number)
-        and state.revisions.row((id, number))?.spacing == update.after
+        and identical(state.revisions.row((id, number))?.spacing, some(update.after))
     }
   }
 
