@@ -69,6 +69,13 @@ fn Column.find_in(self, rules: Rules) -> Int? {
   rules.get(try @group)
 }
 
+pub proof fn missing_glyphs_are_not_kerned(spacing: Spacing, left: Glyph, right: Glyph) {
+  claim if spacing.names_only_its_glyphs()
+      and not (spacing.widths.has(left) and spacing.widths.has(right)) {
+    effective_adjustment(spacing, left, right) == 0
+  }
+}
+
 pub proof fn equal_spacings_kern_alike(one: Spacing, same: Spacing, left: Glyph, right: Glyph) {
   require one == same
   claim effective_adjustment(one, left, right) == effective_adjustment(same, left, right)

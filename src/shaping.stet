@@ -93,9 +93,19 @@ fn longest_match(spacing: Spacing, characters: [Char], start: Int) -> (Glyph, In
   (:character(characters[start]), start + 1)
 }
 
-// What the layout-safe label is for: every glyph of text that the font covered stays where it was.
+// Whether the font had all of these characters, or at least the update adds none of them.
+pub spec fn label_speaks_for(characters: [Char], before: Spacing, after: Spacing) -> Bool {
+  before.covers(characters)
+    or (before.names_only_its_glyphs()
+      and after.names_only_its_glyphs()
+      and every character in characters {
+        before.widths.has(:character(character)) == after.widths.has(:character(character))
+      })
+}
+
+// What the layout-safe label is for: every glyph of such text stays where it was.
 pub proof fn safe_update_moves_nothing(before: Spacing, after: Spacing, characters: [Char]) {
-  require keeps_spacing(before, after) and before.covers(characters)
+  require keeps_spacing(before, after) and label_speaks_for(characters, before, after)
   claim shape(before, characters) == shape(after, characters)
 
   spec old_run = shape(before, characters)
@@ -111,11 +121,13 @@ proof fn runs_agree(
   characters: [Char],
   count: Int,
 ) {
-  require keeps_spacing(before, after) and before.covers(characters)
+  require keeps_spacing(before, after) and label_speaks_for(characters, before, after)
   require follows(old_run, before, characters) and follows(new_run, after, characters)
   require 0 <= count <= min(old_run.size, new_run.size)
   claim every i in 0..count {
-    old_run[i] == new_run[i] and before.widths.has(old_run[i].glyph)
+    old_run[i] == new_run[i]
+      and before.widths.has(old_run[i].glyph) == after.widths.has(old_run[i].glyph)
+      and if before.covers(characters) { before.widths.has(old_run[i].glyph) }
   }
 
   if count > 0 {
@@ -127,6 +139,14 @@ proof fn runs_agree(
 
     // Both start at the same place, and each is the longest match there in either spacing.
     prove was.end == now.end and was.glyph == now.glyph
+    prove was.width == now.width
+    if count > 1 {
+      spec left = old_run[count - 2].glyph
+      kerning.missing_glyphs_are_not_kerned(before, left, was.glyph)
+      kerning.missing_glyphs_are_not_kerned(after, left, was.glyph)
+      prove effective_adjustment(before, left, was.glyph)
+        == effective_adjustment(after, left, was.glyph)
+    }
   }
 }
 
@@ -137,7 +157,7 @@ proof fn substitutions_agree(
   start: Int,
   end: Int,
 ) {
-  require keeps_spacing(before, after) and before.covers(characters)
+  require keeps_spacing(before, after) and label_speaks_for(characters, before, after)
   require 0 <= start <= end <= characters.size
   claim before.substitute(characters[start..end]) == after.substitute(characters[start..end])
 }

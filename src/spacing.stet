@@ -59,6 +59,8 @@ pub fn Spacing.new(design: Design) -> Spacing {
       and is_inverse(result.right_group_of, design.right_groups)
   }
 
+  claim if succeeds { result.names_only_its_glyphs() }
+
   Design { widths, substitutions, left_groups, right_groups, kerning } = design
   if widths.is_empty() { fail InvalidDesign { place: "widths", mistake: :no_glyphs } }
   if widths.size > max_glyphs {
@@ -77,6 +79,21 @@ pub fn Spacing.new(design: Design) -> Spacing {
   Spacing { widths, substitutions, left_group_of, right_group_of, kerning }
 }
 
+// So a character that has no width is never joined or kerned.
+pub spec fn Spacing.names_only_its_glyphs(self) -> Bool {
+  (every letters, _ in @substitutions { @covers(letters.characters) })
+    and (every glyph, _ in @left_group_of { @widths.has(glyph) })
+    and (every glyph, _ in @right_group_of { @widths.has(glyph) })
+    and kerns_only(@kerning, @widths)
+}
+
+spec fn kerns_only(kerning: Map<Side, Rules>, widths: Map<Glyph, Width>) -> Bool {
+  every left, rules in kerning {
+    (if left is :glyph(glyph) { widths.has(glyph) })
+      and every right, _ in rules { if right is :glyph(glyph) { widths.has(glyph) } }
+  }
+}
+
 spec fn is_inverse(group_of: Map<Glyph, Group>, groups: Map<Group, List<Glyph>>) -> Bool {
   (every glyph, group in group_of { groups.get(group) is some(members) and members.has(glyph) })
     and every group, members in groups {
@@ -91,6 +108,7 @@ fn groups_by_glyph(
   field: Str,
 ) -> Map<Glyph, Group> {
   claim if succeeds { is_inverse(result, groups) }
+  claim if succeeds { every glyph, _ in result { widths.has(glyph) } }
 
   var group_of = Map<Glyph, Group>()
   for group, members in groups {
@@ -110,6 +128,8 @@ fn groups_by_glyph(
 }
 
 fn check_kerning(design: Design) {
+  claim if succeeds { kerns_only(design.kerning, design.widths) }
+
   for left, rules in design.kerning {
     if mistake_in(left, design.widths, design.left_groups) is some(mistake) {
       fail InvalidDesign { place: "kerning.{left}", mistake }
