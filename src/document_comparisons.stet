@@ -6,9 +6,10 @@ import ./layouts {
   measure_of, missing_from, shows, texts_of,
 }
 import ./lines { Line, Measure, break_lines }
+import ./notes { keeps_spacing }
 import ./page_changes { Move, Paged, are_numbered, changed_pages, moves, paragraph_count }
 import ./pagination { Flow, SetLine, paginate }
-import ./shaping { shape }
+import ./shaping { label_speaks_for, safe_update_moves_nothing, shape }
 import ./spacing { Spacing, UnitsPerEm }
 
 pub data FontUpdate { units_per_em: UnitsPerEm, before: Frozen<Spacing>, after: Frozen<Spacing> }
@@ -47,6 +48,10 @@ pub fn compare(layout: DocumentLayout, fonts: FontUpdates) -> DocumentComparison
       and set.before.page_starts() != set.after.page_starts())
   claim if result.verdict is :same_breaks | :uncertain {
     (result.verdict is :uncertain) == result.estimated
+  }
+
+  claim if every paragraph in layout.paragraphs() { is_safe_for(paragraph, fonts) } {
+    result.verdict is :unchanged
   }
 
   // Nobody is told that their lines hold while there's a page to proofread again.
@@ -140,6 +145,13 @@ fn is_unmoved(paragraph: Paragraph, fonts: FontUpdates) -> Bool {
   keeps_glyphs(paragraph.text, font.before, font.after)
 }
 
+// Whether the update to this paragraph's font is layout-safe, and adds none of its characters.
+pub spec fn is_safe_for(paragraph: Paragraph, fonts: FontUpdates) -> Bool {
+  fonts.get(paragraph.style.font) is some(font)
+    and keeps_spacing(font.before, font.after)
+    and label_speaks_for(paragraph.text.char_list(), font.before, font.after)
+}
+
 // The lines of the paragraph with this number, as the document holds them.
 spec fn lines_of(number: Int, lines: [SetLine]) -> [Line] {
   lines.filter(it => it.paragraph == number).map(it => it.line)
@@ -168,6 +180,7 @@ fn reset(paragraphs: [Paragraph], fonts: FontUpdates, page_height: Length) -> Re
   claim result.after.pages == paginate(result.after.lines, page_height)
 
   claim result.is_unchanged == every paragraph in paragraphs { is_unmoved(paragraph, fonts) }
+  claim result.is_unchanged or any paragraph in paragraphs { not is_safe_for(paragraph, fonts) }
   claim if result.is_unchanged { result.reflows.is_empty() }
   claim if result.reflows.is_empty() { result.before == result.after }
 
@@ -195,6 +208,7 @@ fn reset(paragraphs: [Paragraph], fonts: FontUpdates, page_height: Length) -> Re
 
     invariant every i in 0..at { lines_of(i + 1, after) == lines_after(paragraphs[i], fonts) }
     invariant is_unchanged == every i in 0..at { is_unmoved(paragraphs[i], fonts) }
+    invariant is_unchanged or any i in 0..at { not is_safe_for(paragraphs[i], fonts) }
     invariant if is_unchanged { reflows.is_empty() }
     invariant if reflows.is_empty() { before == after }
     invariant every reflow in reflows { 1 <= reflow.paragraph <= at }
@@ -216,6 +230,10 @@ fn reset(paragraphs: [Paragraph], fonts: FontUpdates, page_height: Length) -> Re
     new_lines = break_lines(characters, new_run, measure)
     add_paragraph(edit before, at + 1, paragraph.style.flow(), old_lines)
     add_paragraph(edit after, at + 1, paragraph.style.flow(), new_lines)
+
+    prove if is_safe_for(paragraph, fonts) { old_run == new_run } by {
+      safe_update_moves_nothing(font.before, font.after, characters)
+    }
 
     if old_run != new_run { is_unchanged = false }
     if old_lines != new_lines {

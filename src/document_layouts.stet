@@ -52,6 +52,12 @@ pub fn DocumentLayout.paragraphs(self) -> List<Paragraph> {
     any _, style in @styles { paragraph.style == style }
   }
 
+  claim every paragraph in result {
+    any block in @blocks {
+      @styles.get(block.style) == paragraph.style and paragraphs_of(block.text).has(paragraph.text)
+    }
+  }
+
   @blocks.flat_map(block => {
     paragraphs_of(block.text).map(text => Paragraph { text, style: @styles[block.style] })
   })

@@ -6,7 +6,7 @@ import server/http { Request, Response, SignedIn }
 import server/private_rows { Private }
 import server/verbs { Verbs }
 import ./access { Viewer }
-import ./document_comparisons { DocumentComparison, FontUpdate, FontUpdates }
+import ./document_comparisons { DocumentComparison, FontUpdate, FontUpdates, is_safe_for }
 import ./layouts { Both }
 import ./state { database, Document, FontRevisions, State }
 import ./turns
@@ -48,6 +48,12 @@ spec fn is_moved(now: Map<Text, Int>, was: Map<Text, Int>, named: Map<Text, Int>
 pub fn compare(state: State, document: Document, offered: FontRevisions) -> DocumentComparison {
   claim if succeeds {
     result == document_comparisons.compare(document.layout, font_updates(state, document, offered))
+  }
+
+  claim if succeeds and every paragraph in document.layout.paragraphs() {
+    is_safe_for(paragraph, font_updates(state, document, offered))
+  } {
+    result.verdict is :unchanged
   }
 
   document_comparisons.compare(document.layout, font_updates(state, document, offered))

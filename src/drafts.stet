@@ -40,20 +40,33 @@ fn show(_: Staff<Text>, request: Request, font: Str, id: Str) -> DraftView {
   })
 }
 
-fn checked(design: Design) -> Frozen<Spacing> {
-  Frozen.of(Spacing(design) catch InvalidDesign(e) {
+// This carries what `Spacing.new` has checked into the change that stores it.
+type Checked { spacing: Frozen<Spacing> }
+  claim @spacing.names_only_its_glyphs()
+
+fn Checked.as_draft(self, version: Int, base: Int, summary: Summary) -> Draft {
+  claim result.spacing.names_only_its_glyphs()
+
+  Draft { version, base, summary, spacing: @spacing }
+}
+
+fn checked(design: Design) -> Checked {
+  valid = Spacing(design) catch InvalidDesign(e) {
     fail error.with_field(error.bad_request("{e.mistake.advice}"), "spacing.{e.place}")
-  })
+  }
+
+  Checked { spacing: Frozen.of(valid) }
 }
 
 data NewDraft is Json { base: Int, summary: Summary, spacing: Design }
 
 fn create(caller: Staff<Text>, request: Request, font: Str, new: NewDraft) -> Response {
-  draft = Draft { version: 1, base: new.base, summary: new.summary, spacing: checked(new.spacing) }
+  sent = checked(new.spacing)
   database.write(request, caller, (state, tx) => {
     _ = state.font(font)
     state.check_base(font, new.base)
     id = tx.new_id()
+    draft = sent.as_draft(1, new.base, new.summary)
     state.drafts.insert((font, id), draft)
     Created(view_of(id, draft)).respond()
   })
@@ -69,17 +82,11 @@ fn revise(
   id: Str,
   new: RevisedDraft,
 ) -> Response {
-  new_spacing = checked(new.spacing)
+  sent = checked(new.spacing)
   database.write(request, caller, (state, _) => {
     current = state.draft_at(font, id, new.version)
     state.check_base(font, new.base)
-    draft = Draft {
-      version: current.version + 1,
-      base: new.base,
-      summary: new.summary,
-      spacing: new_spacing,
-    }
-
+    draft = sent.as_draft(current.version + 1, new.base, new.summary)
     state.drafts.put((font, id), draft)
     http.json_of(200, view_of(id, draft))
   })

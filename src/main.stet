@@ -29,6 +29,7 @@ import ./samples
 import ./specimens
 import ./state { database, State }
 import ./updates
+import ./waiting_proofs
 
 // A saved sample or document can only be read for its owner, once they've signed in or in a change
 // that's made for them. That takes this claim and those in access.stet.

@@ -8,7 +8,7 @@ import ./paging { Page, Wanted }
 import ./reviews { Label, Review }
 import ./roles
 import ./spacing { Design }
-import ./state { database, Revision, State }
+import ./state { database, Revision, State, has_no_gaps, has_true_labels }
 
 pub fn add_routes(edit router: http.Router<Text>) {
   router.write("POST /fonts/:font/drafts/:id/release", release)
@@ -77,11 +77,14 @@ fn publish(
   prepared: Review?,
   now: Moment,
 ) -> RevisionView {
+  claim if succeeds and (old state).is_valid() { state.is_valid() }
+
   draft = state.draft_at(font, id, version)
   state.check_base(font, draft.base)
   review = prepared else fail changed_during_review()
   if not review.is_of(state.base_of(font, draft), draft.spacing) { fail changed_during_review() }
 
+  proof spacing.equal_spacings_name_alike(draft.spacing, review.after)
   revision = Revision {
     spacing: review.after,
     label: review.label,
@@ -91,6 +94,8 @@ fn publish(
   }
 
   state.revisions.insert((font, draft.base + 1), revision)
+  prove if has_no_gaps((old state).revisions) { has_no_gaps(state.revisions) }
+  prove if (old state).is_valid() { has_true_labels(state.revisions) }
   state.drafts.remove((font, id))
   view_of(draft.base + 1, revision)
 }

@@ -87,10 +87,28 @@ pub spec fn Spacing.names_only_its_glyphs(self) -> Bool {
     and kerns_only(@kerning, @widths)
 }
 
+pub proof fn equal_spacings_name_alike(one: Spacing, same: Spacing) {
+  require one == same
+  claim if one.names_only_its_glyphs() { same.names_only_its_glyphs() }
+
+  prove every glyph: Glyph { one.widths.has(glyph) == same.widths.has(glyph) }
+  prove every letters, _ in same.substitutions {
+    one.substitutions.has(letters)
+      and one.covers(letters.characters) == same.covers(letters.characters)
+  }
+
+  prove every left, rules in same.kerning {
+    one.kerning.get(left) is some(equal)
+      and equal == rules
+      and every right, _ in rules { equal.has(right) }
+  }
+}
+
 spec fn kerns_only(kerning: Map<Side, Rules>, widths: Map<Glyph, Width>) -> Bool {
   every left, rules in kerning {
-    (if left is :glyph(glyph) { widths.has(glyph) })
-      and every right, _ in rules { if right is :glyph(glyph) { widths.has(glyph) } }
+    (if left is :glyph(glyph) { widths.has(glyph) }) and every right, _ in rules {
+      if right is :glyph(glyph) { widths.has(glyph) }
+    }
   }
 }
 
@@ -108,7 +126,9 @@ fn groups_by_glyph(
   field: Str,
 ) -> Map<Glyph, Group> {
   claim if succeeds { is_inverse(result, groups) }
-  claim if succeeds { every glyph, _ in result { widths.has(glyph) } }
+  claim if succeeds {
+    every glyph, _ in result { widths.has(glyph) }
+  }
 
   var group_of = Map<Glyph, Group>()
   for group, members in groups {

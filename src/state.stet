@@ -97,6 +97,34 @@ pub fn State.base_of(self, font: Str, draft: Draft) -> Frozen<Spacing>? {
   @revisions.get((font, draft.base))?.spacing
 }
 
+// What's true of the stored fonts on a new server, and after every change.
+pub spec fn State.is_valid(self) -> Bool {
+  has_no_gaps(@revisions)
+    and has_true_labels(@revisions)
+    and (every font: Text, number: Int {
+      if @revisions.row((font, number)) is some(it) { it.spacing.names_only_its_glyphs() }
+    })
+    and every font: Text, id: Text {
+      if @drafts.row((font, id)) is some(it) { it.spacing.names_only_its_glyphs() }
+    }
+}
+
+pub spec fn has_no_gaps(revisions: store.Table<(Text, Int), Revision>) -> Bool {
+  every font: Text, number: Int {
+    (revisions.row((font, number)) is not none) == (1 <= number <= revisions.count_in(:under(font)))
+  }
+}
+
+pub spec fn has_true_labels(revisions: store.Table<(Text, Int), Revision>) -> Bool {
+  every font: Text, number: Int {
+    if revisions.row((font, number)) is some(it) {
+      is_true_label(it.label, revisions.row((font, number - 1))?.spacing, it.spacing)
+    }
+  }
+}
+
+pub proof fn new_state_is_valid() { claim State {}.is_valid() }
+
 // Deletes a removed member's samples and documents. The library calls it as that member.
 pub fn State.remove_member(edit self, edit tx: Tx, _member_id: Str) {
   // A new table won't compile until it's listed here.
@@ -195,6 +223,8 @@ pub State is saved_state.Stored {
             and revision.note_count == change_count(earlier, revision.spacing)
         }
       }
+
+      proved require if before.is_valid() { after.is_valid() }
     }
   }
 }

@@ -13,7 +13,7 @@ pub type Update = on_latest | layout_stays | compare_first
 pub Update is Json { on_latest as "none" }
 
 pub fn for_sample(state: State, sample: Sample) -> Update {
-  spec newest = state.revisions.count_under(sample.font)
+  spec newest = state.revisions.count_in(:under(sample.font))
   claim if succeeds { (result is :on_latest) == (sample.revision == newest) }
   claim if succeeds and result is not :on_latest {
     (result is :layout_stays)
@@ -35,7 +35,7 @@ pub fn for_sample(state: State, sample: Sample) -> Update {
 pub fn for_document(state: State, document: Document) -> Update {
   claim if succeeds {
     (result is :on_latest)
-      == every font, adopted in document.fonts { adopted == state.revisions.count_under(font) }
+      == every font, adopted in document.fonts { adopted == state.revisions.count_in(:under(font)) }
   }
 
   claim if succeeds and result is not :on_latest {
@@ -77,7 +77,7 @@ pub fn for_document(state: State, document: Document) -> Update {
   :layout_stays
 }
 
-spec fn are_safe_after(state: State, font: Str, adopted: Int) -> Bool {
+pub spec fn are_safe_after(state: State, font: Str, adopted: Int) -> Bool {
   every number: Int {
     if number > adopted and state.revisions.row((font, number)) is some(revision) {
       revision.label is :layout_safe
@@ -90,7 +90,9 @@ spec fn is_added(character: Char, before: Spacing, after: Spacing) -> Bool {
 }
 
 spec fn has_none_added(characters: BitSet, before: Spacing, after: Spacing) -> Bool {
-  every character: Char { not (characters.has(Int(character)) and is_added(character, before, after)) }
+  every character: Char {
+    not (characters.has(Int(character)) and is_added(character, before, after))
+  }
 }
 
 spec fn uses_added(paragraphs: [Str], before: Spacing, after: Spacing) -> Bool {
@@ -99,7 +101,7 @@ spec fn uses_added(paragraphs: [Str], before: Spacing, after: Spacing) -> Bool {
   }
 }
 
-spec fn is_affected(state: State, font: Str, adopted: Int, text: Str) -> Bool {
+pub spec fn is_affected(state: State, font: Str, adopted: Int, text: Str) -> Bool {
   state.revisions.row((font, adopted)) is some(before)
     and state.revisions.row((font, state.revisions.count_under(font))) is some(after)
     and uses_added(paragraphs_of(text), before.spacing, after.spacing)
