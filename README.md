@@ -43,6 +43,7 @@ sample=$(as $ann /samples --json '{"name":"Report","font":"'$font'","revision":1
   "layout":{"text":"AV fi\noo oo","size":10,"line_width":22.5,"lines_per_page":2}}' | field id)
 release 1 501  # "label":"may_move_text"
 
+as $ann /samples                        # "update":"compare_first"
 as $ann /fonts/$font/revisions/2/notes  # {"kind":"glyph","glyph":"o","before":500,"after":501}
 as $ann /samples/$sample/comparison     # "verdict":"page_count_changes"
 as $ann /samples/$sample/revision -X PUT --json '{"revision":2}'
@@ -143,6 +144,15 @@ start, end or overflow. `moves` has each `paragraph` whose first line changes pa
 `before` and `after`. Adopting moves all the fonts that are named, or none. In both, naming no font,
 one twice or one that isn't the document's gets 400, and an unknown revision gets 404.
 
+**`update`** is in each item of `GET /samples` and `GET /documents`, and in one that's read by its
+id. Reading it adopts nothing.
+
+| `update` | Meaning |
+|-|-|
+| `none` | It's on the latest revision of each of its fonts |
+| `layout_stays` | Every later revision is `layout_safe`, and none adds a character that it uses in that font. Adopting the latest moves nothing |
+| `compare_first` | Anything else |
+
 **An impact list** has each of your samples and documents in the font, with its `kind` (`sample` or
 `document`), adopted `revision`, `verdict`, `pages` and `estimated`. That's true when its comparison
 lists a missing character, before or after, so that a width was guessed. A document is compared
@@ -151,9 +161,9 @@ with only that font moved.
 **Limits.** A font has up to 4,000 glyphs in a draft of up to 8 MB. A customer has up to 200 samples
 and documents together, each with 250,000 bytes of text, and 8 requests open at once. A document has
 up to 8 fonts, 50 styles with names of 40 characters, and 5,000 blocks. At those sizes, a release or
-a page of notes takes a second or two, and a comparison about 0.1 s. All data is also kept in
-memory. Once that's nearly full, new samples and documents are refused, and the foundry can make
-room by removing accounts.
+a page of notes takes a second or two, a comparison about 0.1 s, and a list of all 200 up to about
+0.5 s. All data is also kept in memory. Once that's nearly full, new samples and documents are
+refused, and the foundry can make room by removing accounts.
 
 ## What's proved, and what's tested
 
@@ -209,6 +219,18 @@ breaks lines as this typesetter does.
 Only tested: splitting blocks into paragraphs and giving each its style's settings, reading `to`,
 that a route hands on the document that was asked for, which requests are refused, and that an
 impact list has each document in the font once. Comparisons are also tested against a slow model.
+
+**Waiting updates.** Proved, for samples and for documents:
+- `update` is `none` exactly when there's no later revision to adopt, and `layout_stays` exactly
+  when the table above says.
+- If it's `layout_stays`, the comparison with the latest revisions is `unchanged`, even where a
+  character is missing on both sides.
+
+These rest on the stored revisions being numbered without gaps and truly labeled, and on their rules
+naming only their own glyphs. That's proved of a new server and of every change, and isn't checked
+again when data is opened. Only tested: that each reply has its own item's `update`, that it's up to
+date once a write is answered, and that the lists are quick (test/largest_lists.stet). `update` is
+also tested against the labels and full comparisons of generated fonts.
 
 **Revisions.** Proved for every route: a released revision never changes, each edit of a draft gives
 it a new version, and a new revision has the spacing and summary of just the version of the draft
