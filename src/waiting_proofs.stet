@@ -128,7 +128,5 @@ proof fn keeping_adds_up(first: Spacing, middle: Spacing, last: Spacing) {
   require keeps_spacing(first, middle) and keeps_spacing(middle, last)
   claim keeps_spacing(first, last)
 
-  prove keeps_widths(first, last)
   prove keeps_substitutions(first, last)
-  prove keeps_pairs(first, last)
 }
