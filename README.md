@@ -167,108 +167,118 @@ refused, and the foundry can make room by removing accounts.
 
 ## What's proved, and what's tested
 
-The proofs are about calls that return, and trust the server library's store and sign-in. They stop
-at the values that a handler is given and returns: reading and writing JSON, and which handler a
-path leads to, are only tested. So is that a valid request is accepted.
+The proofs say that an answer is right, and not that one comes, or how soon. They trust the server
+library's store and sign-in. For every rule below, the steps between a request and the proved code
+are only tested:
+- reading the request, and passing on the sample, document, draft or revision that it names
+- accepting a valid request, and refusing an invalid one, such as one for an unreleased revision
+- that a write which reports success was made, and stored what was sent
+- that a reply shows what's stored or worked out, such as a revision's label and spacing
 
 **Labels.** Proved: a stored revision is labeled layout-safe exactly when it keeps the existing
 widths, substitutions and effective pair adjustments of the one before, whichever route stores it.
 Such an update moves no glyph of any text whose characters the earlier revision had, and the verdict
 on that text is `unchanged`.
 
-**Notes.** Proved: the pages of notes on an update are parts of one list, which has every real
-change exactly once, with its true values, and nothing else. So regrouping alone gives none. Each
-page's count, and a stored revision's `note_count`, is the number of real changes. A page has the
-label, notes and added glyphs of the draft or revisions that were looked up. Only tested: that each
-of the two routes hands its path and query to that lookup.
+**Notes.** Proved: taken together, the pages of notes on an update have every real change exactly
+once, with its true values, and nothing else. So regrouping alone gives none. `note_count` is the
+number of real changes, and each page has the update's true label and added glyphs.
 
-**Lines, and samples' pages.** Proved:
-- The typesetter's lines hold each character of a paragraph once and in order, end only where a line
-  may, and take words until the next wouldn't fit. A line is marked as overflowing exactly when it's
-  too wide, and then it's a single word. src/first_fit.stet has the exact rule.
+**Line breaks and samples.** Proved:
+- A paragraph's lines hold each character once and in order, end only where a line may, and take
+  words until the next wouldn't fit. A line is marked as overflowing exactly when it's too wide, and
+  then it's a single word. src/first_fit.stet has the exact rule.
 - Text is measured in its font's own em, and a missing character as half of that.
-- A sample is compared in the revision that it's on and the one that's named, or else the latest. A
-  specimen is compared in a draft and that draft's base.
-- A verdict says that the lines hold exactly when this typesetter breaks every paragraph alike in
-  both revisions, and `same_breaks` never rests on a guessed width.
+- A sample is compared between the revision that it's on and the one that's named, or else the
+  latest. A specimen is compared between a draft's base and the draft.
+- The verdict is `unchanged`, `same_breaks` or `uncertain` exactly when every paragraph breaks alike
+  in both revisions. `same_breaks` never rests on a guessed width.
 - The counts of lines and pages are right, and a paragraph is listed exactly when it breaks
   differently. Its lines are shown as they were set, with nothing left out but spaces at their ends.
 - A character of the text is listed as missing exactly when the font lacks it.
-- A sample in an impact list has its comparison's verdict and pages, and is `estimated` exactly when
-  that lists a missing character. If it isn't, both revisions have every character of its text.
 
-Only tested: that a route hands on the sample, draft and revision that were asked for, and that an
-impact list has such an item for each of a customer's samples in the font. The typesetter and
-customers' comparisons are also tested against slow models. Nothing checks that any other program
-breaks lines as this typesetter does.
+All of that is about this service's own typesetter. Nothing checks that any other program breaks
+lines as it does.
 
 **Documents.** Proved:
-- Each paragraph is set by that same typesetter, in its style's font and that font's em. One side
-  has the adopted revisions. The other has those that are named, or else the latest.
+- Each paragraph is broken into lines as a sample's is, in its style's font.
+- The comparison starts from the adopted revisions, and moves just the fonts that are named. If none
+  is named, it moves every font to its latest.
 - Every line is on exactly one page, in order. No page is empty or overfull, and each ends where the
   rules above say. src/page_rules.stet has the exact rule.
 - A page is in `changed_pages` exactly when it's on one side only or its lines differ, so any other
   has exactly the same lines afterward. A paragraph is in `moves` exactly when its first line
   changes page, with the right pages. Both lists are in order.
-- The counts, reflows and each font's missing characters are right, as a sample's are. `estimated`
-  is true exactly when a character is missing, so without it no width was guessed.
-- The verdict says that the lines hold exactly when every paragraph breaks alike, and then no page
-  has changed. It's `page_breaks_change` exactly when the count holds and a page starts elsewhere.
-- A document in an impact list has the verdict, pages and `estimated` of moving that font alone.
+- The counts, the paragraphs that break differently and each font's missing characters are right, as
+  a sample's are. `estimated` is true exactly when a character is missing.
+- The verdict is `unchanged`, `same_breaks` or `uncertain` exactly when every paragraph breaks
+  alike, and then no page has changed. It's `page_breaks_change` exactly when the number of pages is
+  the same and one starts elsewhere.
 
-Only tested: splitting blocks into paragraphs and giving each its style's settings, reading `to`,
-that a route hands on the document that was asked for, which requests are refused, and that an
-impact list has each document in the font once. Comparisons are also tested against a slow model.
+Only tested: that every paragraph of every block is set, in order, with its style's spacing and
+page rules. Comparisons of samples and documents are also tested against slow models.
+
+**Impact lists.** Proved: each item has the verdict and pages of its own comparison, which for a
+document moves that font alone. It's `estimated` exactly when a character is missing, so otherwise
+no width was guessed. Only tested: that the list has each of your samples and documents in the font
+once.
 
 **Waiting updates.** Proved, for samples and for documents:
 - `update` is `none` exactly when there's no later revision to adopt, and `layout_stays` exactly
   when the table above says.
 - If it's `layout_stays`, the comparison with the latest revisions is `unchanged`, even where a
-  character is missing on both sides.
+  character is missing on both sides. That means the latest when you read it: a release that comes
+  afterward may move your text.
 
-These rest on the stored revisions being numbered without gaps and truly labeled, and on their rules
-naming only their own glyphs. That's proved of a new server and of every change, and isn't checked
-again when data is opened. Only tested: that each reply has its own item's `update`, that it's up to
-date once a write is answered, and that the lists are quick (test/largest_lists.stet). `update` is
-also tested against the labels and full comparisons of generated fonts.
+These need the stored revisions to be sound: numbered without gaps, truly labeled, and with no rule
+for a glyph that they lack. A new server is proved to start that way, and every change to keep it
+so, but older data isn't checked when it's opened. Only tested: that each reply has its own item's
+`update`, that it's up to date once a write is answered, and that the lists are quick
+(test/largest_lists.stet). `update` is also tested against full comparisons in generated fonts.
 
-**Revisions.** Proved for every route: a released revision never changes, each edit of a draft gives
-it a new version, and a new revision has the spacing and summary of just the version of the draft
-that the release named. A sample stays on its font and revision, except when its owner adopts
-another, which moves that sample alone to the revision that they named. The route that saves a
-new sample starts it on the revision that was named. The same goes for a document, where adopting
-moves every font that's named in one change, and no other. Only tested: that a draft, a sample or a
-document holds what was sent, and that the spacing that a customer downloads is the one that's
-stored.
+**Revisions.** Proved for every route:
+- A released revision never changes.
+- Each edit gives a draft a new version, and a release has the spacing and summary of the version
+  that it named.
+- A sample or a document stays on its revisions until its owner adopts others. Adopting moves just
+  that one, to just the revisions that were named. A document's fonts move together or not at all.
 
-**Privacy.** All that's said here of samples goes for documents too. Proved: a stored sample can be
-read only for the customer who saved it, and changed only by them, or in their name once their
-account is removed. Looking a sample up by its id gives the same answer or refusal whatever other
-customers have stored. That doesn't stop code from counting samples, or from testing an exact guess
-at one. Only tested: that no whole reply, such as a list, gives away that another customer has
-saved, edited, compared, adopted or deleted a sample, that removing an account doesn't show whether
-it had any, that no reply shows a customer a draft, and that deleting an account deletes its
-samples. How long a reply takes isn't checked, and a wait shows that someone else is busy. On a full
-server, room that's freed shows that someone stored something. The data folder isn't encrypted, so
-whoever runs the server can read it.
+The routes that save a new sample or document are proved to start it on the revisions that it names.
+
+**Privacy.** All that's said here of samples goes for documents too. Proved:
+- A stored sample can be read only for the customer who saved it, and changed only by them, or in
+  their name once their account is removed.
+- Looking a sample up by its id gives the same answer or refusal whatever other customers have
+  stored.
+
+The proofs don't rule out a reply that counts other people's samples, or confirms an exact guess at
+one. So it's only tested that no reply gives away that another customer has saved, edited, compared,
+adopted or deleted a sample, and that removing an account doesn't show whether it had any. Also only
+tested: that no reply shows a customer a draft, and that deleting an account deletes its samples.
+
+Some things aren't hidden. A slow reply shows that someone else is busy, and on a full server, room
+that's freed shows that someone had stored something. The data folder isn't encrypted, so whoever
+runs the server can read it, and deleted text can stay in it for a day.
 
 **Accounts.** Proved for every route:
-- Nobody joins unless the check of the join code has passed in that request, and with a code set,
-  it passes for exactly that text.
+- Nobody joins without passing the check of the join code. With a code set, only exactly that text
+  passes.
 - Only the foundry removes someone else's account.
-- A foundry account is removed only in a change that finds another. The library is trusted to make
-  changes one at a time, and to refuse to lower a foundry account's role.
+- A foundry account is removed only if another is left. The library is trusted to make changes one
+  at a time, and to refuse to lower a foundry account's role.
 
 Only tested: that `JOIN_CODE` is read and the request's `code` is what's checked, that the code is
 never logged or shown, who may list the accounts and what the list holds, that the account removed
 is the one that was named, and that removing strangers makes room on a full server.
 
-**Load.** Proved: apart from three routes for staff, notes and comparisons are worked out only while
-they hold a slot. Only tested: that there are few enough slots for a release to get through a crowd
-of customers, and that a newcomer gets a turn (test/crowd.stet).
+**Load.** Proved: notes and comparisons wait for a turn, except in a release and in a draft's notes
+and specimens, which are for staff. Only tested: that a release gets through a crowd of customers
+who ask for notes, and that a newcomer gets a turn (test/crowd.stet). Lists of samples and documents
+take no turn, and a crowd that asks for very large ones can make a release fail (REVIEWS.md).
 
 **Checked at run time, on every change:** only staff edit fonts, drafts and specimens, only the
 foundry releases, and a customer keeps to their quota.
 
 Races, crashes and disk failures are tested in simulation, and test/largest.stet and
-test/largest_document.stet run the largest font, samples and documents through the built server.
+test/largest_document.stet run a font of 4,000 glyphs and the largest samples and documents through
+the built server. REVIEWS.md has larger loads that fail.
