@@ -62,3 +62,47 @@ I tried each of these. They look deliberate, or come from the server library, bu
   gets 403 when it removes or demotes the first, and no route changes a password.
 - **A query name that's wrong is ignored.** A document's comparison with `?revision=1`, or a
   sample's with `?to=`, is made against the latest. Only the reply's `revisions` shows it.
+
+## 2027-01-09, of 197067c: a second look
+No new bug. The code is as it was above, so those three are still open. I didn't run them again.
+
+**Tried,** on `stet build`'s program on 4 cores:
+- **The data folder.** Data from the builds of 676aa5e and d1e03e2 opens, with the right `update`,
+  and those builds refuse data that has documents. A journal that's cut short, changed or missing is
+  refused, except that after a kill a cut in its last write is logged and that write is dropped. I
+  also tried a link, a second server, moving the folder while in use, and a limit on a file's size.
+- **Restarts.** Cursors and the order of notes outlast one, and a full server starts again. A
+  release that's interrupted and retried is made once. Killing the server just after a removal
+  leaves none of that account's samples in memory.
+- **Accounts.** Each of 1,611 accounts with an odd name could be removed. A repeated
+  `Idempotency-Key` gives nothing to a dismissed designer or a name's next owner. The join code held
+  in forms too. Removing an account makes room on a server that's full of documents.
+- **Several cores.** 4,308 reads, each just after a release, an adoption, a change of role or a
+  removal, were up to date. Of two foundry accounts that left at once, one stayed, 60 times in 60.
+- **Size and load.** Glyph names of 63 characters, 770,000 substitutions, 7 large drafts at once,
+  200 large specimens, documents of about 250,000 pages, and 1,000 revisions of each of 8 fonts. A
+  release got through within 4 s while crowds downloaded spacing, read, edited or adopted documents,
+  logged in, or filled all three queues at once.
+
+### For the owner to decide
+I tried each of these. They look deliberate, or come from the server library, but could hurt a user.
+- **Text without spaces, such as Japanese, is told that its breaks hold.** The text is
+  `今年度の業績は好調でした。` 200 times, at size 10 on a line of 300, and each of its glyphs goes from
+  1,000 units wide to 1,100. At 30 characters to a line and then 27, that's 87 lines and then 97.
+  As a sample or a document it gets `same_breaks`, with 1 line and 1 page on each side, and
+  `estimated` is false. The plain typesetter takes it for one word, as NOTES.md says, but no reply
+  shows that a line overflows on both sides.
+- **A draft's specimens don't say which version or base they were set in,** as its notes do. So the
+  foundry can't tell from them whether the version that it releases is the one that it saw. A draft
+  that has fallen behind still gets `unchanged`, though it would undo the latest revision's wider
+  `o`.
+- **The smallest impact list waits behind the largest.** One sample of "oo oo" takes under 0.01 s
+  alone, and 32 s while 20 customers each ask about 200 full samples. It got 503 `busy` behind 12
+  who also asked for notes and comparisons in G grouped.
+- **Of two edits to a sample, the later silently replaces the earlier.** A sample has no version, as
+  a draft has, and `If-Match` is ignored. That matters where colleagues share an account.
+- **A guesser at the foundry's address can keep it from logging in,** even with a join code set.
+  During about 2 wrong guesses a second, the right password got 429 in 4 tries of 5. README.md
+  doesn't mention `STET_BEHIND_PROXY`, without which all callers behind a proxy share an address.
+- **If a customer has the new `FOUNDRY_NAME`, the restart adds no foundry account.** The server
+  starts as usual, and only its log says so.
