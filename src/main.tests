@@ -1278,6 +1278,74 @@ test "a document whose one block is empty has one line on one page" with scenari
   })
 }
 
+// Saves this text at size 10 on revision 1, as a sample and as a document, and returns their paths.
+fn add_both(owner: TestClient, font: Str, text: Str, line_width: Int) -> List<Text> {
+  sample = sample_json("Report", font, text).replace("22.50", "{line_width}")
+  document = [
+    `{"name":"Report","fonts":{"FONT":1},"layout":{"page_height":100,`,
+    `"styles":{"body":{"font":"FONT","size":10,"line_width":WIDTH,"leading":10}},`,
+    `"blocks":[{"style":"body","text":TEXT}]}}`,
+  ].join("")
+    .replace("FONT", font)
+    .replace("WIDTH", "{line_width}")
+    .replace("TEXT", json.quote(text))
+
+  [("/samples", sample.replace(`page":2`, `page":10`)), ("/documents", document)].map(
+    ((list, body)) => "{list}/{owner.post(list, body).text_at("id")}"
+  )
+}
+
+test "text without spaces isn't told that its breaks hold" with scenarios {
+  with_server(() => {
+    (foundry, ann, sentence) = (log_in("foundry"), sign_up("ann"), "今年度の業績は好調でした。")
+    font = add_font(foundry)
+    for base, width in [1000, 1100] {
+      widths = sentence.char_list().map(character => "\"{character}\":{width}").join(",")
+      _ = release(foundry, font, "\{\"widths\":\{{widths}}}", base)
+    }
+
+    for at, path in add_both(ann, font, sentence.repeat(200), line_width: 300) {
+      for (number, verdict) in [(2, "uncertain"), (1, "unchanged")] {
+        comparison = ann.get("{path}/comparison?{["revision=", "to={font}:"][at]}{number}")
+        expect comparison.text_at("verdict") == verdict
+        for count in ["lines", "overflowing_lines"] {
+          expect comparison.json_at(count) == `{"before":1,"after":1}`
+        }
+
+        expect comparison.json_at(["missing_characters", "missing_characters.{font}"][at])
+          == `{"before":[],"after":[]}`
+        expect impact_on(ann, font, number, at) == (verdict, 1, 1, false)
+      }
+    }
+  })
+}
+
+test "samples, documents and specimens count their overflowing lines" with scenarios {
+  (text, verdict, counts) = each(
+    ("oo oo", "same_breaks", `{"before":0,"after":0}`),
+    ("oo oo\nooooooo", "uncertain", `{"before":1,"after":1}`),
+    ("oooooo", "lines_change", `{"before":0,"after":1}`),
+  )
+
+  with_server(() => {
+    (font, foundry, ann) = (plain_released_font(), log_in("foundry"), sign_up("ann"))
+    specimen = named_layout_json("Rounds", text).replace("22.50", "30")
+    _ = foundry.post("/fonts/{font}/specimens", specimen.replace(`page":2`, `page":10`))
+    draft = add_draft(foundry, font, plain_font(o_width: 501), base: 1)
+    reset = foundry.get("{draft}/specimens")
+    expect reset.text_at("items.0.verdict") == verdict
+    expect reset.json_at("items.0.overflowing_lines") == counts
+
+    expect release_draft(foundry, draft).status() == 201
+    for at, path in add_both(ann, font, text, line_width: 30) {
+      comparison = ann.get("{path}/comparison")
+      expect comparison.text_at("verdict") == verdict
+      expect comparison.json_at("overflowing_lines") == counts
+      expect impact_on(ann, font, 2, at) == (verdict, 1, 1, false)
+    }
+  })
+}
+
 type Owner = ann | bo
 type RevisionNumber = Int where 1 <= it <= 4
 type OWidth = Int where 499 <= it <= 501
