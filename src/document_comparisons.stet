@@ -50,6 +50,11 @@ pub fn compare(layout: DocumentLayout, fonts: FontUpdates) -> DocumentComparison
     (result.verdict is :uncertain) == result.estimated
   }
 
+  // Nobody is promised the same breaks while a line of any paragraph overflows.
+  claim if result.verdict is :same_breaks {
+    every paragraph in layout.paragraphs() { not has_overflow(paragraph, fonts) }
+  }
+
   claim if every paragraph in layout.paragraphs() { is_safe_for(paragraph, fonts) } {
     result.verdict is :unchanged
   }
@@ -138,6 +143,11 @@ fn lines_before(paragraph: Paragraph, fonts: FontUpdates) -> List<Line> {
 
 fn lines_after(paragraph: Paragraph, fonts: FontUpdates) -> List<Line> {
   lines_in(fonts[paragraph.style.font].after, paragraph.text, measure_for(paragraph, fonts))
+}
+
+spec fn has_overflow(paragraph: Paragraph, fonts: FontUpdates) -> Bool {
+  (any line in lines_before(paragraph, fonts) { line.overflows })
+    or any line in lines_after(paragraph, fonts) { line.overflows }
 }
 
 fn is_unmoved(paragraph: Paragraph, fonts: FontUpdates) -> Bool {

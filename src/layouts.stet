@@ -99,6 +99,12 @@ pub spec fn Layout.is_covered_by(self, spacing: Spacing) -> Bool {
   covers_all(spacing, @paragraphs())
 }
 
+spec fn Layout.overflows_in(self, spacing: Spacing, units_per_em: UnitsPerEm) -> Bool {
+  any paragraph in @paragraphs() {
+    any line in lines_in(spacing, paragraph, @measure(units_per_em)) { line.overflows }
+  }
+}
+
 // Whether the lines fit on these pages, and wouldn't on fewer.
 spec fn Layout.fills(self, line_count: Int, page_count: Int) -> Bool {
   (page_count - 1) * @lines_per_page < line_count <= page_count * @lines_per_page
@@ -126,6 +132,11 @@ pub fn compare(
   claim if result.verdict is :same_breaks | :uncertain {
     (result.verdict is :same_breaks)
       == (covers_all(before, layout.paragraphs()) and covers_all(after, layout.paragraphs()))
+  }
+
+  // Nor on a line that overflows, which another typesetter may well break.
+  claim if result.verdict is :same_breaks {
+    not layout.overflows_in(before, units_per_em) and not layout.overflows_in(after, units_per_em)
   }
 
   // A layout-safe update leaves alone any layout whose characters the font already had.
