@@ -25,6 +25,7 @@
 13. My document's revisions change only when I adopt, all together or not at all.
 14. `update` is `none` exactly when there's no later revision to adopt.
 15. `update` is up to date as soon as a release, an adoption or an edit has been answered.
+16. I'm never told `same_breaks` about text that has an overflowing line.
 
 ## Other rules that a user would notice
 - One server is one foundry. Its staff share all fonts, drafts and specimens, and can't see

@@ -103,15 +103,17 @@ those characters can move,** even onto another page. A sample's comparison shows
 
 **A sample's** `size` and `line_width` are in points, and each line of its `text` is a paragraph.
 Text is set from left to right, with the longest substitution at each point. Each line takes as
-many words as fit, and may end after a space or after a hyphen inside a word. A comparison has the
-counts of lines and pages, any characters that the font lacks, the lines of each paragraph that
-breaks differently, and a verdict:
+many words as fit, and may end after a space or after a hyphen inside a word. So **text without
+spaces, such as Japanese, is set as one word,** which overflows if it's longer than a line. A
+comparison has the counts of `lines`, `overflowing_lines` and `pages`, each `before` and `after`,
+any characters that the font lacks, the lines of each paragraph that breaks differently, and a
+verdict:
 
 | Verdict | Meaning |
 |-|-|
 | `unchanged` | Every glyph stays where it is |
-| `same_breaks` | Glyphs change or shift within their lines |
-| `uncertain` | The breaks seem to hold, but the font lacks a character, whose width was guessed |
+| `same_breaks` | Glyphs change or shift within their lines, and no line overflows |
+| `uncertain` | The breaks seem to hold, but a line overflows, or the font lacks a character, whose width was guessed |
 | `lines_change` | A line breaks elsewhere, or starts or stops overflowing |
 | `page_breaks_change` | A document keeps its number of pages, but one starts elsewhere in the text |
 | `page_count_changes` | Lines change, and so does the number of pages |
@@ -192,9 +194,11 @@ number of real changes, and each page has the update's true label and added glyp
 - A sample is compared between the revision that it's on and the one that's named, or else the
   latest. A specimen is compared between a draft's base and the draft.
 - The verdict is `unchanged`, `same_breaks` or `uncertain` exactly when every paragraph breaks alike
-  in both revisions. `same_breaks` never rests on a guessed width.
-- The counts of lines and pages are right, and a paragraph is listed exactly when it breaks
-  differently. Its lines are shown as they were set, with nothing left out but spaces at their ends.
+  in both revisions. If glyphs move, it's then `same_breaks` exactly when no width is guessed and no
+  line overflows.
+- The counts of lines, overflowing lines and pages are right, and a paragraph is listed exactly when
+  it breaks differently. Its lines are shown as they were set, with nothing left out but spaces at
+  their ends.
 - A character of the text is listed as missing exactly when the font lacks it.
 
 All of that is about this service's own typesetter. Nothing checks that any other program breaks
@@ -212,8 +216,9 @@ lines as it does.
 - The counts, the paragraphs that break differently and each font's missing characters are right, as
   a sample's are. `estimated` is true exactly when a character is missing.
 - The verdict is `unchanged`, `same_breaks` or `uncertain` exactly when every paragraph breaks
-  alike, and then no page has changed. It's `page_breaks_change` exactly when the number of pages is
-  the same and one starts elsewhere.
+  alike, and then no page has changed. It's never `same_breaks` if a width is guessed or a line
+  overflows. It's `page_breaks_change` exactly when the number of pages is the same and one starts
+  elsewhere.
 
 Only tested: that every paragraph of every block is set, in order, with its style's spacing and
 page rules. Comparisons of samples and documents are also tested against slow models.

@@ -20,6 +20,7 @@ pub type FontUpdates = Map<Text, FontUpdate>
 pub data DocumentComparison {
   verdict: Verdict,
   lines: Both<Int>,
+  overflowing_lines: Both<Int>,
   pages: Both<Int>,
   missing_characters: Map<Text, Both<List<Text>>>,
   estimated: Bool,
@@ -36,6 +37,8 @@ pub fn compare(layout: DocumentLayout, fonts: FontUpdates) -> DocumentComparison
 
   claim result.lines.before == set.before.lines.size and result.lines.after == set.after.lines.size
   claim result.pages.before == set.before.pages.size and result.pages.after == set.after.pages.size
+  claim result.overflowing_lines.before == set.before.lines.count(it => it.line.overflows)
+  claim result.overflowing_lines.after == set.after.lines.count(it => it.line.overflows)
   claim result.changed_pages == changed_pages(set.before, set.after)
   claim result.moves == moves(set.before, set.after)
   claim result.reflows == set.reflows
@@ -47,7 +50,8 @@ pub fn compare(layout: DocumentLayout, fonts: FontUpdates) -> DocumentComparison
     == (result.pages.before == result.pages.after
       and set.before.page_starts() != set.after.page_starts())
   claim if result.verdict is :same_breaks | :uncertain {
-    (result.verdict is :uncertain) == result.estimated
+    (result.verdict is :uncertain)
+      == (result.estimated or result.overflowing_lines != Both { before: 0, after: 0 })
   }
 
   // Nobody is promised the same breaks while a line of any paragraph overflows.
@@ -97,11 +101,24 @@ pub fn compare(layout: DocumentLayout, fonts: FontUpdates) -> DocumentComparison
     prove texts.has(paragraph.text)
   }
 
+  overflowing_lines = Both {
+    before: before.lines.count(it => it.line.overflows),
+    after: after.lines.count(it => it.line.overflows),
+  }
+
+  prove every at in 0..paragraphs.size {
+    if overflowing_lines == Both { before: 0, after: 0 } { not has_overflow(paragraphs[at], fonts) }
+  } by {
+    none_overflows(at + 1, before.lines)
+    none_overflows(at + 1, after.lines)
+  }
+
   var verdict = judge(
     is_unchanged,
     has_reflows: not reflows.is_empty(),
     keeps_page_count: before.pages.size == after.pages.size,
     is_covered,
+    has_overflows: overflowing_lines.before + overflowing_lines.after > 0,
   )
 
   if verdict is :lines_change and before.page_starts() != after.page_starts() {
@@ -111,6 +128,7 @@ pub fn compare(layout: DocumentLayout, fonts: FontUpdates) -> DocumentComparison
   DocumentComparison {
     verdict,
     lines: Both { before: before.lines.size, after: after.lines.size },
+    overflowing_lines,
     pages: Both { before: before.pages.size, after: after.pages.size },
     missing_characters: missing,
     estimated: not is_covered,
@@ -165,6 +183,12 @@ pub spec fn is_safe_for(paragraph: Paragraph, fonts: FontUpdates) -> Bool {
 // The lines of the paragraph with this number, as the document holds them.
 spec fn lines_of(number: Int, lines: [SetLine]) -> [Line] {
   lines.filter(it => it.paragraph == number).map(it => it.line)
+}
+
+proof fn none_overflows(number: Int, lines: [SetLine]) {
+  claim if lines.count(it => it.line.overflows) == 0 {
+    every line in lines_of(number, lines) { not line.overflows }
+  }
 }
 
 spec fn follow_styles(lines: [SetLine], paragraphs: [Paragraph]) -> Bool {

@@ -200,6 +200,9 @@ fn expect_as_modeled(page_height: Length, blocks: [(Style, Text)], wider_fonts: 
   (old_slots, new_slots) = (model_slots(blocks, []), model_slots(blocks, wider_fonts))
   (before, after) = (model_pages(old_slots, page_height), model_pages(new_slots, page_height))
   expect found.lines == both(old_slots.size, new_slots.size)
+  overflows =
+    both(old_slots.count(it => it.line.overflows), new_slots.count(it => it.line.overflows))
+  expect found.overflowing_lines == overflows
   expect found.pages == both(before.size, after.size)
 
   numbers = old_slots.filter(it => it.index == 0).map(it => it.line.paragraph)
@@ -221,16 +224,29 @@ fn expect_as_modeled(page_height: Length, blocks: [(Style, Text)], wider_fonts: 
     old_starts != new_starts,
     not reflowed.is_empty(),
     shifts,
+    overflows != both(0, 0),
   )
   found.verdict
 }
 
-table model_verdict(adds_pages: Bool, moves_starts: Bool, reflows: Bool, shifts: Bool) -> Verdict {
-  true | _    | _    | _    => :page_count_changes
-  _    | true | _    | _    => :page_breaks_change
-  _    | _    | true | _    => :lines_change
-  _    | _    | _    | true => :same_breaks
-  _    | _    | _    | _    => :unchanged
+table model_verdict(
+  adds_pages: Bool,
+  moves_starts: Bool,
+  reflows: Bool,
+  shifts: Bool,
+  overflows: Bool,
+) -> Verdict {
+  true | _    | _    | _    | _    => :page_count_changes
+  _    | true | _    | _    | _    => :page_breaks_change
+  _    | _    | true | _    | _    => :lines_change
+  _    | _    | _    | true | true => :uncertain
+  _    | _    | _    | true | _    => :same_breaks
+  _    | _    | _    | _    | _    => :unchanged
+}
+
+// Five o's overflow every line, on both sides.
+fn random_word_size(edit rng: random.Rng) -> Int {
+  if rng.below(20) == 0 { 5 } else { 1 + rng.below(3) }
 }
 
 fn random_block(edit rng: random.Rng) -> (Style, Text) {
@@ -246,7 +262,7 @@ fn random_block(edit rng: random.Rng) -> (Style, Text) {
   }
 
   paragraphs = List.filled_by(1 + rng.below(3), _ => {
-    List.filled_by(rng.below(7), _ => "o".repeat(1 + rng.below(3))).join(" ")
+    List.filled_by(rng.below(7), _ => "o".repeat(random_word_size(edit rng))).join(" ")
   })
 
   (style, paragraphs.join("/"))
@@ -260,5 +276,5 @@ test "documents compare as they do in a slow model" {
     verdicts.add(expect_as_modeled(Length(15 + 5 * rng.below(12)), blocks, wider_fonts))
   }
 
-  expect verdicts.size == 5  // That's all of them but `uncertain`.
+  expect verdicts.size == Verdict.all.size
 }

@@ -60,7 +60,7 @@ pub fn measure_of(size: Length, line_width: Length, units_per_em: UnitsPerEm) ->
 pub type Verdict =
   | unchanged    // Every glyph stays where it is.
   | same_breaks  // Glyphs change or shift within their lines.
-  // The breaks seem to hold, but that rests on the guessed width of a missing character.
+  // The breaks seem to hold, but a line overflows, or a missing character's width was guessed.
   | uncertain
   | lines_change
   | page_breaks_change  // Only a document gets this one.
@@ -75,6 +75,7 @@ pub data Reflow { paragraph: Int, before: List<LineText>, after: List<LineText> 
 pub data Comparison {
   verdict: Verdict,
   lines: Both<Int>,
+  overflowing_lines: Both<Int>,
   pages: Both<Int>,
   missing_characters: Both<List<Text>>,
   reflows: List<Reflow>,
@@ -91,18 +92,18 @@ pub fn lines_in(spacing: Spacing, paragraph: Str, measure: Measure) -> List<Line
   break_lines(characters, shape(spacing, characters), measure)
 }
 
+fn count_overflows(broken: [Line]) -> Size {
+  claim (result == 0) == every line in broken { not line.overflows }
+
+  broken.count(line => line.overflows)
+}
+
 pub spec fn covers_all(spacing: Spacing, paragraphs: [Str]) -> Bool {
   every paragraph in paragraphs { spacing.covers(paragraph.char_list()) }
 }
 
 pub spec fn Layout.is_covered_by(self, spacing: Spacing) -> Bool {
   covers_all(spacing, @paragraphs())
-}
-
-spec fn Layout.overflows_in(self, spacing: Spacing, units_per_em: UnitsPerEm) -> Bool {
-  any paragraph in @paragraphs() {
-    any line in lines_in(spacing, paragraph, @measure(units_per_em)) { line.overflows }
-  }
 }
 
 // Whether the lines fit on these pages, and wouldn't on fewer.
@@ -128,15 +129,20 @@ pub fn compare(
   claim (result.verdict is :page_count_changes) == (result.pages.before != result.pages.after)
   claim result.verdict is not :page_breaks_change
 
-  // Where glyphs move, a promise that the breaks hold never rests on a guessed width.
+  // Where glyphs move, a promise that the breaks hold never rests on a guess or an overflow.
   claim if result.verdict is :same_breaks | :uncertain {
     (result.verdict is :same_breaks)
-      == (covers_all(before, layout.paragraphs()) and covers_all(after, layout.paragraphs()))
+      == (covers_all(before, layout.paragraphs())
+        and covers_all(after, layout.paragraphs())
+        and result.overflowing_lines == Both { before: 0, after: 0 })
   }
 
-  // Nor on a line that overflows, which another typesetter may well break.
+  // Another typesetter may well break a line that overflows in this one.
   claim if result.verdict is :same_breaks {
-    not layout.overflows_in(before, units_per_em) and not layout.overflows_in(after, units_per_em)
+    every paragraph in layout.paragraphs() {
+      lines_in(before, paragraph, layout.measure(units_per_em)).all(line => not line.overflows)
+        and lines_in(after, paragraph, layout.measure(units_per_em)).all(line => not line.overflows)
+    }
   }
 
   // A layout-safe update leaves alone any layout whose characters the font already had.
@@ -153,6 +159,11 @@ pub fn compare(
   claim layout.fills(result.lines.before, result.pages.before)
   claim layout.fills(result.lines.after, result.pages.after)
   claim result.pages.before >= 1 and result.pages.after >= 1
+
+  claim result.overflowing_lines.before == layout.paragraphs()
+    .sum(it => count_overflows(lines_in(before, it, layout.measure(units_per_em))))
+  claim result.overflowing_lines.after == layout.paragraphs()
+    .sum(it => count_overflows(lines_in(after, it, layout.measure(units_per_em))))
 
   // A paragraph is shown exactly when it breaks differently.
   claim every at, paragraph in layout.paragraphs() {
@@ -182,7 +193,8 @@ pub fn compare(
   claim result.missing_characters.after.is_empty() == layout.is_covered_by(after)
 
   measure = layout.measure(units_per_em)
-  var line_counts = Both { before: 0, after: 0 }, reflows = List<Reflow>(), is_unchanged = true
+  var line_counts = Both { before: 0, after: 0 }, overflowing_lines = Both { before: 0, after: 0 }
+  var reflows = List<Reflow>(), is_unchanged = true
   paragraphs = layout.paragraphs()
   for at, paragraph in paragraphs {
     invariant is_unchanged == every i in 0..at { keeps_glyphs(paragraphs[i], before, after) }
@@ -204,6 +216,18 @@ pub fn compare(
 
     invariant line_counts.before == paragraphs[..at].sum(it => lines_in(before, it, measure).size)
     invariant line_counts.after == paragraphs[..at].sum(it => lines_in(after, it, measure).size)
+    invariant overflowing_lines.before
+      == paragraphs[..at].sum(it => count_overflows(lines_in(before, it, measure)))
+    invariant overflowing_lines.after
+      == paragraphs[..at].sum(it => count_overflows(lines_in(after, it, measure)))
+    invariant overflowing_lines.before >= 0 and overflowing_lines.after >= 0
+    invariant if overflowing_lines.before + overflowing_lines.after == 0 {
+      every i in 0..at {
+        count_overflows(lines_in(before, paragraphs[i], measure)) == 0
+          and count_overflows(lines_in(after, paragraphs[i], measure)) == 0
+      }
+    }
+
     invariant line_counts.before >= at and line_counts.after >= at
     invariant if is_unchanged { reflows.is_empty() }
     invariant if reflows.is_empty() { line_counts.before == line_counts.after }
@@ -214,6 +238,8 @@ pub fn compare(
     new_lines = break_lines(characters, new_run, measure)
     line_counts.before += old_lines.size
     line_counts.after += new_lines.size
+    overflowing_lines.before += count_overflows(old_lines)
+    overflowing_lines.after += count_overflows(new_lines)
     prove if keeps_spacing(before, after) and before.covers(characters) { old_run == new_run } by {
       safe_update_moves_nothing(before, after, characters)
     }
@@ -243,9 +269,17 @@ pub fn compare(
     has_reflows: not reflows.is_empty(),
     keeps_page_count: pages.before == pages.after,
     is_covered: missing.before.is_empty() and missing.after.is_empty(),
+    has_overflows: overflowing_lines.before + overflowing_lines.after > 0,
   )
 
-  Comparison { verdict, lines: line_counts, pages, missing_characters: missing, reflows }
+  Comparison {
+    verdict,
+    lines: line_counts,
+    overflowing_lines,
+    pages,
+    missing_characters: missing,
+    reflows,
+  }
 }
 
 pub table judge(
@@ -253,12 +287,13 @@ pub table judge(
   has_reflows: Bool,
   keeps_page_count: Bool,
   is_covered: Bool,
+  has_overflows: Bool,
 ) -> Verdict {
-  true  | _     | _     | _     => :unchanged
-  false | true  | false | _     => :page_count_changes
-  false | true  | true  | _     => :lines_change
-  false | false | _     | true  => :same_breaks
-  false | false | _     | false => :uncertain
+  true  | _     | _     | _    | _     => :unchanged
+  false | true  | false | _    | _     => :page_count_changes
+  false | true  | true  | _    | _     => :lines_change
+  false | false | _     | true | false => :same_breaks
+  false | false | _     | _    | _     => :uncertain
 }
 
 pub spec fn shows(shown: [LineText], broken: [Line], characters: [Char]) -> Bool {

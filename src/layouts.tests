@@ -12,7 +12,8 @@ test "one unit of width can add a page" {
   comparison = compare_after("AV\r\noo oo\n", 22.5, wider_o)
   expect json.encode(comparison)
     == [
-      `{"verdict":"page_count_changes","lines":{"before":2,"after":3},"pages":{"before":1,"after":2},`,
+      `{"verdict":"page_count_changes","lines":{"before":2,"after":3},`,
+      `"overflowing_lines":{"before":0,"after":0},"pages":{"before":1,"after":2},`,
       `"missing_characters":{"before":[],"after":[]},"reflows":[{"paragraph":2,`,
       `"before":[{"text":"oo oo","overflows":false}],`,
       `"after":[{"text":"oo","overflows":false},{"text":"oo","overflows":false}]}]}`,
@@ -27,6 +28,12 @@ test "the verdict says how much moves" {
 
 test "a word that starts to overflow changes its line" {
   expect compare_after("oo", 10, wider_o).verdict == :lines_change
+}
+
+test "each line that overflows is counted, even in a paragraph that doesn't move" {
+  comparison = compare_after("AVAV o WW\no\nWW", 10, wider_o)
+  expect comparison.verdict == :uncertain
+  expect comparison.overflowing_lines == Both { before: 3, after: 3 }
 }
 
 test "a line is shown with the tab that makes it overflow" {

@@ -894,6 +894,7 @@ test "a document is compared in every font's latest revision, or in those that a
     expected = [
       `{"revisions":{"TEXT":{"before":1,"after":2},"BOLD":{"before":1,"after":2}},`,
       `"verdict":"page_count_changes","lines":{"before":2,"after":4},`,
+      `"overflowing_lines":{"before":0,"after":0},`,
       `"pages":{"before":1,"after":2},"missing_characters":`,
       `{"TEXT":{"before":[],"after":[]},"BOLD":{"before":[],"after":[]}},`,
       `"estimated":false,"changed_pages":[1,2],"moves":[],`,
