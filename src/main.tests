@@ -1264,6 +1264,38 @@ test "a release, an adoption and an edit that race each show in the next update"
   })
 }
 
+// A field of an owner's only sample or document, which has to be the same in its list and by its
+// id.
+fn field_of(owner: TestClient, path: Str, field: Str) -> Text {
+  found = owner.get(path).json_at(field)
+  expect owner.get(path.cut_last('/').0).json_at("items.0.{field}") == found
+  found
+}
+
+test "an update names the revisions that it speaks of" with scenarios {
+  with_server(() => {
+    (foundry, ann) = (log_in("foundry"), sign_up("ann"))
+    fonts = Fonts { text: plain_released_font(), bold: plain_released_font() }
+    body = sample_json("Report", fonts.text, "oo oo").replace(`page":2`, `page":1`)
+    sample = "/samples/{ann.post("/samples", body).text_at("id")}"
+    document = add_document(ann, fonts)
+    expect update_of(ann, sample) == "none" and field_of(ann, sample, "latest_revision") == "1"
+    expect field_of(ann, document, "latest_revisions") == fonts.fill(`{"TEXT":1,"BOLD":1}`)
+
+    _ = release(foundry, fonts.text, plain_font(`,"x":600`), base: 1)
+    expect update_of(ann, sample) == "layout_stays"
+    expect field_of(ann, sample, "latest_revision") == "2"
+
+    _ = release(foundry, fonts.text, plain_font(`,"x":600`, o_width: 501), base: 2)
+    expect ann.get("{sample}/comparison").text_at("verdict") == "page_count_changes"
+    expect ann.get("{sample}/comparison?revision=2").text_at("verdict") == "unchanged"
+    expect ann.put("{sample}/revision", `{"revision":2}`).status() == 204
+    expect update_of(ann, sample) == "compare_first"
+    expect field_of(ann, sample, "latest_revision") == "3"
+    expect field_of(ann, document, "latest_revisions") == fonts.fill(`{"TEXT":3,"BOLD":1}`)
+  })
+}
+
 test "a document whose one block is empty has one line on one page" with scenarios {
   with_server(() => {
     (font, ann) = (released_fonts().text, sign_up("ann"))
