@@ -1485,6 +1485,56 @@ test "each customer's comparisons agree with a plain model" (actions: Actions) w
   })
 }
 
+// A release of Text or of Bold, with an o of this width.
+data FontRelease { is_bold: Bool, o_width: OWidth }
+type FontReleases = List<FontRelease> where it.size <= 3
+
+fn release_all(fonts: Fonts, releases: FontReleases) {
+  foundry = log_in("foundry")
+  for it in releases {
+    font = if it.is_bold { fonts.bold } else { fonts.text }
+    base = foundry.get("/fonts/{font}").int_at("latest_revision")
+    _ = release(foundry, font, plain_font(o_width: it.o_width), base)
+  }
+}
+
+test "after layout_stays, adopting what the reply named moves nothing, whatever came out since" (
+  earlier: FontReleases,
+  since: FontReleases,
+) with scenarios {
+  set_time_limit(2m)
+  with_server(() => {
+    (fonts, ann) =
+      (Fonts { text: plain_released_font(), bold: plain_released_font() }, sign_up("ann"))
+    (sample, document) = (add_sample(ann, fonts.text, "oo oo"), add_document(ann, fonts))
+    release_all(fonts, [FontRelease { is_bold: false, o_width: 500 }])
+    release_all(fonts, earlier)
+    (of_sample, of_document) = (ann.get(sample), ann.get(document))
+    release_all(fonts, since)
+
+    adoptions = [
+      (sample, of_sample, "revision", "\{\"revision\":{of_sample.json_at("latest_revision")}}"),
+      (
+        document,
+        of_document,
+        "revisions",
+        fonts.adoption_json(of_document.json_at("latest_revisions")),
+      ),
+    ]
+
+    for (path, told, route, adoption) in adoptions {
+      expect ann.put("{path}/{route}", adoption).status() == 204
+      if told.text_at("update") == "layout_stays" {
+        // Going back moves just what adopting did.
+        back = if path == sample { "revision=1" } else { "to={fonts.text}:1,{fonts.bold}:1" }
+        expect ann.get("{path}/comparison?{back}").text_at("verdict") == "unchanged"
+      }
+
+      if since.is_empty() { expect update_of(ann, path) == "none" }
+    }
+  })
+}
+
 type Person = foundry | second | ann | bo
 type Role = customer | designer | foundry
 type AccountAction = join(Person) | leave(Person) | appoint(Person, Person) | remove(Person, Person)
