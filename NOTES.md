@@ -26,6 +26,8 @@
 14. `update` is `none` exactly when there's no later revision to adopt.
 15. `update` is up to date as soon as a release, an adoption or an edit has been answered.
 16. I'm never told `same_breaks` about text that has an overflowing line.
+17. After `layout_stays`, adopting the revisions that the same reply named moves nothing in that
+    layout, whatever has been released since.
 
 ## Other rules that a user would notice
 - One server is one foundry. Its staff share all fonts, drafts and specimens, and can't see

@@ -147,12 +147,14 @@ start, end or overflow. `moves` has each `paragraph` whose first line changes pa
 one twice or one that isn't the document's gets 400, and an unknown revision gets 404.
 
 **`update`** is in each item of `GET /samples` and `GET /documents`, and in one that's read by its
-id. Reading it adopts nothing.
+id. Reading it adopts nothing. With it, a sample has `latest_revision`, and a document has
+`latest_revisions`, by font id. They're the latest revisions that this `update` was worked out
+against. **After `layout_stays`, adopt exactly those,** since the foundry may have released again.
 
 | `update` | Meaning |
 |-|-|
 | `none` | It's on the latest revision of each of its fonts |
-| `layout_stays` | Every later revision is `layout_safe`, and none adds a character that it uses in that font. Adopting the latest moves nothing |
+| `layout_stays` | Every later revision is `layout_safe`, and none adds a character that it uses in that font. Adopting what the reply names moves nothing |
 | `compare_first` | Anything else |
 
 **An impact list** has each of your samples and documents in the font, with its `kind` (`sample` or
@@ -231,9 +233,9 @@ once.
 **Waiting updates.** Proved, for samples and for documents:
 - `update` is `none` exactly when there's no later revision to adopt, and `layout_stays` exactly
   when the table above says.
-- If it's `layout_stays`, the comparison with the latest revisions is `unchanged`, even where a
-  character is missing on both sides. That means the latest when you read it: a release that comes
-  afterward may move your text.
+- `latest_revision` and `latest_revisions` are the latest revisions when `update` is worked out.
+- If it's `layout_stays`, the comparison of that layout with those revisions is `unchanged`, whatever
+  has been released since, and even where a character is missing on both sides.
 
 These need the stored revisions to be sound: numbered without gaps, truly labeled, and with no rule
 for a glyph that they lack. A new server is proved to start that way, and every change to keep it

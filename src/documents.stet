@@ -6,6 +6,7 @@ import server/private_rows { Private }
 import server/verbs { Verbs }
 import ./access
 import ./document_layouts { DocumentLayout, max_blocks, max_styles }
+import ./document_updates
 import ./layouts
 import ./paging { Page, Wanted }
 import ./state { database, Document, FontRevisions, Name, State }
@@ -27,11 +28,12 @@ pub fn add_routes(edit router: http.Router<Text>) {
   })
 }
 
-data DocumentView is Json {
+pub data DocumentView is Json {
   id: Text,
   name: Text,
   fonts: FontRevisions,
   update: Update? = none,
+  latest_revisions: FontRevisions? = none,
   layout: DocumentLayout? = none,
 }
 
@@ -39,9 +41,13 @@ fn view_of(id: Str, document: Document) -> DocumentView {
   DocumentView { id, name: document.name, fonts: document.fonts }
 }
 
-// Only a read says whether an update is waiting.
-fn view_with_update(state: State, id: Str, document: Document) -> DocumentView {
-  DocumentView { ..view_of(id, document), update: waiting.for_document(state, document) }
+// Only a read says whether an update is waiting, and to which revisions.
+pub fn view_with_update(state: State, id: Str, document: Document) -> DocumentView {
+  DocumentView {
+    ..view_of(id, document),
+    update: waiting.for_document(state, document),
+    latest_revisions: document_updates.latest_revisions(state, document),
+  }
 }
 
 fn list(caller: SignedIn<Text>, request: Request, wanted: Wanted) -> Page<DocumentView> {

@@ -799,7 +799,8 @@ test "a customer saves, edits and deletes a document, which outlasts a power fai
     expect ann.get(document).json_at("layout") == edited
     expect ann.get("/documents").json_at("items")
       == fonts.fill(
-        `[{"id":"ID","name":"Final","fonts":{"TEXT":1,"BOLD":1},"update":"compare_first"}]`
+        `[{"id":"ID","name":"Final","fonts":{"TEXT":1,"BOLD":1},"update":"compare_first",`
+          + `"latest_revisions":{"TEXT":2,"BOLD":2}}]`
       ).replace("ID", id_in(document))
     expect ann.get("/samples").json_at("items") == "[]"
 

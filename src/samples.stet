@@ -23,12 +23,13 @@ pub fn add_routes(edit router: http.Router<Text>) {
   })
 }
 
-data SampleView is Json {
+pub data SampleView is Json {
   id: Text,
   name: Text,
   font: Text,
   revision: Int,
   update: Update? = none,
+  latest_revision: Int? = none,
   layout: Layout? = none,
 }
 
@@ -36,9 +37,13 @@ fn view_of(id: Str, sample: Sample) -> SampleView {
   SampleView { id, name: sample.name, font: sample.font, revision: sample.revision }
 }
 
-// Only a read says whether an update is waiting.
-fn view_with_update(state: State, id: Str, sample: Sample) -> SampleView {
-  SampleView { ..view_of(id, sample), update: waiting.for_sample(state, sample) }
+// Only a read says whether an update is waiting, and to which revision.
+pub fn view_with_update(state: State, id: Str, sample: Sample) -> SampleView {
+  SampleView {
+    ..view_of(id, sample),
+    update: waiting.for_sample(state, sample),
+    latest_revision: state.latest_number(sample.font),
+  }
 }
 
 fn list(caller: SignedIn<Text>, request: Request, wanted: Wanted) -> Page<SampleView> {

@@ -1,13 +1,15 @@
 // Proves that `update` never misleads a customer. Nothing calls this code.
 import ./document_comparisons { is_safe_for }
 import ./document_updates { font_updates, latest_revisions }
+import ./documents
 import ./layouts { keeps_glyphs, paragraphs_of }
 import ./notes { keeps_pairs, keeps_spacing, keeps_substitutions, keeps_widths }
+import ./samples
 import ./shaping { label_speaks_for, safe_update_moves_nothing }
 import ./spacing { Spacing }
 import ./state { Document, Sample, State }
 import ./updates
-import ./waiting { are_safe_after, for_document, for_sample, is_affected }
+import ./waiting { are_safe_after, is_affected }
 
 spec fn has_later(state: State, font: Str, adopted: Int) -> Bool {
   any number: Int {
@@ -15,28 +17,51 @@ spec fn has_later(state: State, font: Str, adopted: Int) -> Bool {
   }
 }
 
-// `none` means that there's nothing to adopt, and `layout_stays` that adopting moves no glyph.
-pub fn is_true_of_sample(state: State, sample: Sample) -> ProofOnly<Bool> {
-  proved require state.is_valid()
+// All that's known of a later state, since `State.rules` lets no font or revision change.
+spec fn is_kept_in(state: State, later: State) -> Bool {
+  (every font: Text {
+    if state.fonts.row(font) is some(it) { later.fonts.row(font) == it }
+  })
+    and every font: Text, number: Int {
+      if state.revisions.row((font, number)) is some(it) {
+        identical(later.revisions.row((font, number)), some(it))
+      }
+    }
+}
+
+// `none` means that there's nothing to adopt. `layout_stays` means that adopting the revision that
+// the same reply names moves no glyph, whatever has been released since.
+pub fn is_true_of_sample(state: State, later: State, id: Str, sample: Sample) -> ProofOnly<Bool> {
+  proved require state.is_valid() and is_kept_in(state, later)
   claim if succeeds { result }
 
-  update = for_sample(state, sample)
-  verdict = updates.compare(state, sample, state.latest_number(sample.font)).verdict
+  reply = samples.view_with_update(state, id, sample)
+  update = reply.update else return proof_only(false)
+  named = reply.latest_revision else return proof_only(false)
+  _ = state.revision(sample.font, sample.revision)
+  verdict = updates.compare(later, sample, named).verdict
   proof latest_is_last(state, sample.font, sample.revision)
   proof text_stays(state, sample.font, sample.revision, sample.layout.text)
   proof_only(
-    (update is :on_latest) == not has_later(state, sample.font, sample.revision)
+    named == state.latest_number(sample.font)
+      and (update is :on_latest) == not has_later(state, sample.font, sample.revision)
       and (if update is :layout_stays { verdict is :unchanged })
   )
 }
 
-pub fn is_true_of_document(state: State, document: Document) -> ProofOnly<Bool> {
-  proved require state.is_valid()
+pub fn is_true_of_document(
+  state: State,
+  later: State,
+  id: Str,
+  document: Document,
+) -> ProofOnly<Bool> {
+  proved require state.is_valid() and is_kept_in(state, later)
   claim if succeeds { result }
 
-  update = for_document(state, document)
-  latest = latest_revisions(state, document)
-  fonts = font_updates(state, document, latest)
+  reply = documents.view_with_update(state, id, document)
+  update = reply.update else return proof_only(false)
+  named = reply.latest_revisions else return proof_only(false)
+  fonts = font_updates(state, document, named)
   prove every font, adopted in document.fonts {
     has_later(state, font, adopted) == (adopted != state.revisions.count_in(:under(font)))
   } by {
@@ -51,21 +76,32 @@ pub fn is_true_of_document(state: State, document: Document) -> ProofOnly<Bool> 
   prove every paragraph in paragraphs {
     if update is :layout_stays { is_safe_for(paragraph, fonts) }
   } by {
-    spec id = paragraph.style.font
-    prove fonts.has(id) and document.fonts.has(id)
+    spec font = paragraph.style.font
+    prove fonts.has(font) and document.fonts.has(font)
     prove every block in document.layout.blocks {
       if document.layout.styles.get(block.style) == paragraph.style
           and paragraphs_of(block.text).has(paragraph.text) {
         is_safe_for(paragraph, fonts)
       }
     } by {
-      text_stays(state, id, document.fonts[id], block.text)
+      text_stays(state, font, document.fonts[font], block.text)
     }
   }
 
-  verdict = document_updates.compare(state, document, latest).verdict
+  later_fonts = font_updates(later, document, named)
+  prove every paragraph in paragraphs {
+    if update is :layout_stays { is_safe_for(paragraph, later_fonts) }
+  } by {
+    spec font = paragraph.style.font
+    prove fonts.has(font) and later_fonts.has(font)
+    prove identical(later_fonts[font].before, fonts[font].before)
+    prove identical(later_fonts[font].after, fonts[font].after)
+  }
+
+  verdict = document_updates.compare(later, document, named).verdict
   proof_only(
-    (update is :on_latest)
+    named == latest_revisions(state, document)
+      and (update is :on_latest)
         == (every font, adopted in document.fonts { not has_later(state, font, adopted) })
       and (if update is :layout_stays { verdict is :unchanged })
   )
