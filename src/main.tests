@@ -127,11 +127,13 @@ test "the only foundry account can't delete itself, and stays signed in" with sc
   })
 }
 
-const second_foundry: List<Text> = ["FOUNDRY_NAME=second", "FOUNDRY_PASSWORD=second password"]
+fn restart_with_foundry(name: Str) {
+  start(["FOUNDRY_NAME={name}", "FOUNDRY_PASSWORD={name} password"])
+}
 
 test "of two foundry accounts that delete themselves at once, one stays" with scenarios {
   with_server(() => {
-    start(second_foundry)
+    restart_with_foundry("second")
     foundries = [log_in("foundry"), log_in("second")]
     replies = simulate(only: [], () => tasks.map_index(2, i => foundries[i].delete("/me")))
     last = if replies[0].status() == 204 { 1 } else { 0 }
@@ -142,10 +144,36 @@ test "of two foundry accounts that delete themselves at once, one stays" with sc
 
 test "whatever fails while two foundry accounts leave, one is left" with scenarios {
   with_server(() => {
-    start(second_foundry)
+    restart_with_foundry("second")
     foundries = [log_in("foundry"), log_in("second")]
     _ = simulate(() => tasks.map_index(2, i => foundries[i].delete("/me")))
     expect can_log_in("foundry") or can_log_in("second")
+  })
+}
+
+test "a later foundry account shuts out one whose password was stolen" with scenarios {
+  with_server(() => {
+    stolen = log_in("foundry")
+    draft = add_draft(stolen, add_font(stolen), ledger_json)
+    for name in ["second", "third"] { restart_with_foundry(name) }
+    (second, third) = (log_in("second"), log_in("third"))
+    expect listed(stolen, "/accounts", "role") == ["foundry", "foundry", "foundry"]
+
+    expect stolen.delete("/accounts/second").status() == 403
+    for name in ["third", "second"] { expect second.delete("/accounts/{name}").status() == 403 }
+    expect second.put("/designers/foundry", "").status() == 403
+    expect second.delete("/designers/foundry").status() == 403
+
+    expect second.delete("/accounts/foundry").status() == 204
+    expect release_draft(stolen, draft).status() == 401
+    expect anonymous().post("/login", "name=foundry&password=foundry+password", :form).status()
+      == 401
+    expect second.get(draft).status() == 200
+
+    expect third.delete("/accounts/second").status() == 204
+    expect is_refusal(third.delete("/me"), 409, "last_foundry")
+    restart_with_foundry("foundry")
+    expect not can_log_in("foundry") and listed(third, "/accounts", "name") == ["third"]
   })
 }
 
@@ -1554,7 +1582,7 @@ fn status_over(accounts: Map<Person, Role>, caller: Person, target: Person) -> I
 test "the accounts agree with a plain model" (actions: AccountActions) with scenarios {
   set_time_limit(2m)
   with_server(() => {
-    start(second_foundry)
+    restart_with_foundry("second")
     var clients = [log_in("foundry"), log_in("second"), sign_up("ann"), new_designer("bo")]
     var accounts = Map<Person, Role>.of_pairs([
       (:foundry, :foundry),
