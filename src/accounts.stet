@@ -95,13 +95,29 @@ fn close_account(edit tx: Tx, id: Str, permission: members.Permission) {
   proved require id == tx.user_id or tx.role >= roles.foundry
   proved require leaves_a_foundry(tx.members, id)
 
+  // So a thief who has a foundry account can't remove the one that's added to shut them out.
+  proved require id == tx.user_id
+    or not is_foundry(tx.members, id)
+    or came_before(tx.members, id, tx.user_id)
+
   tx.allow_when_full()
   members.remove_account(edit tx, id, permission, database)
 }
 
+spec fn is_foundry(accounts: Members, id: Str) -> Bool {
+  accounts.get(id) is some(member) and member.role >= roles.foundry
+}
+
+spec fn came_before(accounts: Members, earlier: Str, later: Str) -> Bool {
+  all = accounts.list().items
+  any at in 0..all.size {
+    all[at].id == later and any i in 0..at { all[i].id == earlier }
+  }
+}
+
 // Whether there's another foundry account, if this is one.
 spec fn leaves_a_foundry(accounts: Members, id: Str) -> Bool {
-  if accounts.get(id) is some(leaver) and leaver.role >= roles.foundry {
+  if is_foundry(accounts, id) {
     any other in accounts.list().items { other.id != id and other.role >= roles.foundry }
   } else {
     true

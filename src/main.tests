@@ -4,8 +4,8 @@ import tasks
 import server/access_test { Customer }
 import server/request_search
 import server/scenarios {
-  Reply, TestClient, anonymous, as_user, checkpoint, count_writes_containing, day, power_loss,
-  start, stored_rows, wait,
+  Reply, TestClient, anonymous, as_user, checkpoint, count_writes_containing, day, move_clock,
+  power_loss, start, stored_rows, wait,
 }
 import server/two_worlds
 import ./examples { ledger_json }
@@ -174,6 +174,32 @@ test "a later foundry account shuts out one whose password was stolen" with scen
     expect is_refusal(third.delete("/me"), 409, "last_foundry")
     restart_with_foundry("foundry")
     expect not can_log_in("foundry") and listed(third, "/accounts", "name") == ["third"]
+  })
+}
+
+test "a foundry account removes just those added before it, whatever the names and the clock say"
+    with scenarios {
+  (caller, target, clock_shift) = (each(0..3), each(0..3), each(0s, -day))
+  names = ["foundry", "zed", "abe"]
+  with_server(() => {
+    for name in names[1..] {
+      move_clock(clock_shift)
+      restart_with_foundry(name)
+    }
+
+    status = log_in(names[caller]).delete("/accounts/{names[target]}").status()
+    expect status == if target < caller { 204 } else { 403 }
+    for at, name in names { expect can_log_in(name) == (at != target or status == 403) }
+  })
+}
+
+test "a foundry account that removes the other as it leaves doesn't take both" with scenarios {
+  with_server(() => {
+    restart_with_foundry("second")
+    (second, paths) = (log_in("second"), ["/me", "/accounts/foundry"])
+    statuses = simulate(only: [], () => tasks.map_index(2, i => second.delete(paths[i]).status()))
+    expect statuses == if can_log_in("second") { [409, 204] } else { [204, 401] }
+    expect can_log_in("second") != can_log_in("foundry")
   })
 }
 
@@ -1564,7 +1590,7 @@ test "after layout_stays, adopting what the reply named moves nothing, whatever 
   })
 }
 
-type Person = foundry | second | ann | bo
+type Person = foundry | second | another | ann | bo
 type Role = customer | designer | foundry
 type AccountAction = join(Person) | leave(Person) | appoint(Person, Person) | remove(Person, Person)
 type AccountActions = List<AccountAction> where it.size <= 12
@@ -1579,14 +1605,28 @@ fn status_over(accounts: Map<Person, Role>, caller: Person, target: Person) -> I
   }
 }
 
+// `accounts` is in the order that they were added.
+fn removal_status(accounts: Map<Person, Role>, caller: Person, target: Person) -> Int {
+  foundries = accounts.keys().filter(it => accounts[it] == :foundry)
+  if foundries.find(target) is some(at) and foundries[at + 1..].has(caller) { return 204 }
+  status_over(accounts, caller, target)
+}
+
 test "the accounts agree with a plain model" (actions: AccountActions) with scenarios {
   set_time_limit(2m)
   with_server(() => {
-    restart_with_foundry("second")
-    var clients = [log_in("foundry"), log_in("second"), sign_up("ann"), new_designer("bo")]
+    for name in ["second", "another"] { restart_with_foundry(name) }
+    var clients = [
+      log_in("foundry"),
+      log_in("second"),
+      log_in("another"),
+      sign_up("ann"),
+      new_designer("bo"),
+    ]
     var accounts = Map<Person, Role>.of_pairs([
       (:foundry, :foundry),
       (:second, :foundry),
+      (:another, :foundry),
       (:ann, :customer),
       (:bo, :designer),
     ])
@@ -1617,7 +1657,7 @@ test "the accounts agree with a plain model" (actions: AccountActions) with scen
           if status == 204 { accounts[target] = :designer }
         }
         :remove(caller, target) => {
-          status = status_over(accounts, caller, target)
+          status = removal_status(accounts, caller, target)
           expect clients[Int(caller)].delete("/accounts/{target}").status() == status
           if status == 204 { accounts.retain((person, _) => person != target) }
         }
