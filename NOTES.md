@@ -17,7 +17,8 @@
    adopt another.
 6. Only the foundry releases, and what it releases is the version of the draft that it reviewed.
 7. With a join code set, nobody joins without it. The code is never logged or shown.
-8. Only the foundry removes someone else's account.
+8. Only the foundry removes someone else's account, and no request lets a foundry account remove one
+   that was added after it.
 9. No request, or race of requests, leaves a server that had a foundry account without one.
 10. I'm never given a verdict that rests on a guessed width without being told so.
 11. Every line of a document is on exactly one page, in order, and no page is overfull.
@@ -77,4 +78,6 @@
   a time. A request that gets no turn in 40 s fails with 503 `busy`. A release never waits for one.
 - Accounts are listed in the order that they joined. A name in a path matches in any case.
 - The last foundry account gets its 409 before it's asked for a password.
+- Which foundry account came first doesn't depend on the clock. Those from builds that didn't number
+  them count as the earliest, and among themselves go by the list of accounts, which does.
 - Removing an account doesn't ban anyone. Whoever has the join code can join again.

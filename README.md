@@ -81,15 +81,25 @@ as $ann /samples/$sample/revision -X PUT --json '{"revision":2}'
 | The foundry | `POST /fonts/:font/drafts/:id/release` | the `version` that was reviewed |
 | | `PUT` or `DELETE /designers/:name` | |
 | | `GET /accounts`, with each one's `name` and `role` | |
-| | `DELETE /accounts/:name`, of a customer or a designer | |
+| | `DELETE /accounts/:name`, of a customer, a designer or an earlier foundry account | |
 
 A list has `items` and `next`, and takes `?limit=` and `?from=` (the last page's `next`). An error
 has `error` and `message`. A write that repeats an `Idempotency-Key` header is done once.
 
 **An account's** `role` is `customer`, `designer` or `foundry`. Whether its owner deletes it or the
 foundry does, its sessions end, its samples and documents are deleted and its name is free. A
-designer's drafts stay. A foundry account can be deleted only by itself, and the last one gets 409
-`last_foundry`. To add another, restart with a new `FOUNDRY_NAME`.
+designer's drafts stay, as do fonts and revisions. A foundry account can be removed by one that was
+added after it, and gets 403 for removing itself or a later one. It can leave by `DELETE /me`, except
+that the last one gets 409 `last_foundry`. It can't be made a designer or a customer.
+
+**If a foundry account's password is stolen or lost:**
+1. Restart with a new `FOUNDRY_PASSWORD`, and a `FOUNDRY_NAME` that no account has and that you
+   haven't used before. Otherwise no account is added.
+2. Log in as the new account, and see that `GET /accounts` lists it as `foundry`.
+3. `DELETE /accounts/OLD_NAME`. The old password and its tokens stop working at once, and a restart
+   with the old name doesn't bring it back.
+4. Check the designers in `GET /accounts`, the drafts and the latest revisions, since whatever a
+   thief appointed, edited or released stays.
 
 **Spacing** is in whole font units. A glyph is one character, or a longer name for one that a
 substitution puts in. A group's name starts with `@`. `kerning` goes by left side and then right,
@@ -270,13 +280,15 @@ runs the server can read it, and deleted text can stay in it for a day.
 **Accounts.** Proved for every route:
 - Nobody joins without passing the check of the join code. With a code set, only exactly that text
   passes.
-- Only the foundry removes someone else's account.
+- Only the foundry removes someone else's account, and no foundry account removes one that was added
+  after it. That goes by a number that each is given as it's added, which is checked at run time.
 - A foundry account is removed only if another is left. The library is trusted to make changes one
   at a time, and to refuse to lower a foundry account's role.
 
 Only tested: that `JOIN_CODE` is read and the request's `code` is what's checked, that the code is
 never logged or shown, who may list the accounts and what the list holds, that the account removed
-is the one that was named, and that removing strangers makes room on a full server.
+is the one that was named, that an earlier foundry account can be removed, and that removing
+strangers makes room on a full server.
 
 **Load.** Proved: notes and comparisons wait for a turn, except in a release and in a draft's notes
 and specimens, which are for staff. Only tested: that a release gets through a crowd of customers

@@ -29,6 +29,19 @@ pub fn add_routes(edit router: http.Router<Text>) {
   members.on_removed(edit router, database, State.remove_member)
 }
 
+// Adds the account that the settings name, unless that's been done before.
+pub fn add_foundry_from_env() {
+  members.add_admin_from_env_with(
+    "FOUNDRY_NAME",
+    "FOUNDRY_PASSWORD",
+    database,
+    role: roles.foundry,
+    (draft, added) => {
+      draft.state.foundry_numbers.insert(added.id, draft.state.foundry_numbers.size() + 1)
+    },
+  )
+}
+
 // server/members limits the rate of sign-ups and logins itself.
 fn join(_: Anyone<NoLimit>, request: Request) -> Response {
   // The code comes first, so that a stranger can't learn which names are taken. One that can't be
@@ -55,9 +68,9 @@ fn leave(caller: SignedIn<Text>, request: Request) -> Response {
   check_may_leave(database.members(), caller.id)
   password = account.password_if_sent(request)
   members.confirm_caller(request, caller, password, database, grace: 600s)
-  database.write(request, caller, (_, tx) => {
+  database.write(request, caller, (state, tx) => {
     check_may_leave(tx.members, tx.user_id)  // The other foundry account may have left since.
-    close_account(edit tx, tx.user_id, members.as_self())
+    close_account(state, edit tx, tx.user_id, members.as_self())
     http.empty(204)
   })
 }
@@ -78,19 +91,37 @@ fn list(_: HasRole<Text, roles.foundry>, wanted: Wanted) -> Page<AccountView> {
 }
 
 fn remove(caller: Staff<Text>, request: Request, name: Str) -> Response {
-  database.write(request, caller, (_, tx) => {
+  // The permission below would allow these too, on any account.
+  claim never uses members.set_role
+  claim never uses members.set_password
+  claim never uses members.set_name
+  claim never uses members.end_sessions
+
+  database.write(request, caller, (state, tx) => {
     if tx.role < roles.foundry { fail error.forbidden() }
 
     // `by_name` doesn't find a name that looks like an email address, which anyone can choose.
     member = error.found(tx.members.any_by_name(name))
-    if member.role >= roles.foundry { fail error.forbidden() }
-    close_account(edit tx, member.id, members.as_staff(caller))
+    if member.role >= roles.foundry
+        and not may_remove_foundry(state, tx.members, tx.user_id, member.id) {
+      fail error.forbidden()
+    }
+
+    // `as_staff` wouldn't cover another foundry account, since they all have the same role.
+    close_account(state, edit tx, member.id, members.allowed_by_app())
     http.empty(204)
   })
 }
 
+fn may_remove_foundry(state: State, accounts: Members, remover: Str, id: Str) -> Bool {
+  all = accounts.list().items
+  own_at = all.find_where(it => it.id == remover and it.role >= roles.foundry) else return false
+  at = all.find_where(it => it.id == id) else return false
+  remover != id and (state.foundry_number(id), at) < (state.foundry_number(remover), own_at)
+}
+
 // `State.remove_member` deletes what they saved afterward, so the reply can't depend on that.
-fn close_account(edit tx: Tx, id: Str, permission: members.Permission) {
+fn close_account(state: State, edit tx: Tx, id: Str, permission: members.Permission) {
   // Only the foundry removes someone else's account, and one of its own is always left.
   proved require id == tx.user_id or tx.role >= roles.foundry
   proved require leaves_a_foundry(tx.members, id)
@@ -98,7 +129,7 @@ fn close_account(edit tx: Tx, id: Str, permission: members.Permission) {
   // So a thief who has a foundry account can't remove the one that's added to shut them out.
   proved require id == tx.user_id
     or not is_foundry(tx.members, id)
-    or came_before(tx.members, id, tx.user_id)
+    or came_before(state, tx.members, id, tx.user_id)
 
   tx.allow_when_full()
   members.remove_account(edit tx, id, permission, database)
@@ -108,7 +139,12 @@ spec fn is_foundry(accounts: Members, id: Str) -> Bool {
   accounts.get(id) is some(member) and member.role >= roles.foundry
 }
 
-spec fn came_before(accounts: Members, earlier: Str, later: Str) -> Bool {
+// Accounts from before the numbering go by the library's list.
+spec fn came_before(state: State, accounts: Members, earlier: Str, later: Str) -> Bool {
+  if state.foundry_number(earlier) != state.foundry_number(later) {
+    return state.foundry_number(earlier) < state.foundry_number(later)
+  }
+
   all = accounts.list().items
   any at in 0..all.size {
     all[at].id == later and any i in 0..at { all[i].id == earlier }

@@ -42,7 +42,7 @@ claim never uses private_rows.Private.read_for_index
 // cover every route, and `updates.adopt` claims that it passes on what was asked for.
 claim before State.rules(before, after, _) inside http.run_route,
   members.on_removed,
-  members.add_admin_from_env {
+  members.add_admin_from_env_with {
     updates.moves_no_sample(before, after)
       or any updates.move_sample(_, viewer, id, number) returned _ {
         updates.moves_only(before, after, viewer.customer(), id, number)
@@ -54,7 +54,7 @@ claim never uses updates.move_sample except [updates.adopt]
 // The same for documents, whose fonts move all together or not at all.
 claim before State.rules(before, after, _) inside http.run_route,
   members.on_removed,
-  members.add_admin_from_env {
+  members.add_admin_from_env_with {
     document_updates.moves_no_document(before, after)
       or any document_updates.move_document(_, viewer, id, named) returned _ {
         document_updates.moves_only(before, after, viewer.customer(), id, named)
@@ -67,7 +67,7 @@ claim never uses document_updates.move_document except [document_updates.adopt]
 // route breaks a claim of this form, the prover's message is about tasks, but look for a bug first.
 claim before State.rules(before, after, _) inside http.run_route,
   members.on_removed,
-  members.add_admin_from_env {
+  members.add_admin_from_env_with {
     releases.releases_nothing(before, after)
       or any releases.publish(_, font, id, version, _, _) returned _ {
         releases.releases_only(before, after, font, id, version)
@@ -100,14 +100,14 @@ claim never uses members.sign_up
 claim never uses members.sign_up_and_log_in except [members.sign_up_by_name]
 claim never uses members.sign_up_as_guest
 claim never uses members.sign_up_with_identity
-claim never uses members.add_account except [members.add_admin_from_env]
+claim never uses members.add_account except [members.add_admin_from_env_with]
 
-// `close_account` says who may remove an account, and that a foundry account is always left.
+// `close_account` says who may remove which account, and that a foundry account is always left.
 claim never uses members.remove_account except [accounts.close_account]
 
 // Nor can one be shut out, or lose its role, which `as_staff` allows only for a lower one.
 claim never uses members.disable
-claim never uses members.allowed_by_app except [members.add_admin_from_env]
+claim never uses members.allowed_by_app except [members.add_admin_from_env_with, accounts.remove]
 
 fn add_routes(edit router: http.Router<Text>) {
   accounts.add_routes(edit router)
@@ -145,7 +145,7 @@ fn main() {
   with settings.Given = settings.give(code),
       saved_state.Store = database.open(),
       slots.Slots = slots.SlotTable.new() {
-    members.add_admin_from_env("FOUNDRY_NAME", "FOUNDRY_PASSWORD", database, role: roles.foundry)
+    accounts.add_foundry_from_env()
     cores.each(config.core_count(port), _ => {
       http.serve(
         host,

@@ -50,6 +50,10 @@ pub type State {
   pub specimens: store.Table<(Text, Text), Specimen> = store.Table(),  // by font and id
   pub samples: store.Table<(Text, Text), Private<Sample>> = store.Table(),  // by customer and id
   pub documents: store.Table<(Text, Text), Private<Document>> = store.Table(),  // likewise
+
+  // Counts the foundry accounts from 1 as they're added, by id. The library's own order of accounts
+  // goes by the clock, which can be set back.
+  pub foundry_numbers: store.Table<Text, Int> = store.Table(),
 }
 
 pub State is store.Tables
@@ -97,6 +101,9 @@ pub fn State.base_of(self, font: Str, draft: Draft) -> Frozen<Spacing>? {
   @revisions.get((font, draft.base))?.spacing
 }
 
+// Returns 0 for an account that was added before they were numbered.
+pub fn State.foundry_number(self, id: Str) -> Int { @foundry_numbers.get(id) else 0 }
+
 // What's true of the stored fonts on a new server, and after every change.
 pub spec fn State.is_valid(self) -> Bool {
   has_no_gaps(@revisions)
@@ -128,7 +135,16 @@ pub proof fn new_state_is_valid() { claim State {}.is_valid() }
 // Deletes a removed member's samples and documents. The library calls it as that member.
 pub fn State.remove_member(edit self, edit tx: Tx, _member_id: Str) {
   // A new table won't compile until it's listed here.
-  State { fonts: _, drafts: _, revisions: _, specimens: _, samples: _, documents: _ } = self
+  State {
+    fonts: _,
+    drafts: _,
+    revisions: _,
+    specimens: _,
+    samples: _,
+    documents: _,
+    foundry_numbers: _,
+  } = self
+
   _ = @samples.remove_range(:under(tx.user_id))
   _ = @documents.remove_range(:under(tx.user_id))
 }
@@ -139,7 +155,7 @@ pub State is saved_state.Stored {
   // This runs after every change, whichever route made it. If a rule is broken, nothing is saved.
   fn rules(before: State, after: State, edit tx: Tx) {
     // A new table won't compile until it's listed here.
-    State { fonts, drafts, revisions, specimens, samples, documents } = after
+    State { fonts, drafts, revisions, specimens, samples, documents, foundry_numbers } = after
 
     is_staff = tx.role >= roles.designer
     tx.guard_rule("only staff add fonts", fonts.all_changes(before.fonts, (_, _, _) => is_staff))
@@ -210,6 +226,14 @@ pub State is saved_state.Stored {
       "a customer has at most 200 samples and documents",
       samples.count_under(tx.user_id) + documents.count_under(tx.user_id) <= quota,
       message: "You have too many samples and documents.",
+    )
+
+    next_number = before.foundry_numbers.size() + 1
+    tx.guard_rule(
+      "a foundry account takes the next number, and keeps it",
+      foundry_numbers.all_changes(before.foundry_numbers, (id, was, now) => {
+        is_foundry and id == tx.user_id and was is none and now == next_number
+      }),
     )
 
     // Every revision's label and count of notes are true of it and the one before. This is too slow

@@ -58,6 +58,7 @@ fn example_state() -> State {
   state.drafts.insert(("ledger", "d"), draft(1, "Tidy"))
   add_samples(edit state, "ann", 1)
   add_documents(edit state, "ann", 1)
+  state.foundry_numbers.insert("fay", 1)
   state
 }
 
@@ -79,6 +80,15 @@ test "a font never changes" {
   rescaled = Font { ..ledger(), units_per_em: 2048 }
   expect not is_allowed("fay", roles.foundry, state => state.fonts.put("ledger", rescaled))
   expect not is_allowed("fay", roles.foundry, state => state.fonts.remove("ledger"))
+}
+
+test "a foundry account takes the next number, and keeps it" {
+  expect is_allowed("gus", roles.foundry, state => state.foundry_numbers.insert("gus", 2))
+  expect not is_allowed("gus", roles.foundry, state => state.foundry_numbers.insert("gus", 1))
+  expect not is_allowed("dee", roles.designer, state => state.foundry_numbers.insert("dee", 2))
+  expect not is_allowed("fay", roles.foundry, state => state.foundry_numbers.insert("gus", 2))
+  expect not is_allowed("fay", roles.foundry, state => state.foundry_numbers.put("fay", 2))
+  expect not is_allowed("fay", roles.foundry, state => state.foundry_numbers.remove("fay"))
 }
 
 test "only staff edit drafts" {
