@@ -58,6 +58,25 @@ pub fn kerned_font(glyph_count: Int, group_prefix: Str, amount: Int) -> Design {
   design
 }
 
+// 4,000 characters in 50 groups, with every pair of groups kerned by `amount`.
+pub fn grouped_font(amount: Int) -> Design {
+  groups = List.filled_by(50, i => "@g{i}")
+  var design = Design {}
+  for i in 0..4_000 {
+    glyph =
+      "{Char.of(u32(if i < 95 { 0x20 + i } else { 0x100 + i - 95 })) else panic("no surrogate")}"
+    design.widths[glyph] = 500
+    design.left_groups.get_or_insert(groups[i % 50], []).push(glyph)
+  }
+
+  design.right_groups = design.left_groups
+  for left in groups {
+    design.kerning[left] = Map.of(groups, right => (right, amount))
+  }
+
+  design
+}
+
 pub fn start(core_count: Setting = "4", memory: Setting? = none) -> exec.Child {
   program = settings.program("PROGRAM") else panic("PROGRAM isn't set")
   var options = exec.Start {
@@ -120,7 +139,7 @@ pub fn add_draft(staff: web.Client, font: Str, base: Int, spacing: Design) -> Te
 
 // The words are repeated to make the longest text that's allowed.
 pub fn add_sample(customer: web.Client, font: Str, words: Str, line_width: Int) -> Text {
-  text = words.repeat(text_size).first_bytes(text_size)
+  text = words.repeat(text_size.ceil_div(words.size)).first_bytes(text_size)
   layout = Layout { text, size: 10, line_width, lines_per_page: 40 }
   sample = json.encode(Sample { name: "Report", font, revision: 1, layout })
   call(customer, "/samples", sample).at("id").text()
