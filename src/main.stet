@@ -29,6 +29,7 @@ import ./samples
 import ./specimens
 import ./state { database, State }
 import ./updates
+import ./waiting
 import ./waiting_proofs
 
 // A saved sample or document can only be read for its owner, once they've signed in or in a change
@@ -92,6 +93,10 @@ claim before layouts.compare(_, _, _, _) inside slots.run_when_free, specimens.r
 }
 
 claim before document_comparisons.compare(_, _) inside slots.run_when_free { true }
+
+// Working out `update` searches a layout's text, so only a read of just one may do it out of turn.
+claim before waiting.for_sample(_, _) inside slots.run_when_free, samples.show { true }
+claim before waiting.for_document(_, _) inside slots.run_when_free, documents.show { true }
 
 // Nobody joins unless the join code has let them in, and there's no other way to get an account.
 claim before members.sign_up_by_name(_, _) inside http.run_route { JoinCode.admits returned true }
