@@ -72,10 +72,12 @@
   the font still lacks doesn't count, since nothing moves whatever its width is.
 - A later `may_move_text` revision makes `update` `compare_first` even if another undoes it, the text
   doesn't use what changed, or no style uses the font. Drafts and the adopted revision don't count.
-- Lists of samples and documents stay much quicker than an impact list, and never wait for a turn.
+- Lists of samples and documents stay much quicker than an impact list. They may wait behind each
+  other, but not behind comparisons or impact lists.
 - An impact list has samples and documents together, in the order that they were saved.
-- Customers take turns at a revision's notes, at a comparison and at an impact list, one of each at
-  a time. A request that gets no turn in 40 s fails with 503 `busy`. A release never waits for one.
+- Customers take turns at a revision's notes, at a comparison, at an impact list and at a list of
+  samples or documents, one of each at a time. A request that gets no turn in 40 s fails with 503
+  `busy`. A release never waits for one, and takes under 10 s behind a crowd of lists.
 - Accounts are listed in the order that they joined. A name in a path matches in any case.
 - The last foundry account gets its 409 before it's asked for a password.
 - Which foundry account came first doesn't depend on the clock. Those from builds that didn't number

@@ -291,9 +291,10 @@ is the one that was named, that an earlier foundry account can be removed, and t
 strangers makes room on a full server.
 
 **Load.** Proved: notes and comparisons wait for a turn, except in a release and in a draft's notes
-and specimens, which are for staff. Only tested: that a release gets through a crowd of customers
-who ask for notes, and that a newcomer gets a turn (test/crowd.stet). Lists of samples and documents
-take no turn, and a crowd that asks for very large ones can make a release fail (REVIEWS.md).
+and specimens, which are for staff. So does `update`, except for a sample or a document that's read
+by its id. Only tested: that a release gets through a crowd of customers who ask for notes, and that
+a newcomer gets a turn (test/crowd.stet), and that a release gets through a crowd who list their
+samples (slow/crowd_of_lists.stet).
 
 **Checked at run time, on every change:** only staff edit fonts, drafts and specimens, only the
 foundry releases, and a customer keeps to their quota.

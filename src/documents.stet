@@ -10,6 +10,7 @@ import ./document_updates
 import ./layouts
 import ./paging { Page, Wanted }
 import ./state { database, Document, FontRevisions, Name, State }
+import ./turns
 import ./waiting { Update }
 
 // Besides the text, each block and style has a name, which JSON may spend 480 bytes on.
@@ -18,7 +19,7 @@ const layout_options = http.Options {
 }
 
 pub fn add_routes(edit router: http.Router<Text>) {
-  router.read("GET /documents", list)
+  router.with(turns.route_options, group => group.read("GET /documents", list))
   router.read("GET /documents/:id", show)
   router.write("DELETE /documents/:id", delete)
 
@@ -51,7 +52,7 @@ pub fn view_with_update(state: State, id: Str, document: Document) -> DocumentVi
 }
 
 fn list(caller: SignedIn<Text>, request: Request, wanted: Wanted) -> Page<DocumentView> {
-  database.read(request, state => {
+  turns.read(request, :list, state => {
     viewer = access.viewer_for(caller)
     rows = state.documents.all().under(viewer.customer())
     page = rows.page(wanted.from, wanted.limit, ((_, id), stored) => {

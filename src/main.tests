@@ -740,6 +740,18 @@ test "customers who ask for many comparisons at once each get their own" with sc
   })
 }
 
+test "customers who ask for many lists at once each get their own" with scenarios {
+  with_server(() => {
+    (fonts, owners) = (released_fonts(), [sign_up("ann"), sign_up("bo")])
+    saved = owners.map(owner => [add_sample(owner, fonts.text, "oo"), add_document(owner, fonts)])
+    ids = simulate(only: [], () => tasks.map_index(8, i => {
+      owners[i % 2].get(["/samples", "/documents"][i / 4]).text_at("items.0.id")
+    }))
+
+    for i, id in ids { expect id == id_in(saved[i % 2][i / 4]) }
+  })
+}
+
 test "a designer sees the foundry's specimens reset in a draft" with scenarios {
   with_server(() => {
     (font, dee) = (released_font(), new_designer("dee"))

@@ -7,13 +7,14 @@ import ./access
 import ./layouts { Layout }
 import ./paging { Page, Wanted }
 import ./state { database, Name, Sample, State }
+import ./turns
 import ./waiting { Update }
 
 // JSON may spend six bytes on each byte of the text.
 pub const layout_options = http.Options { max_body: 6 * layouts.max_text_size + 10_000 }
 
 pub fn add_routes(edit router: http.Router<Text>) {
-  router.read("GET /samples", list)
+  router.with(turns.route_options, group => group.read("GET /samples", list))
   router.read("GET /samples/:id", show)
   router.write("DELETE /samples/:id", delete)
 
@@ -47,7 +48,7 @@ pub fn view_with_update(state: State, id: Str, sample: Sample) -> SampleView {
 }
 
 fn list(caller: SignedIn<Text>, request: Request, wanted: Wanted) -> Page<SampleView> {
-  database.read(request, state => {
+  turns.read(request, :list, state => {
     viewer = access.viewer_for(caller)
     rows = state.samples.all().under(viewer.customer())
     page = rows.page(wanted.from, wanted.limit, ((_, id), stored) => {

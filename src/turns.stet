@@ -6,7 +6,7 @@ import server/slots
 import ./state { database, State }
 
 // Each kind of work has its own queue, so that one comparison doesn't wait behind batches of them.
-pub type Queue = notes | comparison | impact
+pub type Queue = notes | comparison | impact | list
 
 // The longest read takes about 20 s, which has to fit in what's left after the longest wait. A
 // request that holds a slot may compute for only 40 times `cpu`, so that matches the time limit.
