@@ -137,9 +137,15 @@ pub fn add_draft(staff: web.Client, font: Str, base: Int, spacing: Design) -> Te
   call(staff, "/fonts/{font}/drafts", draft).at("id").text()
 }
 
-// The words are repeated to make the longest text that's allowed.
-pub fn add_sample(customer: web.Client, font: Str, words: Str, line_width: Int) -> Text {
-  text = words.repeat(text_size.ceil_div(words.size)).first_bytes(text_size)
+// The words are repeated to make the longest text that's allowed, or one of this size.
+pub fn add_sample(
+  customer: web.Client,
+  font: Str,
+  words: Str,
+  line_width: Int,
+  size: Size = text_size,
+) -> Text {
+  text = words.repeat(size.ceil_div(words.size)).first_bytes(size)
   layout = Layout { text, size: 10, line_width, lines_per_page: 40 }
   sample = json.encode(Sample { name: "Report", font, revision: 1, layout })
   call(customer, "/samples", sample).at("id").text()
@@ -171,6 +177,17 @@ pub fn add_document(
 // Returns the new revision's label.
 pub fn release(foundry: web.Client, font: Str, draft: Str) -> Text {
   call(foundry, "/fonts/{font}/drafts/{draft}/release", `{"version":1}`).at("label").text()
+}
+
+// The ids in an impact list, from all of its pages.
+pub fn impact_ids(customer: web.Client, font: Str, revision: Int) -> List<Text> {
+  var ids = List<Text>(), from = ""
+  loop {
+    page = call(customer, "/fonts/{font}/revisions/{revision}/impact?limit=200&from={from}")
+    check(page.at("items").items().count() > 0, "the size of a page")
+    for item in page.at("items").items() { ids.push(item.at("id").text()) }
+    from = page.at("next").opt_text() else return ids
+  }
 }
 
 // Has a new customer save this many of the largest samples, and test them all in one request.
