@@ -5,11 +5,14 @@ import server/verbs { Verbs }
 import ./access { Viewer }
 import ./document_comparisons { DocumentComparison }
 import ./document_updates
-import ./layouts { Both, Comparison, Verdict }
+import ./layouts { Both, Comparison, Verdict, max_text_size }
 import ./paging { Page, Wanted }
 import ./state { Document, FontRevisions, Sample, State }
 import ./turns
 import ./updates
+
+// In the slowest fonts, comparing this much takes about 3 s.
+const max_page_text = 10 * max_text_size
 
 pub fn add_routes(edit router: http.Router<Text>) {
   router.with(turns.route_options, group => {
@@ -18,6 +21,9 @@ pub fn add_routes(edit router: http.Router<Text>) {
 }
 
 type Kind = sample | document
+
+// `text_size` is in bytes, and the time that a comparison takes goes by it.
+data Saved { id: Text, kind: Kind, text_size: Size }
 
 // `revision` is the one that it has adopted.
 data Impact is Json {
@@ -98,14 +104,20 @@ fn compare_all(
   turns.read(request, :impact, state => {
     _ = state.revision(font, number)
     viewer = access.viewer_for(caller)
-    rest = saved_in(state, viewer, font).filter(((id, _)) => id > last_id)
-    items = rest.first_items(wanted.limit).map(((id, kind)) => match kind {
-      :sample => impact_on_sample(state, id, access.sample(state, viewer, id), number)
-      :document => impact_on_document(state, id, access.document(state, viewer, id), font, number)
-    })
-
+    rest = saved_in(state, viewer, font).filter(it => it.id > last_id)
+    items = impacts_on(state, viewer, rest.first_items(wanted.limit), font, number)
     next = if rest.size > items.size { items.last()?.id } else { none }
     Page { items, next }
+  })
+}
+
+fn impacts_on(state: State, viewer: Viewer, page: [Saved], font: Str, number: Int) -> List<Impact> {
+  // A request may have waited long for its turn, so its work has to be brief.
+  proved require page.size == 1 or page.sum(it => it.text_size) <= max_page_text
+
+  page.map((Saved { id, kind, .. }) => match kind {
+    :sample => impact_on_sample(state, id, access.sample(state, viewer, id), number)
+    :document => impact_on_document(state, id, access.document(state, viewer, id), font, number)
   })
 }
 
@@ -114,19 +126,29 @@ fn is_id(text: Str) -> Bool {
 }
 
 // The viewer's samples and documents in this font. Ids sort in the order that they were made.
-fn saved_in(state: State, viewer: Viewer, font: Str) -> List<(Text, Kind)> {
-  var found = List<(Text, Kind)>()
+fn saved_in(state: State, viewer: Viewer, font: Str) -> List<Saved> {
+  var found = List<Saved>()
   for row in state.samples.all().under(viewer.customer()) {
-    if row.read(stored => access.read_sample(viewer, stored)?.font == font) {
-      found.push((row.key().1, :sample))
-    }
+    text_size = row.read(stored => {
+      sample = try access.read_sample(viewer, stored)
+      if sample.font == font { some(sample.layout.text.size) } else { none }
+    }) else continue
+
+    found.push(Saved { id: row.key().1, kind: :sample, text_size })
   }
 
   for row in state.documents.all().under(viewer.customer()) {
-    if row.read(stored => access.read_document(viewer, stored) is some(it) and it.fonts.has(font)) {
-      found.push((row.key().1, :document))
-    }
+    text_size = row.read(stored => {
+      document = try access.read_document(viewer, stored)
+      if document.fonts.has(font) {
+        some(document.layout.blocks.sum(it => it.text.size))
+      } else {
+        none
+      }
+    }) else continue
+
+    found.push(Saved { id: row.key().1, kind: :document, text_size })
   }
 
-  found.sorted_by(((id, _)) => id)
+  found.sorted_by(it => it.id)
 }

@@ -98,6 +98,10 @@ claim before document_comparisons.compare(_, _) inside slots.run_when_free { tru
 claim before waiting.for_sample(_, _) inside slots.run_when_free, samples.show { true }
 claim before waiting.for_document(_, _) inside slots.run_when_free, documents.show { true }
 
+// A turn compares just one layout, or else as much text as `impacts_on` allows.
+claim never uses updates.compare except [updates.compare_with, impacts.impacts_on]
+claim never uses document_updates.compare except [document_updates.compare_with, impacts.impacts_on]
+
 // Nobody joins unless the join code has let them in, and there's no other way to get an account.
 claim before members.sign_up_by_name(_, _) inside http.run_route { JoinCode.admits returned true }
 
