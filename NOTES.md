@@ -77,7 +77,8 @@
 - An impact list has samples and documents together, in the order that they were saved.
 - Customers take turns at a revision's notes, at a comparison, at an impact list and at a list of
   samples or documents, one of each at a time. A request that gets no turn in 40 s fails with 503
-  `busy`. A release never waits for one, and takes under 10 s behind a crowd of lists.
+  `busy`, and one that gets its turn is answered, which it has at least 80 s more for. A release
+  never waits for one, and takes under 10 s behind a crowd of lists.
 - Accounts are listed in the order that they joined. A name in a path matches in any case.
 - The last foundry account gets its 409 before it's asked for a password.
 - Which foundry account came first doesn't depend on the clock. Those from builds that didn't number

@@ -83,8 +83,9 @@ as $ann /samples/$sample/revision -X PUT --json '{"revision":2}'
 | | `GET /accounts`, with each one's `name` and `role` | |
 | | `DELETE /accounts/:name`, of a customer, a designer or an earlier foundry account | |
 
-A list has `items` and `next`, and takes `?limit=` and `?from=` (the last page's `next`). An error
-has `error` and `message`. A write that repeats an `Idempotency-Key` header is done once.
+A list has `items` and `next`, and takes `?limit=` and `?from=` (the last page's `next`). A page may
+have fewer items than `limit`, so **only `next` tells whether there's more.** An error has `error`
+and `message`. A write that repeats an `Idempotency-Key` header is done once.
 
 **An account's** `role` is `customer`, `designer` or `foundry`. Whether its owner deletes it or the
 foundry does, its sessions end, its samples and documents are deleted and its name is free. A
@@ -170,7 +171,8 @@ against. **After `layout_stays`, adopt exactly those,** since the foundry may ha
 **An impact list** has each of your samples and documents in the font, with its `kind` (`sample` or
 `document`), adopted `revision`, `verdict`, `pages` and `estimated`. That's true when its comparison
 lists a missing character, before or after, so that a width was guessed. A document is compared
-with only that font moved.
+with only that font moved. A page ends early where it would have over 2.5 MB of text to compare,
+which is ten of the largest layouts.
 
 **Limits.** A font has up to 4,000 glyphs in a draft of up to 8 MB. A customer has up to 200 samples
 and documents together, each with 250,000 bytes of text, and 8 requests open at once. A document has
@@ -237,8 +239,9 @@ page rules. Comparisons of samples and documents are also tested against slow mo
 
 **Impact lists.** Proved: each item has the verdict and pages of its own comparison, which for a
 document moves that font alone. It's `estimated` exactly when a character is missing, so otherwise
-no width was guessed. Only tested: that the list has each of your samples and documents in the font
-once.
+no width was guessed. A page ends early only if the next item would take it over 2.5 MB of text, and
+one of several items never has more. Only tested: measuring each item's text, and that the pages
+have each of your samples and documents in the font once.
 
 **Waiting updates.** Proved, for samples and for documents:
 - `update` is `none` exactly when there's no later revision to adopt, and `layout_stays` exactly

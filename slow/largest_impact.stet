@@ -1,8 +1,8 @@
-// Asks the built server for the most work that one request can: the impact of the largest font on a
-// full quota of the largest samples, or of documents. AGENTS.md says how to run it.
+// Asks the built server for the impact of the largest font on a full quota of the largest samples,
+// and of documents. AGENTS.md says how to run it.
 import exec
 import /test/built_server {
-  add_document, add_draft, add_font, call, check, check_impact, kerned_font, release, sign_in,
+  add_document, add_draft, add_font, check, check_impact, impact_ids, kerned_font, release, sign_in,
   start,
 }
 
@@ -21,7 +21,6 @@ fn main() {
     _ = add_document(bo, [font], "the first figures ", 50, lines_per_page: 1)
   }
 
-  impact = call(bo, "/fonts/{font}/revisions/2/impact?limit=200")
-  check(impact.at("items").items().count() == 200, "the size of the documents' impact list")
+  check(impact_ids(bo, font, 2).size == 200, "the size of the documents' impact list")
   check(exec.stop(server, :term, 10s) is :exited(0), "the server's exit")
 }

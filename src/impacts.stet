@@ -5,14 +5,11 @@ import server/verbs { Verbs }
 import ./access { Viewer }
 import ./document_comparisons { DocumentComparison }
 import ./document_updates
-import ./layouts { Both, Comparison, Verdict, max_text_size }
-import ./paging { Page, Wanted }
+import ./layouts { Both, Comparison, Verdict }
+import ./paging { Page, Wanted, max_page_text }
 import ./state { Document, FontRevisions, Sample, State }
 import ./turns
 import ./updates
-
-// In the slowest fonts, comparing this much takes about 3 s.
-const max_page_text = 10 * max_text_size
 
 pub fn add_routes(edit router: http.Router<Text>) {
   router.with(turns.route_options, group => {
@@ -105,7 +102,8 @@ fn compare_all(
     _ = state.revision(font, number)
     viewer = access.viewer_for(caller)
     rest = saved_in(state, viewer, font).filter(it => it.id > last_id)
-    items = impacts_on(state, viewer, rest.first_items(wanted.limit), font, number)
+    limit = wanted.limit_for(rest.map(it => it.text_size))
+    items = impacts_on(state, viewer, rest.first_items(limit), font, number)
     next = if rest.size > items.size { items.last()?.id } else { none }
     Page { items, next }
   })

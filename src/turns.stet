@@ -8,9 +8,9 @@ import ./state { database, State }
 // Each kind of work has its own queue, so that one comparison doesn't wait behind batches of them.
 pub type Queue = notes | comparison | impact | list
 
-// The longest read takes about 20 s, which has to fit in what's left after the longest wait. A
-// request that holds a slot may compute for only 40 times `cpu`, so that matches the time limit.
-pub const route_options = http.Options { time_limit: 60s, cpu: 1500ms }
+// A read takes a few seconds alone, and several times that when every queue is full. That has to
+// fit in what's left after the longest wait. It may compute for only 40 times `cpu` in all.
+pub const route_options = http.Options { time_limit: 120s, cpu: 1500ms }
 const max_wait = 40s
 
 // A queue runs one read for each core at once, and only one for each customer.

@@ -179,21 +179,27 @@ pub fn release(foundry: web.Client, font: Str, draft: Str) -> Text {
   call(foundry, "/fonts/{font}/drafts/{draft}/release", `{"version":1}`).at("label").text()
 }
 
-// The ids in an impact list, from all of its pages.
-pub fn impact_ids(customer: web.Client, font: Str, revision: Int) -> List<Text> {
+// The ids in an impact list, from all of its pages, or from enough of them to have `enough`.
+pub fn impact_ids(
+  customer: web.Client,
+  font: Str,
+  revision: Int,
+  enough: Int? = none,
+) -> List<Text> {
   var ids = List<Text>(), from = ""
   loop {
     page = call(customer, "/fonts/{font}/revisions/{revision}/impact?limit=200&from={from}")
     check(page.at("items").items().count() > 0, "the size of a page")
     for item in page.at("items").items() { ids.push(item.at("id").text()) }
+    if enough is some(count) and ids.size >= count { return ids }
     from = page.at("next").opt_text() else return ids
   }
 }
 
-// Has a new customer save this many of the largest samples, and test them all in one request.
+// Has a new customer save this many of the largest samples, and test them all.
 pub fn check_impact(font: Str, revision: Int, sample_count: Int) {
   ann = sign_in("/join", "ann")
-  for _ in 0..sample_count { _ = add_sample(ann, font, "the first figures ", 300) }
-  impact = call(ann, "/fonts/{font}/revisions/{revision}/impact?limit={sample_count}")
-  check(impact.at("items").items().count() == sample_count, "the size of the impact list")
+  var saved = List<Text>()
+  for _ in 0..sample_count { saved.push(add_sample(ann, font, "the first figures ", 300)) }
+  check(impact_ids(ann, font, revision) == saved, "the samples in the impact list")
 }

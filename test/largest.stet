@@ -46,7 +46,7 @@ fn main() {
     check(call(api, "/samples/{id}/comparison").at("verdict").text() == expected, "a verdict")
   }
 
-  // This is over 10 s of work only without --thorough. slow/largest_impact.stet has all 200.
+  // slow/largest_impact.stet has all 200.
   check_impact(font, revision: 3, sample_count: 80)
   check(exec.stop(server, :term, 10s) is :exited(0), "the server's exit")
 }

@@ -3,7 +3,8 @@
 import exec
 import web
 import ./built_server {
-  add_document, add_draft, add_font, add_sample, call, check, kerned_font, release, sign_in, start,
+  add_document, add_draft, add_font, add_sample, call, check, impact_ids, kerned_font, release,
+  sign_in, start,
 }
 
 const quota = 200
@@ -13,12 +14,15 @@ fn check_list(customer: web.Client, path: Url, font: Str) {
   began = Clock.monotonic()
   list = call(customer, path)
   listed_at = Clock.monotonic()
-  _ = call(customer, "/fonts/{font}/revisions/2/impact?limit={quota / 5}")
+  _ = impact_ids(customer, font, 2, enough: quota / 5)
   check(listed_at - began < Clock.monotonic() - listed_at, "slower than a fifth of an impact list")
 
   items = list.at("items").items().list()
   check(items.size == quota, "the size of a list")
   check(items.all(item => item.at("update").text() == "layout_stays"), "an update")
+
+  impact = call(customer, "/fonts/{font}/revisions/2/impact?limit={quota}")
+  check(impact.at("items").items().count() == 10, "the size of a heavy impact list's page")
 }
 
 fn main() {
