@@ -4,25 +4,8 @@ import exec
 import random
 import tasks
 import /test/built_server {
-  Design, add_draft, add_font, add_sample, call, check, grouped_font, impact_ids, release, sign_in,
-  start,
-}
-
-const ligatures = "fi fl ff ffi ffl Th st ct ft tt fj fb fh fk"
-
-fn slow_font(amount: Int) -> Design {
-  var design = grouped_font(amount)
-  glyphs = design.widths.keys()
-  for at, letters in ligatures.words().list() { design.substitutions[letters] = glyphs[200 + at] }
-  for left in glyphs {
-    design.kerning[left] = Map.of(glyphs[100..200], right => (right, -3))
-  }
-
-  design
-}
-
-fn random_text(edit rng: random.Rng, size: Size) -> Text {
-  List.filled_by(size, _ => "{Char(u8(0x20 + rng.below(95)))}").join("")
+  add_draft, add_font, add_sample, call, check, impact_ids, random_text, release, sign_in,
+  slow_font, start,
 }
 
 fn main() {

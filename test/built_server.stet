@@ -2,6 +2,7 @@
 // server's path, and URL is its address.
 import exec
 import json { Json }
+import random
 import settings
 import web
 
@@ -10,6 +11,7 @@ const group_count = 200
 // With 4,000 glyphs, this brings a draft close to its limit of 8 MB.
 pub const exception_count = 60
 const text_size = 250_000
+const ligatures = "fi fl ff ffi ffl Th st ct ft tt fj fb fh fk"
 
 data Login is Json { name: Text, password: Text }
 
@@ -75,6 +77,22 @@ pub fn grouped_font(amount: Int) -> Design {
   }
 
   design
+}
+
+// The same, with ligatures and exceptions that make text slow to set.
+pub fn slow_font(amount: Int) -> Design {
+  var design = grouped_font(amount)
+  glyphs = design.widths.keys()
+  for at, letters in ligatures.words().list() { design.substitutions[letters] = glyphs[200 + at] }
+  for left in glyphs {
+    design.kerning[left] = Map.of(glyphs[100..200], right => (right, -3))
+  }
+
+  design
+}
+
+pub fn random_text(edit rng: random.Rng, size: Size) -> Text {
+  List.filled_by(size, _ => "{Char(u8(0x20 + rng.below(95)))}").join("")
 }
 
 pub fn start(core_count: Setting = "4", memory: Setting? = none) -> exec.Child {
