@@ -26,6 +26,7 @@ pub data Design is Json {
 data Draft is Json { base: Int, summary: Text, spacing: Design }
 data Layout is Json { text: Text, size: Int, line_width: Int, lines_per_page: Int }
 data Sample is Json { name: Text, font: Text, revision: Int, layout: Layout }
+data Specimen is Json { name: Text, layout: Layout }
 
 data Style { font: Text, size: Int, line_width: Int, leading: Int, keep_with_next: Bool }
 data Block { style: Text, text: Text }
@@ -145,7 +146,7 @@ pub fn check(holds: Bool, what: Literal) {
   if not holds { panic("wrong: {what}") }
 }
 
-// These four return the new id.
+// These five return the new id.
 pub fn add_font(staff: web.Client) -> Text {
   call(staff, "/fonts", `{"name":"Huge","units_per_em":1000}`).at("id").text()
 }
@@ -167,6 +168,13 @@ pub fn add_sample(
   layout = Layout { text, size: 10, line_width, lines_per_page: 40 }
   sample = json.encode(Sample { name: "Report", font, revision: 1, layout })
   call(customer, "/samples", sample).at("id").text()
+}
+
+pub fn add_specimen(staff: web.Client, font: Str) -> Text {
+  layout = Layout { text: "\n".repeat(text_size), size: 10, line_width: 300, lines_per_page: 40 }
+  call(staff, "/fonts/{font}/specimens", json.encode(Specimen { name: "Blank", layout }))
+    .at("id")
+    .text()
 }
 
 // It has the most styles, blocks and text that are allowed. Every paragraph is kept with the next,

@@ -1,12 +1,27 @@
 // Runs the largest font and the largest samples through the built server, and kills it to see that
 // they're on the disk.
 import exec
+import web
 import ./built_server {
-  Design, add_draft, add_font, add_sample, call, check, check_impact, exception_count, kerned_font,
-  release, sign_in, start,
+  Design, add_draft, add_font, add_sample, add_specimen, call, check, check_impact, exception_count,
+  kerned_font, release, sign_in, start,
 }
 
 const glyph_count = 4_000
+
+// A page of a draft's specimens ends after ten of the largest.
+fn check_specimens(staff: web.Client, font: Str, base: Int) {
+  var saved = List<Text>(), from = ""
+  for _ in 0..12 { saved.push(add_specimen(staff, font)) }
+  draft = add_draft(staff, font, base, kerned_font(200, "a", 0))
+  for expected in saved.chunks(10) {
+    page = call(staff, "/fonts/{font}/drafts/{draft}/specimens?from={from}")
+    check(page.at("items").items().map(it => it.at("id").text()) == expected, "a page of specimens")
+    from = page.at("next").opt_text() else ""
+  }
+
+  check(from == "", "the end of the specimens")
+}
 
 fn main() {
   var server = start()
@@ -48,5 +63,6 @@ fn main() {
 
   // slow/largest_impact.stet has all 200.
   check_impact(font, revision: 3, sample_count: 80)
+  check_specimens(api, font, base: 3)
   check(exec.stop(server, :term, 10s) is :exited(0), "the server's exit")
 }
