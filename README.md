@@ -172,7 +172,7 @@ against. **After `layout_stays`, adopt exactly those,** since the foundry may ha
 `document`), adopted `revision`, `verdict`, `pages` and `estimated`. That's true when its comparison
 lists a missing character, before or after, so that a width was guessed. A document is compared
 with only that font moved. A page ends early where it would have over 2.5 MB of text to compare,
-which is ten of the largest layouts.
+which is ten of the largest layouts. So does a page of a draft's specimens.
 
 **Limits.** A font has up to 4,000 glyphs in a draft of up to 8 MB. A customer has up to 200 samples
 and documents together, each with 250,000 bytes of text, and 8 requests open at once. A document has

@@ -64,7 +64,8 @@ fn reset_in_draft(
   database.read(request, state => {
     draft = state.draft(font, id)
     rows = state.specimens.all().under(font)
-    page = rows.page(wanted.from, wanted.limit, ((_, specimen_id), specimen) => {
+    sizes = rows.page<Size>(wanted.from, wanted.limit, (_, it) => it.layout.text.size).items
+    page = rows.page(wanted.from, wanted.limit_for(sizes), ((_, specimen_id), specimen) => {
       comparison = compare(state, font, draft, specimen.layout)
       ResetSpecimen { id: specimen_id, name: specimen.name, comparison: Flat(comparison) }
     })
