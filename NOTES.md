@@ -1,9 +1,7 @@
 # Notes
 
 ## Open questions about the spec
-- **What's `update` when a layout-safe revision adds a character that my text already uses?** By the
-  labels alone it would be `layout_stays`. But the character's real width replaces a guess, so lines
-  either move (against rule 4) or only seem to hold (against rule 10). So it's `compare_first`.
+None.
 
 ## Rules that must always hold
 1. A revision is labeled layout-safe only if existing widths, substitutions and effective pair
@@ -70,15 +68,16 @@
 - `update` is `layout_stays` when every revision after the adopted one is labeled layout-safe, in
   every font that's behind, and none adds a character of the text that's set in that font. One that
   the font still lacks doesn't count, since nothing moves whatever its width is.
-- A later `may_move_text` revision makes `update` `compare_first` even if another undoes it, the text
-  doesn't use what changed, or no style uses the font. Drafts and the adopted revision don't count.
+- A later `may_move_text` revision makes `update` `compare_first` even if another undoes it, the
+  text doesn't use what changed, or no style uses the font. Drafts and the adopted revision don't
+  count.
 - Lists of samples and documents stay much quicker than an impact list. They may wait behind each
   other, but not behind comparisons or impact lists.
 - An impact list has samples and documents together, in the order that they were saved.
 - Customers take turns at a revision's notes, at a comparison, at an impact list and at a list of
   samples or documents, one of each at a time. A request that gets no turn in 40 s fails with 503
-  `busy`, and one that gets its turn is answered, which it has at least 80 s more for. A release
-  never waits for one, and takes under 10 s behind a crowd of lists.
+  `busy`, and one that gets its turn is answered. A release never waits for a turn, and takes under
+  10 s behind a crowd of lists.
 - Accounts are listed in the order that they joined. A name in a path matches in any case.
 - The last foundry account gets its 409 before it's asked for a password.
 - Which foundry account came first doesn't depend on the clock. Those from builds that didn't number

@@ -90,8 +90,8 @@ and `message`. A write that repeats an `Idempotency-Key` header is done once.
 **An account's** `role` is `customer`, `designer` or `foundry`. Whether its owner deletes it or the
 foundry does, its sessions end, its samples and documents are deleted and its name is free. A
 designer's drafts stay, as do fonts and revisions. A foundry account can be removed by one that was
-added after it, and gets 403 for removing itself or a later one. It can leave by `DELETE /me`, except
-that the last one gets 409 `last_foundry`. It can't be made a designer or a customer.
+added after it, and gets 403 for removing itself or a later one. It can leave by `DELETE /me`,
+except that the last one gets 409 `last_foundry`. It can't be made a designer or a customer.
 
 **If a foundry account's password is stolen or lost:**
 1. Restart with a new `FOUNDRY_PASSWORD`, and a `FOUNDRY_NAME` that no account has and that you
@@ -174,12 +174,13 @@ lists a missing character, before or after, so that a width was guessed. A docum
 with only that font moved. A page ends early where it would have over 2.5 MB of text to compare,
 which is ten of the largest layouts. So does a page of a draft's specimens.
 
-**Limits.** A font has up to 4,000 glyphs in a draft of up to 8 MB. A customer has up to 200 samples
+**Limits.** A font has up to 4,000 glyphs in a draft of up to 8 MB. A draft of about a million
+single pairs may get 413 though it's under that, so kern by groups. A customer has up to 200 samples
 and documents together, each with 250,000 bytes of text, and 8 requests open at once. A document has
 up to 8 fonts, 50 styles with names of 40 characters, and 5,000 blocks. At those sizes, a release or
-a page of notes takes a second or two, a comparison about 0.1 s, and a list of all 200 up to about
-0.5 s. All data is also kept in memory. Once that's nearly full, new samples and documents are
-refused, and the foundry can make room by removing accounts.
+a page of notes takes a second or two, a comparison up to 0.3 s, a list of all 200 about 0.5 s, and
+a page of an impact list up to 3 s. All data is also kept in memory. Once that's nearly full, new
+samples and documents are refused, and the foundry can make room by removing accounts.
 
 ## What's proved, and what's tested
 
@@ -239,16 +240,16 @@ page rules. Comparisons of samples and documents are also tested against slow mo
 
 **Impact lists.** Proved: each item has the verdict and pages of its own comparison, which for a
 document moves that font alone. It's `estimated` exactly when a character is missing, so otherwise
-no width was guessed. A page ends early only if the next item would take it over 2.5 MB of text, and
-one of several items never has more. Only tested: measuring each item's text, and that the pages
-have each of your samples and documents in the font once.
+no width was guessed. A page of several items compares at most 2.5 MB of text. Only tested:
+measuring each item's text, that a page ends no earlier than it has to, that the pages have each of
+your samples and documents in the font once, and that a draft's specimens are paged alike.
 
 **Waiting updates.** Proved, for samples and for documents:
 - `update` is `none` exactly when there's no later revision to adopt, and `layout_stays` exactly
   when the table above says.
 - `latest_revision` and `latest_revisions` are the latest revisions when `update` is worked out.
-- If it's `layout_stays`, the comparison of that layout with those revisions is `unchanged`, whatever
-  has been released since, and even where a character is missing on both sides.
+- If it's `layout_stays`, the comparison of that layout with those revisions is `unchanged`,
+  whatever has been released since, and even where a character is missing on both sides.
 
 These need the stored revisions to be sound: numbered without gaps, truly labeled, and with no rule
 for a glyph that they lack. A new server is proved to start that way, and every change to keep it
@@ -284,24 +285,26 @@ runs the server can read it, and deleted text can stay in it for a day.
 - Nobody joins without passing the check of the join code. With a code set, only exactly that text
   passes.
 - Only the foundry removes someone else's account, and no foundry account removes one that was added
-  after it. That goes by a number that each is given as it's added, which is checked at run time.
+  after it. That goes by a number that each is given as it's added.
 - A foundry account is removed only if another is left. The library is trusted to make changes one
   at a time, and to refuse to lower a foundry account's role.
 
 Only tested: that `JOIN_CODE` is read and the request's `code` is what's checked, that the code is
 never logged or shown, who may list the accounts and what the list holds, that the account removed
-is the one that was named, that an earlier foundry account can be removed, and that removing
-strangers makes room on a full server.
+is the one that was named, that each new foundry account gets its number and can remove an earlier
+one, and that removing strangers makes room on a full server.
 
 **Load.** Proved: notes and comparisons wait for a turn, except in a release and in a draft's notes
 and specimens, which are for staff. So does `update`, except for a sample or a document that's read
 by its id. Only tested: that a release gets through a crowd of customers who ask for notes, and that
-a newcomer gets a turn (test/crowd.stet), and that a release gets through a crowd who list their
-samples (slow/crowd_of_lists.stet).
+a newcomer gets a turn (test/crowd.stet). The scripts in slow/, which are run by hand, test that a
+release gets through a crowd who list their samples, that a list doesn't wait behind comparisons,
+and that a request which gets its turn is answered.
 
 **Checked at run time, on every change:** only staff edit fonts, drafts and specimens, only the
-foundry releases, and a customer keeps to their quota.
+foundry releases, a customer keeps to their quota, and a foundry account takes the next number and
+keeps it.
 
 Races, crashes and disk failures are tested in simulation, and test/largest.stet and
 test/largest_document.stet run a font of 4,000 glyphs and the largest samples and documents through
-the built server. REVIEWS.md has larger loads that fail.
+the built server.
