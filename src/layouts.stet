@@ -93,6 +93,7 @@ pub fn lines_in(spacing: Spacing, paragraph: Str, measure: Measure) -> List<Line
 }
 
 fn count_overflows(broken: [Line]) -> Size {
+  claim result == broken.filter(line => line.overflows).size
   claim (result == 0) == every line in broken { not line.overflows }
 
   broken.count(line => line.overflows)

@@ -114,7 +114,7 @@ claim never uses members.add_account except [members.add_admin_from_env_with]
 // `close_account` says who may remove which account, and that a foundry account is always left.
 claim never uses members.remove_account except [accounts.close_account]
 
-// Nor can one be shut out, or lose its role, which `as_staff` allows only for a lower one.
+// Nor can one be disabled, or lose its role, which `as_staff` allows only for a lower one.
 claim never uses members.disable
 claim never uses members.allowed_by_app except [members.add_admin_from_env_with, accounts.remove]
 
