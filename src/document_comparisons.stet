@@ -109,6 +109,7 @@ pub fn compare(layout: DocumentLayout, fonts: FontUpdates) -> DocumentComparison
   prove every at in 0..paragraphs.size {
     if overflowing_lines == Both { before: 0, after: 0 } { not has_overflow(paragraphs[at], fonts) }
   } by {
+    // On each side, the paragraph's lines are among those that were counted.
     none_overflows(at + 1, before.lines)
     none_overflows(at + 1, after.lines)
   }

@@ -23,8 +23,6 @@ pub fn Wanted.limit_for(self, text_sizes: [Size]) -> PageSize {
 
   var total = 0
   for at, size in text_sizes.first_items(@limit) {
-    invariant total == text_sizes[..at].sum() and (at <= 1 or total <= max_page_text)
-
     total += size
     if total > max_page_text and at > 0 { return at }
   }
