@@ -11,8 +11,8 @@ import server/two_worlds
 import ./examples { ledger_json }
 import ./notes { Note }
 import ./scenes {
-  Fonts, add_document, edit_json, released_fonts, add_draft, add_font, add_sample, draft_json,
-  layout_json, named_layout_json, sample_json, log_in, new_designer, release, release_draft,
+  Fonts, add_document, named_json, add_to, add_specimen, released_fonts, add_draft, add_font,
+  add_sample, draft_json, layout_json, sample_json, log_in, new_designer, release, release_draft,
   server_settings, sign_up,
 }
 
@@ -455,7 +455,7 @@ test "a customer saves, edits and deletes a sample, which outlasts a power failu
   with_server(() => {
     (font, ann) = (released_font(), sign_up("ann"))
     sample = add_sample(ann, font, "oo oo")
-    expect ann.put(sample, named_layout_json("Final", "AV")).status() == 200
+    expect ann.put(sample, named_json("Final", layout_json("AV"))).status() == 200
 
     power_loss()
     start([])
@@ -471,15 +471,18 @@ test "a customer saves, edits and deletes a sample, which outlasts a power failu
 test "a sample needs a released revision, and a layout that can be set" with scenarios {
   with_server(() => {
     (font, ann) = (released_font(), sign_up("ann"))
-    body = sample_json("Report", font, "oo")
-    expect ann.post("/samples", body.replace(`"revision":1`, `"revision":2`)).status() == 404
-    for (from, to) in [
-      ("10.00", "0"),
-      ("22.50", "22.505"),
-      (`page":2`, `page":0`),
-      (`"oo"`, `""`),
-    ] {
-      expect ann.post("/samples", body.replace(from, to)).status() == 400
+    unreleased = sample_json("Report", font, layout_json("oo"), revision: 2)
+    expect ann.post("/samples", unreleased).status() == 404
+
+    invalid_layouts = [
+      layout_json("oo", size: "0"),
+      layout_json("oo", line_width: "22.505"),
+      layout_json("oo", lines_per_page: 0),
+      layout_json(""),
+    ]
+
+    for layout in invalid_layouts {
+      expect ann.post("/samples", sample_json("Report", font, layout)).status() == 400
     }
   })
 }
@@ -605,7 +608,7 @@ test "a sample that's saved as its owner is removed doesn't stay behind" with sc
       if i == 0 {
         foundry.delete("/accounts/ann")
       } else {
-        ann.post("/samples", sample_json("Late", font, "oo"))
+        ann.post("/samples", sample_json("Late", font, layout_json("oo")))
       }
     }))
 
@@ -644,7 +647,7 @@ test "a sample that's saved or edited after a release stays on its own revision"
     early = add_sample(ann, font, "AV")
     _ = release(log_in("foundry"), font, wider_o(), base: 1)
     for sample in [early, add_sample(ann, font, "AV")] {
-      expect ann.put(sample, named_layout_json("Final", "oo oo")).int_at("revision") == 1
+      expect ann.put(sample, named_json("Final", layout_json("oo oo"))).int_at("revision") == 1
       expect ann.get(sample).int_at("revision") == 1
       expect ann.get("{sample}/comparison").text_at("verdict") == "lines_change"
     }
@@ -685,17 +688,15 @@ test "an impact list says which verdicts rest on a guessed width" with scenarios
     font = add_font(foundry)
     _ = release(foundry, font, `{"widths":{" ":250,"o":500}}`)
     _ = release(foundry, font, `{"widths":{" ":250,"o":501,"z":500}}`, base: 1)
-    ids = ["oo oo", "oq oq", "qq qq", "oz oz"].map(text => {
-      body = sample_json("Report", font, text).replace(`page":2`, `page":1`)
-      ann.post("/samples", body).text_at("id")
-    })
+    texts = ["oo oo", "oq oq", "qq qq", "oz oz"]
+    samples = texts.map(text => add_sample(ann, font, text, lines_per_page: 1))
 
     expect impact_on(ann, font, 2, at: 0) == ("page_count_changes", 1, 2, false)
     expect impact_on(ann, font, 2, at: 1) == ("page_count_changes", 1, 2, true)
     expect impact_on(ann, font, 2, at: 2) == ("unchanged", 1, 1, true)
     expect impact_on(ann, font, 2, at: 3) == ("page_count_changes", 1, 2, true)
 
-    expect ann.put("/samples/{ids[3]}/revision", `{"revision":2}`).status() == 204
+    expect ann.put("{samples[3]}/revision", `{"revision":2}`).status() == 204
     expect impact_on(ann, font, 2, at: 3) == ("unchanged", 2, 2, false)
     expect impact_on(ann, font, 1, at: 3) == ("page_count_changes", 2, 1, true)
   })
@@ -719,7 +720,10 @@ test "an edit and an adoption at the same time are both kept" with scenarios {
     (font, ann) = (released_font(), sign_up("ann"))
     sample = add_sample(ann, font, "oo")
     _ = release(log_in("foundry"), font, wider_o(), base: 1)
-    calls = [(sample, named_layout_json("Final", "AV")), ("{sample}/revision", "\{\"revision\":2}")]
+    calls = [
+      (sample, named_json("Final", layout_json("AV"))),
+      ("{sample}/revision", "\{\"revision\":2}"),
+    ]
 
     _ = simulate(only: [], () => tasks.map_index(2, i => ann.put(calls[i].0, calls[i].1)))
     expect ann.get(sample).int_at("revision") == 2 and ann.get(sample).text_at("name") == "Final"
@@ -755,17 +759,16 @@ test "customers who ask for many lists at once each get their own" with scenario
 test "a designer sees the foundry's specimens reset in a draft" with scenarios {
   with_server(() => {
     (font, dee) = (released_font(), new_designer("dee"))
-    specimens = "/fonts/{font}/specimens"
-    id = log_in("foundry").post(specimens, named_layout_json("Rounds", "oo oo")).text_at("id")
-    expect dee.get(specimens).json_at("items.0.layout") == layout_json("oo oo")
+    specimen = add_specimen(log_in("foundry"), font, layout_json("oo oo"))
+    expect dee.get("/fonts/{font}/specimens").json_at("items.0.layout") == layout_json("oo oo")
 
     draft = add_draft(dee, font, wider_o(), base: 1)
     reset = dee.get("{draft}/specimens")
     expect reset.text_at("items.0.verdict") == "lines_change"
     expect reset.json_at("items.0.lines") == `{"before":1,"after":2}`
 
-    expect dee.delete("{specimens}/{id}").status() == 204
-    expect dee.delete("{specimens}/{id}").status() == 404
+    expect dee.delete(specimen).status() == 204
+    expect dee.delete(specimen).status() == 404
     expect dee.get("{draft}/specimens").json_at("items") == "[]"
   })
 }
@@ -779,7 +782,7 @@ test "samples and specimens are measured in their font's own em" with scenarios 
     design = `{"widths":{" ":512,"o":1024}}`
     text = "oo oo\nzz zz"
     _ = release(foundry, font, design)
-    _ = foundry.post("/fonts/{font}/specimens", named_layout_json("Rounds", text))
+    _ = add_specimen(foundry, font, layout_json(text))
     sample = add_sample(ann, font, text)
     draft = add_draft(foundry, font, design.replace("512", "513"), base: 1)
     reset = foundry.get("{draft}/specimens")
@@ -797,7 +800,7 @@ test "a first draft's specimens show the characters that it lacks" with scenario
   with_server(() => {
     dee = new_designer("dee")
     font = add_font(dee)
-    _ = dee.post("/fonts/{font}/specimens", named_layout_json("Zoo", "zoo"))
+    _ = add_specimen(dee, font, layout_json("zoo"))
     reset = dee.get("{add_draft(dee, font, ledger_json)}/specimens")
     expect reset.json_at("items.0.missing_characters.after") == `["z"]`
   })
@@ -830,8 +833,7 @@ test "the pages of each list have all that belongs there, and nothing of another
     for base in 1..=3 {
       for at, font in fonts {
         drafts[at].push(id_in(add_draft(foundry, font, ledger_json, base)))
-        specimen = foundry.post("/fonts/{font}/specimens", named_layout_json("Rounds", "oo"))
-        specimens[at].push(specimen.text_at("id"))
+        specimens[at].push(id_in(add_specimen(foundry, font, layout_json("oo"))))
         samples[at].push(id_in(add_sample(ann, font, "oo")))
         _ = release(foundry, font, ledger_json, base)
       }
@@ -858,7 +860,7 @@ test "a customer saves, edits and deletes a document, which outlasts a power fai
     expect saved.status() == 201 and ann.get(document).json_at("layout") == fonts.layout_json()
 
     edited = fonts.layout_json(head: "o")
-    expect ann.put(document, edit_json("Final", edited)).status() == 200
+    expect ann.put(document, named_json("Final", edited)).status() == 200
 
     power_loss()
     start([])
@@ -909,7 +911,7 @@ test "an edit can't change a document's fonts, or use another" with scenarios {
     document = add_document(ann, fonts)
     saved = ann.get(document).body
     in_another_font = fonts.layout_json().replace(fonts.bold, released_font())
-    expect ann.put(document, edit_json("Final", in_another_font)).status() == 400
+    expect ann.put(document, named_json("Final", in_another_font)).status() == 400
     expect ann.put(document, fonts.document_json("Final", fonts.layout_json())).status() == 400
     expect ann.get(document).body == saved
   })
@@ -922,7 +924,7 @@ test "neither another customer nor the foundry can reach a document" with scenar
     saved = ann.get(document).body
     for other in [sign_up("bo"), log_in("foundry")] {
       expect other.get(document).status() == 404 and other.delete(document).status() == 404
-      expect other.put(document, edit_json("Mine", fonts.layout_json())).status() == 404
+      expect other.put(document, named_json("Mine", fonts.layout_json())).status() == 404
       expect other.get("{document}/comparison").status() == 404
       expect other.put("{document}/revisions", fonts.adoption_json(`{"TEXT":2}`)).status() == 404
       expect other.get("/documents").json_at("items") == "[]"
@@ -938,9 +940,9 @@ test "documents count toward the quota of samples, and go with the account" with
     (fonts, ann, bo) = (released_fonts(), sign_up("ann"), sign_up("bo"))
     for _ in 0..199 { _ = add_sample(ann, fonts.text, "oo") }
     (anns, bos) = (add_document(ann, fonts), add_document(bo, fonts))
-    expect ann.post("/samples", sample_json("More", fonts.text, "oo")).status() == 409
+    expect ann.post("/samples", sample_json("More", fonts.text, layout_json("oo"))).status() == 409
     expect ann.post("/documents", fonts.document_json("More", fonts.layout_json())).status() == 409
-    expect ann.put(anns, edit_json("Final", fonts.layout_json())).status() == 200
+    expect ann.put(anns, named_json("Final", fonts.layout_json())).status() == 200
 
     expect log_in("foundry").delete("/accounts/ann").status() == 204
     wait(1m)
@@ -1037,7 +1039,7 @@ test "what a document has adopted outlasts an edit and a restart" with scenarios
     (fonts, ann) = (released_fonts(), sign_up("ann"))
     document = add_document(ann, fonts)
     expect ann.put("{document}/revisions", fonts.adoption_json(`{"TEXT":2}`)).status() == 204
-    expect ann.put(document, edit_json("Final", fonts.layout_json())).status() == 200
+    expect ann.put(document, named_json("Final", fonts.layout_json())).status() == 200
 
     power_loss()
     start([])
@@ -1054,7 +1056,7 @@ test "a document's edit and two adoptions at the same time are all kept" with sc
     (fonts, ann) = (released_fonts(), sign_up("ann"))
     document = add_document(ann, fonts)
     calls = [
-      (document, edit_json("Final", fonts.layout_json())),
+      (document, named_json("Final", fonts.layout_json())),
       ("{document}/revisions", fonts.adoption_json(`{"TEXT":2}`)),
       ("{document}/revisions", fonts.adoption_json(`{"BOLD":2}`)),
     ]
@@ -1214,7 +1216,7 @@ test "a sample whose missing character a layout-safe revision adds has to be com
     ]
 
     for (text, update, verdict) in edits {
-      expect ann.put(sample, named_layout_json("Final", text)).status() == 200
+      expect ann.put(sample, named_json("Final", layout_json(text))).status() == 200
       expect update_of(ann, sample) == update
       expect ann.get("{sample}/comparison").text_at("verdict") == verdict
     }
@@ -1227,10 +1229,10 @@ test "a sample whose missing character a layout-safe revision adds has to be com
 test "saving, editing and an impact list say nothing of a sample's update" with scenarios {
   with_server(() => {
     (font, ann) = (released_fonts().text, sign_up("ann"))
-    saved = ann.post("/samples", sample_json("Report", font, "oo oo"))
+    saved = ann.post("/samples", sample_json("Report", font, layout_json("oo oo")))
     id = saved.text_at("id")
     expect saved.body == "\{\"id\":\"{id}\",\"name\":\"Report\",\"font\":\"{font}\",\"revision\":1}"
-    expect ann.put("/samples/{id}", named_layout_json("Report", "oo")).body == saved.body
+    expect ann.put("/samples/{id}", named_json("Report", layout_json("oo"))).body == saved.body
     expect not ann.get("/fonts/{font}/revisions/2/impact").contains("update")
   })
 }
@@ -1251,7 +1253,7 @@ test "a document's update goes by every font, even one that no style uses" with 
       ].join("")
     )
 
-    document = "/documents/{ann.post("/documents", body).text_at("id")}"
+    document = add_to(ann, "/documents", body)
     expect update_of(ann, document) == "layout_stays"
     expect ann.put("{document}/revisions", fonts.adoption_json(`{"TEXT":6}`)).status() == 204
     expect update_of(ann, document) == "none"
@@ -1282,7 +1284,7 @@ test "an added character counts only in the blocks that are set in its font" wit
     ]
 
     for (head, body, update, verdict) in edits {
-      expect ann.put(document, edit_json("Final", fonts.layout_json(head, body))).status() == 200
+      expect ann.put(document, named_json("Final", fonts.layout_json(head, body))).status() == 200
       expect update_of(ann, document) == update
       expect ann.get("{document}/comparison").text_at("verdict") == verdict
     }
@@ -1299,7 +1301,7 @@ test "saving, editing and an impact list say nothing of a document's update" wit
     id = saved.text_at("id")
     expect saved.body
       == fonts.fill(`{"id":"ID","name":"Annual","fonts":{"TEXT":1,"BOLD":1}}`).replace("ID", id)
-    expect ann.put("/documents/{id}", edit_json("Annual", fonts.layout_json())).body == saved.body
+    expect ann.put("/documents/{id}", named_json("Annual", fonts.layout_json())).body == saved.body
     expect not ann.get("/fonts/{fonts.text}/revisions/2/impact").contains("update")
   })
 }
@@ -1319,7 +1321,7 @@ test "a release, an adoption and an edit that race each show in the next update"
       _ = match i {
         0 => release_draft(foundry, draft)
         1 => ann.put("{adopted}/revision", `{"revision":2}`)
-        else => ann.put(edited, named_layout_json("Final", "oo"))
+        else => ann.put(edited, named_json("Final", layout_json("oo")))
       }
 
       ann.get(samples[i]).text_at("update")
@@ -1343,8 +1345,7 @@ test "an update names the revisions that it speaks of" with scenarios {
   with_server(() => {
     (foundry, ann) = (log_in("foundry"), sign_up("ann"))
     fonts = Fonts { text: plain_released_font(), bold: plain_released_font() }
-    body = sample_json("Report", fonts.text, "oo oo").replace(`page":2`, `page":1`)
-    sample = "/samples/{ann.post("/samples", body).text_at("id")}"
+    sample = add_sample(ann, fonts.text, "oo oo", lines_per_page: 1)
     document = add_document(ann, fonts)
     expect update_of(ann, sample) == "none" and field_of(ann, sample, "latest_revision") == "1"
     expect field_of(ann, document, "latest_revisions") == fonts.fill(`{"TEXT":1,"BOLD":1}`)
@@ -1380,7 +1381,7 @@ test "a document whose one block is empty has one line on one page" with scenari
 
 // Saves this text at size 10 on revision 1, as a sample and as a document, and returns their paths.
 fn add_both(owner: TestClient, font: Str, text: Str, line_width: Int) -> List<Text> {
-  sample = sample_json("Report", font, text).replace("22.50", "{line_width}")
+  layout = layout_json(text, line_width: "{line_width}", lines_per_page: 10)
   document = [
     `{"name":"Report","fonts":{"FONT":1},"layout":{"page_height":100,`,
     `"styles":{"body":{"font":"FONT","size":10,"line_width":WIDTH,"leading":10}},`,
@@ -1390,9 +1391,10 @@ fn add_both(owner: TestClient, font: Str, text: Str, line_width: Int) -> List<Te
     .replace("WIDTH", "{line_width}")
     .replace("TEXT", json.quote(text))
 
-  [("/samples", sample.replace(`page":2`, `page":10`)), ("/documents", document)].map(
-    ((list, body)) => "{list}/{owner.post(list, body).text_at("id")}"
-  )
+  [
+    add_to(owner, "/samples", sample_json("Report", font, layout)),
+    add_to(owner, "/documents", document),
+  ]
 }
 
 test "text without spaces isn't told that its breaks hold" with scenarios {
@@ -1429,8 +1431,7 @@ test "samples, documents and specimens count their overflowing lines" with scena
 
   with_server(() => {
     (font, foundry, ann) = (plain_released_font(), log_in("foundry"), sign_up("ann"))
-    specimen = named_layout_json("Rounds", text).replace("22.50", "30")
-    _ = foundry.post("/fonts/{font}/specimens", specimen.replace(`page":2`, `page":10`))
+    _ = add_specimen(foundry, font, layout_json(text, line_width: "30", lines_per_page: 10))
     draft = add_draft(foundry, font, plain_font(o_width: 501), base: 1)
     reset = foundry.get("{draft}/specimens")
     expect reset.text_at("items.0.verdict") == verdict
@@ -1519,7 +1520,7 @@ test "each customer's comparisons agree with a plain model" (actions: Actions) w
           o_widths.push(width)
         }
         :save(who, number) => {
-          body = sample_json("Next", font, "oo oo").replace(`"revision":1`, "\"revision\":{number}")
+          body = sample_json("Next", font, layout_json("oo oo"), revision: number)
           reply = owners[Int(who)].post("/samples", body)
           expect reply.status() == if number <= o_widths.size { 201 } else { 404 }
           if number <= o_widths.size {
@@ -1531,7 +1532,7 @@ test "each customer's comparisons agree with a plain model" (actions: Actions) w
           }
         }
         :rewrite(who, count) => {
-          body = named_layout_json("Edited", "oo oo\n".repeat(count))
+          body = named_json("Edited", layout_json("oo oo\n".repeat(count)))
           expect owners[Int(who)].put(samples[Int(who)].path, body).status() == 200
           samples[Int(who)].paragraphs = count
         }
@@ -1693,12 +1694,12 @@ fn set_up_customer(name: Str) -> Customer {
   font = add_font(foundry)
   _ = release(foundry, font, ledger_json)
   _ = release(foundry, font, wider_o(), base: 1)
-  _ = foundry.post("/fonts/{font}/specimens", named_layout_json("Rounds", "oo oo"))
+  _ = add_specimen(foundry, font, layout_json("oo oo"))
   draft = add_draft(foundry, font, ledger_json, base: 2)
   _ = foundry.put(draft, draft_json(wider_o(), base: 2, version: 1))
 
   sample = add_sample(owner, font, "oo oo {name}")
-  _ = owner.put(sample, named_layout_json("{name} final", "oo oo {name}"))
+  _ = owner.put(sample, named_json("{name} final", layout_json("oo oo {name}")))
   _ = owner.put("{sample}/revision", `{"revision":1}`)
   _ = owner.get("/fonts/{font}/revisions/2/impact")
 
@@ -1723,7 +1724,7 @@ fn set_up_with_document(name: Str) -> Customer {
   customer = set_up_customer(name)
   (owner, fonts) = (customer.people[0], released_fonts())
   document = add_document(owner, fonts, body: "oo oo {name}")
-  _ = owner.put(document, edit_json("{name} yearly", fonts.layout_json(body: "oo oo {name}")))
+  _ = owner.put(document, named_json("{name} yearly", fonts.layout_json(body: "oo oo {name}")))
   _ = owner.put("{document}/revisions", fonts.adoption_json(`{"TEXT":1,"BOLD":2}`))
   _ = owner.get("{document}/comparison?to={fonts.text}:2")
   _ = owner.get("/fonts/{fonts.text}/revisions/2/impact")
@@ -1760,7 +1761,7 @@ test "nobody else can tell that Ann has a sample, not even the foundry" with sce
     _ = worlds.secretly(
       owner: ann.people[0],
       outsiders: [bo.people[0], bo.staff[0], anonymous()],
-      () => ann.people[0].post("/samples", sample_json("Merger", font, "oo oo")),
+      () => ann.people[0].post("/samples", sample_json("Merger", font, layout_json("oo oo"))),
     )
   })
 }
@@ -1772,7 +1773,7 @@ test "removing Ann doesn't tell the foundry whether she had a sample" with scena
     _ = worlds.secretly(
       owner: ann,
       outsiders: [foundry],
-      () => ann.post("/samples", sample_json("Merger", font, "oo oo")),
+      () => ann.post("/samples", sample_json("Merger", font, layout_json("oo oo"))),
     )
     _ = ann.get("/samples")
     _ = foundry.put(
@@ -1789,7 +1790,7 @@ test "removing Ann doesn't tell the foundry whether she had a sample" with scena
 fn try_sample_writes(outsiders: [TestClient], samples: [Text]) {
   for outsider in outsiders {
     for sample in samples {
-      _ = outsider.put(sample, named_layout_json("Mine", "oo"))
+      _ = outsider.put(sample, named_json("Mine", layout_json("oo")))
       _ = outsider.put("{sample}/revision", `{"revision":2}`)
       _ = outsider.delete(sample)
     }
@@ -1811,7 +1812,7 @@ test "nobody else can tell that Ann has edited, compared, adopted or deleted one
       expect ann.get("/fonts/{font}/revisions/2/impact").status() == 200
       expect ann.put("{adopted}/revision", `{"revision":2}`).status() == 204
       expect ann.delete(deleted).status() == 204
-      edit_reply = ann.put(edited, named_layout_json("Merger", "zoo"))
+      edit_reply = ann.put(edited, named_json("Merger", layout_json("zoo")))
       expect edit_reply.status() == 200
       edit_reply
     })
@@ -1835,7 +1836,7 @@ test "nor can they tell when her samples are in a font that only she uses" with 
       expect ann.get("/fonts/{fonts.bold}/revisions/2/impact").int_at("items.size") == 4
       expect ann.put("{adopted}/revision", `{"revision":2}`).status() == 204
       expect ann.delete(deleted).status() == 204
-      edit_reply = ann.put(edited, named_layout_json("Merger", "zoo"))
+      edit_reply = ann.put(edited, named_json("Merger", layout_json("zoo")))
       expect edit_reply.status() == 200
       edit_reply
     })
@@ -1849,8 +1850,11 @@ fn try_document_routes(outsiders: [TestClient], fonts: Fonts, documents: [Text])
   for outsider in outsiders {
     _ = outsider.post("/documents", fonts.document_json("Mine", fonts.layout_json()))
     for document in documents {
-      _ = outsider.put(document, edit_json("Mine", fonts.layout_json()))
-      _ = outsider.put(document, edit_json("Mine", fonts.layout_json().replace(fonts.bold, "Mine")))
+      _ = outsider.put(document, named_json("Mine", fonts.layout_json()))
+      _ = outsider.put(
+        document,
+        named_json("Mine", fonts.layout_json().replace(fonts.bold, "Mine")),
+      )
       for to in ["TEXT:2", "TEXT:3", "Mine:1"] {
         _ = outsider.get("{document}/comparison?to={fonts.fill(to)}")
       }
@@ -1873,7 +1877,7 @@ test "nobody else can tell that Ann has saved, edited, compared, adopted or dele
     (edited, adopted, deleted) =
       (add_document(ann, fonts), add_document(ann, fonts), add_document(ann, fonts))
     saved = worlds.secretly(owner: ann, outsiders, () => {
-      expect ann.put(edited, edit_json("Merger", fonts.layout_json(body: "zoo"))).status() == 200
+      expect ann.put(edited, named_json("Merger", fonts.layout_json(body: "zoo"))).status() == 200
       expect ann.get("{adopted}/comparison").text_at("verdict") == "page_count_changes"
       expect ann.get("/fonts/{fonts.text}/revisions/2/impact").status() == 200
       expect ann.put("{adopted}/revisions", fonts.adoption_json(`{"TEXT":2}`)).status() == 204

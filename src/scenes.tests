@@ -34,8 +34,7 @@ pub fn draft_json(design_json: Str, base: Int = 0, version: Int? = none) -> Text
 
 // Returns the new draft's path.
 pub fn add_draft(staff: TestClient, font: Str, design_json: Str, base: Int = 0) -> Text {
-  id = staff.post("/fonts/{font}/drafts", draft_json(design_json, base)).text_at("id")
-  "/fonts/{font}/drafts/{id}"
+  add_to(staff, "/fonts/{font}/drafts", draft_json(design_json, base))
 }
 
 pub fn release_draft(foundry: TestClient, draft: Str, version: Int = 1) -> Reply {
@@ -47,23 +46,39 @@ pub fn release(foundry: TestClient, font: Str, design_json: Str, base: Int = 0) 
   release_draft(foundry, add_draft(foundry, font, design_json, base)).text_at("label")
 }
 
-// In Ledger, "oo oo" fills one of these lines exactly.
-pub fn layout_json(text: Str) -> Text {
-  "\{\"text\":{json.quote(text)},\"size\":10.00,\"line_width\":22.50,\"lines_per_page\":2}"
+// In Ledger, "oo oo" fills one of these lines exactly. The lengths are JSON, so that a test can
+// send one that's invalid.
+pub fn layout_json(
+  text: Str,
+  size: Str = "10.00",
+  line_width: Str = "22.50",
+  lines_per_page: Int = 2,
+) -> Text {
+  "\{\"text\":{json.quote(text)},\"size\":{size},\"line_width\":{line_width},"
+    + "\"lines_per_page\":{lines_per_page}}"
 }
 
-pub fn named_layout_json(name: Str, text: Str) -> Text {
-  "\{\"name\":\"{name}\",\"layout\":{layout_json(text)}}"
+// The body of a new specimen, or of an edit to a sample or a document.
+pub fn named_json(name: Str, layout: Str) -> Text { "\{\"name\":\"{name}\",\"layout\":{layout}}" }
+
+pub fn sample_json(name: Str, font: Str, layout: Str, revision: Int = 1) -> Text {
+  "\{\"name\":\"{name}\",\"font\":\"{font}\",\"revision\":{revision},\"layout\":{layout}}"
 }
 
-pub fn sample_json(name: Str, font: Str, text: Str) -> Text {
-  "\{\"name\":\"{name}\",\"font\":\"{font}\",\"revision\":1,\"layout\":{layout_json(text)}}"
+// Posts the body to a list, and returns the new item's path.
+pub fn add_to(client: TestClient, list: Str, body: Str) -> Text {
+  "{list}/{client.post(list, body).text_at("id")}"
 }
 
 // Saves a sample in revision 1, and returns its path.
-pub fn add_sample(customer: TestClient, font: Str, text: Str) -> Text {
-  id = customer.post("/samples", sample_json("{customer.name} report", font, text)).text_at("id")
-  "/samples/{id}"
+pub fn add_sample(customer: TestClient, font: Str, text: Str, lines_per_page: Int = 2) -> Text {
+  layout = layout_json(text, lines_per_page: lines_per_page)
+  add_to(customer, "/samples", sample_json("{customer.name} report", font, layout))
+}
+
+// Returns the new specimen's path.
+pub fn add_specimen(staff: TestClient, font: Str, layout: Str) -> Text {
+  add_to(staff, "/fonts/{font}/specimens", named_json("Rounds", layout))
 }
 
 // The ids of the two fonts that documents are set in.
@@ -100,8 +115,6 @@ pub fn Fonts.layout_json(self, head: Str = "oo oo", body: Str = "oo oo") -> Text
   ].join("")
 }
 
-pub fn edit_json(name: Str, layout: Str) -> Text { "\{\"name\":\"{name}\",\"layout\":{layout}}" }
-
 pub fn Fonts.document_json(self, name: Str, layout: Str) -> Text {
   "\{\"name\":\"{name}\",\"fonts\":{@fill(`{"TEXT":1,"BOLD":1}`)},\"layout\":{layout}}"
 }
@@ -114,7 +127,7 @@ pub fn add_document(
   body: Str = "oo oo",
 ) -> Text {
   document = fonts.document_json("{customer.name} annual", fonts.layout_json(head, body))
-  "/documents/{customer.post("/documents", document).text_at("id")}"
+  add_to(customer, "/documents", document)
 }
 
 // `named` is the JSON of the fonts to move, as `Fonts.fill` takes it.
