@@ -1,10 +1,10 @@
 import random
 import ./document_layouts { Block, Style }
-import ./examples { spacing_from }
+import ./examples { plain_font, spacing_from }
 import ./pagination { Space }
 
 fn spacing_with(space_width: Int, o_width: Int) -> Frozen<Spacing> {
-  Frozen.of(spacing_from("\{\"widths\":\{\" \":{space_width},\"o\":{o_width}}}"))
+  Frozen.of(spacing_from(plain_font(space_width: space_width, o_width: o_width)))
 }
 
 // In a font that's updated, "oo oo" goes from one line to two.

@@ -12,6 +12,14 @@ pub const ledger_json: Text = [
   `"kerning":{"@A":{"@V":-80},"Á":{"W":0}}}`,
 ].join("")
 
+// Ledger with an o that's one unit wider.
+pub fn wider_o() -> Text { ledger_json.replace(`"o":500`, `"o":501`) }
+
+// A font with a space and an o. `more` is the JSON of any other widths.
+pub fn plain_font(more: Str = "", space_width: Int = 250, o_width: Int = 500) -> Text {
+  "\{\"widths\":\{\" \":{space_width},\"o\":{o_width}{more}}}"
+}
+
 pub fn spacing_from(design_json: Str) -> Spacing { Spacing(json.decode<Design>(design_json)) }
 
 // Ledger, with some of its JSON replaced.

@@ -8,12 +8,12 @@ import server/scenarios {
   power_loss, start, stored_rows, wait,
 }
 import server/two_worlds
-import ./examples { ledger_json }
+import ./examples { ledger_json, plain_font, wider_o }
 import ./notes { Note }
 import ./scenes {
-  Fonts, add_document, named_json, add_to, add_specimen, released_fonts, add_draft, add_font,
-  add_sample, draft_json, layout_json, sample_json, log_in, new_designer, release, release_draft,
-  server_settings, sign_up,
+  Fonts, document_json, one_block_json, plain_fonts, released_font, add_document, named_json,
+  add_to, add_specimen, released_fonts, add_draft, add_font, add_sample, draft_json, layout_json,
+  sample_json, log_in, new_designer, release, release_draft, server_settings, sign_up,
 }
 
 fn with_server(scene: fn()) { scenarios.run(main, settings: server_settings, scene) }
@@ -443,14 +443,6 @@ test "the pages of a draft's notes, and of its release's, have each change once"
   })
 }
 
-// Returns the id of a font whose revision 1 is Ledger.
-fn released_font() -> Text {
-  foundry = log_in("foundry")
-  font = add_font(foundry)
-  _ = release(foundry, font, ledger_json)
-  font
-}
-
 test "a customer saves, edits and deletes a sample, which outlasts a power failure" with scenarios {
   with_server(() => {
     (font, ann) = (released_font(), sign_up("ann"))
@@ -617,8 +609,6 @@ test "a sample that's saved as its owner is removed doesn't stay behind" with sc
   })
 }
 
-fn wider_o() -> Text { ledger_json.replace(`"o":500`, `"o":501`) }
-
 test "a customer sees that an update would add a page, and nothing moves until they adopt it"
     with scenarios {
   with_server(() => {
@@ -684,10 +674,8 @@ fn impact_on(owner: TestClient, font: Str, number: Int, at: Int) -> (Text, Int, 
 
 test "an impact list says which verdicts rest on a guessed width" with scenarios {
   with_server(() => {
-    (foundry, ann) = (log_in("foundry"), sign_up("ann"))
-    font = add_font(foundry)
-    _ = release(foundry, font, `{"widths":{" ":250,"o":500}}`)
-    _ = release(foundry, font, `{"widths":{" ":250,"o":501,"z":500}}`, base: 1)
+    (font, ann) = (released_font(plain_font()), sign_up("ann"))
+    _ = release(log_in("foundry"), font, plain_font(`,"z":500`, o_width: 501), base: 1)
     texts = ["oo oo", "oq oq", "qq qq", "oz oz"]
     samples = texts.map(text => add_sample(ann, font, text, lines_per_page: 1))
 
@@ -779,12 +767,11 @@ test "samples and specimens are measured in their font's own em" with scenarios 
     font = add_font(foundry, units_per_em: 2048)
 
     // A line is 4,608 units wide. "oo oo" fills it exactly, and so does "zz zz", as z is missing.
-    design = `{"widths":{" ":512,"o":1024}}`
     text = "oo oo\nzz zz"
-    _ = release(foundry, font, design)
+    _ = release(foundry, font, plain_font(space_width: 512, o_width: 1024))
     _ = add_specimen(foundry, font, layout_json(text))
     sample = add_sample(ann, font, text)
-    draft = add_draft(foundry, font, design.replace("512", "513"), base: 1)
+    draft = add_draft(foundry, font, plain_font(space_width: 513, o_width: 1024), base: 1)
     reset = foundry.get("{draft}/specimens")
     expect reset.json_at("items.0.lines") == `{"before":2,"after":4}`
     expect reset.json_at("items.0.pages") == `{"before":1,"after":2}`
@@ -1149,21 +1136,9 @@ fn update_of(owner: TestClient, path: Str) -> Text {
   update
 }
 
-// A font with a space and an o. `more` is the JSON of any other widths.
-fn plain_font(more: Str = "", o_width: Int = 500) -> Text {
-  "\{\"widths\":\{\" \":250,\"o\":{o_width}{more}}}"
-}
-
-fn plain_released_font() -> Text {
-  foundry = log_in("foundry")
-  font = add_font(foundry)
-  _ = release(foundry, font, plain_font())
-  font
-}
-
 test "a sample's update goes by the labels of the revisions after its own" with scenarios {
   with_server(() => {
-    (font, foundry, ann) = (plain_released_font(), log_in("foundry"), sign_up("ann"))
+    (font, foundry, ann) = (released_font(plain_font()), log_in("foundry"), sign_up("ann"))
     sample = add_sample(ann, font, "oo oo")
     expect update_of(ann, sample) == "none"
     _ = add_draft(foundry, font, plain_font(o_width: 501), base: 1)
@@ -1197,7 +1172,7 @@ test "a sample's update goes by the labels of the revisions after its own" with 
 test "a sample whose missing character a layout-safe revision adds has to be compared first"
     with scenarios {
   with_server(() => {
-    (font, foundry, ann) = (plain_released_font(), log_in("foundry"), sign_up("ann"))
+    (font, foundry, ann) = (released_font(plain_font()), log_in("foundry"), sign_up("ann"))
     sample = add_sample(ann, font, "oo oo")
 
     // The € is as wide as the guess. Line endings and a byte order mark are never set.
@@ -1240,19 +1215,13 @@ test "saving, editing and an impact list say nothing of a sample's update" with 
 test "a document's update goes by every font, even one that no style uses" with scenarios {
   with_server(() => {
     (foundry, ann) = (log_in("foundry"), sign_up("ann"))
-    fonts = Fonts { text: plain_released_font(), bold: plain_released_font() }
+    fonts = plain_fonts()
     for at, x_width in [600, 600, 601, 600, 600] {
       _ = release(foundry, fonts.text, plain_font(",\"x\":{x_width}"), base: at + 1)
     }
 
-    body = fonts.fill(
-      [
-        `{"name":"Annual","fonts":{"TEXT":5,"BOLD":1},"layout":{"page_height":30,`,
-        `"styles":{"body":{"font":"TEXT","size":10,"line_width":22.5,"leading":10}},`,
-        `"blocks":[{"style":"body","text":"oo oo"}]}}`,
-      ].join("")
-    )
-
+    revisions = [(fonts.text, 5), (fonts.bold, 1)]
+    body = document_json("Annual", revisions, one_block_json(fonts.text, "oo oo"))
     document = add_to(ann, "/documents", body)
     expect update_of(ann, document) == "layout_stays"
     expect ann.put("{document}/revisions", fonts.adoption_json(`{"TEXT":6}`)).status() == 204
@@ -1272,7 +1241,7 @@ test "a document's update goes by every font, even one that no style uses" with 
 test "an added character counts only in the blocks that are set in its font" with scenarios {
   with_server(() => {
     (foundry, ann) = (log_in("foundry"), sign_up("ann"))
-    fonts = Fonts { text: plain_released_font(), bold: plain_released_font() }
+    fonts = plain_fonts()
     document = add_document(ann, fonts)
     expect release(foundry, fonts.text, plain_font(`,"x":600`), base: 1) == "layout_safe"
     expect release(foundry, fonts.bold, plain_font(`,"z":600`), base: 1) == "layout_safe"
@@ -1308,7 +1277,7 @@ test "saving, editing and an impact list say nothing of a document's update" wit
 
 test "a release, an adoption and an edit that race each show in the next update" with scenarios {
   with_server(() => {
-    (font, foundry, ann) = (plain_released_font(), log_in("foundry"), sign_up("ann"))
+    (font, foundry, ann) = (released_font(plain_font()), log_in("foundry"), sign_up("ann"))
     (adopted, edited) = (add_sample(ann, font, "ox"), add_sample(ann, font, "ox"))
     _ = release(foundry, font, plain_font(`,"x":600`), base: 1)
     draft = add_draft(foundry, font, plain_font(`,"x":600`), base: 2)
@@ -1344,7 +1313,7 @@ fn field_of(owner: TestClient, path: Str, field: Str) -> Text {
 test "an update names the revisions that it speaks of" with scenarios {
   with_server(() => {
     (foundry, ann) = (log_in("foundry"), sign_up("ann"))
-    fonts = Fonts { text: plain_released_font(), bold: plain_released_font() }
+    fonts = plain_fonts()
     sample = add_sample(ann, fonts.text, "oo oo", lines_per_page: 1)
     document = add_document(ann, fonts)
     expect update_of(ann, sample) == "none" and field_of(ann, sample, "latest_revision") == "1"
@@ -1367,33 +1336,19 @@ test "an update names the revisions that it speaks of" with scenarios {
 test "a document whose one block is empty has one line on one page" with scenarios {
   with_server(() => {
     (font, ann) = (released_fonts().text, sign_up("ann"))
-    body = [
-      `{"name":"Blank","fonts":{"TEXT":1},"layout":{"page_height":30,`,
-      `"styles":{"body":{"font":"TEXT","size":10,"line_width":22.5,"leading":10}},`,
-      `"blocks":[{"style":"body","text":""}]}}`,
-    ].join("")
-
-    id = ann.post("/documents", body.replace("TEXT", font)).text_at("id")
-    comparison = ann.get("/documents/{id}/comparison")
+    body = document_json("Blank", [(font, 1)], one_block_json(font, ""))
+    comparison = ann.get("{add_to(ann, "/documents", body)}/comparison")
     for count in ["lines", "pages"] { expect comparison.json_at(count) == `{"before":1,"after":1}` }
   })
 }
 
 // Saves this text at size 10 on revision 1, as a sample and as a document, and returns their paths.
-fn add_both(owner: TestClient, font: Str, text: Str, line_width: Int) -> List<Text> {
-  layout = layout_json(text, line_width: "{line_width}", lines_per_page: 10)
-  document = [
-    `{"name":"Report","fonts":{"FONT":1},"layout":{"page_height":100,`,
-    `"styles":{"body":{"font":"FONT","size":10,"line_width":WIDTH,"leading":10}},`,
-    `"blocks":[{"style":"body","text":TEXT}]}}`,
-  ].join("")
-    .replace("FONT", font)
-    .replace("WIDTH", "{line_width}")
-    .replace("TEXT", json.quote(text))
-
+fn add_both(owner: TestClient, font: Str, text: Str, line_width: Str) -> List<Text> {
+  sample = layout_json(text, line_width: line_width, lines_per_page: 10)
+  document = one_block_json(font, text, line_width, page_height: "100")
   [
-    add_to(owner, "/samples", sample_json("Report", font, layout)),
-    add_to(owner, "/documents", document),
+    add_to(owner, "/samples", sample_json("Report", font, sample)),
+    add_to(owner, "/documents", document_json("Report", [(font, 1)], document)),
   ]
 }
 
@@ -1406,7 +1361,7 @@ test "text without spaces isn't told that its breaks hold" with scenarios {
       _ = release(foundry, font, "\{\"widths\":\{{widths}}}", base)
     }
 
-    for at, path in add_both(ann, font, sentence.repeat(200), line_width: 300) {
+    for at, path in add_both(ann, font, sentence.repeat(200), line_width: "300") {
       for (number, verdict) in [(2, "uncertain"), (1, "unchanged")] {
         comparison = ann.get("{path}/comparison?{["revision=", "to={font}:"][at]}{number}")
         expect comparison.text_at("verdict") == verdict
@@ -1430,7 +1385,7 @@ test "samples, documents and specimens count their overflowing lines" with scena
   )
 
   with_server(() => {
-    (font, foundry, ann) = (plain_released_font(), log_in("foundry"), sign_up("ann"))
+    (font, foundry, ann) = (released_font(plain_font()), log_in("foundry"), sign_up("ann"))
     _ = add_specimen(foundry, font, layout_json(text, line_width: "30", lines_per_page: 10))
     draft = add_draft(foundry, font, plain_font(o_width: 501), base: 1)
     reset = foundry.get("{draft}/specimens")
@@ -1438,7 +1393,7 @@ test "samples, documents and specimens count their overflowing lines" with scena
     expect reset.json_at("items.0.overflowing_lines") == counts
 
     expect release_draft(foundry, draft).status() == 201
-    for at, path in add_both(ann, font, text, line_width: 30) {
+    for at, path in add_both(ann, font, text, line_width: "30") {
       comparison = ann.get("{path}/comparison")
       expect comparison.text_at("verdict") == verdict
       expect comparison.json_at("overflowing_lines") == counts
@@ -1572,8 +1527,7 @@ test "after layout_stays, adopting what the reply named moves nothing, whatever 
 ) with scenarios {
   set_time_limit(2m)
   with_server(() => {
-    (fonts, ann) =
-      (Fonts { text: plain_released_font(), bold: plain_released_font() }, sign_up("ann"))
+    (fonts, ann) = (plain_fonts(), sign_up("ann"))
     (sample, document) = (add_sample(ann, fonts.text, "oo oo"), add_document(ann, fonts))
     release_all(fonts, [FontRelease { is_bold: false, o_width: 500 }])
     release_all(fonts, earlier)

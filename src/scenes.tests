@@ -1,6 +1,7 @@
 // Helpers for the tests that run the real server on a simulated network, disk and clock.
 import json
 import server/scenarios { Reply, TestClient, anonymous, as_user }
+import ./examples { ledger_json, plain_font }
 
 pub const server_settings: List<Text> = [
   "FOUNDRY_NAME=foundry",
@@ -46,6 +47,14 @@ pub fn release(foundry: TestClient, font: Str, design_json: Str, base: Int = 0) 
   release_draft(foundry, add_draft(foundry, font, design_json, base)).text_at("label")
 }
 
+// Returns the id of a new font, whose revision 1 has this spacing.
+pub fn released_font(design_json: Str = ledger_json) -> Text {
+  foundry = log_in("foundry")
+  font = add_font(foundry)
+  _ = release(foundry, font, design_json)
+  font
+}
+
 // In Ledger, "oo oo" fills one of these lines exactly. The lengths are JSON, so that a test can
 // send one that's invalid.
 pub fn layout_json(
@@ -88,11 +97,16 @@ pub data Fonts { text: Text, bold: Text }
 pub fn released_fonts() -> Fonts {
   foundry = log_in("foundry")
   fonts = Fonts { text: add_font(foundry), bold: add_font(foundry, units_per_em: 2000) }
-  _ = release(foundry, fonts.text, `{"widths":{" ":250,"o":500}}`)
-  _ = release(foundry, fonts.text, `{"widths":{" ":250,"o":501}}`, base: 1)
-  _ = release(foundry, fonts.bold, `{"widths":{" ":500,"o":1000}}`)
-  _ = release(foundry, fonts.bold, `{"widths":{" ":500,"o":1002}}`, base: 1)
+  _ = release(foundry, fonts.text, plain_font())
+  _ = release(foundry, fonts.text, plain_font(o_width: 501), base: 1)
+  _ = release(foundry, fonts.bold, plain_font(space_width: 500, o_width: 1000))
+  _ = release(foundry, fonts.bold, plain_font(space_width: 500, o_width: 1002), base: 1)
   fonts
+}
+
+// Each has only revision 1, which is `plain_font()`.
+pub fn plain_fonts() -> Fonts {
+  Fonts { text: released_font(plain_font()), bold: released_font(plain_font()) }
 }
 
 // Puts the fonts' ids in place of TEXT and BOLD.
@@ -100,23 +114,47 @@ pub fn Fonts.fill(self, template: Str) -> Text {
   template.replace("TEXT", @text).replace("BOLD", @bold)
 }
 
-// A page of three lines, with a heading in Bold and a body in Text.
-pub fn Fonts.layout_json(self, head: Str = "oo oo", body: Str = "oo oo") -> Text {
-  style = [
-    `{"font":"FONT","size":10.00,"line_width":22.50,"leading":10.00,"space_before":0.00,`,
-    `"new_page":false,"keep_with_next":false,"widow_control":false}`,
-  ].join("")
-
-  [
-    `{"page_height":30.00,"styles":{"head":` + style.replace("FONT", @bold),
-    `,"body":` + style.replace("FONT", @text),
-    `},"blocks":[{"style":"head","text":` + json.quote(head),
-    `},{"style":"body","text":` + json.quote(body) + `}]}`,
-  ].join("")
+// `options` is the JSON of any fields that a style may leave out.
+fn style_json(font: Str, line_width: Str = "22.50", options: Str = "") -> Text {
+  "\{\"font\":\"{font}\",\"size\":10.00,\"line_width\":{line_width},\"leading\":10.00{options}}"
 }
 
+// Each part is a style's name, its JSON, and the text of the one block that's set in it.
+fn document_layout_json(page_height: Str, parts: [(Str, Text, Str)]) -> Text {
+  styles = parts.map(((name, style, _)) => "\"{name}\":{style}").join(",")
+  blocks = parts.map(((name, _, text)) => "\{\"style\":\"{name}\",\"text\":{json.quote(text)}}")
+  "\{\"page_height\":{page_height},\"styles\":\{{styles}},\"blocks\":[{blocks.join(",")}]}"
+}
+
+// A document's layout with just one block, whose style leaves out all that it may.
+pub fn one_block_json(
+  font: Str,
+  text: Str,
+  line_width: Str = "22.50",
+  page_height: Str = "30.00",
+) -> Text {
+  document_layout_json(page_height, [("body", style_json(font, line_width), text)])
+}
+
+// A page of three lines, with a heading in Bold and a body in Text. It has every field, as a reply
+// does.
+pub fn Fonts.layout_json(self, head: Str = "oo oo", body: Str = "oo oo") -> Text {
+  options = `,"space_before":0.00,"new_page":false,"keep_with_next":false,"widow_control":false`
+  document_layout_json("30.00", [
+    ("head", style_json(@bold, options: options), head),
+    ("body", style_json(@text, options: options), body),
+  ])
+}
+
+// `revisions` has each font's id and its revision.
+pub fn document_json(name: Str, revisions: [(Text, Int)], layout: Str) -> Text {
+  fonts = json.encode(Map.of_pairs(revisions))
+  "\{\"name\":\"{name}\",\"fonts\":{fonts},\"layout\":{layout}}"
+}
+
+// The same, with both fonts on revision 1.
 pub fn Fonts.document_json(self, name: Str, layout: Str) -> Text {
-  "\{\"name\":\"{name}\",\"fonts\":{@fill(`{"TEXT":1,"BOLD":1}`)},\"layout\":{layout}}"
+  document_json(name, [(@text, 1), (@bold, 1)], layout)
 }
 
 // Saves a document with both fonts on revision 1, and returns its path.
