@@ -1127,22 +1127,23 @@ test "the pages of an impact list have each sample and document in the font once
   })
 }
 
-// The `update` of a sample or a document, which has to be the same in its list and by its id.
-fn update_of(owner: TestClient, path: Str) -> Text {
+// A field of a sample or a document, which has to be the same in its list and by its id. A string
+// comes without its quotes.
+fn field_of(owner: TestClient, path: Str, field: Str) -> Text {
   list = path.cut_last('/').0
   at = listed(owner, list).find(id_in(path)) else panic("it isn't listed")
-  update = owner.get(path).text_at("update")
-  expect listed(owner, list, "update")[at] == update
-  update
+  found = owner.get(path).json_at(field).trim_chars("\"")
+  expect listed(owner, list, field)[at] == found
+  found
 }
 
 test "a sample's update goes by the labels of the revisions after its own" with scenarios {
   with_server(() => {
     (font, foundry, ann) = (released_font(plain_font()), log_in("foundry"), sign_up("ann"))
     sample = add_sample(ann, font, "oo oo")
-    expect update_of(ann, sample) == "none"
+    expect field_of(ann, sample, "update") == "none"
     _ = add_draft(foundry, font, plain_font(o_width: 501), base: 1)
-    expect update_of(ann, sample) == "none"
+    expect field_of(ann, sample, "update") == "none"
 
     releases = [
       (600, "layout_safe", "layout_stays"),
@@ -1154,18 +1155,18 @@ test "a sample's update goes by the labels of the revisions after its own" with 
 
     for at, (x_width, label, update) in releases {
       expect release(foundry, font, plain_font(",\"x\":{x_width}"), base: at + 1) == label
-      expect update_of(ann, sample) == update and ann.get(sample).int_at("revision") == 1
+      expect field_of(ann, sample, "update") == update and ann.get(sample).int_at("revision") == 1
       expect ann.get("{sample}/comparison").text_at("verdict") == "unchanged"
     }
 
     for (number, update) in [(5, "layout_stays"), (6, "none"), (3, "compare_first")] {
       expect ann.put("{sample}/revision", "\{\"revision\":{number}}").status() == 204
-      expect update_of(ann, sample) == update
+      expect field_of(ann, sample, "update") == update
     }
 
     power_loss()
     start([])
-    expect update_of(ann, sample) == "compare_first"
+    expect field_of(ann, sample, "update") == "compare_first"
   })
 }
 
@@ -1192,12 +1193,12 @@ test "a sample whose missing character a layout-safe revision adds has to be com
 
     for (text, update, verdict) in edits {
       expect ann.put(sample, named_json("Final", layout_json(text))).status() == 200
-      expect update_of(ann, sample) == update
+      expect field_of(ann, sample, "update") == update
       expect ann.get("{sample}/comparison").text_at("verdict") == verdict
     }
 
     expect ann.put("{sample}/revision", `{"revision":3}`).status() == 204
-    expect update_of(ann, sample) == "layout_stays"
+    expect field_of(ann, sample, "update") == "layout_stays"
   })
 }
 
@@ -1223,18 +1224,18 @@ test "a document's update goes by every font, even one that no style uses" with 
     revisions = [(fonts.text, 5), (fonts.bold, 1)]
     body = document_json("Annual", revisions, one_block_json(fonts.text, "oo oo"))
     document = add_to(ann, "/documents", body)
-    expect update_of(ann, document) == "layout_stays"
+    expect field_of(ann, document, "update") == "layout_stays"
     expect ann.put("{document}/revisions", fonts.adoption_json(`{"TEXT":6}`)).status() == 204
-    expect update_of(ann, document) == "none"
+    expect field_of(ann, document, "update") == "none"
 
     _ = release(foundry, fonts.bold, plain_font(), base: 1)
-    expect update_of(ann, document) == "layout_stays"
+    expect field_of(ann, document, "update") == "layout_stays"
     _ = release(foundry, fonts.bold, plain_font(o_width: 501), base: 2)
-    expect update_of(ann, document) == "compare_first"
+    expect field_of(ann, document, "update") == "compare_first"
     expect ann.get(document).json_at("fonts") == fonts.fill(`{"TEXT":6,"BOLD":1}`)
 
     expect ann.put("{document}/revisions", fonts.adoption_json(`{"BOLD":3}`)).status() == 204
-    expect update_of(ann, document) == "none"
+    expect field_of(ann, document, "update") == "none"
   })
 }
 
@@ -1254,12 +1255,12 @@ test "an added character counts only in the blocks that are set in its font" wit
 
     for (head, body, update, verdict) in edits {
       expect ann.put(document, named_json("Final", fonts.layout_json(head, body))).status() == 200
-      expect update_of(ann, document) == update
+      expect field_of(ann, document, "update") == update
       expect ann.get("{document}/comparison").text_at("verdict") == verdict
     }
 
     expect ann.put("{document}/revisions", fonts.adoption_json(`{"BOLD":2}`)).status() == 204
-    expect update_of(ann, document) == "layout_stays"
+    expect field_of(ann, document, "update") == "layout_stays"
   })
 }
 
@@ -1284,7 +1285,8 @@ test "a release, an adoption and an edit that race each show in the next update"
     released = add_sample(ann, font, "ox")
     expect ann.put("{released}/revision", `{"revision":2}`).status() == 204
     samples = [released, adopted, edited]
-    expect samples.map(it => update_of(ann, it)) == ["none", "compare_first", "compare_first"]
+    expect samples.map(it => field_of(ann, it, "update"))
+      == ["none", "compare_first", "compare_first"]
 
     seen = simulate(only: [], () => tasks.map_index(3, i => {
       _ = match i {
@@ -1298,16 +1300,8 @@ test "a release, an adoption and an edit that race each show in the next update"
 
     // The adoption may be read before the release or after it.
     expect seen[0] == "layout_stays" and seen[1] != "compare_first" and seen[2] == "layout_stays"
-    for sample in samples { expect update_of(ann, sample) == "layout_stays" }
+    for sample in samples { expect field_of(ann, sample, "update") == "layout_stays" }
   })
-}
-
-// A field of an owner's only sample or document, which has to be the same in its list and by its
-// id.
-fn field_of(owner: TestClient, path: Str, field: Str) -> Text {
-  found = owner.get(path).json_at(field)
-  expect owner.get(path.cut_last('/').0).json_at("items.0.{field}") == found
-  found
 }
 
 test "an update names the revisions that it speaks of" with scenarios {
@@ -1316,18 +1310,20 @@ test "an update names the revisions that it speaks of" with scenarios {
     fonts = plain_fonts()
     sample = add_sample(ann, fonts.text, "oo oo", lines_per_page: 1)
     document = add_document(ann, fonts)
-    expect update_of(ann, sample) == "none" and field_of(ann, sample, "latest_revision") == "1"
+    expect field_of(ann, sample, "update") == "none"
+    expect field_of(ann, sample, "latest_revision") == "1"
+    expect ann.get(sample).json_at("latest_revision") == "1"  // It's a number, and not a string.
     expect field_of(ann, document, "latest_revisions") == fonts.fill(`{"TEXT":1,"BOLD":1}`)
 
     _ = release(foundry, fonts.text, plain_font(`,"x":600`), base: 1)
-    expect update_of(ann, sample) == "layout_stays"
+    expect field_of(ann, sample, "update") == "layout_stays"
     expect field_of(ann, sample, "latest_revision") == "2"
 
     _ = release(foundry, fonts.text, plain_font(`,"x":600`, o_width: 501), base: 2)
     expect ann.get("{sample}/comparison").text_at("verdict") == "page_count_changes"
     expect ann.get("{sample}/comparison?revision=2").text_at("verdict") == "unchanged"
     expect ann.put("{sample}/revision", `{"revision":2}`).status() == 204
-    expect update_of(ann, sample) == "compare_first"
+    expect field_of(ann, sample, "update") == "compare_first"
     expect field_of(ann, sample, "latest_revision") == "3"
     expect field_of(ann, document, "latest_revisions") == fonts.fill(`{"TEXT":3,"BOLD":1}`)
   })
@@ -1434,7 +1430,7 @@ fn expect_as_modeled(owner: TestClient, sample: ModelSample, font: Str, o_widths
   expect owner.get(sample.path).int_at("revision") == sample.revision
   adopted = o_widths[sample.revision - 1]
   later = o_widths[sample.revision..]
-  expect update_of(owner, sample.path)
+  expect field_of(owner, sample.path, "update")
     == if later.is_empty() {
       "none"
     } else if later.all(width => width == adopted) {
@@ -1552,7 +1548,7 @@ test "after layout_stays, adopting what the reply named moves nothing, whatever 
         expect ann.get("{path}/comparison?{back}").text_at("verdict") == "unchanged"
       }
 
-      if since.is_empty() { expect update_of(ann, path) == "none" }
+      if since.is_empty() { expect field_of(ann, path, "update") == "none" }
     }
   })
 }
@@ -1562,21 +1558,20 @@ type Role = customer | designer | foundry
 type AccountAction = join(Person) | leave(Person) | appoint(Person, Person) | remove(Person, Person)
 type AccountActions = List<AccountAction> where it.size <= 12
 
-// The reply that `caller` should get when they appoint or remove `target`.
-fn status_over(accounts: Map<Person, Role>, caller: Person, target: Person) -> Int {
+type Power = appoint | remove
+
+// The reply that `caller` should get when they appoint or remove `target`. `accounts` is in the
+// order that they were added.
+fn status_of(power: Power, accounts: Map<Person, Role>, caller: Person, target: Person) -> Int {
+  people = accounts.keys()
+  is_earlier = people.find(target) is some(at) and people[at + 1..].has(caller)
   match (accounts.get(caller), accounts.get(target)) {
     (none, _) => 401
-    (some(:customer | :designer), _) | (_, some(:foundry)) => 403
+    (some(:customer | :designer), _) => 403
     (_, none) => 404
+    (_, some(:foundry)) => if power is :remove and is_earlier { 204 } else { 403 }
     else => 204
   }
-}
-
-// `accounts` is in the order that they were added.
-fn removal_status(accounts: Map<Person, Role>, caller: Person, target: Person) -> Int {
-  foundries = accounts.keys().filter(it => accounts[it] == :foundry)
-  if foundries.find(target) is some(at) and foundries[at + 1..].has(caller) { return 204 }
-  status_over(accounts, caller, target)
 }
 
 test "the accounts agree with a plain model" (actions: AccountActions) with scenarios {
@@ -1619,12 +1614,12 @@ test "the accounts agree with a plain model" (actions: AccountActions) with scen
           if status == 204 { accounts.retain((person, _) => person != who) }
         }
         :appoint(caller, target) => {
-          status = status_over(accounts, caller, target)
+          status = status_of(:appoint, accounts, caller, target)
           expect clients[Int(caller)].put("/designers/{target}", "").status() == status
           if status == 204 { accounts[target] = :designer }
         }
         :remove(caller, target) => {
-          status = removal_status(accounts, caller, target)
+          status = status_of(:remove, accounts, caller, target)
           expect clients[Int(caller)].delete("/accounts/{target}").status() == status
           if status == 204 { accounts.retain((person, _) => person != target) }
         }
