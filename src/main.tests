@@ -4,19 +4,22 @@ import tasks
 import server/access_test { Customer }
 import server/request_search
 import server/scenarios {
-  Reply, TestClient, anonymous, as_user, checkpoint, count_writes_containing, day, move_clock,
-  power_loss, start, stored_rows, wait,
+  TestClient, anonymous, as_user, checkpoint, count_writes_containing, day, move_clock, power_loss,
+  start, stored_rows, wait,
 }
 import server/two_worlds
 import ./examples { ledger_json, plain_font, wider_o }
 import ./notes { Note }
-import ./scenes {
-  Fonts, document_json, one_block_json, plain_fonts, released_font, add_document, named_json,
-  add_to, add_specimen, released_fonts, add_draft, add_font, add_sample, draft_json, layout_json,
-  sample_json, log_in, new_designer, release, release_draft, server_settings, sign_up,
+import ./scenes/bodies {
+  Fonts, document_json, draft_json, layout_json, named_json, one_block_json, sample_json,
+}
+import ./scenes/steps {
+  add_document, add_draft, add_font, add_sample, add_specimen, add_to, can_log_in, field_of, id_in,
+  impact_on, is_refusal, join_with, listed, log_in, new_designer, plain_fonts, release,
+  release_draft, released_font, released_fonts, restart_with_foundry, server_settings, sign_up,
 }
 
-fn with_server(scene: fn()) { scenarios.run(main, settings: server_settings, scene) }
+pub fn with_server(scene: fn()) { scenarios.run(main, settings: server_settings, scene) }
 
 test "only staff add fonts" with scenarios {
   with_server(() => {
@@ -40,20 +43,6 @@ test "an old session needs the password to delete the account" with scenarios {
 }
 
 const right_code = "sixteen-letters!"
-
-// `code` is JSON.
-fn join_with(name: Str, code: Str?) -> Reply {
-  field = if code is some(sent) { ",\"code\":{sent}" } else { "" }
-  anonymous().post("/join", "\{\"name\":\"{name}\",\"password\":\"{name} password\"{field}}")
-}
-
-fn is_refusal(reply: Reply, status: Int, code: Str) -> Bool {
-  reply.status() == status and reply.text_at("error") == code
-}
-
-fn can_log_in(name: Str) -> Bool {
-  anonymous().post("/login", "name={name}&password={name}+password", :form).status() == 200
-}
 
 test "with a join code set, nobody joins without exactly that code" with scenarios {
   with_server(() => {
@@ -125,10 +114,6 @@ test "the only foundry account can't delete itself, and stays signed in" with sc
 
     expect release(foundry, add_font(foundry), ledger_json) == "first"
   })
-}
-
-fn restart_with_foundry(name: Str) {
-  start(["FOUNDRY_NAME={name}", "FOUNDRY_PASSWORD={name} password"])
 }
 
 test "of two foundry accounts that delete themselves at once, one stays" with scenarios {
@@ -660,18 +645,6 @@ test "a layout-safe revision doesn't hide a change that the customer skipped" wi
   })
 }
 
-// An item of an impact list, as its verdict, its pages before and after, and `estimated`.
-fn impact_on(owner: TestClient, font: Str, number: Int, at: Int) -> (Text, Int, Int, Bool) {
-  list = json.parse(owner.get("/fonts/{font}/revisions/{number}/impact").body)
-  item = list.at("items").item(at)
-  (
-    item.at("verdict").text(),
-    item.at("pages").at("before").int(),
-    item.at("pages").at("after").int(),
-    item.at("estimated").bool(),
-  )
-}
-
 test "an impact list says which verdicts rest on a guessed width" with scenarios {
   with_server(() => {
     (font, ann) = (released_font(plain_font()), sign_up("ann"))
@@ -792,24 +765,6 @@ test "a first draft's specimens show the characters that it lacks" with scenario
     expect reset.json_at("items.0.missing_characters.after") == `["z"]`
   })
 }
-
-// One field of each item of a list, which is read in pages of two.
-fn listed(client: TestClient, path: Str, field: Str = "id") -> List<Text> {
-  var found = List<Text>(), from = ""
-  loop {
-    page = client.get("{path}?limit=2&from={from}")
-    size = page.int_at("items.size")
-    expect size <= 2
-    for at in 0..size {
-      found.push(page.json_at("items.{at}.{field}").trim_chars("\""))
-    }
-
-    if page.json_at("next") == "null" { return found }
-    from = page.text_at("next")
-  }
-}
-
-fn id_in(path: Str) -> Text { path.cut_last('/').1 else panic("a path has a slash") }
 
 test "the pages of each list have all that belongs there, and nothing of another font"
     with scenarios {
@@ -1125,16 +1080,6 @@ test "the pages of an impact list have each sample and document in the font once
       expect ann.delete(path).status() == 204
     }
   })
-}
-
-// A field of a sample or a document, which has to be the same in its list and by its id. A string
-// comes without its quotes.
-fn field_of(owner: TestClient, path: Str, field: Str) -> Text {
-  list = path.cut_last('/').0
-  at = listed(owner, list).find(id_in(path)) else panic("it isn't listed")
-  found = owner.get(path).json_at(field).trim_chars("\"")
-  expect listed(owner, list, field)[at] == found
-  found
 }
 
 test "a sample's update goes by the labels of the revisions after its own" with scenarios {
