@@ -1,7 +1,8 @@
 // The requests that several scenes make. A helper that only one subject needs is in its own file.
 import json
+import server/access_test { Customer }
 import server/scenarios { Reply, TestClient, anonymous, as_user, start }
-import ../examples { ledger_json, plain_font }
+import ../examples { ledger_json, plain_font, wider_o }
 import ./bodies { Fonts, draft_json, layout_json, named_json, sample_json }
 
 pub const server_settings: List<Text> = [
@@ -106,6 +107,37 @@ pub fn add_document(
 ) -> Text {
   document = fonts.document_json("{customer.name} annual", fonts.layout_json(head, body))
   add_to(customer, "/documents", document)
+}
+
+// Makes a customer who has tested and adopted an update to a font of their own. Some tests find
+// each route by themselves, and learn from these requests how to make one work.
+pub fn set_up_customer(name: Str) -> Customer {
+  (foundry, owner, spare) = (log_in("foundry"), sign_up(name), log_in(name))
+  font = add_font(foundry)
+  _ = release(foundry, font, ledger_json)
+  _ = release(foundry, font, wider_o(), base: 1)
+  _ = add_specimen(foundry, font, layout_json("oo oo"))
+  draft = add_draft(foundry, font, ledger_json, base: 2)
+  _ = foundry.put(draft, draft_json(wider_o(), base: 2, version: 1))
+
+  sample = add_sample(owner, font, "oo oo {name}")
+  _ = owner.put(sample, named_json("{name} final", layout_json("oo oo {name}")))
+  _ = owner.put("{sample}/revision", `{"revision":1}`)
+  _ = owner.get("/fonts/{font}/revisions/2/impact")
+
+  _ = new_designer("{name}s_guest")
+  _ = foundry.delete("/designers/{name}s_guest")
+  _ = sign_up("{name}s_visitor")
+  _ = foundry.delete("/accounts/{name}s_visitor")
+  Customer {
+    people: [owner],
+    leavers: [(spare, spare.new_request("POST", "/logout", ""))],
+    staff: [foundry],
+    staff_only: [
+      "POST /fonts", "/fonts/:font/drafts/*", "/fonts/:font/specimens/*", "/designers/*",
+      "/accounts/*",
+    ],
+  }
 }
 
 pub fn is_refusal(reply: Reply, status: Int, code: Str) -> Bool {
