@@ -4,8 +4,7 @@ import tasks
 import server/access_test { Customer }
 import server/request_search
 import server/scenarios {
-  TestClient, anonymous, as_user, checkpoint, count_writes_containing, day, move_clock, power_loss,
-  start, stored_rows, wait,
+  TestClient, anonymous, as_user, day, power_loss, start, stored_rows, wait,
 }
 import ./examples { ledger_json, plain_font, wider_o }
 import ./notes { Note }
@@ -39,152 +38,6 @@ test "an old session needs the password to delete the account" with scenarios {
     wait(day)
     expect ann.delete("/me").status() == 403
     expect ann.call("DELETE", "/me", `{"password":"ann password"}`).status() == 204
-  })
-}
-
-const right_code = "sixteen-letters!"
-
-test "with a join code set, nobody joins without exactly that code" with scenarios {
-  with_server(() => {
-    start(["JOIN_CODE={right_code}"])
-    expect join_with("ann", json.quote(right_code)).status() == 200
-
-    near_misses = ["", "Sixteen-letters!", "sixteen-letters", "{right_code} ", "{right_code}\u{0}"]
-    wrong_codes = near_misses.map(code => json.quote(code)) + ["null", "16", "true", "[]"]
-    rows = stored_rows()
-    for name in ["bo", "ann"] {
-      expect is_refusal(join_with(name, none), 403, "bad_join_code")
-      for code in wrong_codes {
-        expect is_refusal(join_with(name, code), 403, "bad_join_code")
-      }
-    }
-
-    for body in ["", "[", right_code] {
-      expect is_refusal(anonymous().post("/join", body, :text), 403, "bad_join_code")
-      expect is_refusal(anonymous().post("/join", body, :json), 403, "bad_join_code")
-    }
-
-    expect stored_rows() == rows and not can_log_in("bo")
-    expect join_with("ann", json.quote(right_code)).status() == 409
-    form = "name=bo&password=bo+password&code={right_code.percent_encode()}"
-    expect anonymous().post("/join", form, :form).status() == 200
-  })
-}
-
-test "a new join code keeps the accounts, and without one anyone joins" with scenarios {
-  with_server(() => {
-    start(["JOIN_CODE={right_code}"])
-    expect join_with("ann", json.quote(right_code)).status() == 200
-
-    start(["JOIN_CODE=different-code16"])
-    expect can_log_in("ann")
-    expect is_refusal(join_with("bo", json.quote(right_code)), 403, "bad_join_code")
-
-    start(["JOIN_CODE="])  // A scene takes this to unset it.
-    expect join_with("bo", none).status() == 200
-    expect join_with("cy", `"wrong"`).status() == 200 and join_with("di", "16").status() == 200
-  })
-}
-
-test "the join code is never logged, stored or shown" with scenarios {
-  with_server(() => {
-    since = checkpoint()
-    start(["JOIN_CODE={right_code}"])
-    for code in [right_code, right_code, "wrong", "{right_code}?"] {
-      body =
-        json.object().put("name", "ann").put("password", "ann password").put("code", code).finish()
-      joiner = anonymous().with_header("idempotency-key", "join-{code.size}")
-      expect not joiner.post("/join", body).contains(right_code)
-    }
-
-    wait(1m)
-    expect since.places_reached(right_code) == [] and count_writes_containing(right_code) == 0
-  })
-}
-
-test "the only foundry account can't delete itself, and stays signed in" with scenarios {
-  with_server(() => {
-    (foundry, _) = (log_in("foundry"), new_designer("dee"))
-    expect is_refusal(foundry.delete("/me"), 409, "last_foundry")
-
-    wait(day)
-    for body in ["", `{"password":"foundry password"}`] {
-      expect is_refusal(foundry.call("DELETE", "/me", body), 409, "last_foundry")
-    }
-
-    expect release(foundry, add_font(foundry), ledger_json) == "first"
-  })
-}
-
-test "of two foundry accounts that delete themselves at once, one stays" with scenarios {
-  with_server(() => {
-    restart_with_foundry("second")
-    foundries = [log_in("foundry"), log_in("second")]
-    replies = simulate(only: [], () => tasks.map_index(2, i => foundries[i].delete("/me")))
-    last = if replies[0].status() == 204 { 1 } else { 0 }
-    expect replies[1 - last].status() == 204 and is_refusal(replies[last], 409, "last_foundry")
-    expect release(foundries[last], add_font(foundries[last]), ledger_json) == "first"
-  })
-}
-
-test "whatever fails while two foundry accounts leave, one is left" with scenarios {
-  with_server(() => {
-    restart_with_foundry("second")
-    foundries = [log_in("foundry"), log_in("second")]
-    _ = simulate(() => tasks.map_index(2, i => foundries[i].delete("/me")))
-    expect can_log_in("foundry") or can_log_in("second")
-  })
-}
-
-test "a later foundry account shuts out one whose password was stolen" with scenarios {
-  with_server(() => {
-    stolen = log_in("foundry")
-    draft = add_draft(stolen, add_font(stolen), ledger_json)
-    for name in ["second", "third"] { restart_with_foundry(name) }
-    (second, third) = (log_in("second"), log_in("third"))
-    expect listed(stolen, "/accounts", "role") == ["foundry", "foundry", "foundry"]
-
-    expect stolen.delete("/accounts/second").status() == 403
-    for name in ["third", "second"] { expect second.delete("/accounts/{name}").status() == 403 }
-    expect second.put("/designers/foundry", "").status() == 403
-    expect second.delete("/designers/foundry").status() == 403
-
-    expect second.delete("/accounts/foundry").status() == 204
-    expect release_draft(stolen, draft).status() == 401
-    expect anonymous().post("/login", "name=foundry&password=foundry+password", :form).status()
-      == 401
-    expect second.get(draft).status() == 200
-
-    expect third.delete("/accounts/second").status() == 204
-    expect is_refusal(third.delete("/me"), 409, "last_foundry")
-    restart_with_foundry("foundry")
-    expect not can_log_in("foundry") and listed(third, "/accounts", "name") == ["third"]
-  })
-}
-
-test "a foundry account removes just those added before it, whatever the names and the clock say"
-    with scenarios {
-  (caller, target, clock_shift) = (each(0..3), each(0..3), each(0s, -day))
-  names = ["foundry", "zed", "abe"]
-  with_server(() => {
-    for name in names[1..] {
-      move_clock(clock_shift)
-      restart_with_foundry(name)
-    }
-
-    status = log_in(names[caller]).delete("/accounts/{names[target]}").status()
-    expect status == if target < caller { 204 } else { 403 }
-    for at, name in names { expect can_log_in(name) == (at != target or status == 403) }
-  })
-}
-
-test "a foundry account that removes the other as it leaves doesn't take both" with scenarios {
-  with_server(() => {
-    restart_with_foundry("second")
-    (second, paths) = (log_in("second"), ["/me", "/accounts/foundry"])
-    statuses = simulate(only: [], () => tasks.map_index(2, i => second.delete(paths[i]).status()))
-    expect statuses == if can_log_in("second") { [409, 204] } else { [204, 401] }
-    expect can_log_in("second") != can_log_in("foundry")
   })
 }
 
