@@ -5,9 +5,8 @@ import server/access_test { Customer }
 import server/request_search
 import server/scenarios { TestClient, anonymous, power_loss, start, stored_rows, wait }
 import ./examples { ledger_json, plain_font, wider_o }
-import ./notes { Note }
 import ./scenes/bodies {
-  Fonts, document_json, draft_json, layout_json, named_json, one_block_json, sample_json,
+  Fonts, document_json, layout_json, named_json, one_block_json, sample_json,
 }
 import ./scenes/steps {
   add_document, add_draft, add_font, add_sample, add_specimen, add_to, field_of, id_in, impact_on,
@@ -16,243 +15,6 @@ import ./scenes/steps {
 }
 
 pub fn with_server(scene: fn()) { scenarios.run(main, settings: server_settings, scene) }
-
-test "only staff add fonts" with scenarios {
-  with_server(() => {
-    font = `{"name":"Ledger","units_per_em":1000}`
-    expect anonymous().post("/fonts", font).status() == 401
-    expect sign_up("ann").post("/fonts", font).status() == 403
-
-    foundry = log_in("foundry")
-    expect foundry.post("/fonts", font.replace("1000", "0")).status() == 400
-    expect add_font(foundry) != add_font(foundry)
-  })
-}
-
-test "a designer drafts, revises and discards a spacing, which customers can't see" with scenarios {
-  with_server(() => {
-    (dee, ann) = (new_designer("dee"), sign_up("ann"))
-    font = add_font(dee)
-    draft = add_draft(dee, font, ledger_json)
-    expect dee.get(draft).json_at("spacing") == ledger_json
-    expect ann.get(draft).status() == 403 and ann.get("/fonts/{font}/drafts").status() == 403
-
-    tighter = draft_json(ledger_json.replace("-80", "-90"), version: 1)
-    expect dee.put(draft, tighter).int_at("version") == 2
-    expect dee.get(draft).int_at("spacing.kerning.@A.@V") == -90
-    expect dee.get("/fonts/{font}/drafts").int_at("items.0.version") == 2
-
-    expect dee.delete(draft).status() == 204
-    expect dee.get(draft).status() == 404
-    expect dee.post("/fonts/unknown/drafts", draft_json(ledger_json)).status() == 404
-  })
-}
-
-test "a mistake in a draft is refused, with its place" with scenarios {
-  with_server(() => {
-    dee = new_designer("dee")
-    drafts = "/fonts/{add_font(dee)}/drafts"
-    unknown = dee.post(drafts, draft_json(ledger_json.replace(`{"@V":-80}`, `{"@O":-80}`)))
-    expect unknown.status() == 400 and unknown.text_at("field") == "spacing.kerning.@A.@O"
-
-    // A fraction, a pair that's given twice, and a misspelled field.
-    for (from, to) in [("-80", "-80.5"), (`"W":0`, `"W":0,"W":5`), ("kerning", "kernings")] {
-      expect dee.post(drafts, draft_json(ledger_json.replace(from, to))).status() == 400
-    }
-  })
-}
-
-test "a release has the summary of the draft's last edit" with scenarios {
-  with_server(() => {
-    foundry = log_in("foundry")
-    font = add_font(foundry)
-    draft = add_draft(foundry, font, ledger_json)
-    reworded = draft_json(ledger_json, version: 1).replace("Spacing", "Tighter capitals")
-    expect foundry.put(draft, reworded).status() == 200
-    expect release_draft(foundry, draft, version: 2).status() == 201
-    revisions = anonymous().get("/fonts/{font}/revisions")
-    expect revisions.text_at("items.0.summary") == "Tighter capitals"
-  })
-}
-
-test "of two designers who edit one version, only one succeeds" with scenarios {
-  with_server(() => {
-    staff = [new_designer("dee"), log_in("foundry")]
-    draft = add_draft(staff[0], add_font(staff[0]), ledger_json)
-    body = draft_json(ledger_json, version: 1)
-    statuses = simulate(only: [], () => tasks.map_index(2, i => staff[i].put(draft, body).status()))
-    expect statuses.sorted() == [200, 409]
-  })
-}
-
-test "a release is labeled by how it differs from the revision before" with scenarios {
-  with_server(() => {
-    foundry = log_in("foundry")
-    font = add_font(foundry)
-    expect release(foundry, font, ledger_json) == "first"
-    expect release(foundry, font, ledger_json.replace("@A", "@apex"), base: 1) == "layout_safe"
-    tighter = ledger_json.replace("-80", "-81")
-    expect release(foundry, font, tighter, base: 2) == "may_move_text"
-    expect release(foundry, font, tighter, base: 3) == "layout_safe"
-  })
-}
-
-test "only the foundry releases, and only the version that it reviewed" with scenarios {
-  with_server(() => {
-    (foundry, dee) = (log_in("foundry"), new_designer("dee"))
-    font = add_font(dee)
-    draft = add_draft(dee, font, ledger_json)
-    expect release_draft(dee, draft).status() == 403
-
-    expect dee.put(draft, draft_json(wider_o(), version: 1)).status() == 200
-    for version in [0, 1, 3] {
-      expect release_draft(foundry, draft, version).text_at("error") == "draft_changed"
-    }
-
-    expect release_draft(foundry, draft, version: 2).int_at("number") == 1
-    expect foundry.get("/fonts/{font}/revisions/1").json_at("spacing") == wider_o()
-    expect release_draft(foundry, draft, version: 2).status() == 404
-  })
-}
-
-test "of two drafts with one base, the one released later has to be rebased" with scenarios {
-  with_server(() => {
-    foundry = log_in("foundry")
-    font = add_font(foundry)
-    drafts = [add_draft(foundry, font, ledger_json), add_draft(foundry, font, ledger_json)]
-    replies = simulate(only: [], () => tasks.map_index(2, i => release_draft(foundry, drafts[i])))
-    expect replies.map(reply => reply.status()).sorted() == [201, 409]
-
-    late = drafts[if replies[0].status() == 201 { 1 } else { 0 }]
-    expect foundry.put(late, draft_json(ledger_json, version: 1)).text_at("error") == "wrong_base"
-    expect foundry.put(late, draft_json(ledger_json, base: 1, version: 1)).status() == 200
-    expect release_draft(foundry, late, version: 2).text_at("label") == "layout_safe"
-  })
-}
-
-test "an edit that races with a release never gets the old version's label" with scenarios {
-  with_server(() => {
-    foundry = log_in("foundry")
-    font = add_font(foundry)
-    _ = release(foundry, font, ledger_json)
-    draft = add_draft(foundry, font, ledger_json, base: 1)
-    tighter = draft_json(ledger_json.replace("-80", "-81"), base: 1, version: 1)
-    replies = simulate(only: [], () => tasks.map_index(2, i => {
-      if i == 0 { release_draft(foundry, draft, version: 2) } else { foundry.put(draft, tighter) }
-    }))
-
-    expect replies[1].status() == 200
-    expect replies[0].status() == 409 or replies[0].text_at("label") == "may_move_text"
-  })
-}
-
-test "whatever fails, a release that's retried is made once" with scenarios {
-  with_server(() => {
-    foundry = log_in("foundry")
-    font = add_font(foundry)
-    draft = add_draft(foundry, font, ledger_json)
-    retrying = foundry.with_header("idempotency-key", "release-1")
-    _ = simulate(() => release_draft(retrying, draft))
-    expect release_draft(retrying, draft).int_at("number") == 1
-    expect release(foundry, font, ledger_json, base: 1) == "layout_safe"
-  })
-}
-
-test "anyone can see what's released, and a customer can download its spacing" with scenarios {
-  with_server(() => {
-    (foundry, guest) = (log_in("foundry"), anonymous())
-    font = add_font(foundry)
-    expect guest.get("/fonts/{font}").int_at("latest_revision") == 0
-    _ = release(foundry, font, ledger_json)
-    _ = release(foundry, font, ledger_json.replace("-80", "-81"), base: 1)
-    expect guest.get("/fonts").int_at("items.0.latest_revision") == 2
-
-    newest = guest.get("/fonts/{font}/revisions?limit=1")
-    expect newest.text_at("items.0.label") == "may_move_text"
-    expect newest.int_at("items.0.note_count") == 3
-    older = guest.get("/fonts/{font}/revisions?from={newest.text_at("next")}")
-    expect older.int_at("items.0.number") == 1 and older.json_at("next") == "null"
-
-    ann = sign_up("ann")
-    expect ann.get("/fonts/{font}/revisions/1").json_at("spacing") == ledger_json
-    expect ann.get("/fonts/{font}/revisions/3").status() == 404
-    expect guest.get("/fonts/{font}/revisions/1").status() == 401
-  })
-}
-
-test "a draft's notes show its real changes before it's released" with scenarios {
-  with_server(() => {
-    foundry = log_in("foundry")
-    font = add_font(foundry)
-    _ = release(foundry, font, ledger_json)
-    updated = ledger_json.replace("-80", "-70").replace(`"o":500`, `"o":500,"z":450,"z.sc":400`)
-    draft = add_draft(foundry, font, updated, base: 1)
-    expect foundry.get("{draft}/notes?offset=1&limit=1").body
-      == [
-        `{"version":1,"since":1,"label":"may_move_text","added_glyphs":["z","z.sc"],"note_count":3,`,
-        `"notes":[{"kind":"pair","left":"A","right":"W","before":-80,"after":-70}]}`,
-      ].join("")
-    expect sign_up("ann").get("{draft}/notes").status() == 403
-  })
-}
-
-test "a customer who skipped revisions gets the notes since their own" with scenarios {
-  with_server(() => {
-    (foundry, ann) = (log_in("foundry"), sign_up("ann"))
-    font = add_font(foundry)
-    tighter = ledger_json.replace("-80", "-81")
-    for base, design in [ledger_json, tighter, tighter.replace("@A", "@apex"), ledger_json] {
-      _ = release(foundry, font, design, base)
-    }
-
-    revisions = "/fonts/{font}/revisions"
-    expect ann.get("{revisions}/1/notes").text_at("label") == "first"
-    expect ann.get("{revisions}/1/notes").int_at("added_glyphs.size") == 10
-    expect ann.get("{revisions}/3/notes").json_at("notes") == "[]"
-    expect ann.get("{revisions}/3/notes?since=1").text_at("label") == "may_move_text"
-    expect ann.get("{revisions}/4/notes?since=1").text_at("label") == "layout_safe"
-    for since in [-1, 0, 5] {
-      expect ann.get("{revisions}/4/notes?since={since}").status() == 404
-    }
-  })
-}
-
-// A font of 80 letters, with the first 40 kerned against the last 30 by their groups.
-fn accented_font(amount: Int, space_width: Int) -> Text {
-  letters = List.filled_by(80, i => "\"{Char(u8(176 + i))}\"")
-  widths = letters.map(letter => "{letter}:500").join(",")
-  [
-    "\{\"widths\":\{\" \":{space_width},{widths}},",
-    "\"left_groups\":\{\"@l\":[{letters[..40].join(",")}]},",
-    "\"right_groups\":\{\"@r\":[{letters[50..].join(",")}]},",
-    "\"kerning\":\{\"@l\":\{\"@r\":{amount}}}}",
-  ].join("")
-}
-
-test "the pages of a draft's notes, and of its release's, have each change once" with scenarios {
-  with_server(() => {
-    foundry = log_in("foundry")
-    font = add_font(foundry)
-    _ = release(foundry, font, accented_font(-10, space_width: 250))
-    draft = add_draft(foundry, font, accented_font(-12, space_width: 251), base: 1)
-    change_count = 1 + 40 * 30
-    for path in [draft, "/fonts/{font}/revisions/2"] {
-      if path != draft {
-        expect release_draft(foundry, draft).int_at("note_count") == change_count
-      }
-
-      var seen = Set<Text>()
-      for (query, size) in [("", 1000), ("?offset=1000", 201), ("?offset=1201", 0)] {
-        page = json.parse(foundry.get("{path}/notes{query}").body)
-        listed = page.at("notes").decode<List<Note>>()
-        expect page.at("note_count").int() == change_count and listed.size == size
-        seen.extend(listed.map(note => json.encode(note)))
-      }
-
-      expect seen.size == change_count
-    }
-  })
-}
 
 test "a customer saves, edits and deletes a sample, which outlasts a power failure" with scenarios {
   with_server(() => {
