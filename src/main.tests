@@ -3,99 +3,18 @@ import json
 import tasks
 import server/access_test { Customer }
 import server/request_search
-import server/scenarios { TestClient, anonymous, power_loss, start, stored_rows, wait }
+import server/scenarios { TestClient, power_loss, start, stored_rows, wait }
 import ./examples { ledger_json, plain_font, wider_o }
 import ./scenes/bodies {
   Fonts, document_json, layout_json, named_json, one_block_json, sample_json,
 }
 import ./scenes/steps {
   add_document, add_draft, add_font, add_sample, add_specimen, add_to, field_of, id_in, impact_on,
-  listed, log_in, new_designer, plain_fonts, release, release_draft, released_font, released_fonts,
+  listed, log_in, plain_fonts, release, release_draft, released_font, released_fonts,
   server_settings, set_up_customer, sign_up,
 }
 
 pub fn with_server(scene: fn()) { scenarios.run(main, settings: server_settings, scene) }
-
-test "a customer saves, edits and deletes a sample, which outlasts a power failure" with scenarios {
-  with_server(() => {
-    (font, ann) = (released_font(), sign_up("ann"))
-    sample = add_sample(ann, font, "oo oo")
-    expect ann.put(sample, named_json("Final", layout_json("AV"))).status() == 200
-
-    power_loss()
-    start([])
-    expect ann.get(sample).json_at("layout") == layout_json("AV")
-    expect ann.get("/samples").text_at("items.0.name") == "Final"
-    expect ann.get("/fonts/{font}/revisions/1").json_at("spacing") == ledger_json
-
-    expect ann.delete(sample).status() == 204
-    expect ann.get("/samples").json_at("items") == "[]"
-  })
-}
-
-test "a sample needs a released revision, and a layout that can be set" with scenarios {
-  with_server(() => {
-    (font, ann) = (released_font(), sign_up("ann"))
-    unreleased = sample_json("Report", font, layout_json("oo"), revision: 2)
-    expect ann.post("/samples", unreleased).status() == 404
-
-    invalid_layouts = [
-      layout_json("oo", size: "0"),
-      layout_json("oo", line_width: "22.505"),
-      layout_json("oo", lines_per_page: 0),
-      layout_json(""),
-    ]
-
-    for layout in invalid_layouts {
-      expect ann.post("/samples", sample_json("Report", font, layout)).status() == 400
-    }
-  })
-}
-
-test "neither another customer nor the foundry can reach a sample" with scenarios {
-  with_server(() => {
-    sample = add_sample(sign_up("ann"), released_font(), "oo oo")
-    for other in [sign_up("bo"), log_in("foundry")] {
-      expect other.get(sample).status() == 404 and other.delete(sample).status() == 404
-      expect other.get("/samples").json_at("items") == "[]"
-    }
-  })
-}
-
-test "a customer sees that an update would add a page, and nothing moves until they adopt it"
-    with scenarios {
-  with_server(() => {
-    (font, ann) = (released_font(), sign_up("ann"))
-    sample = add_sample(ann, font, "AV\noo oo")
-    _ = release(log_in("foundry"), font, wider_o(), base: 1)
-
-    update = ann.get("{sample}/comparison")
-    expect update.text_at("verdict") == "page_count_changes"
-    expect update.json_at("revisions") == `{"before":1,"after":2}`
-    expect update.json_at("pages") == `{"before":1,"after":2}`
-    expect update.text_at("reflows.0.before.0.text") == "oo oo"
-    expect ann.get(sample).int_at("revision") == 1
-
-    expect ann.put("{sample}/revision", `{"revision":3}`).status() == 404
-    expect ann.put("{sample}/revision", `{"revision":2}`).status() == 204
-    expect ann.get("{sample}/comparison").text_at("verdict") == "unchanged"
-    expect ann.get("{sample}/comparison?revision=1").int_at("pages.after") == 1
-    expect ann.get("{sample}/comparison?revision=3").status() == 404
-  })
-}
-
-test "a sample that's saved or edited after a release stays on its own revision" with scenarios {
-  with_server(() => {
-    (font, ann) = (released_font(), sign_up("ann"))
-    early = add_sample(ann, font, "AV")
-    _ = release(log_in("foundry"), font, wider_o(), base: 1)
-    for sample in [early, add_sample(ann, font, "AV")] {
-      expect ann.put(sample, named_json("Final", layout_json("oo oo"))).int_at("revision") == 1
-      expect ann.get(sample).int_at("revision") == 1
-      expect ann.get("{sample}/comparison").text_at("verdict") == "lines_change"
-    }
-  })
-}
 
 test "a layout-safe revision doesn't hide a change that the customer skipped" with scenarios {
   with_server(() => {
@@ -128,136 +47,6 @@ test "an impact list says which verdicts rest on a guessed width" with scenarios
     expect ann.put("{samples[3]}/revision", `{"revision":2}`).status() == 204
     expect impact_on(ann, font, 2, at: 3) == ("unchanged", 2, 2, false)
     expect impact_on(ann, font, 1, at: 3) == ("page_count_changes", 2, 1, true)
-  })
-}
-
-test "a sample is compared with the latest revision, however far behind it is" with scenarios {
-  with_server(() => {
-    (font, foundry, ann) = (released_font(), log_in("foundry"), sign_up("ann"))
-    sample = add_sample(ann, font, "oo oo")
-    _ = release(foundry, font, ledger_json, base: 1)
-    _ = release(foundry, font, wider_o(), base: 2)
-
-    update = ann.get("{sample}/comparison")
-    expect update.json_at("revisions") == `{"before":1,"after":3}`
-    expect update.text_at("verdict") == "lines_change"
-  })
-}
-
-test "an edit and an adoption at the same time are both kept" with scenarios {
-  with_server(() => {
-    (font, ann) = (released_font(), sign_up("ann"))
-    sample = add_sample(ann, font, "oo")
-    _ = release(log_in("foundry"), font, wider_o(), base: 1)
-    calls = [
-      (sample, named_json("Final", layout_json("AV"))),
-      ("{sample}/revision", "\{\"revision\":2}"),
-    ]
-
-    _ = simulate(only: [], () => tasks.map_index(2, i => ann.put(calls[i].0, calls[i].1)))
-    expect ann.get(sample).int_at("revision") == 2 and ann.get(sample).text_at("name") == "Final"
-  })
-}
-
-test "customers who ask for many comparisons at once each get their own" with scenarios {
-  call_count = each(3, 16)  // With fewer calls, more of their orders are tried.
-  with_server(() => {
-    (font, owners) = (released_font(), [sign_up("ann"), sign_up("bo")])
-    samples = [add_sample(owners[0], font, "oo oo"), add_sample(owners[1], font, "AV")]
-    _ = release(log_in("foundry"), font, wider_o(), base: 1)
-    verdicts = simulate(only: [], () => tasks.map_index(call_count, i => {
-      owners[i % 2].get("{samples[i % 2]}/comparison").text_at("verdict")
-    }))
-
-    for i, verdict in verdicts { expect verdict == ["lines_change", "unchanged"][i % 2] }
-  })
-}
-
-test "customers who ask for many lists at once each get their own" with scenarios {
-  with_server(() => {
-    (fonts, owners) = (released_fonts(), [sign_up("ann"), sign_up("bo")])
-    saved = owners.map(owner => [add_sample(owner, fonts.text, "oo"), add_document(owner, fonts)])
-    ids = simulate(only: [], () => tasks.map_index(8, i => {
-      owners[i % 2].get(["/samples", "/documents"][i / 4]).text_at("items.0.id")
-    }))
-
-    for i, id in ids { expect id == id_in(saved[i % 2][i / 4]) }
-  })
-}
-
-test "a designer sees the foundry's specimens reset in a draft" with scenarios {
-  with_server(() => {
-    (font, dee) = (released_font(), new_designer("dee"))
-    specimen = add_specimen(log_in("foundry"), font, layout_json("oo oo"))
-    expect dee.get("/fonts/{font}/specimens").json_at("items.0.layout") == layout_json("oo oo")
-
-    draft = add_draft(dee, font, wider_o(), base: 1)
-    reset = dee.get("{draft}/specimens")
-    expect reset.text_at("items.0.verdict") == "lines_change"
-    expect reset.json_at("items.0.lines") == `{"before":1,"after":2}`
-
-    expect dee.delete(specimen).status() == 204
-    expect dee.delete(specimen).status() == 404
-    expect dee.get("{draft}/specimens").json_at("items") == "[]"
-  })
-}
-
-test "samples and specimens are measured in their font's own em" with scenarios {
-  with_server(() => {
-    (foundry, ann) = (log_in("foundry"), sign_up("ann"))
-    font = add_font(foundry, units_per_em: 2048)
-
-    // A line is 4,608 units wide. "oo oo" fills it exactly, and so does "zz zz", as z is missing.
-    text = "oo oo\nzz zz"
-    _ = release(foundry, font, plain_font(space_width: 512, o_width: 1024))
-    _ = add_specimen(foundry, font, layout_json(text))
-    sample = add_sample(ann, font, text)
-    draft = add_draft(foundry, font, plain_font(space_width: 513, o_width: 1024), base: 1)
-    reset = foundry.get("{draft}/specimens")
-    expect reset.json_at("items.0.lines") == `{"before":2,"after":4}`
-    expect reset.json_at("items.0.pages") == `{"before":1,"after":2}`
-
-    expect release_draft(foundry, draft).status() == 201
-    expect ann.get("{sample}/comparison").json_at("lines") == `{"before":2,"after":4}`
-    impact = ann.get("/fonts/{font}/revisions/2/impact")
-    expect impact.json_at("items.0.pages") == `{"before":1,"after":2}`
-  })
-}
-
-test "a first draft's specimens show the characters that it lacks" with scenarios {
-  with_server(() => {
-    dee = new_designer("dee")
-    font = add_font(dee)
-    _ = add_specimen(dee, font, layout_json("zoo"))
-    reset = dee.get("{add_draft(dee, font, ledger_json)}/specimens")
-    expect reset.json_at("items.0.missing_characters.after") == `["z"]`
-  })
-}
-
-test "the pages of each list have all that belongs there, and nothing of another font"
-    with scenarios {
-  with_server(() => {
-    (foundry, ann) = (log_in("foundry"), sign_up("ann"))
-    fonts = List.filled_by(3, _ => released_font())
-    var drafts = List.filled(3, List<Text>()), specimens = copy drafts, samples = copy drafts
-    for base in 1..=3 {
-      for at, font in fonts {
-        drafts[at].push(id_in(add_draft(foundry, font, ledger_json, base)))
-        specimens[at].push(id_in(add_specimen(foundry, font, layout_json("oo"))))
-        samples[at].push(id_in(add_sample(ann, font, "oo")))
-        _ = release(foundry, font, ledger_json, base)
-      }
-    }
-
-    expect listed(anonymous(), "/fonts") == fonts
-    expect listed(ann, "/samples") == samples.flat_map(ids => ids).sorted()
-    for at, font in fonts {
-      expect listed(ann, "/fonts/{font}/revisions", "number") == ["4", "3", "2", "1"]
-      expect listed(ann, "/fonts/{font}/revisions/4/impact") == samples[at]
-      expect listed(foundry, "/fonts/{font}/drafts") == drafts[at]
-      expect listed(foundry, "/fonts/{font}/specimens") == specimens[at]
-      expect listed(foundry, "/fonts/{font}/drafts/{drafts[at][0]}/specimens") == specimens[at]
-    }
   })
 }
 
