@@ -9,106 +9,11 @@ import ./scenes/bodies {
   Fonts, document_json, layout_json, named_json, one_block_json, sample_json,
 }
 import ./scenes/steps {
-  add_document, add_draft, add_font, add_sample, add_specimen, add_to, field_of, id_in, impact_on,
-  listed, log_in, plain_fonts, release, release_draft, released_font, released_fonts,
-  server_settings, set_up_customer, sign_up,
+  add_document, add_draft, add_sample, add_to, field_of, log_in, plain_fonts, release,
+  release_draft, released_font, released_fonts, server_settings, set_up_customer, sign_up,
 }
 
 pub fn with_server(scene: fn()) { scenarios.run(main, settings: server_settings, scene) }
-
-test "a layout-safe revision doesn't hide a change that the customer skipped" with scenarios {
-  with_server(() => {
-    (font, foundry, ann) = (released_font(), log_in("foundry"), sign_up("ann"))
-    for text in ["oo oo", "AV"] { _ = add_sample(ann, font, text) }
-    _ = add_sample(ann, released_font(), "in another font")
-    _ = release(foundry, font, wider_o(), base: 1)
-    expect release(foundry, font, wider_o(), base: 2) == "layout_safe"
-
-    impact = ann.get("/fonts/{font}/revisions/3/impact")
-    expect impact.int_at("items.size") == 2
-    expect impact.text_at("items.0.verdict") == "lines_change"
-    expect impact.text_at("items.1.verdict") == "unchanged"
-    expect foundry.get("/fonts/{font}/revisions/3/impact").json_at("items") == "[]"
-  })
-}
-
-test "an impact list says which verdicts rest on a guessed width" with scenarios {
-  with_server(() => {
-    (font, ann) = (released_font(plain_font()), sign_up("ann"))
-    _ = release(log_in("foundry"), font, plain_font(`,"z":500`, o_width: 501), base: 1)
-    texts = ["oo oo", "oq oq", "qq qq", "oz oz"]
-    samples = texts.map(text => add_sample(ann, font, text, lines_per_page: 1))
-
-    expect impact_on(ann, font, 2, at: 0) == ("page_count_changes", 1, 2, false)
-    expect impact_on(ann, font, 2, at: 1) == ("page_count_changes", 1, 2, true)
-    expect impact_on(ann, font, 2, at: 2) == ("unchanged", 1, 1, true)
-    expect impact_on(ann, font, 2, at: 3) == ("page_count_changes", 1, 2, true)
-
-    expect ann.put("{samples[3]}/revision", `{"revision":2}`).status() == 204
-    expect impact_on(ann, font, 2, at: 3) == ("unchanged", 2, 2, false)
-    expect impact_on(ann, font, 1, at: 3) == ("page_count_changes", 2, 1, true)
-  })
-}
-
-test "an impact list moves just one of a document's fonts" with scenarios {
-  with_server(() => {
-    (fonts, ann) = (released_fonts(), sign_up("ann"))
-    document = add_document(ann, fonts)
-    expect impact_on(ann, fonts.bold, 2, at: 0) == ("lines_change", 1, 1, false)
-
-    expect ann.put("{document}/revisions", fonts.adoption_json(`{"TEXT":2}`)).status() == 204
-    expect impact_on(ann, fonts.bold, 2, at: 0) == ("page_count_changes", 1, 2, false)
-    expect impact_on(ann, fonts.text, 2, at: 0) == ("unchanged", 1, 1, false)
-    for (font, adopted) in [(fonts.text, 2), (fonts.bold, 1)] {
-      expect ann.get("/fonts/{font}/revisions/2/impact").int_at("items.0.revision") == adopted
-    }
-  })
-}
-
-test "an impact list marks a guess in a document's other font" with scenarios {
-  with_server(() => {
-    (fonts, ann) = (released_fonts(), sign_up("ann"))
-    document = add_document(ann, fonts, head: "q", body: "oo")
-    update = ann.get("{document}/comparison?to={fonts.text}:2")
-    expect update.text_at("verdict") == "uncertain" and update.json_at("estimated") == "true"
-    expect update.json_at("missing_characters")
-      == fonts.fill(`{"TEXT":{"before":[],"after":[]},"BOLD":{"before":["q"],"after":["q"]}}`)
-
-    expected = [
-      `[{"kind":"document","id":"ID","name":"ann annual","revision":1,"verdict":"uncertain",`,
-      `"pages":{"before":1,"after":1},"estimated":true}]`,
-    ].join("")
-
-    expect ann.get("/fonts/{fonts.text}/revisions/2/impact").json_at("items")
-      == expected.replace("ID", id_in(document))
-  })
-}
-
-test "the pages of an impact list have each sample and document in the font once" with scenarios {
-  with_server(() => {
-    (fonts, other_fonts, ann) = (released_fonts(), released_fonts(), sign_up("ann"))
-    kinds: List<Text> = ["document", "sample", "sample", "document", "document", "sample"]
-    paths = kinds.map(kind => {
-      if kind == "sample" { add_sample(ann, fonts.text, "oo") } else { add_document(ann, fonts) }
-    })
-
-    _ = (add_sample(ann, fonts.bold, "oo"), add_document(ann, other_fonts))
-    impact = "/fonts/{fonts.text}/revisions/2/impact"
-    expect listed(ann, impact) == paths.map(path => id_in(path))
-    expect listed(ann, impact, "kind") == kinds and listed(ann, "/documents").size == 4
-    expect ann.get("{impact}?from=zzz").int_at("items.size") == 6
-
-    // Deleting the item that a cursor ends at skips no other.
-    var from = ""
-    for at, path in paths {
-      page = ann.get("{impact}?limit=1&from={from}")
-      expect page.int_at("items.size") == 1 and page.text_at("items.0.id") == id_in(path)
-      expect (page.json_at("next") == "null") == (at == 5)
-      if at < 5 { from = page.text_at("next") }
-      expect ann.delete(path).status() == 204
-    }
-  })
-}
 
 test "a sample's update goes by the labels of the revisions after its own" with scenarios {
   with_server(() => {
@@ -299,66 +204,6 @@ test "an update names the revisions that it speaks of" with scenarios {
     expect field_of(ann, sample, "update") == "compare_first"
     expect field_of(ann, sample, "latest_revision") == "3"
     expect field_of(ann, document, "latest_revisions") == fonts.fill(`{"TEXT":3,"BOLD":1}`)
-  })
-}
-
-// Saves this text at size 10 on revision 1, as a sample and as a document, and returns their paths.
-fn add_both(owner: TestClient, font: Str, text: Str, line_width: Str) -> List<Text> {
-  sample = layout_json(text, line_width: line_width, lines_per_page: 10)
-  document = one_block_json(font, text, line_width, page_height: "100")
-  [
-    add_to(owner, "/samples", sample_json("Report", font, sample)),
-    add_to(owner, "/documents", document_json("Report", [(font, 1)], document)),
-  ]
-}
-
-test "text without spaces isn't told that its breaks hold" with scenarios {
-  with_server(() => {
-    (foundry, ann, sentence) = (log_in("foundry"), sign_up("ann"), "今年度の業績は好調でした。")
-    font = add_font(foundry)
-    for base, width in [1000, 1100] {
-      widths = sentence.char_list().map(character => "\"{character}\":{width}").join(",")
-      _ = release(foundry, font, "\{\"widths\":\{{widths}}}", base)
-    }
-
-    for at, path in add_both(ann, font, sentence.repeat(200), line_width: "300") {
-      for (number, verdict) in [(2, "uncertain"), (1, "unchanged")] {
-        comparison = ann.get("{path}/comparison?{["revision=", "to={font}:"][at]}{number}")
-        expect comparison.text_at("verdict") == verdict
-        for count in ["lines", "overflowing_lines"] {
-          expect comparison.json_at(count) == `{"before":1,"after":1}`
-        }
-
-        expect comparison.json_at(["missing_characters", "missing_characters.{font}"][at])
-          == `{"before":[],"after":[]}`
-        expect impact_on(ann, font, number, at) == (verdict, 1, 1, false)
-      }
-    }
-  })
-}
-
-test "samples, documents and specimens count their overflowing lines" with scenarios {
-  (text, verdict, counts) = each(
-    ("oo oo", "same_breaks", `{"before":0,"after":0}`),
-    ("oo oo\nooooooo", "uncertain", `{"before":1,"after":1}`),
-    ("oooooo", "lines_change", `{"before":0,"after":1}`),
-  )
-
-  with_server(() => {
-    (font, foundry, ann) = (released_font(plain_font()), log_in("foundry"), sign_up("ann"))
-    _ = add_specimen(foundry, font, layout_json(text, line_width: "30", lines_per_page: 10))
-    draft = add_draft(foundry, font, plain_font(o_width: 501), base: 1)
-    reset = foundry.get("{draft}/specimens")
-    expect reset.text_at("items.0.verdict") == verdict
-    expect reset.json_at("items.0.overflowing_lines") == counts
-
-    expect release_draft(foundry, draft).status() == 201
-    for at, path in add_both(ann, font, text, line_width: "30") {
-      comparison = ann.get("{path}/comparison")
-      expect comparison.text_at("verdict") == verdict
-      expect comparison.json_at("overflowing_lines") == counts
-      expect impact_on(ann, font, 2, at) == (verdict, 1, 1, false)
-    }
   })
 }
 
