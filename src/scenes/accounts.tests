@@ -4,7 +4,7 @@ import tasks
 import server/scenarios { anonymous, as_user, day, power_loss, start, stored_rows, wait }
 import ../examples { ledger_json }
 import ../main { with_server }
-import ./bodies { layout_json, sample_json }
+import ./bodies { font_json, layout_json, sample_json }
 import ./steps {
   add_draft, add_sample, can_log_in, is_refusal, join_with, listed, log_in, new_designer,
   released_font, restart_with_foundry, sign_up,
@@ -13,15 +13,27 @@ import ./steps {
 test "only the foundry appoints and dismisses designers" with scenarios {
   with_server(() => {
     (foundry, dee, ann) = (log_in("foundry"), new_designer("dee"), sign_up("ann"))
-    font = `{"name":"Ledger","units_per_em":1000}`
-    expect dee.post("/fonts", font).status() == 201
+    expect dee.post("/fonts", font_json()).status() == 201
     expect ann.put("/designers/ann", "").status() == 403
     expect dee.put("/designers/ann", "").status() == 403
     expect foundry.put("/designers/nobody", "").status() == 404
     expect foundry.delete("/designers/foundry").status() == 403
 
     expect foundry.delete("/designers/dee").status() == 204
-    expect dee.post("/fonts", font).status() == 403
+    expect dee.post("/fonts", font_json()).status() == 403
+  })
+}
+
+test "a name in a path matches in any case, and one with an @ can't be a designer" with scenarios {
+  with_server(() => {
+    foundry = log_in("foundry")
+    for name in ["dee", "a@b"] { expect join_with(name, none).status() == 200 }
+    expect foundry.put("/designers/DEE", "").status() == 204
+    expect foundry.get("/accounts").json_at("items.1") == `{"name":"dee","role":"designer"}`
+
+    expect foundry.put("/designers/a@b", "").status() == 404
+    expect foundry.delete("/accounts/A@B").status() == 204
+    expect listed(foundry, "/accounts", "name") == ["foundry", "dee"]
   })
 }
 

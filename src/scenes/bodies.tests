@@ -1,9 +1,18 @@
 // The JSON that the scenes send. The fonts' spacings are in src/examples.tests.
 import json
 
-pub fn draft_json(design_json: Str, base: Int = 0, version: Int? = none) -> Text {
+pub fn font_json(name: Str = "Ledger", units_per_em: Int = 1000) -> Text {
+  "\{\"name\":\"{name}\",\"units_per_em\":{units_per_em}}"
+}
+
+pub fn draft_json(
+  design_json: Str,
+  base: Int = 0,
+  version: Int? = none,
+  summary: Str = "Spacing",
+) -> Text {
   edited = if version is some(number) { "\"version\":{number}," } else { "" }
-  "\{{edited}\"base\":{base},\"summary\":\"Spacing\",\"spacing\":{design_json}}"
+  "\{{edited}\"base\":{base},\"summary\":\"{summary}\",\"spacing\":{design_json}}"
 }
 
 // In Ledger, "oo oo" fills one of these lines exactly. The lengths are JSON, so that a test can
@@ -61,11 +70,16 @@ pub fn Fonts.fill(self, template: Str) -> Text {
   template.replace("TEXT", @text).replace("BOLD", @bold)
 }
 
-// A page of three lines, with a heading in Bold and a body in Text. It has every field, as a reply
-// does.
-pub fn Fonts.layout_json(self, head: Str = "oo oo", body: Str = "oo oo") -> Text {
+// A heading in Bold and a body in Text, by default on a page of three lines. It has every field, as
+// a reply does.
+pub fn Fonts.layout_json(
+  self,
+  head: Str = "oo oo",
+  body: Str = "oo oo",
+  page_height: Str = "30.00",
+) -> Text {
   options = `,"space_before":0.00,"new_page":false,"keep_with_next":false,"widow_control":false`
-  document_layout_json("30.00", [
+  document_layout_json(page_height, [
     ("head", style_json(@bold, options: options), head),
     ("body", style_json(@text, options: options), body),
   ])

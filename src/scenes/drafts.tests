@@ -1,20 +1,44 @@
 // Fonts, and the drafts of their spacing.
 import tasks
 import server/scenarios { anonymous }
-import ../examples { ledger_json }
+import ../examples { ledger_json, plain_font }
 import ../main { with_server }
-import ./bodies { draft_json }
-import ./steps { add_draft, add_font, log_in, new_designer, sign_up }
+import ./bodies { draft_json, font_json, layout_json }
+import ./steps {
+  add_draft, add_font, add_specimen, is_refusal, log_in, new_designer, release, release_draft,
+  released_font, sign_up,
+}
 
 test "only staff add fonts" with scenarios {
   with_server(() => {
-    font = `{"name":"Ledger","units_per_em":1000}`
-    expect anonymous().post("/fonts", font).status() == 401
-    expect sign_up("ann").post("/fonts", font).status() == 403
+    expect anonymous().post("/fonts", font_json()).status() == 401
+    expect sign_up("ann").post("/fonts", font_json()).status() == 403
 
     foundry = log_in("foundry")
-    expect foundry.post("/fonts", font.replace("1000", "0")).status() == 400
+    expect foundry.post("/fonts", font_json(units_per_em: 0)).status() == 400
     expect add_font(foundry) != add_font(foundry)
+  })
+}
+
+test "an em has 16 to 16,384 units, and a font's name has 1 to 100 characters" with scenarios {
+  with_server(() => {
+    foundry = log_in("foundry")
+    for (em, status) in [(15, 400), (16, 201), (16_384, 201), (16_385, 400)] {
+      expect foundry.post("/fonts", font_json(units_per_em: em)).status() == status
+    }
+
+    for (length, status) in [(0, 400), (100, 201), (101, 400)] {
+      expect foundry.post("/fonts", font_json("é".repeat(length))).status() == status
+    }
+  })
+}
+
+test "a draft's summary has at most 10,000 bytes" with scenarios {
+  with_server(() => {
+    (foundry, longest) = (log_in("foundry"), "é".repeat(5_000))
+    drafts = "/fonts/{add_font(foundry)}/drafts"
+    expect foundry.post(drafts, draft_json(plain_font(), summary: longest)).status() == 201
+    expect foundry.post(drafts, draft_json(plain_font(), summary: "{longest}e")).status() == 400
   })
 }
 
@@ -58,5 +82,27 @@ test "of two designers who edit one version, only one succeeds" with scenarios {
     body = draft_json(ledger_json, version: 1)
     statuses = simulate(only: [], () => tasks.map_index(2, i => staff[i].put(draft, body).status()))
     expect statuses.sorted() == [200, 409]
+  })
+}
+
+test "a draft that has fallen behind is compared with its own base until it's rebased"
+    with scenarios {
+  with_server(() => {
+    (font, foundry) = (released_font(plain_font()), log_in("foundry"))
+    _ = add_specimen(foundry, font, layout_json("oo oo", lines_per_page: 1))
+    with_x = plain_font(`,"x":600`)
+    draft = add_draft(foundry, font, with_x, base: 1)
+    _ = release(foundry, font, plain_font(o_width: 501), base: 1)
+
+    expect foundry.get("{draft}/specimens").text_at("items.0.verdict") == "unchanged"
+    notes = foundry.get("{draft}/notes")
+    expect notes.int_at("since") == 1 and notes.text_at("label") == "layout_safe"
+    expect notes.json_at("added_glyphs") == `["x"]`
+    expect is_refusal(release_draft(foundry, draft), 409, "wrong_base")
+
+    expect foundry.put(draft, draft_json(with_x, base: 2, version: 1)).status() == 200
+    rebased = foundry.get("{draft}/specimens")
+    expect rebased.text_at("items.0.verdict") == "page_count_changes"
+    expect rebased.json_at("items.0.pages") == `{"before":2,"after":1}`
   })
 }

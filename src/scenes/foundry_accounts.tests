@@ -1,11 +1,11 @@
 // One foundry account is always left, and a later one can remove an earlier one.
 import tasks
-import server/scenarios { anonymous, day, move_clock, wait }
+import server/scenarios { anonymous, day, move_clock, start, wait }
 import ../examples { ledger_json }
 import ../main { with_server }
 import ./steps {
   add_draft, add_font, can_log_in, is_refusal, listed, log_in, new_designer, release, release_draft,
-  restart_with_foundry,
+  restart_with_foundry, sign_up,
 }
 
 test "the only foundry account can't delete itself, and stays signed in" with scenarios {
@@ -91,5 +91,18 @@ test "a foundry account that removes the other as it leaves doesn't take both" w
     statuses = simulate(only: [], () => tasks.map_index(2, i => second.delete(paths[i]).status()))
     expect statuses == if can_log_in("second") { [409, 204] } else { [204, 401] }
     expect can_log_in("second") != can_log_in("foundry")
+  })
+}
+
+test "a foundry name that a customer has taken adds no account, and changes none" with scenarios {
+  with_server(() => {
+    (foundry, _) = (log_in("foundry"), sign_up("ann"))
+    accounts = `[{"name":"foundry","role":"foundry"},{"name":"ann","role":"customer"}]`
+    expect foundry.get("/accounts").json_at("items") == accounts
+
+    start(["FOUNDRY_NAME=ann", "FOUNDRY_PASSWORD=another password"])
+    expect foundry.get("/accounts").json_at("items") == accounts
+    expect can_log_in("ann")
+    expect anonymous().post("/login", "name=ann&password=another+password", :form).status() == 401
   })
 }

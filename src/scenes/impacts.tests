@@ -1,10 +1,10 @@
 // The list of what a revision would do to all that a customer has saved in its font.
-import server/scenarios
+import server/scenarios { Reply }
 import ../examples { plain_font, wider_o }
 import ../main { with_server }
 import ./steps {
-  add_document, add_sample, id_in, impact_on, listed, log_in, release, released_font,
-  released_fonts, sign_up,
+  add_document, add_sample, add_to, id_in, impact_on, listed, log_in, plain_fonts, release,
+  released_font, released_fonts, sign_up,
 }
 
 test "a layout-safe revision doesn't hide a change that the customer skipped" with scenarios {
@@ -98,5 +98,31 @@ test "the pages of an impact list have each sample and document in the font once
       if at < 5 { from = page.text_at("next") }
       expect ann.delete(path).status() == 204
     }
+  })
+}
+
+fn ids_on(page: Reply) -> List<Text> {
+  List.filled_by(page.int_at("items.size"), at => page.text_at("items.{at}.id"))
+}
+
+test "a page ends after 2.5 MB of text, counting a document's text in every font" with scenarios {
+  set_time_limit(2m)
+  with_server(() => {
+    (fonts, ann, longest) = (plain_fonts(), sign_up("ann"), "o".repeat(250_000))
+    _ = release(log_in("foundry"), fonts.text, plain_font(o_width: 501), base: 1)
+    var saved = List.filled_by(9, _ => add_sample(ann, fonts.text, longest, lines_per_page: 1))
+    mostly_bold = fonts.layout_json(head: longest[1..], body: "o", page_height: "100")
+    saved.push(add_to(ann, "/documents", fonts.document_json("Annual", mostly_bold)))
+    ten = saved.map(path => id_in(path))
+
+    impact = "/fonts/{fonts.text}/revisions/2/impact"
+    whole = ann.get(impact)
+    expect ids_on(whole) == ten and whole.json_at("next") == "null"
+
+    one_more = add_sample(ann, fonts.text, "o", lines_per_page: 1)
+    first = ann.get(impact)
+    second = ann.get("{impact}?from={first.text_at("next")}")
+    expect ids_on(first) == ten
+    expect ids_on(second) == [id_in(one_more)] and second.json_at("next") == "null"
   })
 }

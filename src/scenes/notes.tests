@@ -1,10 +1,10 @@
 // The notes on a draft, and on the update from one revision to another.
 import json
 import server/scenarios
-import ../examples { ledger_json }
+import ../examples { ledger_json, plain_font }
 import ../main { with_server }
 import ../notes { Note }
-import ./steps { add_draft, add_font, log_in, release, release_draft, sign_up }
+import ./steps { add_draft, add_font, log_in, release, release_draft, released_font, sign_up }
 
 test "a draft's notes show its real changes before it's released" with scenarios {
   with_server(() => {
@@ -40,6 +40,21 @@ test "a customer who skipped revisions gets the notes since their own" with scen
     for since in [-1, 0, 5] {
       expect ann.get("{revisions}/4/notes?since={since}").status() == 404
     }
+  })
+}
+
+test "the notes since a later revision tell what going back would change" with scenarios {
+  with_server(() => {
+    (font, ann) = (released_font(plain_font()), sign_up("ann"))
+    _ = release(log_in("foundry"), font, plain_font(o_width: 501), base: 1)
+
+    back = ann.get("/fonts/{font}/revisions/1/notes?since=2")
+    expect back.text_at("label") == "may_move_text" and back.int_at("note_count") == 1
+    expect back.json_at("notes") == `[{"kind":"glyph","glyph":"o","before":501,"after":500}]`
+
+    same = ann.get("/fonts/{font}/revisions/2/notes?since=2")
+    expect same.text_at("label") == "layout_safe" and same.int_at("note_count") == 0
+    expect same.json_at("notes") == "[]"
   })
 }
 

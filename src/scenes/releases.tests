@@ -23,7 +23,7 @@ test "a release has the summary of the draft's last edit" with scenarios {
     foundry = log_in("foundry")
     font = add_font(foundry)
     draft = add_draft(foundry, font, ledger_json)
-    reworded = draft_json(ledger_json, version: 1).replace("Spacing", "Tighter capitals")
+    reworded = draft_json(ledger_json, version: 1, summary: "Tighter capitals")
     expect foundry.put(draft, reworded).status() == 200
     expect release_draft(foundry, draft, version: 2).status() == 201
     revisions = anonymous().get("/fonts/{font}/revisions")

@@ -3,7 +3,7 @@ import json
 import server/access_test { Customer }
 import server/scenarios { Reply, TestClient, anonymous, as_user, start }
 import ../examples { ledger_json, plain_font, wider_o }
-import ./bodies { Fonts, draft_json, layout_json, named_json, sample_json }
+import ./bodies { Fonts, draft_json, font_json, layout_json, named_json, sample_json }
 
 pub const server_settings: List<Text> = [
   "FOUNDRY_NAME=foundry",
@@ -46,7 +46,7 @@ pub fn add_to(client: TestClient, list: Str, body: Str) -> Text {
 
 // Returns the new font's id.
 pub fn add_font(staff: TestClient, units_per_em: Int = 1000) -> Text {
-  staff.post("/fonts", "\{\"name\":\"Ledger\",\"units_per_em\":{units_per_em}}").text_at("id")
+  staff.post("/fonts", font_json(units_per_em: units_per_em)).text_at("id")
 }
 
 // Returns the new draft's path.
