@@ -1,16 +1,16 @@
 // Sets a document before and after an update to its fonts, and says what moves.
 import json { Json }
 import ./document_layouts { DocumentLayout, Paragraph }
-import ./layouts {
-  Both, Length, Reflow, Verdict, covers_all, judge, keeps_glyphs, lines_in, lists_missing,
-  measure_of, missing_from, shows, texts_of,
-}
+import ./lengths { Length, measure_of }
 import ./lines { Line, Measure, break_lines }
+import ./missing_characters { covers_all, lists_missing, missing_from }
 import ./notes { keeps_spacing }
 import ./page_changes { Move, Paged, are_numbered, changed_pages, moves, paragraph_count }
 import ./pagination { Flow, SetLine, paginate }
+import ./reflows { Reflow, keeps_glyphs, lines_in, shows, texts_of }
 import ./shaping { label_speaks_for, safe_update_moves_nothing, shape }
 import ./spacing { Spacing, UnitsPerEm }
+import ./verdicts { Both, Verdict, judge }
 
 pub data FontUpdate { units_per_em: UnitsPerEm, before: Frozen<Spacing>, after: Frozen<Spacing> }
 

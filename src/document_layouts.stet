@@ -1,7 +1,8 @@
 // A document's layout: blocks of text, each in one of its styles.
 import json { Json }
-import ./layouts { Length, max_text_size, paragraphs_of }
+import ./lengths { Length }
 import ./pagination { Flow, Space }
+import ./paragraphs { max_text_size, paragraphs_of }
 
 pub const max_styles = 50
 pub const max_blocks = 5_000

@@ -7,9 +7,9 @@ import server/private_rows { Private }
 import server/verbs { Verbs }
 import ./access { Viewer }
 import ./document_comparisons { DocumentComparison, FontUpdate, FontUpdates, is_safe_for }
-import ./layouts { Both }
 import ./state { database, Document, FontRevisions, State }
 import ./turns
+import ./verdicts { Both }
 
 pub fn add_routes(edit router: http.Router<Text>) {
   router.write("PUT /documents/:id/revisions", adopt)

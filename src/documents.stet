@@ -7,15 +7,15 @@ import server/verbs { Verbs }
 import ./access
 import ./document_layouts { DocumentLayout, max_blocks, max_styles }
 import ./document_updates
-import ./layouts
 import ./paging { Page, Wanted }
+import ./paragraphs { max_text_size }
 import ./state { database, Document, FontRevisions, Name, State }
 import ./turns
 import ./waiting { Update }
 
 // Besides the text, each block and style has a name, which JSON may spend 480 bytes on.
 const layout_options = http.Options {
-  max_body: 6 * layouts.max_text_size + 1_000 * (max_blocks + max_styles) + 10_000,
+  max_body: 6 * max_text_size + 1_000 * (max_blocks + max_styles) + 10_000,
 }
 
 pub fn add_routes(edit router: http.Router<Text>) {

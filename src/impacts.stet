@@ -5,11 +5,12 @@ import server/verbs { Verbs }
 import ./access { Viewer }
 import ./document_comparisons { DocumentComparison }
 import ./document_updates
-import ./layouts { Both, Comparison, Verdict }
+import ./layouts { Comparison }
 import ./paging { Page, Wanted, max_page_text }
 import ./state { Document, FontRevisions, Sample, State }
 import ./turns
 import ./updates
+import ./verdicts { Both, Verdict }
 
 pub fn add_routes(edit router: http.Router<Text>) {
   router.with(turns.route_options, group => {

@@ -1,15 +1,16 @@
-// Sets a saved layout in two spacings, and says what moves.
+// The layout of a sample or a specimen, and what moves when it's set in another spacing.
 import json { Json }
+import ./lengths { Length, measure_of }
 import ./lines { Line, Measure, break_lines }
+import ./missing_characters { covers_all, lists_missing, missing_from }
 import ./notes { keeps_spacing }
+import ./paragraphs { max_text_size, paragraphs_of }
+import ./reflows { Reflow, keeps_glyphs, lines_in, shows, texts_of }
 import ./shaping { safe_update_moves_nothing, shape }
 import ./spacing { Spacing, UnitsPerEm }
-
-pub const max_text_size = 250_000
+import ./verdicts { Both, Verdict, judge }
 
 pub type LayoutText = Text where 1 <= it.size <= max_text_size
-pub type Points = Decimal(2)
-pub type Length = Points where 0.01 <= it <= 100_000
 pub type LinesPerPage = Int where it >= 1
 
 // Each line of `text` is a paragraph. `size` and `line_width` are in points.
@@ -33,45 +34,6 @@ fn Layout.measure(self, units_per_em: UnitsPerEm) -> Measure {
   measure_of(@size, @line_width, units_per_em)
 }
 
-// `lines` drops a byte order mark, which is all that some editors save for an empty file.
-pub fn paragraphs_of(text: Str) -> List<Str> {
-  claim not result.is_empty()
-  claim result == text.lines() or (text.lines().is_empty() and result == [""])
-
-  found = text.lines()
-  if found.is_empty() { [""] } else { found }
-}
-
-pub fn measure_of(size: Length, line_width: Length, units_per_em: UnitsPerEm) -> Measure {
-  // Text of this many font units is `units * size / units_per_em` points wide.
-  claim every units: Int {
-    (units <= result.line_width) == (units * size.units <= line_width.units * units_per_em)
-  }
-
-  claim units_per_em - 1 <= 2 * result.missing_width <= units_per_em
-
-  // Rounding down loses nothing, since a line is a whole number of units wide.
-  Measure {
-    line_width: line_width.units * units_per_em / size.units,
-    missing_width: units_per_em / 2,
-  }
-}
-
-pub type Verdict =
-  | unchanged    // Every glyph stays where it is.
-  | same_breaks  // Glyphs change or shift within their lines.
-  // The breaks seem to hold, but a line overflows, or a missing character's width was guessed.
-  | uncertain
-  | lines_change
-  | page_breaks_change  // Only a document gets this one.
-  | page_count_changes
-
-pub data Both<T> { before: T, after: T }
-pub data LineText { text: Text, overflows: Bool }
-
-// The first paragraph is number 1.
-pub data Reflow { paragraph: Int, before: List<LineText>, after: List<LineText> }
-
 pub data Comparison {
   verdict: Verdict,
   lines: Both<Int>,
@@ -83,24 +45,11 @@ pub data Comparison {
 
 pub Comparison is Json
 
-pub fn keeps_glyphs(paragraph: Str, before: Spacing, after: Spacing) -> Bool {
-  shape(before, paragraph.char_list()) == shape(after, paragraph.char_list())
-}
-
-pub fn lines_in(spacing: Spacing, paragraph: Str, measure: Measure) -> List<Line> {
-  characters = paragraph.char_list()
-  break_lines(characters, shape(spacing, characters), measure)
-}
-
 fn count_overflows(broken: [Line]) -> Size {
   claim result == broken.filter(line => line.overflows).size
   claim (result == 0) == every line in broken { not line.overflows }
 
   broken.count(line => line.overflows)
-}
-
-pub spec fn covers_all(spacing: Spacing, paragraphs: [Str]) -> Bool {
-  every paragraph in paragraphs { spacing.covers(paragraph.char_list()) }
 }
 
 pub spec fn Layout.is_covered_by(self, spacing: Spacing) -> Bool {
@@ -281,90 +230,4 @@ pub fn compare(
     missing_characters: missing,
     reflows,
   }
-}
-
-pub table judge(
-  is_unchanged: Bool,
-  has_reflows: Bool,
-  keeps_page_count: Bool,
-  is_covered: Bool,
-  has_overflows: Bool,
-) -> Verdict {
-  true  | _     | _     | _    | _     => :unchanged
-  false | true  | false | _    | _     => :page_count_changes
-  false | true  | true  | _    | _     => :lines_change
-  false | false | _     | true | false => :same_breaks
-  false | false | _     | _    | _     => :uncertain
-}
-
-pub spec fn shows(shown: [LineText], broken: [Line], characters: [Char]) -> Bool {
-  shown.size == broken.size and every i in 0..broken.size { shown[i].is_of(broken[i], characters) }
-}
-
-// Whether this has all of the line's characters, apart from spaces at its end.
-spec fn LineText.is_of(self, line: Line, characters: [Char]) -> Bool {
-  end = line.start + @text.char_list().size
-  0 <= line.start <= end <= line.end <= characters.size
-    and @text.char_list() == characters[line.start..end]
-    and (every at in end..line.end { characters[at] == ' ' })
-    and @overflows == line.overflows
-}
-
-pub fn texts_of(broken: [Line], characters: [Char]) -> List<LineText> {
-  claim shows(result, broken, characters)
-
-  broken.map(line => LineText(line, characters))
-}
-
-fn LineText.new(line: Line, characters: [Char]) -> LineText {
-  claim result.is_of(line, characters)
-
-  whole = characters[line.start..line.end]
-  shown = whole[..(whole.find_last_where(character => character != ' ') else -1) + 1]
-  var text = ""
-  for at, character in shown {
-    invariant text.char_list() == shown[..at]
-
-    text.push_char(character)
-  }
-
-  LineText { text, overflows: line.overflows }
-}
-
-spec fn is_missing(character: Char, spacing: Spacing, paragraphs: [Str]) -> Bool {
-  not spacing.widths.has(:character(character))
-    and any paragraph in paragraphs { paragraph.char_list().has(character) }
-}
-
-pub spec fn lists_missing(listed: [Text], spacing: Spacing, paragraphs: [Str]) -> Bool {
-  every character: Char {
-    listed.has("{character}") == is_missing(character, spacing, paragraphs)
-  }
-}
-
-// Each character that has no glyph, once.
-pub fn missing_from(spacing: Spacing, paragraphs: [Str]) -> List<Text> {
-  claim result.is_empty() == covers_all(spacing, paragraphs)
-  claim lists_missing(result, spacing, paragraphs)
-
-  var missing = Set<Char>()
-  for at, paragraph in paragraphs {
-    invariant missing.is_empty() == covers_all(spacing, paragraphs[..at])
-    invariant every it: Char { missing.has(it) == is_missing(it, spacing, paragraphs[..at]) }
-
-    characters = paragraph.char_list()
-    for seen, character in characters {
-      invariant missing.is_empty()
-        == (covers_all(spacing, paragraphs[..at]) and spacing.covers(characters[..seen]))
-      invariant every it: Char {
-        missing.has(it)
-          == (is_missing(it, spacing, paragraphs[..at])
-            or (characters[..seen].has(it) and not spacing.widths.has(:character(it))))
-      }
-
-      if not spacing.widths.has(:character(character)) { missing.add(character) }
-    }
-  }
-
-  missing.keys().map(character => "{character}")
 }

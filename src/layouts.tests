@@ -1,4 +1,5 @@
 import ./examples { Edit, ledger_with, small_font }
+import ./reflows { LineText }
 
 // At 10 points, a point is 100 of Ledger's units, and "oo oo" is 22.5 points wide.
 fn compare_after(text: Str, line_width: Length, changes: [(Str, Str)]) -> Comparison {

@@ -1,5 +1,5 @@
 // Says how a document's pages differ between two settings of its text.
-import ./layouts { Length }
+import ./lengths { Length }
 import ./page_rules { hold_lines }
 import ./pagination { Page, SetLine, paginate }
 

@@ -1,5 +1,5 @@
 // Cuts a document's lines into pages.
-import ./layouts { Length, Points }
+import ./lengths { Length, Points }
 import ./lines { Line }
 import ./page_rules { Galley, hold_lines, more_lines_take_more }
 

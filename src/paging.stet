@@ -1,7 +1,7 @@
 // The shape of every list's query and reply, and where a page of comparisons ends.
 import json { Json }
 import server/http
-import ./layouts { max_text_size }
+import ./paragraphs { max_text_size }
 
 // In the slowest fonts, comparing this many bytes takes about 3 s.
 pub const max_page_text = 10 * max_text_size

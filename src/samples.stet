@@ -6,12 +6,13 @@ import server/verbs { Verbs }
 import ./access
 import ./layouts { Layout }
 import ./paging { Page, Wanted }
+import ./paragraphs { max_text_size }
 import ./state { database, Name, Sample, State }
 import ./turns
 import ./waiting { Update }
 
 // JSON may spend six bytes on each byte of the text.
-pub const layout_options = http.Options { max_body: 6 * layouts.max_text_size + 10_000 }
+pub const layout_options = http.Options { max_body: 6 * max_text_size + 10_000 }
 
 pub fn add_routes(edit router: http.Router<Text>) {
   router.with(turns.route_options, group => group.read("GET /samples", list))

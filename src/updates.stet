@@ -5,9 +5,10 @@ import server/http { Request, Response, SignedIn }
 import server/private_rows { Private }
 import server/verbs { Verbs }
 import ./access { Viewer }
-import ./layouts { Both, Comparison }
+import ./layouts { Comparison }
 import ./state { database, Sample, State }
 import ./turns
+import ./verdicts { Both }
 
 pub fn add_routes(edit router: http.Router<Text>) {
   router.write("PUT /samples/:id/revision", adopt)

@@ -5,7 +5,7 @@ import json { Json }
 import ./document_comparisons { FontUpdate }
 import ./document_updates { font_updates, latest_revisions }
 import ./glyphs { Glyph }
-import ./layouts { paragraphs_of }
+import ./paragraphs { paragraphs_of }
 import ./spacing { Spacing }
 import ./state { Document, Sample, State }
 

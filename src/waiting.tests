@@ -1,11 +1,12 @@
 // Checks `update` against the labels, and against setting the text in full.
 import ./document_layouts { Block, DocumentLayout, Style }
 import ./examples { Edit, small_font }
-import ./layouts { Layout, Verdict }
+import ./layouts { Layout }
 import ./notes { Window }
 import ./reviews { Label, Review }
 import ./state { Font, Revision }
 import ./updates
+import ./verdicts { Verdict }
 
 // Most edits would earn `may_move_text`, so some releases only add a glyph that the font lacks.
 type Release = unedited | adding_c | adding_x_2 | edited(Edit)

@@ -2,8 +2,9 @@
 import ./document_comparisons { is_safe_for }
 import ./document_updates { font_updates, latest_revisions }
 import ./documents
-import ./layouts { keeps_glyphs, paragraphs_of }
 import ./notes { keeps_pairs, keeps_spacing, keeps_substitutions, keeps_widths }
+import ./paragraphs { paragraphs_of }
+import ./reflows { keeps_glyphs }
 import ./samples
 import ./shaping { label_speaks_for, safe_update_moves_nothing }
 import ./spacing { Spacing }
