@@ -3,9 +3,11 @@ import json { Json }
 import ./document_layouts { DocumentLayout, Paragraph }
 import ./lengths { Length, measure_of }
 import ./lines { Line, Measure, break_lines }
-import ./missing_characters { covers_all, lists_missing, missing_from }
+import ./missing_characters { Missing, covers_all, lists_missing, missing_in, needs_guess }
 import ./notes { keeps_spacing }
-import ./page_changes { Move, Paged, are_numbered, changed_pages, moves, paragraph_count }
+import ./page_changes {
+  Move, Paged, are_numbered, changed_pages, moves, page_change, paragraph_count,
+}
 import ./pagination { Flow, SetLine, paginate }
 import ./reflows { Reflow, keeps_glyphs, lines_in, shows, texts_of }
 import ./shaping { label_speaks_for, safe_update_moves_nothing, shape }
@@ -22,7 +24,7 @@ pub data DocumentComparison {
   lines: Both<Int>,
   overflowing_lines: Both<Int>,
   pages: Both<Int>,
-  missing_characters: Map<Text, Both<List<Text>>>,
+  missing_characters: Map<Text, Missing>,
   estimated: Bool,
   changed_pages: List<Int>,
   moves: List<Move>,
@@ -84,9 +86,9 @@ pub fn compare(layout: DocumentLayout, fonts: FontUpdates) -> DocumentComparison
   paragraphs = layout.paragraphs()
   Reset { before, after, reflows, is_unchanged } = take reset(paragraphs, fonts, layout.page_height)
   missing = missing_by_font(paragraphs, fonts)
-  is_covered = missing.all((_, it) => it.before.is_empty() and it.after.is_empty())
+  estimated = missing.any((_, it) => needs_guess(it))
   prove every paragraph in paragraphs {
-    if is_covered {
+    if not estimated {
       font = fonts[paragraph.style.font]
       font.before.covers(paragraph.text.char_list())
         and font.after.covers(paragraph.text.char_list())
@@ -114,17 +116,14 @@ pub fn compare(layout: DocumentLayout, fonts: FontUpdates) -> DocumentComparison
     none_overflows(at + 1, after.lines)
   }
 
-  var verdict = judge(
+  // Where every line holds, so does every page, and their starts needn't be compared.
+  verdict = judge(
     is_unchanged,
     has_reflows: not reflows.is_empty(),
-    keeps_page_count: before.pages.size == after.pages.size,
-    is_covered,
+    pages: if reflows.is_empty() { :same_count } else { page_change(before, after) },
+    is_estimated: estimated,
     has_overflows: overflowing_lines.before + overflowing_lines.after > 0,
   )
-
-  if verdict is :lines_change and before.page_starts() != after.page_starts() {
-    verdict = :page_breaks_change
-  }
 
   DocumentComparison {
     verdict,
@@ -132,7 +131,7 @@ pub fn compare(layout: DocumentLayout, fonts: FontUpdates) -> DocumentComparison
     overflowing_lines,
     pages: Both { before: before.pages.size, after: after.pages.size },
     missing_characters: missing,
-    estimated: not is_covered,
+    estimated,
     changed_pages: changed_pages(before, after),
     moves: moves(before, after),
     reflows,
@@ -301,7 +300,7 @@ fn add_paragraph(edit lines: List<SetLine>, number: Int, flow: Flow, broken: [Li
   for line in broken { lines.push(SetLine { paragraph: number, line, flow }) }
 }
 
-fn missing_by_font(paragraphs: [Paragraph], fonts: FontUpdates) -> Map<Text, Both<List<Text>>> {
+fn missing_by_font(paragraphs: [Paragraph], fonts: FontUpdates) -> Map<Text, Missing> {
   claim every id: Text { result.has(id) == fonts.has(id) }
   claim every id, font in fonts {
     texts = texts_in(id, paragraphs)
@@ -312,13 +311,9 @@ fn missing_by_font(paragraphs: [Paragraph], fonts: FontUpdates) -> Map<Text, Bot
       and listed.after.is_empty() == covers_all(font.after, texts)
   }
 
-  var missing = Map<Text, Both<List<Text>>>()
+  var missing = Map<Text, Missing>()
   for id, font in fonts {
-    texts = texts_in(id, paragraphs)
-    missing[id] = Both {
-      before: missing_from(font.before, texts),
-      after: missing_from(font.after, texts),
-    }
+    missing[id] = missing_in(texts_in(id, paragraphs), font.before, font.after)
   }
 
   missing

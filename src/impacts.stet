@@ -6,6 +6,7 @@ import ./access { Viewer }
 import ./document_comparisons { DocumentComparison }
 import ./document_updates
 import ./layouts { Comparison }
+import ./missing_characters { needs_guess }
 import ./paging { Page, Wanted, max_page_text }
 import ./state { Document, FontRevisions, Sample, State }
 import ./turns
@@ -52,7 +53,6 @@ fn impact_on_sample(state: State, id: Str, sample: Sample, number: Int) -> Impac
   }
 
   Comparison { verdict, pages, missing_characters, .. } = updates.compare(state, sample, number)
-  estimated = not (missing_characters.before.is_empty() and missing_characters.after.is_empty())
   Impact {
     kind: :sample,
     id,
@@ -60,7 +60,7 @@ fn impact_on_sample(state: State, id: Str, sample: Sample, number: Int) -> Impac
     revision: sample.revision,
     verdict,
     pages,
-    estimated,
+    estimated: needs_guess(missing_characters),
   }
 }
 

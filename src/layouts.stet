@@ -2,7 +2,7 @@
 import json { Json }
 import ./lengths { Length, measure_of }
 import ./lines { Line, Measure, break_lines }
-import ./missing_characters { covers_all, lists_missing, missing_from }
+import ./missing_characters { Missing, covers_all, lists_missing, missing_in, needs_guess }
 import ./notes { keeps_spacing }
 import ./paragraphs { max_text_size, paragraphs_of }
 import ./reflows { Reflow, keeps_glyphs, lines_in, shows, texts_of }
@@ -39,7 +39,7 @@ pub data Comparison {
   lines: Both<Int>,
   overflowing_lines: Both<Int>,
   pages: Both<Int>,
-  missing_characters: Both<List<Text>>,
+  missing_characters: Missing,
   reflows: List<Reflow>,
 }
 
@@ -209,16 +209,12 @@ pub fn compare(
     after: line_counts.after.ceil_div(layout.lines_per_page),
   }
 
-  missing = Both {
-    before: missing_from(before, paragraphs),
-    after: missing_from(after, paragraphs),
-  }
-
+  missing = missing_in(paragraphs, before, after)
   verdict = judge(
     is_unchanged,
     has_reflows: not reflows.is_empty(),
-    keeps_page_count: pages.before == pages.after,
-    is_covered: missing.before.is_empty() and missing.after.is_empty(),
+    pages: if pages.before == pages.after { :same_count } else { :count_differs },
+    is_estimated: needs_guess(missing),
     has_overflows: overflowing_lines.before + overflowing_lines.after > 0,
   )
 

@@ -1,5 +1,18 @@
 // The characters of a text that its font lacks, whose widths have to be guessed.
 import ./spacing { Spacing }
+import ./verdicts { Both }
+
+// The characters that are missing on each side of an update.
+pub type Missing = Both<List<Text>>
+
+pub fn missing_in(paragraphs: [Str], before: Spacing, after: Spacing) -> Missing {
+  Both { before: missing_from(before, paragraphs), after: missing_from(after, paragraphs) }
+}
+
+// Whether a width was guessed on either side, which makes a comparison an estimate.
+pub fn needs_guess(missing: Missing) -> Bool {
+  not (missing.before.is_empty() and missing.after.is_empty())
+}
 
 pub spec fn covers_all(spacing: Spacing, paragraphs: [Str]) -> Bool {
   every paragraph in paragraphs { spacing.covers(paragraph.char_list()) }
@@ -17,7 +30,7 @@ pub spec fn lists_missing(listed: [Text], spacing: Spacing, paragraphs: [Str]) -
 }
 
 // Each character that has no glyph, once.
-pub fn missing_from(spacing: Spacing, paragraphs: [Str]) -> List<Text> {
+fn missing_from(spacing: Spacing, paragraphs: [Str]) -> List<Text> {
   claim result.is_empty() == covers_all(spacing, paragraphs)
   claim lists_missing(result, spacing, paragraphs)
 

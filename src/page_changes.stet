@@ -2,6 +2,7 @@
 import ./lengths { Length }
 import ./page_rules { hold_lines }
 import ./pagination { Page, SetLine, paginate }
+import ./verdicts { PageChange }
 
 // A document's lines, and the pages that they're on. The first page is number 1.
 pub type Paged { pub readonly lines: List<SetLine>, pub readonly pages: List<Page> }
@@ -64,6 +65,11 @@ pub fn Paged.page_starts(self) -> List<(Int, Int)> {
   }
 
   @pages.map(page => (@lines[page.start].paragraph, @lines[page.start].line.start))
+}
+
+pub fn page_change(before: Paged, after: Paged) -> PageChange {
+  if before.pages.size != after.pages.size { return :count_differs }
+  if before.page_starts() != after.page_starts() { :starts_differ } else { :same_count }
 }
 
 // The page that a paragraph's first line was on, and the one that it goes to.

@@ -11,16 +11,23 @@ pub type Verdict =
 
 pub data Both<T> { before: T, after: T }
 
+// What an update does to the pages. `starts_differ` keeps their number, but one starts elsewhere in
+// the text, which only a document's comparison looks for.
+pub type PageChange = same_count | starts_differ | count_differs
+
+// The whole table of verdicts, for samples and for documents. `is_unchanged` says that every glyph
+// stays where it is, and `has_reflows` that some paragraph breaks differently.
 pub table judge(
   is_unchanged: Bool,
   has_reflows: Bool,
-  keeps_page_count: Bool,
-  is_covered: Bool,
+  pages: PageChange,
+  is_estimated: Bool,
   has_overflows: Bool,
 ) -> Verdict {
-  true  | _     | _     | _    | _     => :unchanged
-  false | true  | false | _    | _     => :page_count_changes
-  false | true  | true  | _    | _     => :lines_change
-  false | false | _     | true | false => :same_breaks
-  false | false | _     | _    | _     => :uncertain
+  true  | _     | _              | _     | _     => :unchanged
+  false | true  | :count_differs | _     | _     => :page_count_changes
+  false | true  | :starts_differ | _     | _     => :page_breaks_change
+  false | true  | :same_count    | _     | _     => :lines_change
+  false | false | _              | false | false => :same_breaks
+  false | false | _              | _     | _     => :uncertain
 }
