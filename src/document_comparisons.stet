@@ -1,18 +1,19 @@
 // Sets a document before and after an update to its fonts, and says what moves.
 import json { Json }
+import ./differences { Differences, TwiceSet, count_overflows, keeps_glyphs, lines_in, set_twice }
 import ./document_layouts { DocumentLayout, Paragraph }
 import ./lengths { Length, measure_of }
-import ./lines { Line, Measure, break_lines }
+import ./lines { Line, Measure }
 import ./missing_characters { Missing, covers_all, lists_missing, missing_in, needs_guess }
 import ./notes { keeps_spacing }
 import ./page_changes {
   Move, Paged, are_numbered, changed_pages, moves, page_change, paragraph_count,
 }
 import ./pagination { Flow, SetLine, paginate }
-import ./reflows { Reflow, keeps_glyphs, lines_in, shows, texts_of }
-import ./shaping { label_speaks_for, safe_update_moves_nothing, shape }
+import ./reflows { Reflow, shows }
+import ./shaping { label_speaks_for }
 import ./spacing { Spacing, UnitsPerEm }
-import ./verdicts { Both, Verdict, judge }
+import ./verdicts { Both, Verdict }
 
 pub data FontUpdate { units_per_em: UnitsPerEm, before: Frozen<Spacing>, after: Frozen<Spacing> }
 
@@ -43,10 +44,10 @@ pub fn compare(layout: DocumentLayout, fonts: FontUpdates) -> DocumentComparison
   claim result.overflowing_lines.after == set.after.lines.count(it => it.line.overflows)
   claim result.changed_pages == changed_pages(set.before, set.after)
   claim result.moves == moves(set.before, set.after)
-  claim result.reflows == set.reflows
+  claim result.reflows == set.found.reflows
 
-  claim (result.verdict is :unchanged) == set.is_unchanged
-  claim (result.verdict is :unchanged | :same_breaks | :uncertain) == set.reflows.is_empty()
+  claim (result.verdict is :unchanged) == set.found.is_unchanged
+  claim (result.verdict is :unchanged | :same_breaks | :uncertain) == set.found.reflows.is_empty()
   claim (result.verdict is :page_count_changes) == (result.pages.before != result.pages.after)
   claim (result.verdict is :page_breaks_change)
     == (result.pages.before == result.pages.after
@@ -84,7 +85,7 @@ pub fn compare(layout: DocumentLayout, fonts: FontUpdates) -> DocumentComparison
   }
 
   paragraphs = layout.paragraphs()
-  Reset { before, after, reflows, is_unchanged } = take reset(paragraphs, fonts, layout.page_height)
+  Reset { before, after, found } = take reset(paragraphs, fonts, layout.page_height)
   missing = missing_by_font(paragraphs, fonts)
   estimated = missing.any((_, it) => needs_guess(it))
   prove every paragraph in paragraphs {
@@ -103,43 +104,26 @@ pub fn compare(layout: DocumentLayout, fonts: FontUpdates) -> DocumentComparison
     prove texts.has(paragraph.text)
   }
 
-  overflowing_lines = Both {
-    before: before.lines.count(it => it.line.overflows),
-    after: after.lines.count(it => it.line.overflows),
-  }
-
-  prove every at in 0..paragraphs.size {
-    if overflowing_lines == Both { before: 0, after: 0 } { not has_overflow(paragraphs[at], fonts) }
-  } by {
-    // On each side, the paragraph's lines are among those that were counted.
-    none_overflows(at + 1, before.lines)
-    none_overflows(at + 1, after.lines)
-  }
-
   // Where every line holds, so does every page, and their starts needn't be compared.
-  verdict = judge(
-    is_unchanged,
-    has_reflows: not reflows.is_empty(),
-    pages: if reflows.is_empty() { :same_count } else { page_change(before, after) },
+  verdict = found.verdict(
+    pages: if found.reflows.is_empty() { :same_count } else { page_change(before, after) },
     is_estimated: estimated,
-    has_overflows: overflowing_lines.before + overflowing_lines.after > 0,
   )
 
   DocumentComparison {
     verdict,
-    lines: Both { before: before.lines.size, after: after.lines.size },
-    overflowing_lines,
+    lines: found.lines,
+    overflowing_lines: found.overflowing_lines,
     pages: Both { before: before.pages.size, after: after.pages.size },
     missing_characters: missing,
     estimated,
     changed_pages: changed_pages(before, after),
     moves: moves(before, after),
-    reflows,
+    reflows: found.into_reflows(),
   }
 }
 
-// `is_unchanged` says that every glyph stays where it is.
-data Reset { before: Paged, after: Paged, reflows: List<Reflow>, is_unchanged: Bool }
+data Reset { before: Paged, after: Paged, found: Differences }
 
 fn measure_for(paragraph: Paragraph, fonts: FontUpdates) -> Measure {
   require fonts.has(paragraph.style.font)
@@ -185,10 +169,11 @@ spec fn lines_of(number: Int, lines: [SetLine]) -> [Line] {
   lines.filter(it => it.paragraph == number).map(it => it.line)
 }
 
-proof fn none_overflows(number: Int, lines: [SetLine]) {
-  claim if lines.count(it => it.line.overflows) == 0 {
-    every line in lines_of(number, lines) { not line.overflows }
-  }
+spec fn counts_lines(found: Differences, before: [SetLine], after: [SetLine]) -> Bool {
+  found.lines.before == before.size
+    and found.lines.after == after.size
+    and found.overflowing_lines.before == before.count(it => it.line.overflows)
+    and found.overflowing_lines.after == after.count(it => it.line.overflows)
 }
 
 spec fn follow_styles(lines: [SetLine], paragraphs: [Paragraph]) -> Bool {
@@ -213,26 +198,34 @@ fn reset(paragraphs: [Paragraph], fonts: FontUpdates, page_height: Length) -> Re
   claim result.before.pages == paginate(result.before.lines, page_height)
   claim result.after.pages == paginate(result.after.lines, page_height)
 
-  claim result.is_unchanged == every paragraph in paragraphs { is_unmoved(paragraph, fonts) }
-  claim result.is_unchanged or any paragraph in paragraphs { not is_safe_for(paragraph, fonts) }
-  claim if result.is_unchanged { result.reflows.is_empty() }
-  claim if result.reflows.is_empty() { result.before == result.after }
+  claim counts_lines(result.found, result.before.lines, result.after.lines)
+  claim if result.found.overflowing_lines == Both { before: 0, after: 0 } {
+    every paragraph in paragraphs { not has_overflow(paragraph, fonts) }
+  }
+
+  claim result.found.is_unchanged == every paragraph in paragraphs { is_unmoved(paragraph, fonts) }
+  claim result.found.is_unchanged
+    or any paragraph in paragraphs { not is_safe_for(paragraph, fonts) }
+  claim if result.found.is_unchanged { result.found.reflows.is_empty() }
+  claim if result.found.reflows.is_empty() { result.before == result.after }
 
   // A paragraph is shown exactly when it breaks differently, and as it was set on each side.
   claim every at, paragraph in paragraphs {
-    (any reflow in result.reflows { reflow.paragraph == at + 1 })
+    (any reflow in result.found.reflows { reflow.paragraph == at + 1 })
       == (lines_before(paragraph, fonts) != lines_after(paragraph, fonts))
   }
 
-  claim every reflow in result.reflows {
+  claim every reflow in result.found.reflows {
     paragraphs.get(reflow.paragraph - 1) is some(paragraph)
       and shows(reflow.before, lines_before(paragraph, fonts), paragraph.text.char_list())
       and shows(reflow.after, lines_after(paragraph, fonts), paragraph.text.char_list())
   }
 
-  var before = List<SetLine>(), after = List<SetLine>()
-  var reflows = List<Reflow>(), is_unchanged = true
+  var before = List<SetLine>(), after = List<SetLine>(), found = Differences()
   for at, paragraph in paragraphs {
+    invariant found.added.size == at
+      and every i in 0..at { found.added[i] == set_in_fonts(paragraphs[i], fonts) }
+
     invariant are_numbered(before) and paragraph_count(before) == at
     invariant are_numbered(after) and paragraph_count(after) == at
     invariant follow_styles(before, paragraphs[..at]) and follow_styles(after, paragraphs[..at])
@@ -241,50 +234,26 @@ fn reset(paragraphs: [Paragraph], fonts: FontUpdates, page_height: Length) -> Re
     }
 
     invariant every i in 0..at { lines_of(i + 1, after) == lines_after(paragraphs[i], fonts) }
-    invariant is_unchanged == every i in 0..at { is_unmoved(paragraphs[i], fonts) }
-    invariant is_unchanged or any i in 0..at { not is_safe_for(paragraphs[i], fonts) }
-    invariant if is_unchanged { reflows.is_empty() }
-    invariant if reflows.is_empty() { before == after }
-    invariant every reflow in reflows { 1 <= reflow.paragraph <= at }
-    invariant every reflow in reflows {
-      shown = paragraphs[reflow.paragraph - 1]
-      shows(reflow.before, lines_before(shown, fonts), shown.text.char_list())
-        and shows(reflow.after, lines_after(shown, fonts), shown.text.char_list())
-    }
+    invariant counts_lines(found, before, after)
+    invariant if found.reflows.is_empty() { before == after }
 
-    invariant every i in 0..at {
-      (any reflow in reflows { reflow.paragraph == i + 1 })
-        == (lines_before(paragraphs[i], fonts) != lines_after(paragraphs[i], fonts))
-    }
-
-    (font, measure) = (fonts[paragraph.style.font], measure_for(paragraph, fonts))
-    characters = paragraph.text.char_list()
-    (old_run, new_run) = (shape(font.before, characters), shape(font.after, characters))
-    old_lines = break_lines(characters, old_run, measure)
-    new_lines = break_lines(characters, new_run, measure)
-    add_paragraph(edit before, at + 1, paragraph.style.flow(), old_lines)
-    add_paragraph(edit after, at + 1, paragraph.style.flow(), new_lines)
-
-    prove if is_safe_for(paragraph, fonts) { old_run == new_run } by {
-      safe_update_moves_nothing(font.before, font.after, characters)
-    }
-
-    if old_run != new_run { is_unchanged = false }
-    if old_lines != new_lines {
-      reflows.push(Reflow {
-        paragraph: at + 1,
-        before: texts_of(old_lines, characters),
-        after: texts_of(new_lines, characters),
-      })
-    }
+    set = set_in_fonts(paragraph, fonts)
+    add_paragraph(edit before, at + 1, paragraph.style.flow(), set.before)
+    add_paragraph(edit after, at + 1, paragraph.style.flow(), set.after)
+    found.add(set)
   }
 
-  Reset {
-    before: Paged(before, page_height),
-    after: Paged(after, page_height),
-    reflows,
-    is_unchanged,
-  }
+  Reset { before: Paged(before, page_height), after: Paged(after, page_height), found }
+}
+
+fn set_in_fonts(paragraph: Paragraph, fonts: FontUpdates) -> TwiceSet {
+  claim result.characters == paragraph.text.char_list()
+  claim result.before == lines_before(paragraph, fonts)
+  claim result.after == lines_after(paragraph, fonts)
+  claim result.keeps_glyphs == is_unmoved(paragraph, fonts)
+
+  font = fonts[paragraph.style.font]
+  set_twice(paragraph.text, measure_for(paragraph, fonts), font.before, font.after)
 }
 
 fn add_paragraph(edit lines: List<SetLine>, number: Int, flow: Flow, broken: [Line]) {
@@ -295,6 +264,8 @@ fn add_paragraph(edit lines: List<SetLine>, number: Int, flow: Flow, broken: [Li
   claim lines == old lines + broken.map(line => SetLine { paragraph: number, line, flow })
   claim are_numbered(lines) and paragraph_count(lines) == number
   claim lines_of(number, lines) == broken
+  claim lines.count(it => it.line.overflows)
+    == (old lines).count(it => it.line.overflows) + count_overflows(broken)
   claim every other in 1..number { lines_of(other, lines) == lines_of(other, old lines) }
 
   for line in broken { lines.push(SetLine { paragraph: number, line, flow }) }

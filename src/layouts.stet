@@ -1,14 +1,14 @@
 // The layout of a sample or a specimen, and what moves when it's set in another spacing.
 import json { Json }
+import ./differences { Differences, count_overflows, keeps_glyphs, lines_in, set_twice }
 import ./lengths { Length, measure_of }
-import ./lines { Line, Measure, break_lines }
+import ./lines { Measure }
 import ./missing_characters { Missing, covers_all, lists_missing, missing_in, needs_guess }
 import ./notes { keeps_spacing }
 import ./paragraphs { max_text_size, paragraphs_of }
-import ./reflows { Reflow, keeps_glyphs, lines_in, shows, texts_of }
-import ./shaping { safe_update_moves_nothing, shape }
+import ./reflows { Reflow, shows }
 import ./spacing { Spacing, UnitsPerEm }
-import ./verdicts { Both, Verdict, judge }
+import ./verdicts { Both, Verdict }
 
 pub type LayoutText = Text where 1 <= it.size <= max_text_size
 pub type LinesPerPage = Int where it >= 1
@@ -44,13 +44,6 @@ pub data Comparison {
 }
 
 pub Comparison is Json
-
-fn count_overflows(broken: [Line]) -> Size {
-  claim result == broken.filter(line => line.overflows).size
-  claim (result == 0) == every line in broken { not line.overflows }
-
-  broken.count(line => line.overflows)
-}
 
 pub spec fn Layout.is_covered_by(self, spacing: Spacing) -> Bool {
   covers_all(spacing, @paragraphs())
@@ -142,88 +135,40 @@ pub fn compare(
   claim result.missing_characters.before.is_empty() == layout.is_covered_by(before)
   claim result.missing_characters.after.is_empty() == layout.is_covered_by(after)
 
-  measure = layout.measure(units_per_em)
-  var line_counts = Both { before: 0, after: 0 }, overflowing_lines = Both { before: 0, after: 0 }
-  var reflows = List<Reflow>(), is_unchanged = true
-  paragraphs = layout.paragraphs()
+  (paragraphs, measure) = (layout.paragraphs(), layout.measure(units_per_em))
+  var found = Differences()
   for at, paragraph in paragraphs {
-    invariant is_unchanged == every i in 0..at { keeps_glyphs(paragraphs[i], before, after) }
-    invariant reflows.is_empty() == every i in 0..at {
-      lines_in(before, paragraphs[i], measure) == lines_in(after, paragraphs[i], measure)
+    invariant found.added.size == at and every i in 0..at {
+      found.added[i] == set_twice(paragraphs[i], measure, before, after)
     }
 
-    invariant every reflow in reflows { 1 <= reflow.paragraph <= at }
-    invariant every reflow in reflows {
-      shown = paragraphs[reflow.paragraph - 1]
-      shows(reflow.before, lines_in(before, shown, measure), shown.char_list())
-        and shows(reflow.after, lines_in(after, shown, measure), shown.char_list())
-    }
-
-    invariant every i in 0..at {
-      (any reflow in reflows { reflow.paragraph == i + 1 })
-        == (lines_in(before, paragraphs[i], measure) != lines_in(after, paragraphs[i], measure))
-    }
-
-    invariant line_counts.before == paragraphs[..at].sum(it => lines_in(before, it, measure).size)
-    invariant line_counts.after == paragraphs[..at].sum(it => lines_in(after, it, measure).size)
-    invariant overflowing_lines.before
+    invariant found.lines.before == paragraphs[..at].sum(it => lines_in(before, it, measure).size)
+    invariant found.lines.after == paragraphs[..at].sum(it => lines_in(after, it, measure).size)
+    invariant found.overflowing_lines.before
       == paragraphs[..at].sum(it => count_overflows(lines_in(before, it, measure)))
-    invariant overflowing_lines.after
+    invariant found.overflowing_lines.after
       == paragraphs[..at].sum(it => count_overflows(lines_in(after, it, measure)))
-    invariant overflowing_lines.before >= 0 and overflowing_lines.after >= 0
-    invariant if overflowing_lines.before + overflowing_lines.after == 0 {
-      every i in 0..at {
-        count_overflows(lines_in(before, paragraphs[i], measure)) == 0
-          and count_overflows(lines_in(after, paragraphs[i], measure)) == 0
-      }
-    }
 
-    invariant line_counts.before >= at and line_counts.after >= at
-    invariant if is_unchanged { reflows.is_empty() }
-    invariant if reflows.is_empty() { line_counts.before == line_counts.after }
-
-    characters = paragraph.char_list()
-    (old_run, new_run) = (shape(before, characters), shape(after, characters))
-    old_lines = break_lines(characters, old_run, measure)
-    new_lines = break_lines(characters, new_run, measure)
-    line_counts.before += old_lines.size
-    line_counts.after += new_lines.size
-    overflowing_lines.before += count_overflows(old_lines)
-    overflowing_lines.after += count_overflows(new_lines)
-    prove if keeps_spacing(before, after) and before.covers(characters) { old_run == new_run } by {
-      safe_update_moves_nothing(before, after, characters)
-    }
-
-    if old_run != new_run { is_unchanged = false }
-    if old_lines != new_lines {
-      reflows.push(Reflow {
-        paragraph: at + 1,
-        before: texts_of(old_lines, characters),
-        after: texts_of(new_lines, characters),
-      })
-    }
+    found.add(set_twice(paragraph, measure, before, after))
   }
 
   pages = Both {
-    before: line_counts.before.ceil_div(layout.lines_per_page),
-    after: line_counts.after.ceil_div(layout.lines_per_page),
+    before: found.lines.before.ceil_div(layout.lines_per_page),
+    after: found.lines.after.ceil_div(layout.lines_per_page),
   }
 
   missing = missing_in(paragraphs, before, after)
-  verdict = judge(
-    is_unchanged,
-    has_reflows: not reflows.is_empty(),
+  verdict = found.verdict(
     pages: if pages.before == pages.after { :same_count } else { :count_differs },
     is_estimated: needs_guess(missing),
-    has_overflows: overflowing_lines.before + overflowing_lines.after > 0,
   )
 
   Comparison {
     verdict,
-    lines: line_counts,
-    overflowing_lines,
+    lines: found.lines,
+    overflowing_lines: found.overflowing_lines,
     pages,
     missing_characters: missing,
-    reflows,
+    reflows: found.into_reflows(),
   }
 }

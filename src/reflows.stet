@@ -1,21 +1,10 @@
-// The paragraphs that an update breaks differently, and how their lines are shown.
-import ./lines { Line, Measure, break_lines }
-import ./shaping { shape }
-import ./spacing { Spacing }
+// How a comparison shows the lines of a paragraph that breaks differently.
+import ./lines { Line }
 
 pub data LineText { text: Text, overflows: Bool }
 
 // The first paragraph is number 1.
 pub data Reflow { paragraph: Int, before: List<LineText>, after: List<LineText> }
-
-pub fn keeps_glyphs(paragraph: Str, before: Spacing, after: Spacing) -> Bool {
-  shape(before, paragraph.char_list()) == shape(after, paragraph.char_list())
-}
-
-pub fn lines_in(spacing: Spacing, paragraph: Str, measure: Measure) -> List<Line> {
-  characters = paragraph.char_list()
-  break_lines(characters, shape(spacing, characters), measure)
-}
 
 pub spec fn shows(shown: [LineText], broken: [Line], characters: [Char]) -> Bool {
   shown.size == broken.size and every i in 0..broken.size { shown[i].is_of(broken[i], characters) }

@@ -1,10 +1,10 @@
 // Proves that `update` never misleads a customer. Nothing calls this code.
+import ./differences { keeps_glyphs }
 import ./document_comparisons { is_safe_for }
 import ./document_updates { font_updates, latest_revisions }
 import ./documents
-import ./notes { keeps_pairs, keeps_spacing, keeps_substitutions, keeps_widths }
+import ./notes { keeps_spacing, keeps_substitutions }
 import ./paragraphs { paragraphs_of }
-import ./reflows { keeps_glyphs }
 import ./samples
 import ./shaping { label_speaks_for, safe_update_moves_nothing }
 import ./spacing { Spacing }
