@@ -6,12 +6,12 @@ import server/private_rows { Private }
 import server/verbs { Verbs }
 import ./access
 import ./document_layouts { DocumentLayout, max_blocks, max_styles }
-import ./document_updates
+import ./document_revisions
 import ./paging { Page, Wanted }
 import ./paragraphs { max_text_size }
 import ./state { database, Document, FontRevisions, Name, State }
 import ./turns
-import ./waiting { Update }
+import ./update_status { UpdateStatus }
 
 // Besides the text, each block and style has a name, which JSON may spend 480 bytes on.
 const layout_options = http.Options {
@@ -33,7 +33,7 @@ pub data DocumentView is Json {
   id: Text,
   name: Text,
   fonts: FontRevisions,
-  update: Update? = none,
+  update: UpdateStatus? = none,
   latest_revisions: FontRevisions? = none,
   layout: DocumentLayout? = none,
 }
@@ -42,12 +42,12 @@ fn view_of(id: Str, document: Document) -> DocumentView {
   DocumentView { id, name: document.name, fonts: document.fonts }
 }
 
-// Only a read says whether an update is waiting, and to which revisions.
+// Only a read says whether there's an update, and to which revisions.
 pub fn view_with_update(state: State, id: Str, document: Document) -> DocumentView {
   DocumentView {
     ..view_of(id, document),
-    update: waiting.for_document(state, document),
-    latest_revisions: document_updates.latest_revisions(state, document),
+    update: update_status.for_document(state, document),
+    latest_revisions: document_revisions.latest_revisions(state, document),
   }
 }
 

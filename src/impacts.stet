@@ -4,13 +4,13 @@ import server/http { Request, SignedIn }
 import server/verbs { Verbs }
 import ./access { Viewer }
 import ./document_comparisons { DocumentComparison }
-import ./document_updates
+import ./document_revisions
 import ./layouts { Comparison }
 import ./missing_characters { needs_guess }
 import ./paging { Page, Wanted, max_page_text }
+import ./sample_revisions
 import ./state { Document, FontRevisions, Sample, State }
 import ./turns
-import ./updates
 import ./verdicts { Both, Verdict }
 
 pub fn add_routes(edit router: http.Router<Text>) {
@@ -37,7 +37,7 @@ data Impact is Json {
 
 fn impact_on_sample(state: State, id: Str, sample: Sample, number: Int) -> Impact {
   claim if succeeds {
-    comparison = updates.compare(state, sample, number)
+    comparison = sample_revisions.compare(state, sample, number)
     missing = comparison.missing_characters
     result.verdict == comparison.verdict
       and result.pages == comparison.pages
@@ -52,7 +52,8 @@ fn impact_on_sample(state: State, id: Str, sample: Sample, number: Int) -> Impac
       and sample.layout.is_covered_by(offered.spacing)
   }
 
-  Comparison { verdict, pages, missing_characters, .. } = updates.compare(state, sample, number)
+  Comparison { verdict, pages, missing_characters, .. } =
+    sample_revisions.compare(state, sample, number)
   Impact {
     kind: :sample,
     id,
@@ -66,14 +67,14 @@ fn impact_on_sample(state: State, id: Str, sample: Sample, number: Int) -> Impac
 
 fn impact_on_document(state: State, id: Str, document: Document, font: Str, number: Int) -> Impact {
   claim if succeeds {
-    comparison = document_updates.compare(state, document, with_one_moved(document, font, number))
+    comparison = document_revisions.compare(state, document, with_one_moved(document, font, number))
     result.verdict == comparison.verdict
       and result.pages == comparison.pages
       and result.estimated == comparison.estimated
   }
 
   DocumentComparison { verdict, pages, estimated, .. } =
-    document_updates.compare(state, document, with_one_moved(document, font, number))
+    document_revisions.compare(state, document, with_one_moved(document, font, number))
   revision = document.fonts[font]
   Impact { kind: :document, id, name: document.name, revision, verdict, pages, estimated }
 }

@@ -13,7 +13,7 @@ import server/slots
 import ./access
 import ./accounts
 import ./document_comparisons
-import ./document_updates
+import ./document_revisions
 import ./documents
 import ./drafts
 import ./fonts
@@ -25,12 +25,12 @@ import ./privacy
 import ./release_notes
 import ./releases
 import ./roles
+import ./sample_revisions
 import ./samples
 import ./specimens
 import ./state { database, State }
-import ./updates
-import ./waiting
-import ./waiting_proofs
+import ./update_status
+import ./update_status_proofs
 
 // A saved sample or document can only be read for its owner, once they've signed in or in a change
 // that's made for them. That takes this claim and those in access.stet.
@@ -40,29 +40,29 @@ claim never uses private_rows.read_as except [access.viewer_for, access.writer_f
 claim never uses private_rows.Private.read_for_index
 
 // A sample stays on its font and its revision until its owner adopts another. These two claims
-// cover every route, and `updates.adopt` claims that it passes on what was asked for.
+// cover every route, and `sample_revisions.adopt` claims that it passes on what was asked for.
 claim before State.rules(before, after, _) inside http.run_route,
   members.on_removed,
   members.add_admin_from_env_with {
-    updates.moves_no_sample(before, after)
-      or any updates.move_sample(_, viewer, id, number) returned _ {
-        updates.moves_only(before, after, viewer.customer(), id, number)
+    sample_revisions.moves_no_sample(before, after)
+      or any sample_revisions.move_sample(_, viewer, id, number) returned _ {
+        sample_revisions.moves_only(before, after, viewer.customer(), id, number)
       }
   }
 
-claim never uses updates.move_sample except [updates.adopt]
+claim never uses sample_revisions.move_sample except [sample_revisions.adopt]
 
 // The same for documents, whose fonts move all together or not at all.
 claim before State.rules(before, after, _) inside http.run_route,
   members.on_removed,
   members.add_admin_from_env_with {
-    document_updates.moves_no_document(before, after)
-      or any document_updates.move_document(_, viewer, id, named) returned _ {
-        document_updates.moves_only(before, after, viewer.customer(), id, named)
+    document_revisions.moves_no_document(before, after)
+      or any document_revisions.move_document(_, viewer, id, named) returned _ {
+        document_revisions.moves_only(before, after, viewer.customer(), id, named)
       }
   }
 
-claim never uses document_updates.move_document except [document_updates.adopt]
+claim never uses document_revisions.move_document except [document_revisions.adopt]
 
 // The same for releases: a new revision is the version of the draft that the foundry named. If a
 // route breaks a claim of this form, the prover's message is about tasks, but look for a bug first.
@@ -78,8 +78,8 @@ claim before State.rules(before, after, _) inside http.run_route,
 claim never uses releases.publish except [releases.release]
 
 // Each of these three claims that it compares the right spacings, in the font's own em.
-claim never uses layouts.compare except [updates.compare, specimens.compare]
-claim never uses document_comparisons.compare except [document_updates.compare]
+claim never uses layouts.compare except [sample_revisions.compare, specimens.compare]
+claim never uses document_comparisons.compare except [document_revisions.compare]
 
 // Anyone can join, so costly work runs only while it holds a slot, or in a route that's for staff.
 claim before notes.between(_, _, _) inside slots.run_when_free,
@@ -95,12 +95,16 @@ claim before layouts.compare(_, _, _, _) inside slots.run_when_free, specimens.r
 claim before document_comparisons.compare(_, _) inside slots.run_when_free { true }
 
 // Working out `update` searches a layout's text, so only a read of just one may do it out of turn.
-claim before waiting.for_sample(_, _) inside slots.run_when_free, samples.show { true }
-claim before waiting.for_document(_, _) inside slots.run_when_free, documents.show { true }
+claim before update_status.for_sample(_, _) inside slots.run_when_free, samples.show { true }
+claim before update_status.for_document(_, _) inside slots.run_when_free, documents.show { true }
 
 // A turn compares just one layout, or else as much text as `impacts_on` allows.
-claim never uses updates.compare except [updates.compare_with, impacts.impacts_on]
-claim never uses document_updates.compare except [document_updates.compare_with, impacts.impacts_on]
+claim never uses sample_revisions.compare except [sample_revisions.compare_with, impacts.impacts_on]
+
+claim never uses document_revisions.compare except [
+  document_revisions.compare_with,
+  impacts.impacts_on,
+]
 
 // Nobody joins unless the join code has let them in, and there's no other way to get an account.
 claim before members.sign_up_by_name(_, _) inside http.run_route { JoinCode.admits returned true }
@@ -127,8 +131,8 @@ fn add_routes(edit router: http.Router<Text>) {
   specimens.add_routes(edit router)
   samples.add_routes(edit router)
   documents.add_routes(edit router)
-  updates.add_routes(edit router)
-  document_updates.add_routes(edit router)
+  sample_revisions.add_routes(edit router)
+  document_revisions.add_routes(edit router)
   impacts.add_routes(edit router)
   router.health("/healthz", () => true)
 }

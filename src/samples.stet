@@ -9,7 +9,7 @@ import ./paging { Page, Wanted }
 import ./paragraphs { max_text_size }
 import ./state { database, Name, Sample, State }
 import ./turns
-import ./waiting { Update }
+import ./update_status { UpdateStatus }
 
 // JSON may spend six bytes on each byte of the text.
 pub const layout_options = http.Options { max_body: 6 * max_text_size + 10_000 }
@@ -30,7 +30,7 @@ pub data SampleView is Json {
   name: Text,
   font: Text,
   revision: Int,
-  update: Update? = none,
+  update: UpdateStatus? = none,
   latest_revision: Int? = none,
   layout: Layout? = none,
 }
@@ -39,11 +39,11 @@ fn view_of(id: Str, sample: Sample) -> SampleView {
   SampleView { id, name: sample.name, font: sample.font, revision: sample.revision }
 }
 
-// Only a read says whether an update is waiting, and to which revision.
+// Only a read says whether there's an update, and to which revision.
 pub fn view_with_update(state: State, id: Str, sample: Sample) -> SampleView {
   SampleView {
     ..view_of(id, sample),
-    update: waiting.for_sample(state, sample),
+    update: update_status.for_sample(state, sample),
     latest_revision: state.latest_number(sample.font),
   }
 }

@@ -4,8 +4,8 @@ import ./examples { Edit, small_font }
 import ./layouts { Layout }
 import ./notes { Window }
 import ./reviews { Label, Review }
+import ./sample_revisions
 import ./state { Font, Revision }
-import ./updates
 import ./verdicts { Verdict }
 
 // Most edits would earn `may_move_text`, so some releases only add a glyph that the font lacks.
@@ -55,7 +55,7 @@ fn add_font(edit state: State, font: Str, history: History) -> Adopted {
 }
 
 // `verdict` is the comparison's, with every font on its latest revision.
-fn modeled(later: [Label], verdict: Verdict) -> Update {
+fn modeled(later: [Label], verdict: Verdict) -> UpdateStatus {
   if later.is_empty() { return :on_latest }
   if later.all(label => label is :layout_safe) and verdict is :unchanged { return :layout_stays }
   :compare_first
@@ -69,7 +69,7 @@ test "a sample's update agrees with its labels and its comparison" (
   adopted = add_font(edit state, "text", history)
   layout = Layout { text: text_of(letters), size: 10, line_width: 15, lines_per_page: 2 }
   sample = Sample { name: "Report", font: "text", revision: adopted.number, layout }
-  verdict = updates.compare(state, sample, history.releases.size + 1).verdict
+  verdict = sample_revisions.compare(state, sample, history.releases.size + 1).verdict
   expect for_sample(state, sample) == modeled(adopted.later, verdict)
 }
 
@@ -96,6 +96,6 @@ test "a document's update agrees with its labels and its comparison" (
   }
 
   document = Document { name: "Annual", fonts, layout }
-  verdict = document_updates.compare(state, document, latest_revisions(state, document)).verdict
+  verdict = document_revisions.compare(state, document, latest_revisions(state, document)).verdict
   expect for_document(state, document) == modeled(later, verdict)
 }

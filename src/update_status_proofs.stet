@@ -1,16 +1,16 @@
 // Proves that `update` never misleads a customer. Nothing calls this code.
 import ./differences { keeps_glyphs }
 import ./document_comparisons { is_safe_for }
-import ./document_updates { font_updates, latest_revisions }
+import ./document_revisions { font_updates, latest_revisions }
 import ./documents
 import ./notes { keeps_spacing, keeps_substitutions }
 import ./paragraphs { paragraphs_of }
+import ./sample_revisions
 import ./samples
 import ./shaping { label_speaks_for, safe_update_moves_nothing }
 import ./spacing { Spacing }
 import ./state { Document, Sample, State }
-import ./updates
-import ./waiting { are_safe_after, is_affected }
+import ./update_status { are_safe_after, is_affected }
 
 spec fn has_later(state: State, font: Str, adopted: Int) -> Bool {
   any number: Int {
@@ -40,7 +40,7 @@ pub fn is_true_of_sample(state: State, later: State, id: Str, sample: Sample) ->
   update = reply.update else return proof_only(false)
   named = reply.latest_revision else return proof_only(false)
   _ = state.revision(sample.font, sample.revision)
-  verdict = updates.compare(later, sample, named).verdict
+  verdict = sample_revisions.compare(later, sample, named).verdict
   proof latest_is_last(state, sample.font, sample.revision)
   proof text_stays(state, sample.font, sample.revision, sample.layout.text)
   proof_only(
@@ -99,7 +99,7 @@ pub fn is_true_of_document(
     prove identical(later_fonts[font].after, fonts[font].after)
   }
 
-  verdict = document_updates.compare(later, document, named).verdict
+  verdict = document_revisions.compare(later, document, named).verdict
   proof_only(
     named == latest_revisions(state, document)
       and (update is :on_latest)

@@ -1,18 +1,18 @@
-// Whether a customer's layout has an update waiting, and whether they can adopt it unseen. Lists
-// ask this of every item, so it never sets any text.
+// The `update` of a sample or a document: whether there's a later revision, and whether it can be
+// adopted unseen. Lists ask this of every item, so it never sets any text.
 import bitset { BitSet }
 import json { Json }
 import ./document_comparisons { FontUpdate }
-import ./document_updates { font_updates, latest_revisions }
+import ./document_revisions { font_updates, latest_revisions }
 import ./glyphs { Glyph }
 import ./paragraphs { paragraphs_of }
 import ./spacing { Spacing }
 import ./state { Document, Sample, State }
 
-pub type Update = on_latest | layout_stays | compare_first
-pub Update is Json { on_latest as "none" }
+pub type UpdateStatus = on_latest | layout_stays | compare_first
+pub UpdateStatus is Json { on_latest as "none" }
 
-pub fn for_sample(state: State, sample: Sample) -> Update {
+pub fn for_sample(state: State, sample: Sample) -> UpdateStatus {
   spec newest = state.revisions.count_in(:under(sample.font))
   claim if succeeds { (result is :on_latest) == (sample.revision == newest) }
   claim if succeeds and result is not :on_latest {
@@ -32,7 +32,7 @@ pub fn for_sample(state: State, sample: Sample) -> Update {
   :layout_stays
 }
 
-pub fn for_document(state: State, document: Document) -> Update {
+pub fn for_document(state: State, document: Document) -> UpdateStatus {
   claim if succeeds {
     (result is :on_latest)
       == every font, adopted in document.fonts { adopted == state.revisions.count_in(:under(font)) }
