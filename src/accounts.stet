@@ -8,7 +8,7 @@ import server/members { Members }
 import server/saved_state { Tx }
 import server/verbs { HasRole, Verbs }
 import ./join_code { JoinCode }
-import ./paging { Page, Wanted }
+import ./paging { ListPage, Wanted }
 import ./roles
 import ./state { database, State }
 
@@ -84,10 +84,10 @@ fn check_may_leave(accounts: Members, id: Str) {
 
 data AccountView is Json { name: Text, role: Text }
 
-fn list(_: HasRole<Text, roles.foundry>, wanted: Wanted) -> Page<AccountView> {
+fn list(_: HasRole<Text, roles.foundry>, wanted: Wanted) -> ListPage<AccountView> {
   page = database.members().list(wanted.from, wanted.limit)
   items = page.items.map(it => AccountView { name: it.name, role: roles.name_of(it.role) })
-  Page { items, next: page.next }
+  ListPage { items, next: page.next }
 }
 
 fn remove(caller: Staff<Text>, request: Request, name: Str) -> Response {

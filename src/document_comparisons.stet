@@ -36,7 +36,7 @@ pub DocumentComparison is Json
 
 pub fn compare(layout: DocumentLayout, fonts: FontUpdates) -> DocumentComparison {
   require layout.uses_only(fonts)
-  spec set = reset(layout.paragraphs(), fonts, layout.page_height)
+  spec set = set_both_sides(layout.paragraphs(), fonts, layout.page_height)
 
   claim result.lines.before == set.before.lines.size and result.lines.after == set.after.lines.size
   claim result.pages.before == set.before.pages.size and result.pages.after == set.after.pages.size
@@ -85,7 +85,7 @@ pub fn compare(layout: DocumentLayout, fonts: FontUpdates) -> DocumentComparison
   }
 
   paragraphs = layout.paragraphs()
-  Reset { before, after, found } = take reset(paragraphs, fonts, layout.page_height)
+  BothSides { before, after, found } = take set_both_sides(paragraphs, fonts, layout.page_height)
   missing = missing_by_font(paragraphs, fonts)
   estimated = missing.any((_, it) => needs_guess(it))
   prove every paragraph in paragraphs {
@@ -123,7 +123,7 @@ pub fn compare(layout: DocumentLayout, fonts: FontUpdates) -> DocumentComparison
   }
 }
 
-data Reset { before: Paged, after: Paged, found: Differences }
+data BothSides { before: Paged, after: Paged, found: Differences }
 
 fn measure_for(paragraph: Paragraph, fonts: FontUpdates) -> Measure {
   require fonts.has(paragraph.style.font)
@@ -182,7 +182,7 @@ spec fn follow_styles(lines: [SetLine], paragraphs: [Paragraph]) -> Bool {
   }
 }
 
-fn reset(paragraphs: [Paragraph], fonts: FontUpdates, page_height: Length) -> Reset {
+fn set_both_sides(paragraphs: [Paragraph], fonts: FontUpdates, page_height: Length) -> BothSides {
   proved require every paragraph in paragraphs { fonts.has(paragraph.style.font) }
 
   // Each side has every line of every paragraph, in its style, and is cut into pages by the rules.
@@ -243,7 +243,7 @@ fn reset(paragraphs: [Paragraph], fonts: FontUpdates, page_height: Length) -> Re
     found.add(set)
   }
 
-  Reset { before: Paged(before, page_height), after: Paged(after, page_height), found }
+  BothSides { before: Paged(before, page_height), after: Paged(after, page_height), found }
 }
 
 fn set_in_fonts(paragraph: Paragraph, fonts: FontUpdates) -> TwiceSet {

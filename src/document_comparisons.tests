@@ -112,7 +112,8 @@ test "an update to a font that no block uses changes nothing" {
   expect found.verdict == :unchanged and found.missing_characters.keys() == ["text", "bold"]
 }
 
-// A slow model, from the ticket's words. It only sets words of o's, with one space between them.
+// A slow model of the rules for documents in README.md. It only sets words of o's, with one space
+// between them.
 data ModelLine { paragraph: Int, start: Int, end: Int, overflows: Bool }
 
 // A line, and which one it is of the `count` in its paragraph.

@@ -7,7 +7,7 @@ import server/verbs { Verbs }
 import ./access
 import ./document_layouts { DocumentLayout, max_blocks, max_styles }
 import ./document_revisions
-import ./paging { Page, Wanted }
+import ./paging { ListPage, Wanted }
 import ./paragraphs { max_text_size }
 import ./state { database, Document, FontRevisions, Name, State }
 import ./turns
@@ -51,7 +51,7 @@ pub fn view_with_update(state: State, id: Str, document: Document) -> DocumentVi
   }
 }
 
-fn list(caller: SignedIn<Text>, request: Request, wanted: Wanted) -> Page<DocumentView> {
+fn list(caller: SignedIn<Text>, request: Request, wanted: Wanted) -> ListPage<DocumentView> {
   turns.read(request, :list, state => {
     viewer = access.viewer_for(caller)
     rows = state.documents.all().under(viewer.customer())
@@ -59,7 +59,7 @@ fn list(caller: SignedIn<Text>, request: Request, wanted: Wanted) -> Page<Docume
       view_with_update(state, id, try access.read_document(viewer, stored))
     })
 
-    Page { items: page.items, next: page.next }
+    ListPage { items: page.items, next: page.next }
   })
 }
 

@@ -3,7 +3,7 @@ import error
 import json { Json }
 import server/http { Created, Reply, Request, Response, Staff }
 import server/verbs { Verbs }
-import ./paging { Page, Wanted }
+import ./paging { ListPage, Wanted }
 import ./spacing { Design, InvalidDesign, Spacing }
 import ./state { database, Draft, State, Summary }
 
@@ -24,12 +24,12 @@ fn view_of(id: Str, draft: Draft) -> DraftView {
   DraftView { id, version: draft.version, base: draft.base, summary: draft.summary }
 }
 
-fn list(_: Staff<Text>, request: Request, font: Str, wanted: Wanted) -> Page<DraftView> {
+fn list(_: Staff<Text>, request: Request, font: Str, wanted: Wanted) -> ListPage<DraftView> {
   database.read(request, state => {
     _ = state.font(font)
     drafts = state.drafts.all().under(font)
     page = drafts.page(wanted.from, wanted.limit, ((_, id), draft) => view_of(id, draft))
-    Page { items: page.items, next: page.next }
+    ListPage { items: page.items, next: page.next }
   })
 }
 

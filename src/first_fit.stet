@@ -3,24 +3,24 @@
 import ./lines { Line, Measure }
 import ./shaping { Placed, is_in_order }
 
-pub spec data Paragraph { characters: List<Char>, run: List<Placed>, measure: Measure }
+pub spec data ShapedParagraph { characters: List<Char>, run: List<Placed>, measure: Measure }
 
 // Whether these are the paragraph's lines. They hold each character once and in order, and a blank
 // paragraph has one.
-pub spec fn Paragraph.breaks_into(self, lines: [Line]) -> Bool {
+pub spec fn ShapedParagraph.breaks_into(self, lines: [Line]) -> Bool {
   lines.last()?.end == @characters.size
     and @starts_with(lines)
     and (lines.size == 1 or not @characters.is_empty())
 }
 
-pub spec fn Paragraph.starts_with(self, lines: [Line]) -> Bool {
+pub spec fn ShapedParagraph.starts_with(self, lines: [Line]) -> Bool {
   every i in 0..lines.size {
     lines[i].start == (if i == 0 { 0 } else { lines[i - 1].end }) and @is_line(lines[i])
   }
 }
 
 // A line has its first word, and then each word that fits, up to the first that doesn't.
-pub spec fn Paragraph.is_line(self, line: Line) -> Bool {
+pub spec fn ShapedParagraph.is_line(self, line: Line) -> Bool {
   (line.start < line.end or @characters.is_empty())
     and @added_words_fit(line.start, line.end)
     and (line.end == @characters.size
@@ -28,18 +28,18 @@ pub spec fn Paragraph.is_line(self, line: Line) -> Bool {
     and line.overflows == not @fits(line.start, line.end)
 }
 
-pub spec fn Paragraph.added_words_fit(self, start: Int, end: Int) -> Bool {
+pub spec fn ShapedParagraph.added_words_fit(self, start: Int, end: Int) -> Bool {
   every at in start + 1..end {
     if @may_break(at) { @fits(start, @word_end(at)) }
   }
 }
 
-pub spec fn Paragraph.is_one_word(self, start: Int, end: Int) -> Bool {
+pub spec fn ShapedParagraph.is_one_word(self, start: Int, end: Int) -> Bool {
   every at in start + 1..end { not @may_break(at) }
 }
 
 // The next place where a line may end.
-pub spec fn Paragraph.word_end(self, start: Int) -> Int {
+pub spec fn ShapedParagraph.word_end(self, start: Int) -> Int {
   decreases @characters.size - start
   claim if start < @characters.size { start < result <= @characters.size }
   claim @is_one_word(start, result) and (result == @characters.size or @may_break(result))
@@ -50,7 +50,7 @@ pub spec fn Paragraph.word_end(self, start: Int) -> Int {
 }
 
 // A ligature is never split.
-pub spec fn Paragraph.may_break(self, at: Int) -> Bool {
+pub spec fn ShapedParagraph.may_break(self, at: Int) -> Bool {
   starts_word(@characters, at) and any placed in @run { placed.start == at }
 }
 
@@ -65,39 +65,41 @@ spec fn starts_word(characters: [Char], at: Int) -> Bool {
         and characters[at - 2] != ' '))
 }
 
-pub spec fn Paragraph.fits(self, start: Int, end: Int) -> Bool {
+pub spec fn ShapedParagraph.fits(self, start: Int, end: Int) -> Bool {
   @width(start, end) <= @measure.line_width
 }
 
 // A line has no kerning against the line before, and the spaces at its end take no room.
-pub spec fn Paragraph.width(self, start: Int, end: Int) -> Int {
+pub spec fn ShapedParagraph.width(self, start: Int, end: Int) -> Int {
   @ink_before(end) - @pen_at(start) - @kerning_at(start)
 }
 
 // How far along this position would be, if the paragraph were all on one line.
-pub spec fn Paragraph.pen_at(self, at: Int) -> Int {
+pub spec fn ShapedParagraph.pen_at(self, at: Int) -> Int {
   opaque
   @length_of(@glyphs_before(at))
 }
 
 // The same, without the spaces just before it.
-pub spec fn Paragraph.ink_before(self, at: Int) -> Int {
+pub spec fn ShapedParagraph.ink_before(self, at: Int) -> Int {
   opaque
   @length_of(@without_last_spaces(@glyphs_before(at)))
 }
 
-pub spec fn Paragraph.kerning_at(self, at: Int) -> Int {
+pub spec fn ShapedParagraph.kerning_at(self, at: Int) -> Int {
   opaque
   @run.get(@glyphs_before(at).size)?.kerning else 0
 }
 
-spec fn Paragraph.glyphs_before(self, at: Int) -> [Placed] { @run.filter(it => it.start < at) }
+spec fn ShapedParagraph.glyphs_before(self, at: Int) -> [Placed] {
+  @run.filter(it => it.start < at)
+}
 
-spec fn Paragraph.length_of(self, glyphs: [Placed]) -> Int {
+spec fn ShapedParagraph.length_of(self, glyphs: [Placed]) -> Int {
   glyphs.sum(it => it.kerning + (it.width else @measure.missing_width))
 }
 
-spec fn Paragraph.without_last_spaces(self, glyphs: [Placed]) -> [Placed] {
+spec fn ShapedParagraph.without_last_spaces(self, glyphs: [Placed]) -> [Placed] {
   last = glyphs.last() else return []
   if @characters.get(last.start) == ' ' {
     @without_last_spaces(glyphs[..glyphs.size - 1])
@@ -107,7 +109,7 @@ spec fn Paragraph.without_last_spaces(self, glyphs: [Placed]) -> [Placed] {
 }
 
 // What one more glyph does to each distance.
-pub proof fn passes_glyph(paragraph: Paragraph, index: Int) {
+pub proof fn passes_glyph(paragraph: ShapedParagraph, index: Int) {
   require is_in_order(paragraph.run, paragraph.characters.size), 0 <= index < paragraph.run.size
 
   spec placed = paragraph.run[index]
@@ -129,7 +131,7 @@ pub proof fn passes_glyph(paragraph: Paragraph, index: Int) {
   splits_at(paragraph, placed.end, index + 1)
 }
 
-proof fn splits_at(paragraph: Paragraph, at: Int, count: Int) {
+proof fn splits_at(paragraph: ShapedParagraph, at: Int, count: Int) {
   require 0 <= count <= paragraph.run.size
   require every i in 0..paragraph.run.size { (paragraph.run[i].start < at) == (i < count) }
   claim paragraph.glyphs_before(at) == paragraph.run[..count]

@@ -2,7 +2,7 @@
 import json { Json }
 import server/http { Anyone, Created, Reply, Request, Response, Staff }
 import server/verbs { Verbs }
-import ./paging { Page, Wanted }
+import ./paging { ListPage, Wanted }
 import ./spacing { UnitsPerEm }
 import ./state { database, Font, Name, State }
 
@@ -34,10 +34,10 @@ fn create(caller: Staff<Text>, request: Request, new: NewFont) -> Response {
   })
 }
 
-fn list(_: Anyone, request: Request, wanted: Wanted) -> Page<FontView> {
+fn list(_: Anyone, request: Request, wanted: Wanted) -> ListPage<FontView> {
   database.read(request, state => {
     page = state.fonts.all().page(wanted.from, wanted.limit, (id, font) => view_of(state, id, font))
-    Page { items: page.items, next: page.next }
+    ListPage { items: page.items, next: page.next }
   })
 }
 

@@ -7,7 +7,7 @@ import ./document_comparisons { DocumentComparison }
 import ./document_revisions
 import ./layouts { Comparison }
 import ./missing_characters { needs_guess }
-import ./paging { Page, Wanted, max_page_text }
+import ./paging { ListPage, Wanted, max_page_text }
 import ./sample_revisions
 import ./state { Document, FontRevisions, Sample, State }
 import ./turns
@@ -15,7 +15,7 @@ import ./verdicts { Both, Verdict }
 
 pub fn add_routes(edit router: http.Router<Text>) {
   router.with(turns.route_options, group => {
-    group.read("GET /fonts/:font/revisions/:number/impact", compare_all)
+    group.read("GET /fonts/:font/revisions/:number/impact", list)
   })
 }
 
@@ -90,13 +90,13 @@ fn with_one_moved(document: Document, font: Str, number: Int) -> FontRevisions {
   offered
 }
 
-fn compare_all(
+fn list(
   caller: SignedIn<Text>,
   request: Request,
   font: Str,
   number: Int,
   wanted: Wanted,
-) -> Page<Impact> {
+) -> ListPage<Impact> {
   // The list comes from two tables, so its cursor is the last item's id. As in every list, anything
   // else gets the first page.
   last_id = if is_id(wanted.from) { wanted.from } else { "" }
@@ -107,7 +107,7 @@ fn compare_all(
     limit = wanted.limit_for(rest.map(it => it.text_size))
     items = impacts_on(state, viewer, rest.first_items(limit), font, number)
     next = if rest.size > items.size { items.last()?.id } else { none }
-    Page { items, next }
+    ListPage { items, next }
   })
 }
 

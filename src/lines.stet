@@ -1,5 +1,5 @@
 // Breaks a shaped paragraph into lines, each of which takes as many words as fit.
-import ./first_fit { Paragraph }
+import ./first_fit { ShapedParagraph }
 import ./shaping { Placed, end_of, is_in_order }
 
 // In font units. A character that the font lacks comes from some other font, so its width is a
@@ -12,7 +12,7 @@ pub data Line { start: Int, end: Int, overflows: Bool }
 
 // An empty paragraph is one empty line.
 pub fn break_lines(characters: [Char], run: [Placed], measure: Measure) -> List<Line> {
-  spec paragraph = Paragraph { characters, run, measure }
+  spec paragraph = ShapedParagraph { characters, run, measure }
   proved require is_in_order(run, characters.size)
   claim paragraph.breaks_into(result)
 
@@ -55,14 +55,14 @@ pub fn break_lines(characters: [Char], run: [Placed], measure: Measure) -> List<
 // at the start of a line.
 data Stretch { start: Int = 0, end: Int = 0, kerning: Int = 0, width: Int = 0, gap: Int = 0 }
 
-spec fn Stretch.is_measured(self, paragraph: Paragraph) -> Bool {
+spec fn Stretch.is_measured(self, paragraph: ShapedParagraph) -> Bool {
   @kerning == paragraph.kerning_at(@start)
     and @width == paragraph.width(@start, @end)
     and @gap == paragraph.pen_at(@end) - paragraph.ink_before(@end)
 }
 
 // Whether this is a word, or the start of one, that comes after these others.
-spec fn Stretch.follows(self, earlier: [Stretch], paragraph: Paragraph) -> Bool {
+spec fn Stretch.follows(self, earlier: [Stretch], paragraph: ShapedParagraph) -> Bool {
   @is_measured(paragraph)
     and paragraph.is_one_word(@start, @end)
     and 0 <= @start <= @end <= paragraph.characters.size
@@ -73,7 +73,7 @@ spec fn Stretch.follows(self, earlier: [Stretch], paragraph: Paragraph) -> Bool 
     }
 }
 
-spec fn are_words(found: [Stretch], paragraph: Paragraph) -> Bool {
+spec fn are_words(found: [Stretch], paragraph: ShapedParagraph) -> Bool {
   every i in 0..found.size { found[i].follows(found[..i], paragraph) }
 }
 
@@ -88,7 +88,7 @@ fn Stretch.to_line(self, measure: Measure) -> Line {
 // Spaces at the start of a paragraph are an indent, and belong to its first word. There's always
 // a word, even if it's empty.
 fn words(characters: [Char], run: [Placed], measure: Measure) -> List<Stretch> {
-  spec paragraph = Paragraph { characters, run, measure }
+  spec paragraph = ShapedParagraph { characters, run, measure }
   proved require is_in_order(run, characters.size)
   claim are_words(result, paragraph) and result.last()?.end == characters.size
 

@@ -88,7 +88,7 @@ claim before notes.between(_, _, _) inside slots.run_when_free,
   true
 }
 
-claim before layouts.compare(_, _, _, _) inside slots.run_when_free, specimens.reset_in_draft {
+claim before layouts.compare(_, _, _, _) inside slots.run_when_free, specimens.list_comparisons {
   true
 }
 

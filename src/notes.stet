@@ -1,4 +1,4 @@
-// The real changes between two spacings, and the label that they earn.
+// The real changes between two spacings. src/reviews.stet works out the label from them.
 import json { Json }
 import ./changes { all_notes, of_glyphs, of_row, of_rows, of_substitutions }
 import ./glyphs { Glyph, Letters }

@@ -34,5 +34,5 @@ expect Wanted { limit: 200 }.limit_for(List.filled(200, 12_500)) == 200
 expect Wanted { limit: 200 }.limit_for(List.filled(200, 12_501)) == 199
 expect Wanted { limit: 7 }.limit_for(List.filled(200, 250_000)) == 7
 
-pub data Page<T> { items: List<T>, next: Text? }
-pub Page<T: Json> is Json { writes_null = true }
+pub data ListPage<T> { items: List<T>, next: Text? }
+pub ListPage<T: Json> is Json { writes_null = true }

@@ -4,7 +4,7 @@ import json { Json }
 import server/http { Anyone, Created, Reply, Request, Response, SignedIn, Staff }
 import server/verbs { Verbs }
 import ./notes { Window }
-import ./paging { Page, Wanted }
+import ./paging { ListPage, Wanted }
 import ./reviews { Label, Review }
 import ./roles
 import ./spacing { Design }
@@ -37,12 +37,12 @@ fn view_of(number: Int, revision: Revision) -> RevisionView {
 }
 
 // The newest comes first.
-fn list(_: Anyone, request: Request, font: Str, wanted: Wanted) -> Page<RevisionView> {
+fn list(_: Anyone, request: Request, font: Str, wanted: Wanted) -> ListPage<RevisionView> {
   database.read(request, state => {
     _ = state.font(font)
     revisions = state.revisions.all().under(font).reversed()
     page = revisions.page(wanted.from, wanted.limit, ((_, number), it) => view_of(number, it))
-    Page { items: page.items, next: page.next }
+    ListPage { items: page.items, next: page.next }
   })
 }
 

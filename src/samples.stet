@@ -5,7 +5,7 @@ import server/private_rows { Private }
 import server/verbs { Verbs }
 import ./access
 import ./layouts { Layout }
-import ./paging { Page, Wanted }
+import ./paging { ListPage, Wanted }
 import ./paragraphs { max_text_size }
 import ./state { database, Name, Sample, State }
 import ./turns
@@ -48,7 +48,7 @@ pub fn view_with_update(state: State, id: Str, sample: Sample) -> SampleView {
   }
 }
 
-fn list(caller: SignedIn<Text>, request: Request, wanted: Wanted) -> Page<SampleView> {
+fn list(caller: SignedIn<Text>, request: Request, wanted: Wanted) -> ListPage<SampleView> {
   turns.read(request, :list, state => {
     viewer = access.viewer_for(caller)
     rows = state.samples.all().under(viewer.customer())
@@ -56,7 +56,7 @@ fn list(caller: SignedIn<Text>, request: Request, wanted: Wanted) -> Page<Sample
       view_with_update(state, id, try access.read_sample(viewer, stored))
     })
 
-    Page { items: page.items, next: page.next }
+    ListPage { items: page.items, next: page.next }
   })
 }
 

@@ -1,11 +1,11 @@
-// The foundry's own sample paragraphs for each font, which staff reset in a draft.
+// The foundry's own sample paragraphs for each font, which staff compare in a draft.
 import error
 import format { Flat }
 import json { Json }
 import server/http { Created, Reply, Request, Response, Staff }
 import server/verbs { Verbs }
 import ./layouts { Comparison, Layout }
-import ./paging { Page, Wanted }
+import ./paging { ListPage, Wanted }
 import ./samples { layout_options }
 import ./state { database, Draft, Name, Specimen, State }
 
@@ -15,13 +15,13 @@ pub fn add_routes(edit router: http.Router<Text>) {
   router.with(layout_options, group => group.write("POST /fonts/:font/specimens", create))
 
   router.with(http.Options { time_limit: 60s }, group => {
-    group.read("GET /fonts/:font/drafts/:id/specimens", reset_in_draft)
+    group.read("GET /fonts/:font/drafts/:id/specimens", list_comparisons)
   })
 }
 
 data SpecimenView is Json { id: Text, name: Text, layout: Layout? = none }
 
-fn list(_: Staff<Text>, request: Request, font: Str, wanted: Wanted) -> Page<SpecimenView> {
+fn list(_: Staff<Text>, request: Request, font: Str, wanted: Wanted) -> ListPage<SpecimenView> {
   database.read(request, state => {
     _ = state.font(font)
     rows = state.specimens.all().under(font)
@@ -29,7 +29,7 @@ fn list(_: Staff<Text>, request: Request, font: Str, wanted: Wanted) -> Page<Spe
       SpecimenView { id, name: specimen.name, layout: specimen.layout }
     })
 
-    Page { items: page.items, next: page.next }
+    ListPage { items: page.items, next: page.next }
   })
 }
 
@@ -52,25 +52,25 @@ fn delete(caller: Staff<Text>, request: Request, font: Str, id: Str) -> Response
   })
 }
 
-data ResetSpecimen is Json { id: Text, name: Text, comparison: Flat<Comparison> }
+data ComparedSpecimen is Json { id: Text, name: Text, comparison: Flat<Comparison> }
 
-fn reset_in_draft(
+fn list_comparisons(
   _: Staff<Text>,
   request: Request,
   font: Str,
   id: Str,
   wanted: Wanted,
-) -> Page<ResetSpecimen> {
+) -> ListPage<ComparedSpecimen> {
   database.read(request, state => {
     draft = state.draft(font, id)
     rows = state.specimens.all().under(font)
     sizes = rows.page<Size>(wanted.from, wanted.limit, (_, it) => it.layout.text.size).items
     page = rows.page(wanted.from, wanted.limit_for(sizes), ((_, specimen_id), specimen) => {
       comparison = compare(state, font, draft, specimen.layout)
-      ResetSpecimen { id: specimen_id, name: specimen.name, comparison: Flat(comparison) }
+      ComparedSpecimen { id: specimen_id, name: specimen.name, comparison: Flat(comparison) }
     })
 
-    Page { items: page.items, next: page.next }
+    ListPage { items: page.items, next: page.next }
   })
 }
 

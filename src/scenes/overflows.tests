@@ -54,9 +54,9 @@ test "samples, documents and specimens count their overflowing lines" with scena
     (font, foundry, ann) = (released_font(plain_font()), log_in("foundry"), sign_up("ann"))
     _ = add_specimen(foundry, font, layout_json(text, line_width: "30", lines_per_page: 10))
     draft = add_draft(foundry, font, plain_font(o_width: 501), base: 1)
-    reset = foundry.get("{draft}/specimens")
-    expect reset.text_at("items.0.verdict") == verdict
-    expect reset.json_at("items.0.overflowing_lines") == counts
+    compared = foundry.get("{draft}/specimens")
+    expect compared.text_at("items.0.verdict") == verdict
+    expect compared.json_at("items.0.overflowing_lines") == counts
 
     expect release_draft(foundry, draft).status() == 201
     for at, path in add_both(ann, font, text, line_width: "30") {

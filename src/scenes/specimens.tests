@@ -8,16 +8,16 @@ import ./steps {
   released_font, sign_up,
 }
 
-test "a designer sees the foundry's specimens reset in a draft" with scenarios {
+test "a designer sees the foundry's specimens compared in a draft" with scenarios {
   with_server(() => {
     (font, dee) = (released_font(), new_designer("dee"))
     specimen = add_specimen(log_in("foundry"), font, layout_json("oo oo"))
     expect dee.get("/fonts/{font}/specimens").json_at("items.0.layout") == layout_json("oo oo")
 
     draft = add_draft(dee, font, wider_o(), base: 1)
-    reset = dee.get("{draft}/specimens")
-    expect reset.text_at("items.0.verdict") == "lines_change"
-    expect reset.json_at("items.0.lines") == `{"before":1,"after":2}`
+    compared = dee.get("{draft}/specimens")
+    expect compared.text_at("items.0.verdict") == "lines_change"
+    expect compared.json_at("items.0.lines") == `{"before":1,"after":2}`
 
     expect dee.delete(specimen).status() == 204
     expect dee.delete(specimen).status() == 404
@@ -36,9 +36,9 @@ test "samples and specimens are measured in their font's own em" with scenarios 
     _ = add_specimen(foundry, font, layout_json(text))
     sample = add_sample(ann, font, text)
     draft = add_draft(foundry, font, plain_font(space_width: 513, o_width: 1024), base: 1)
-    reset = foundry.get("{draft}/specimens")
-    expect reset.json_at("items.0.lines") == `{"before":2,"after":4}`
-    expect reset.json_at("items.0.pages") == `{"before":1,"after":2}`
+    compared = foundry.get("{draft}/specimens")
+    expect compared.json_at("items.0.lines") == `{"before":2,"after":4}`
+    expect compared.json_at("items.0.pages") == `{"before":1,"after":2}`
 
     expect release_draft(foundry, draft).status() == 201
     expect ann.get("{sample}/comparison").json_at("lines") == `{"before":2,"after":4}`
@@ -52,7 +52,7 @@ test "a first draft's specimens show the characters that it lacks" with scenario
     dee = new_designer("dee")
     font = add_font(dee)
     _ = add_specimen(dee, font, layout_json("zoo"))
-    reset = dee.get("{add_draft(dee, font, ledger_json)}/specimens")
-    expect reset.json_at("items.0.missing_characters.after") == `["z"]`
+    compared = dee.get("{add_draft(dee, font, ledger_json)}/specimens")
+    expect compared.json_at("items.0.missing_characters.after") == `["z"]`
   })
 }
