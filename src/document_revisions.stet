@@ -7,6 +7,7 @@ import server/private_rows { Private }
 import server/verbs { Verbs }
 import ./access { Viewer }
 import ./document_comparisons { DocumentComparison, FontUpdate, FontUpdates, is_safe_for }
+import ./limits
 import ./state { database, Document, FontRevisions, State }
 import ./turns
 import ./verdicts { Both }
@@ -14,7 +15,7 @@ import ./verdicts { Both }
 pub fn add_routes(edit router: http.Router<Text>) {
   router.write("PUT /documents/:id/revisions", adopt)
 
-  router.with(turns.route_options, group => {
+  router.with(limits.queued_read, group => {
     group.read("GET /documents/:id/comparison", compare_one)
   })
 }

@@ -5,25 +5,20 @@ import server/http { Created, Reply, Request, Response, SignedIn }
 import server/private_rows { Private }
 import server/verbs { Verbs }
 import ./access
-import ./document_layouts { DocumentLayout, max_blocks, max_styles }
+import ./document_layouts { DocumentLayout }
 import ./document_revisions
+import ./limits
 import ./paging { ListPage, Wanted }
-import ./paragraphs { max_text_size }
 import ./state { database, Document, FontRevisions, Name, State }
 import ./turns
 import ./update_status { UpdateStatus }
 
-// Besides the text, each block and style has a name, which JSON may spend 480 bytes on.
-const layout_options = http.Options {
-  max_body: 6 * max_text_size + 1_000 * (max_blocks + max_styles) + 10_000,
-}
-
 pub fn add_routes(edit router: http.Router<Text>) {
-  router.with(turns.route_options, group => group.read("GET /documents", list))
+  router.with(limits.queued_read, group => group.read("GET /documents", list))
   router.read("GET /documents/:id", show)
   router.write("DELETE /documents/:id", delete)
 
-  router.with(layout_options, group => {
+  router.with(limits.document_upload, group => {
     group.write("POST /documents", create)
     group.write("PUT /documents/:id", revise)
   })

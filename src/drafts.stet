@@ -3,6 +3,7 @@ import error
 import json { Json }
 import server/http { Created, Reply, Request, Response, Staff }
 import server/verbs { Verbs }
+import ./limits
 import ./paging { ListPage, Wanted }
 import ./spacing { Design, InvalidDesign, Spacing }
 import ./state { database, Draft, State, Summary }
@@ -11,7 +12,7 @@ pub fn add_routes(edit router: http.Router<Text>) {
   router.read("GET /fonts/:font/drafts", list)
   router.write("DELETE /fonts/:font/drafts/:id", discard)
 
-  router.with(http.Options { max_body: 8_000_000, cpu: 1s }, group => {
+  router.with(limits.whole_draft, group => {
     group.write("POST /fonts/:font/drafts", create)
     group.read("GET /fonts/:font/drafts/:id", show)
     group.write("PUT /fonts/:font/drafts/:id", revise)

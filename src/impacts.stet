@@ -6,15 +6,16 @@ import ./access { Viewer }
 import ./document_comparisons { DocumentComparison }
 import ./document_revisions
 import ./layouts { Comparison }
+import ./limits
 import ./missing_characters { needs_guess }
-import ./paging { ListPage, Wanted, max_page_text }
+import ./paging { ListPage, Wanted }
 import ./sample_revisions
 import ./state { Document, FontRevisions, Sample, State }
 import ./turns
 import ./verdicts { Both, Verdict }
 
 pub fn add_routes(edit router: http.Router<Text>) {
-  router.with(turns.route_options, group => {
+  router.with(limits.queued_read, group => {
     group.read("GET /fonts/:font/revisions/:number/impact", list)
   })
 }
@@ -104,7 +105,7 @@ fn list(
     _ = state.revision(font, number)
     viewer = access.viewer_for(caller)
     rest = saved_in(state, viewer, font).filter(it => it.id > last_id)
-    limit = wanted.limit_for(rest.map(it => it.text_size))
+    limit = limits.page_size(wanted.limit, rest.map(it => it.text_size))
     items = impacts_on(state, viewer, rest.first_items(limit), font, number)
     next = if rest.size > items.size { items.last()?.id } else { none }
     ListPage { items, next }
@@ -113,7 +114,7 @@ fn list(
 
 fn impacts_on(state: State, viewer: Viewer, page: [Saved], font: Str, number: Int) -> List<Impact> {
   // A request may have waited long for its turn, so its work has to be brief.
-  proved require page.size == 1 or page.sum(it => it.text_size) <= max_page_text
+  proved require page.size == 1 or page.sum(it => it.text_size) <= limits.max_page_text
 
   page.map((Saved { id, kind, .. }) => match kind {
     :sample => impact_on_sample(state, id, access.sample(state, viewer, id), number)

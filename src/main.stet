@@ -20,6 +20,7 @@ import ./fonts
 import ./impacts
 import ./join_code { JoinCode }
 import ./layouts
+import ./limits
 import ./notes
 import ./privacy
 import ./release_notes
@@ -146,8 +147,8 @@ fn main() {
   host = settings.host("HOST") else "127.0.0.1"
   port = settings.port("PORT") else 8080
   http_config = http.Config {
-    max_body: 65_536,
-    calls_per_tenant: 8,  // Comparisons are costly, so one customer mustn't take every slot.
+    max_body: limits.max_body,
+    calls_per_tenant: limits.calls_per_customer,
     staff_role: roles.designer,
     logged_params: ["font", "id"],
   }

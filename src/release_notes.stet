@@ -4,6 +4,7 @@ import server/http { Request, SignedIn, Staff }
 import server/verbs { Verbs }
 import ./changes { all_notes }
 import ./glyphs { Glyph }
+import ./limits
 import ./notes { Note, Notes, Window }
 import ./reviews { Label, Review, change_count, is_true_label, lists_added }
 import ./spacing { Spacing }
@@ -11,9 +12,11 @@ import ./state { database, State }
 import ./turns
 
 pub fn add_routes(edit router: http.Router<Text>) {
-  // Comparing every pair of the largest fonts takes a second or two.
-  router.with(turns.route_options, group => {
+  router.with(limits.draft_review, group => {
     group.read("GET /fonts/:font/drafts/:id/notes", on_draft)
+  })
+
+  router.with(limits.queued_read, group => {
     group.read("GET /fonts/:font/revisions/:number/notes", on_revision)
   })
 }

@@ -3,21 +3,19 @@ import error
 import json { Json }
 import server/http { Anyone, Created, Reply, Request, Response, SignedIn, Staff }
 import server/verbs { Verbs }
+import ./limits
 import ./notes { Window }
 import ./paging { ListPage, Wanted }
 import ./reviews { Label, Review }
 import ./roles
 import ./spacing { Design }
 import ./state { database, Revision, State, has_no_gaps, has_true_labels }
-import ./turns
 
 pub fn add_routes(edit router: http.Router<Text>) {
-  // A release takes no turn. But without these limits, its review would give way to every read that
-  // has one, for as long as they keep its core busy.
-  router.with(
-    turns.route_options,
-    group => group.write("POST /fonts/:font/drafts/:id/release", release),
-  )
+  router.with(limits.draft_review, group => {
+    group.write("POST /fonts/:font/drafts/:id/release", release)
+  })
+
   router.read("GET /fonts/:font/revisions", list)
   router.read("GET /fonts/:font/revisions/:number", show)
 }

@@ -6,6 +6,7 @@ import server/private_rows { Private }
 import server/verbs { Verbs }
 import ./access { Viewer }
 import ./layouts { Comparison }
+import ./limits
 import ./state { database, Sample, State }
 import ./turns
 import ./verdicts { Both }
@@ -13,7 +14,7 @@ import ./verdicts { Both }
 pub fn add_routes(edit router: http.Router<Text>) {
   router.write("PUT /samples/:id/revision", adopt)
 
-  router.with(turns.route_options, group => {
+  router.with(limits.queued_read, group => {
     group.read("GET /samples/:id/comparison", compare_one)
   })
 }

@@ -5,21 +5,18 @@ import server/private_rows { Private }
 import server/verbs { Verbs }
 import ./access
 import ./layouts { Layout }
+import ./limits
 import ./paging { ListPage, Wanted }
-import ./paragraphs { max_text_size }
 import ./state { database, Name, Sample, State }
 import ./turns
 import ./update_status { UpdateStatus }
 
-// JSON may spend six bytes on each byte of the text.
-pub const layout_options = http.Options { max_body: 6 * max_text_size + 10_000 }
-
 pub fn add_routes(edit router: http.Router<Text>) {
-  router.with(turns.route_options, group => group.read("GET /samples", list))
+  router.with(limits.queued_read, group => group.read("GET /samples", list))
   router.read("GET /samples/:id", show)
   router.write("DELETE /samples/:id", delete)
 
-  router.with(layout_options, group => {
+  router.with(limits.layout_upload, group => {
     group.write("POST /samples", create)
     group.write("PUT /samples/:id", revise)
   })

@@ -5,16 +5,16 @@ import json { Json }
 import server/http { Created, Reply, Request, Response, Staff }
 import server/verbs { Verbs }
 import ./layouts { Comparison, Layout }
+import ./limits
 import ./paging { ListPage, Wanted }
-import ./samples { layout_options }
 import ./state { database, Draft, Name, Specimen, State }
 
 pub fn add_routes(edit router: http.Router<Text>) {
   router.read("GET /fonts/:font/specimens", list)
   router.write("DELETE /fonts/:font/specimens/:id", delete)
-  router.with(layout_options, group => group.write("POST /fonts/:font/specimens", create))
+  router.with(limits.layout_upload, group => group.write("POST /fonts/:font/specimens", create))
 
-  router.with(http.Options { time_limit: 60s }, group => {
+  router.with(limits.draft_specimens, group => {
     group.read("GET /fonts/:font/drafts/:id/specimens", list_comparisons)
   })
 }
@@ -65,7 +65,8 @@ fn list_comparisons(
     draft = state.draft(font, id)
     rows = state.specimens.all().under(font)
     sizes = rows.page<Size>(wanted.from, wanted.limit, (_, it) => it.layout.text.size).items
-    page = rows.page(wanted.from, wanted.limit_for(sizes), ((_, specimen_id), specimen) => {
+    limit = limits.page_size(wanted.limit, sizes)
+    page = rows.page(wanted.from, limit, ((_, specimen_id), specimen) => {
       comparison = compare(state, font, draft, specimen.layout)
       ComparedSpecimen { id: specimen_id, name: specimen.name, comparison: Flat(comparison) }
     })
