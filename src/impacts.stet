@@ -1,6 +1,7 @@
 // What a revision would do to everything that a customer has saved in its font.
 import json { Json }
 import server/http { Request, SignedIn }
+import server/store
 import server/verbs { Verbs }
 import ./access { Viewer }
 import ./document_comparisons { DocumentComparison }
@@ -122,34 +123,41 @@ fn impacts_on(state: State, viewer: Viewer, page: [Saved], font: Str, number: In
   })
 }
 
+// Whether this has the form of the ids that the library's `Tx.new_id` makes, which is 32 hex
+// digits.
 fn is_id(text: Str) -> Bool {
   text.size == 32 and text.bytes.all(byte => byte is '0'..='9' | 'a'..='f')
 }
 
-// The viewer's samples and documents in this font. Ids sort in the order that they were made.
+// The viewer's samples and documents in this font. `Tx.new_id` makes ids that sort in the order
+// that they were made.
 fn saved_in(state: State, viewer: Viewer, font: Str) -> List<Saved> {
+  samples = saved_of_kind(:sample, state.samples, viewer, stored => {
+    sample = try access.read_sample(viewer, stored)
+    if sample.font == font { some(sample.layout.text.size) } else { none }
+  })
+
+  documents = saved_of_kind(:document, state.documents, viewer, stored => {
+    document = try access.read_document(viewer, stored)
+    if not document.fonts.has(font) { return none }
+    some(document.layout.blocks.sum(it => it.text.size))
+  })
+
+  (samples + documents).sorted_by(it => it.id)
+}
+
+// The viewer's rows in one table, apart from those for which `text_size_of` returns none.
+fn saved_of_kind<T: Copy + Owned>(
+  kind: Kind,
+  rows: store.Table<(Text, Text), T>,
+  viewer: Viewer,
+  text_size_of: fn(T) -> Size?,
+) -> List<Saved> {
   var found = List<Saved>()
-  for row in state.samples.all().under(viewer.customer()) {
-    text_size = row.read(stored => {
-      sample = try access.read_sample(viewer, stored)
-      if sample.font == font { some(sample.layout.text.size) } else { none }
-    }) else continue
-
-    found.push(Saved { id: row.key().1, kind: :sample, text_size })
+  for row in rows.all().under(viewer.customer()) {
+    text_size = row.read(text_size_of) else continue
+    found.push(Saved { id: row.key().1, kind, text_size })
   }
 
-  for row in state.documents.all().under(viewer.customer()) {
-    text_size = row.read(stored => {
-      document = try access.read_document(viewer, stored)
-      if document.fonts.has(font) {
-        some(document.layout.blocks.sum(it => it.text.size))
-      } else {
-        none
-      }
-    }) else continue
-
-    found.push(Saved { id: row.key().1, kind: :document, text_size })
-  }
-
-  found.sorted_by(it => it.id)
+  found
 }
