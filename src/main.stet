@@ -3,7 +3,6 @@
 import cores
 import settings
 import system
-import server/auth
 import server/config
 import server/http
 import server/members
@@ -11,12 +10,14 @@ import server/private_rows
 import server/saved_state
 import server/slots
 import ./access
+import ./account_removal
 import ./accounts
 import ./document_comparisons
 import ./document_revisions
 import ./documents
 import ./drafts
 import ./fonts
+import ./foundry_accounts
 import ./impacts
 import ./join_code { JoinCode }
 import ./layouts
@@ -28,6 +29,7 @@ import ./releases
 import ./roles
 import ./sample_revisions
 import ./samples
+import ./sign_in
 import ./specimens
 import ./state { database, State }
 import ./update_status
@@ -117,14 +119,20 @@ claim never uses members.sign_up_with_identity
 claim never uses members.add_account except [members.add_admin_from_env_with]
 
 // `close_account` says who may remove which account, and that a foundry account is always left.
-claim never uses members.remove_account except [accounts.close_account]
+claim never uses members.remove_account except [account_removal.close_account]
 
 // Nor can one be disabled, or lose its role, which `as_staff` allows only for a lower one.
 claim never uses members.disable
-claim never uses members.allowed_by_app except [members.add_admin_from_env_with, accounts.remove]
+
+claim never uses members.allowed_by_app except [
+  members.add_admin_from_env_with,
+  account_removal.remove,
+]
 
 fn add_routes(edit router: http.Router<Text>) {
+  sign_in.add_routes(edit router)
   accounts.add_routes(edit router)
+  account_removal.add_routes(edit router)
   fonts.add_routes(edit router)
   drafts.add_routes(edit router)
   releases.add_routes(edit router)
@@ -136,10 +144,6 @@ fn add_routes(edit router: http.Router<Text>) {
   document_revisions.add_routes(edit router)
   impacts.add_routes(edit router)
   router.health("/healthz", () => true)
-}
-
-fn sign_in(request: http.SignInRequest) -> auth.SignIn<Text> {
-  members.identify_caller(request, database.members())
 }
 
 fn main() {
@@ -159,13 +163,13 @@ fn main() {
   with settings.Given = settings.give(code),
       saved_state.Store = database.open(),
       slots.Slots = slots.SlotTable.new() {
-    accounts.add_foundry_from_env()
+    foundry_accounts.add_from_env()
     cores.each(config.core_count(port), _ => {
       http.serve(
         host,
         port,
         http_config,
-        sign_in,
+        sign_in.identify_caller,
         http.coded_errors,
         add_routes,
         store: database.upkeep(),

@@ -1,4 +1,4 @@
-import server/saved_state
+import server/saved_state { Tx }
 
 // Returns the new account's id.
 fn add_foundry(edit tx: Tx, name: Str) -> Text {

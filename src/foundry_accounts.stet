@@ -1,0 +1,24 @@
+// Adding the foundry's own accounts, and the order that decides which of them may remove which.
+import server/members { Members }
+import ./roles
+import ./state { database, State }
+
+// Adds the account that the settings name, unless that's been done before.
+pub fn add_from_env() {
+  members.add_admin_from_env_with(
+    "FOUNDRY_NAME",
+    "FOUNDRY_PASSWORD",
+    database,
+    role: roles.foundry,
+    (draft, added) => {
+      draft.state.foundry_numbers.insert(added.id, draft.state.foundry_numbers.size() + 1)
+    },
+  )
+}
+
+pub fn may_remove_foundry(state: State, accounts: Members, remover: Str, id: Str) -> Bool {
+  all = accounts.list().items
+  own_at = all.find_where(it => it.id == remover and it.role >= roles.foundry) else return false
+  at = all.find_where(it => it.id == id) else return false
+  remover != id and (state.foundry_number(id), at) < (state.foundry_number(remover), own_at)
+}
