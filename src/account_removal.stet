@@ -33,8 +33,9 @@ fn leave(caller: SignedIn<Text>, request: Request) -> Response {
 }
 
 fn check_may_leave(accounts: Members, id: Str) {
-  is_foundry = accounts.get(id) is some(leaver) and leaver.role >= roles.foundry
-  if is_foundry and not accounts.list().items.any(it => it.id != id and it.role >= roles.foundry) {
+  leaver = accounts.get(id) else return
+  if leaver.role < roles.foundry { return }
+  if not accounts.list().items.any(it => it.id != id and it.role >= roles.foundry) {
     fail error.conflict("The foundry's last account can't be deleted.", code: "last_foundry")
   }
 }
@@ -47,6 +48,7 @@ fn remove(caller: Staff<Text>, request: Request, name: Str) -> Response {
   claim never uses members.end_sessions
 
   database.write(request, caller, (state, tx) => {
+    // This tests the change's role and not the caller's, since `close_account` requires that one.
     if tx.role < roles.foundry { fail error.forbidden() }
 
     // `by_name` doesn't find a name that looks like an email address, which anyone can choose.

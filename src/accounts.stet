@@ -16,6 +16,7 @@ pub fn add_routes(edit router: http.Router<Text>) {
 
 data AccountView is Json { name: Text, role: Text }
 
+// With `HasRole`, anyone else gets 403 even if their query is invalid.
 fn list(_: HasRole<Text, roles.foundry>, wanted: Wanted) -> ListPage<AccountView> {
   page = database.members().list(wanted.from, wanted.limit)
   items = page.items.map(it => AccountView { name: it.name, role: roles.name_of(it.role) })
@@ -31,6 +32,7 @@ fn dismiss_designer(caller: Staff<Text>, request: Request, name: Str) -> Respons
 }
 
 fn set_role(caller: Staff<Text>, request: Request, name: Str, role: Int) -> Response {
+  // `as_staff` alone would let a designer appoint another.
   if caller.role < roles.foundry { fail error.forbidden() }
   database.write(request, caller, (_, tx) => {
     member = error.found(tx.members.by_name(name))
