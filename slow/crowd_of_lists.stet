@@ -21,7 +21,7 @@ fn keep_calling(client: web.Client, path: Url, until: MonotonicTime) {
     :response(reply) = client.send(path, web.Request {}) else panic("no reply")
     if reply.status != 200 {
       Console.print("{Str(path)} got {reply.status}")
-      check(reply.status == 503 and reply.body.contains(`"busy"`), "a call's failure")
+      check(reply.status == 503 and reply.body.contains(`"busy"`), "a call fails only as busy")
     }
   }
 }
@@ -36,7 +36,7 @@ fn behind<E>(crowd: [Customer], longest: Duration, step: concurrent fn() fails E
       while Clock.monotonic() < until {
         began = Clock.monotonic()
         step()
-        check(Clock.monotonic() - began < longest, "the time that a step took")
+        check(Clock.monotonic() - began < longest, "each step ends in time")
         _ = tasks.sleep(1s)
       }
     },
@@ -104,5 +104,5 @@ fn main() {
   ann = sign_in("/join", "ann")
   _ = add_sample(ann, font, "oo ", 300)
   behind(crowd[crowd_size..], longest: 2s, () => { _ = call(ann, list) })
-  check(exec.stop(server, :term, 10s) is :exited(0), "the server's exit")
+  check(exec.stop(server, :term, 10s) is :exited(0), "the server exits cleanly")
 }

@@ -27,16 +27,16 @@ fn main() {
   path: Url = "/fonts/{font}/revisions/2/impact?limit=200"
   began = Clock.monotonic()
   _ = call(ann, path)
-  check(Clock.monotonic() - began < 10s, "the time that a page took")
+  check(Clock.monotonic() - began < 10s, "a page takes under 10 s")
 
   lists = tasks.map_index(2, i => {
     _ = tasks.sleep(1s * i)
     impact_ids(ann, font, 2)
   })
 
-  check(lists.all(ids => ids == saved), "the samples in a heavy list")
+  check(lists.all(ids => ids == saved), "both heavy lists have each sample, in order")
   light = call(bo, path)
-  check(light.at("items").items().count() == 200, "the size of a light list")
-  check(light.at("next").opt_text() is none, "a light list's next")
-  check(exec.stop(server, :term, 10s) is :exited(0), "the server's exit")
+  check(light.at("items").items().count() == 200, "a light list has all 200 on one page")
+  check(light.at("next").opt_text() is none, "a light list has no next page")
+  check(exec.stop(server, :term, 10s) is :exited(0), "the server exits cleanly")
 }

@@ -21,6 +21,6 @@ fn main() {
     _ = add_document(bo, [font], "the first figures ", 50, lines_per_page: 1)
   }
 
-  check(impact_ids(bo, font, 2).size == 200, "the size of the documents' impact list")
-  check(exec.stop(server, :term, 10s) is :exited(0), "the server's exit")
+  check(impact_ids(bo, font, 2).size == 200, "the impact list has all 200 documents")
+  check(exec.stop(server, :term, 10s) is :exited(0), "the server exits cleanly")
 }

@@ -33,6 +33,23 @@ data Block { style: Text, text: Text }
 data DocumentLayout { page_height: Int, styles: Map<Text, Style>, blocks: List<Block> }
 data Document is Json { name: Text, fonts: Map<Text, Int>, layout: DocumentLayout }
 
+// Each glyph is 500 wide. They're dealt out to the groups, which are the same on both sides, and
+// every pair of groups is kerned by `amount`.
+fn font_of(glyphs: [Text], groups: [Text], amount: Int) -> Design {
+  var design = Design {}
+  for i, glyph in glyphs {
+    design.widths[glyph] = 500
+    design.left_groups.get_or_insert(groups[i % groups.size], []).push(glyph)
+  }
+
+  design.right_groups = design.left_groups
+  for left in groups {
+    design.kerning[left] = Map.of(groups, right => (right, amount))
+  }
+
+  design
+}
+
 // Every pair of glyphs is kerned by `amount` through its groups, except that each glyph has some
 // exceptions.
 pub fn kerned_font(glyph_count: Int, group_prefix: Str, amount: Int) -> Design {
@@ -42,20 +59,12 @@ pub fn kerned_font(glyph_count: Int, group_prefix: Str, amount: Int) -> Design {
     "glyph_number_{i}.alt"
   })
 
-  groups = List.filled_by(group_count, i => "@{group_prefix}{i}")
-  var design = Design {}
+  var design = font_of(glyphs, List.filled_by(group_count, i => "@{group_prefix}{i}"), amount)
+  design.substitutions["fi"] = glyphs[95]
   for i, glyph in glyphs {
-    design.widths[glyph] = 500
-    design.left_groups.get_or_insert(groups[i % group_count], []).push(glyph)
     for step in 0..exception_count {
       design.kerning.get_or_insert(glyph, Map())[glyphs[(i + step) % glyph_count]] = -5
     }
-  }
-
-  design.right_groups = design.left_groups
-  design.substitutions["fi"] = glyphs[95]
-  for left in groups {
-    design.kerning[left] = Map.of(groups, right => (right, amount))
   }
 
   design
@@ -63,21 +72,11 @@ pub fn kerned_font(glyph_count: Int, group_prefix: Str, amount: Int) -> Design {
 
 // 4,000 characters in 50 groups, with every pair of groups kerned by `amount`.
 pub fn grouped_font(amount: Int) -> Design {
-  groups = List.filled_by(50, i => "@g{i}")
-  var design = Design {}
-  for i in 0..4_000 {
-    glyph =
-      "{Char.of(u32(if i < 95 { 0x20 + i } else { 0x100 + i - 95 })) else panic("no surrogate")}"
-    design.widths[glyph] = 500
-    design.left_groups.get_or_insert(groups[i % 50], []).push(glyph)
-  }
+  glyphs = List.filled_by(4_000, i => {
+    "{Char.of(u32(if i < 95 { 0x20 + i } else { 0x100 + i - 95 })) else panic("no surrogate")}"
+  })
 
-  design.right_groups = design.left_groups
-  for left in groups {
-    design.kerning[left] = Map.of(groups, right => (right, amount))
-  }
-
-  design
+  font_of(glyphs, List.filled_by(50, i => "@g{i}"), amount)
 }
 
 // The same, with ligatures and exceptions that make text slow to set.
@@ -142,8 +141,9 @@ pub fn call(api: web.Client, path: Url, body: Str? = none) -> json.Doc {
   json.parse(response.body)
 }
 
-pub fn check(holds: Bool, what: Literal) {
-  if not holds { panic("wrong: {what}") }
+// `rule` says what should hold, as in "the server exits cleanly".
+pub fn check(holds: Bool, rule: Literal) {
+  if not holds { panic("it should hold that {rule}") }
 }
 
 // These five return the new id.
@@ -215,7 +215,7 @@ pub fn impact_ids(
   var ids = List<Text>(), from = ""
   loop {
     page = call(customer, "/fonts/{font}/revisions/{revision}/impact?limit=200&from={from}")
-    check(page.at("items").items().count() > 0, "the size of a page")
+    check(page.at("items").items().count() > 0, "no page of an impact list is empty")
     for item in page.at("items").items() { ids.push(item.at("id").text()) }
     if enough is some(count) and ids.size >= count { return ids }
     from = page.at("next").opt_text() else return ids
@@ -227,5 +227,5 @@ pub fn check_impact(font: Str, revision: Int, sample_count: Int) {
   ann = sign_in("/join", "ann")
   var saved = List<Text>()
   for _ in 0..sample_count { saved.push(add_sample(ann, font, "the first figures ", 300)) }
-  check(impact_ids(ann, font, revision) == saved, "the samples in the impact list")
+  check(impact_ids(ann, font, revision) == saved, "the impact list has each sample, in order")
 }

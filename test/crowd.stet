@@ -46,7 +46,7 @@ fn main() {
   before_release = crowd_times.count(time => time < released_at)
   before_ann = crowd_times.count(time => time < ann_at)
   Console.print("{before_release} replies came before the release's, and {before_ann} before Ann's")
-  check(before_release < crowd_times.size / 4, "the release waited for the crowd")
-  check(before_ann < crowd_times.size / 2, "Ann waited for the crowd")
-  check(exec.stop(server, :term, 10s) is :exited(0), "the server's exit")
+  check(before_release < crowd_times.size / 4, "the release doesn't wait for the crowd")
+  check(before_ann < crowd_times.size / 2, "Ann doesn't wait for the crowd")
+  check(exec.stop(server, :term, 10s) is :exited(0), "the server exits cleanly")
 }

@@ -13,7 +13,7 @@ const stranger_count = 5
 fn can_save(customer: web.Client, font: Str) -> Bool {
   _ = add_sample(customer, font, "filler ", 300) catch error.Error(e) {
     // At the limit, the library answers either "low on memory" (503) or "memory is full" (507).
-    check(e.code == "503" or e.code == "507", "the refusal")
+    check(e.code == "503" or e.code == "507", "a save is refused only for lack of memory")
     return false
   }
 
@@ -32,10 +32,10 @@ fn main() {
   strangers = List.filled_by(stranger_count, i => sign_in("/join", "stranger{i}"))
   var turn = 0
   while can_save(strangers[turn % stranger_count], font) { turn += 1 }
-  check(turn > 500, "the room that the strangers took")
+  check(turn > 500, "the strangers save over 500 samples")
 
   accounts = call(sign_in("/login", "foundry"), "/accounts")
-  check(accounts.at("items").items().count() == stranger_count + 2, "the list of accounts")
+  check(accounts.at("items").items().count() == stranger_count + 2, "every account is listed")
   for i in 0..stranger_count {
     _ = foundry.request("/accounts/stranger{i}", web.Request { method: "DELETE" })
   }
@@ -44,10 +44,10 @@ fn main() {
   deadline = Clock.monotonic() + 60s
   for _ in 0..100 {
     while not can_save(ann, font) {
-      check(Clock.monotonic() < deadline, "there's room again")
+      check(Clock.monotonic() < deadline, "there's room again within a minute")
       _ = tasks.sleep(100ms)
     }
   }
 
-  check(exec.stop(server, :term, 10s) is :exited(0), "the server's exit")
+  check(exec.stop(server, :term, 10s) is :exited(0), "the server exits cleanly")
 }

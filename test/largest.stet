@@ -16,11 +16,14 @@ fn check_specimens(staff: web.Client, font: Str, base: Int) {
   draft = add_draft(staff, font, base, kerned_font(200, "a", 0))
   for expected in saved.chunks(10) {
     page = call(staff, "/fonts/{font}/drafts/{draft}/specimens?from={from}")
-    check(page.at("items").items().map(it => it.at("id").text()) == expected, "a page of specimens")
+    check(
+      page.at("items").items().map(it => it.at("id").text()) == expected,
+      "a page has the next ten specimens",
+    )
     from = page.at("next").opt_text() else ""
   }
 
-  check(from == "", "the end of the specimens")
+  check(from == "", "the last page of specimens has no next")
 }
 
 fn main() {
@@ -31,7 +34,7 @@ fn main() {
   updates = [("a", -10, "first"), ("b", -10, "layout_safe"), ("b", 100, "may_move_text")]
   for base, (group_prefix, amount, label) in updates {
     draft = add_draft(api, font, base, kerned_font(glyph_count, group_prefix, amount))
-    check(release(api, font, draft) == label, "the label")
+    check(release(api, font, draft) == label, "a release gets its label")
   }
 
   // Prose, the most paragraphs, and the most lines.
@@ -45,24 +48,27 @@ fn main() {
   revisions: Url = "/fonts/{font}/revisions"
   check(
     call(api, "{revisions}/3").at("spacing").decode<Design>() == kerned_font(glyph_count, "b", 100),
-    "the spacing",
+    "the spacing outlasts a kill",
   )
   changed_pairs = glyph_count * (glyph_count - exception_count)
   last_notes = call(api, "{revisions}/3/notes?limit=10000&offset={changed_pairs - 10_000}")
-  check(last_notes.at("note_count").int() == changed_pairs, "the count of notes")
+  check(last_notes.at("note_count").int() == changed_pairs, "each changed pair is counted")
 
   impact = call(api, "{revisions}/2/impact")
   for at, id in ids {
     check(
       impact.at("items").item(at).at("verdict").text() == "unchanged",
-      "a safe update's verdict",
+      "a safe update leaves each sample unchanged",
     )
     expected = if at == 1 { "unchanged" } else { "page_count_changes" }
-    check(call(api, "/samples/{id}/comparison").at("verdict").text() == expected, "a verdict")
+    check(
+      call(api, "/samples/{id}/comparison").at("verdict").text() == expected,
+      "a comparison has the expected verdict",
+    )
   }
 
   // slow/largest_impact.stet has all 200.
   check_impact(font, revision: 3, sample_count: 80)
   check_specimens(api, font, base: 3)
-  check(exec.stop(server, :term, 10s) is :exited(0), "the server's exit")
+  check(exec.stop(server, :term, 10s) is :exited(0), "the server exits cleanly")
 }

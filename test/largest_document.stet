@@ -34,9 +34,12 @@ fn main() {
   impact = call(api, "/fonts/{fonts[0]}/revisions/2/impact")
   for at, (_, _, verdict, page_count) in cases {
     update = call(api, "/documents/{ids[at]}/comparison")
-    check(update.at("verdict").text() == verdict, "a verdict")
-    check(update.at("pages").at("after").int() == page_count, "a count of pages")
-    check(impact.at("items").item(at).at("verdict").text() == verdict, "an impact's verdict")
+    check(update.at("verdict").text() == verdict, "a comparison has the expected verdict")
+    check(update.at("pages").at("after").int() == page_count, "a comparison has the expected pages")
+    check(
+      impact.at("items").item(at).at("verdict").text() == verdict,
+      "the impact list has the same verdict",
+    )
   }
 
   named = fonts.map(font => "\"{font}\":2").join(",")
@@ -47,6 +50,6 @@ fn main() {
 
   _ = api.request("/documents/{ids[2]}/revisions", adoption)
   adopted = call(api, "/documents/{ids[2]}/comparison")
-  check(adopted.at("verdict").text() == "unchanged", "the verdict after adopting")
-  check(exec.stop(server, :term, 10s) is :exited(0), "the server's exit")
+  check(adopted.at("verdict").text() == "unchanged", "nothing is left to move after adopting")
+  check(exec.stop(server, :term, 10s) is :exited(0), "the server exits cleanly")
 }

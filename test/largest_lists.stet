@@ -15,14 +15,20 @@ fn check_list(customer: web.Client, path: Url, font: Str) {
   list = call(customer, path)
   listed_at = Clock.monotonic()
   _ = impact_ids(customer, font, 2, enough: quota / 5)
-  check(listed_at - began < Clock.monotonic() - listed_at, "slower than a fifth of an impact list")
+  check(
+    listed_at - began < Clock.monotonic() - listed_at,
+    "a list is quicker than a fifth of an impact list",
+  )
 
   items = list.at("items").items().list()
-  check(items.size == quota, "the size of a list")
-  check(items.all(item => item.at("update").text() == "layout_stays"), "an update")
+  check(items.size == quota, "a list has the whole quota")
+  check(
+    items.all(item => item.at("update").text() == "layout_stays"),
+    "each update is layout_stays",
+  )
 
   impact = call(customer, "/fonts/{font}/revisions/2/impact?limit={quota}")
-  check(impact.at("items").items().count() == 10, "the size of a heavy impact list's page")
+  check(impact.at("items").items().count() == 10, "a heavy impact list's page has ten items")
 }
 
 fn main() {
@@ -44,5 +50,5 @@ fn main() {
 
   check_list(ann, "/samples?limit={quota}", fonts[0])
   check_list(bo, "/documents?limit={quota}", fonts[0])
-  check(exec.stop(server, :term, 10s) is :exited(0), "the server's exit")
+  check(exec.stop(server, :term, 10s) is :exited(0), "the server exits cleanly")
 }

@@ -14,7 +14,10 @@ fn main() {
     }
 
     ended = exec.run(program, options, timeout: 60s)
-    check(ended.status is :exited(2), "the server's exit")
-    check(ended.error.contains("JOIN_CODE") and not ended.error.contains("fifteen"), "the message")
+    check(ended.status is :exited(2), "the server exits with 2")
+    check(
+      ended.error.contains("JOIN_CODE") and not ended.error.contains("fifteen"),
+      "the message names the setting and not its value",
+    )
   }
 }
