@@ -50,10 +50,6 @@ pub data Paragraph { text: Str, style: read Style }
 
 pub fn DocumentLayout.paragraphs(self) -> List<Paragraph> {
   claim every paragraph in result {
-    any _, style in @styles { paragraph.style == style }
-  }
-
-  claim every paragraph in result {
     any block in @blocks {
       @styles.get(block.style) == paragraph.style and paragraphs_of(block.text).has(paragraph.text)
     }

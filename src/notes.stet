@@ -78,10 +78,6 @@ pub spec fn is_real(note: Note, before: Spacing, after: Spacing) -> Bool {
 pub data Window { offset: Size, limit: Size }
 pub data Notes { total: Int = 0, items: List<Note> = [] }
 
-spec fn Notes.is_whole(self, window: Window) -> Bool {
-  window.offset == 0 and @total <= window.limit
-}
-
 // Whether these count all of a list, and hold just the part of it that's in the window.
 pub spec fn Notes.is_page_of(self, all: [Note], window: Window) -> Bool {
   @total == all.size
@@ -90,14 +86,9 @@ pub spec fn Notes.is_page_of(self, all: [Note], window: Window) -> Bool {
 
 // Glyphs come first, then substitutions and then pairs, in an order that's the same on every call.
 pub fn between(before: Spacing, after: Spacing, window: Window) -> Notes {
+  // `all_notes` claims to have every real change once, and nothing else.
   claim result.is_page_of(all_notes(before, after), window)
   claim (result.total == 0) == keeps_spacing(before, after)
-  claim every note in result.items { is_real(note, before, after) }
-  claim if result.is_whole(window) {
-    every note: Note {
-      if is_real(note, before, after) { result.items.has(note) }
-    }
-  }
 
   var notes = Notes {}
   notes.add(glyph_notes(before, after), window)
