@@ -44,6 +44,7 @@ pub fn changed_pages(before: Paged, after: Paged) -> List<Int> {
   }
 
   claim every i in 1..result.size { result[i - 1] < result[i] }
+  claim if before == after { result.is_empty() }
 
   var changed = List<Int>()
   for number in 1..max(before.pages.size, after.pages.size) + 1 {
