@@ -98,10 +98,8 @@ pub fn compare(layout: DocumentLayout, fonts: FontUpdates) -> DocumentComparison
     // The paragraph is one of its font's texts, and nothing is missing from those.
     spec id = paragraph.style.font
     spec texts = texts_in(id, paragraphs)
-    prove fonts.has(id) and missing.has(id)
     prove missing[id].before.is_empty() and missing[id].after.is_empty()
     prove covers_all(fonts[id].before, texts) and covers_all(fonts[id].after, texts)
-    prove texts.has(paragraph.text)
   }
 
   // Where every line holds, so does every page, and their starts needn't be compared.

@@ -28,13 +28,14 @@ pub fn break_lines(characters: [Char], run: [Placed], measure: Measure) -> List<
     invariant line.end == all_words[at].end and line.is_measured(paragraph)
     invariant line.start < line.end or characters.is_empty()
     invariant paragraph.added_words_fit(line.start, line.end)
+
+    // A line only grows by a word that fits, so one that overflows is a single word.
     invariant paragraph.fits(line.start, line.end) or paragraph.is_one_word(line.start, line.end)
     invariant every done in lines {
       paragraph.fits(done.start, done.end) or paragraph.is_one_word(done.start, done.end)
     }
 
     prove word == all_words[at + 1]
-    prove word.start == line.end and paragraph.may_break(word.start)
 
     // So this tries the same word that `is_line` asks about.
     prove word.end == paragraph.word_end(word.start)

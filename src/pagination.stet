@@ -66,6 +66,7 @@ fn page_end(lines: [SetLine], start: Int, page_height: Length) -> Int {
     if room < 0 {
       // No later place can fit either, so there's no need to look further.
       prove every later in at + 1..lines.size + 1 { not galley.fits(start, later) } by {
+        // A longer page is at least as tall as this one.
         more_lines_take_more(galley, start, at + 1, later)
       }
 
