@@ -1,24 +1,30 @@
 # Font updates that move text
 
-An HTTP service that publishes font revisions with notes on their spacing, and shows each customer
-whether an update would alter their saved layouts. Designers draft widths, substitutions and
-kerning, the foundry releases a draft with a label that the service works out, and customers test
-their private samples and documents before they adopt it.
+A tiny change to a font's spacing can add a page to a customer's annual report. This HTTP service
+lets a type foundry publish revisions of its fonts with notes on what really changed, and shows each
+customer whether an update would move the text in their saved layouts.
 
-## Running it
+Designers draft a font's widths, substitutions and kerning. The foundry releases a draft as a
+revision, with a label that the service works out. Customers save private samples and documents,
+compare them in the new revision, and adopt it when they're ready.
+
+- [Trying it](#trying-it)
+- [Calling the service](#calling-the-service)
+- [For customers](#for-customers)
+- [For designers and the foundry](#for-designers-and-the-foundry)
+- [Running a server](#running-a-server)
+- [What's proved, and what's tested](#whats-proved-and-whats-tested)
+
+## Trying it
+
+Build the server, and start it with a name and a password for the foundry's account:
 
     stet build
     FOUNDRY_NAME=foundry FOUNDRY_PASSWORD='a long password' tmp/main
 
-It listens on `HOST` (127.0.0.1) and `PORT` (8080), and keeps its data in the folder `DATA` (data).
-The two `FOUNDRY_` settings create the foundry's account. Others join as customers, and the foundry
-makes some of them designers.
-
-Anyone can join, unless you set `JOIN_CODE`. Joining then takes exactly that `code`, or gets 403
-`bad_join_code`, and existing accounts log in without it. The server won't start with a code of
-under 16 characters, even an empty one. Choose a random one, since wrong guesses aren't limited.
-
-In this example, an `o` that's one unit wider adds a page to Ann's report:
+Then run this in another shell, which needs curl and Python. The foundry releases a font, and Ann
+saves a report in it. The next revision has an `o` that's one unit wider. Ann sees that it would add
+a page, and adopts the revision that she was told about.
 
 ```sh
 api=127.0.0.1:8080
@@ -43,13 +49,20 @@ sample=$(as $ann /samples --json '{"name":"Report","font":"'$font'","revision":1
   "layout":{"text":"AV fi\noo oo","size":10,"line_width":22.5,"lines_per_page":2}}' | field id)
 release 1 501  # "label":"may_move_text"
 
-as $ann /samples                        # "update":"compare_first"
-as $ann /fonts/$font/revisions/2/notes  # {"kind":"glyph","glyph":"o","before":500,"after":501}
-as $ann /samples/$sample/comparison     # "verdict":"page_count_changes"
-as $ann /samples/$sample/revision -X PUT --json '{"revision":2}'
+told=$(as $ann /samples/$sample)
+printf '%s\n' "$told"  # "update":"compare_first","latest_revision":2
+latest=$(printf '%s' "$told" | field latest_revision)
+as $ann /fonts/$font/revisions/$latest/notes  # "glyph":"o","before":500,"after":501
+as $ann "/samples/$sample/comparison?revision=$latest"  # "verdict":"page_count_changes"
+as $ann /samples/$sample/revision -X PUT --json '{"revision":'$latest'}'
+as $ann /samples/$sample  # "revision":2,"update":"none"
 ```
 
-## Routes
+## Calling the service
+
+Requests and replies are JSON. Joining or logging in returns a `token`, which you send as
+`Authorization: Bearer TOKEN`. Everyone joins as a customer, and the foundry makes some of them
+designers.
 
 | Who | Route | Body or query |
 |-|-|-|
@@ -58,67 +71,56 @@ as $ann /samples/$sample/revision -X PUT --json '{"revision":2}'
 | | `GET /fonts`, `/fonts/:font`, `/fonts/:font/revisions`, `/healthz` | |
 | Signed in | `GET /fonts/:font/revisions/:number`, with its spacing | |
 | | `GET /fonts/:font/revisions/:number/notes` | `?since=` a revision (the one before), `offset`, `limit` |
-| | `GET /fonts/:font/revisions/:number/impact`, a verdict on each of your samples and documents | |
-| | `POST /samples` | `name`, `font`, `revision`, `layout` |
-| | `GET /samples`, and `GET` or `DELETE /samples/:id` | |
-| | `PUT /samples/:id` | `name`, `layout` |
-| | `GET /samples/:id/comparison` | `?revision=` (the latest) |
-| | `PUT /samples/:id/revision`, to adopt one | `revision` |
-| | `POST /documents` | `name`, `fonts`, `layout` |
-| | `GET /documents`, and `GET` or `DELETE /documents/:id` | |
-| | `PUT /documents/:id` | `name`, `layout` |
-| | `GET /documents/:id/comparison` | `?to=FONT:2,FONT:3` (every font's latest) |
-| | `PUT /documents/:id/revisions`, to adopt some | `fonts` |
 | | `POST /logout`, `DELETE /me` | |
-| Designers and the foundry | `POST /fonts` | `name`, `units_per_em` |
-| | `POST /fonts/:font/drafts` | `base` (the latest revision, or 0), `summary`, `spacing` |
-| | `PUT /fonts/:font/drafts/:id` | the same, and the `version` that was edited |
-| | `GET /fonts/:font/drafts`, and `GET` or `DELETE /fonts/:font/drafts/:id` | |
-| | `GET /fonts/:font/drafts/:id/notes` | `?offset=`, `limit` |
-| | `POST /fonts/:font/specimens`, the foundry's own samples | `name`, `layout` |
-| | `GET /fonts/:font/specimens`, `DELETE /fonts/:font/specimens/:id` | |
-| | `GET /fonts/:font/drafts/:id/specimens`, each compared in the draft | |
-| The foundry | `POST /fonts/:font/drafts/:id/release` | the `version` that was reviewed |
-| | `PUT` or `DELETE /designers/:name` | |
-| | `GET /accounts`, with each one's `name` and `role` | |
-| | `DELETE /accounts/:name`, of a customer, a designer or an earlier foundry account | |
 
-A list has `items` and `next`, and takes `?limit=` and `?from=` (the last page's `next`). A page may
-have fewer items than `limit`, so **only `next` tells whether there's more.** An error has `error`
-and `message`. A write that repeats an `Idempotency-Key` header is done once.
+In these tables, a value in parentheses is the default. An error has `error` and `message`. A write
+that repeats an `Idempotency-Key` header is done once. A query name that a route doesn't know is
+ignored, so a misspelled one gets the default, and not an error.
 
-**An account's** `role` is `customer`, `designer` or `foundry`. Whether its owner deletes it or the
-foundry does, its sessions end, its samples and documents are deleted and its name is free. A
-designer's drafts stay, as do fonts and revisions. A foundry account can be removed by one that was
-added after it, and gets 403 for removing itself or a later one. It can leave by `DELETE /me`,
-except that the last one gets 409 `last_foundry`. It can't be made a designer or a customer.
+A list has `items` and `next`, and takes `?limit=` and `?from=`, which is the last page's `next`. A
+page may have fewer items than `limit`, so **only `next` tells whether there's more.**
 
-**If a foundry account's password is stolen or lost:**
-1. Restart with a new `FOUNDRY_PASSWORD`, and a `FOUNDRY_NAME` that no account has and that you
-   haven't used before. Otherwise no account is added.
-2. Log in as the new account, and see that `GET /accounts` lists it as `foundry`.
-3. `DELETE /accounts/OLD_NAME`. The old password and its tokens stop working at once, and a restart
-   with the old name doesn't bring it back.
-4. Check the designers in `GET /accounts`, the drafts and the latest revisions, since whatever a
-   thief appointed, edited or released stays.
+**A revision's notes** are of three kinds: `glyph` (a width changed, or the glyph was removed),
+`substitution` and `pair`. A revision with none is labeled `layout_safe`, and one with any is
+`may_move_text`. A font's first is labeled `first`. **A `layout_safe` revision may add characters,
+and text that already used those characters can move,** even onto another page. A comparison shows
+whether it does.
 
-**Spacing** is in whole font units. A glyph is one character, or a longer name for one that a
-substitution puts in. A group's name starts with `@`. `kerning` goes by left side and then right,
-and the first of these rules that exists wins, even if it's 0: glyph and glyph, glyph and group,
-group and glyph, group and group.
+## For customers
 
-**Notes** are of three kinds: `glyph` (a width changed, or the glyph was removed), `substitution`
-and `pair`. A revision with none is `layout_safe`, and one with any is `may_move_text`. A font's
-first is labeled `first`. **A `layout_safe` revision may add characters, and text that already used
-those characters can move,** even onto another page. A sample's comparison shows whether it does.
+A sample is some text in one font at one size. A document has several fonts and styles. Nobody else
+can see yours, not even the foundry, and each stays on its revisions until you adopt others.
 
-**A sample's** `size` and `line_width` are in points, and each line of its `text` is a paragraph.
-Text is set from left to right, with the longest substitution at each point. Each line takes as
-many words as fit, and may end after a space or after a hyphen inside a word. So **text without
-spaces, such as Japanese, is set as one word,** which overflows if it's longer than a line. A
-comparison has the counts of `lines`, `overflowing_lines` and `pages`, each `before` and `after`,
-any characters that the font lacks, the lines of each paragraph that breaks differently, and a
-verdict:
+| Route | Body or query |
+|-|-|
+| `POST /samples` | `name`, `font`, `revision`, `layout` |
+| `GET /samples`, and `GET` or `DELETE /samples/:id` | |
+| `PUT /samples/:id` | `name`, `layout` |
+| `GET /samples/:id/comparison` | `?revision=` (the latest) |
+| `PUT /samples/:id/revision`, to adopt one | `revision` |
+| `POST /documents` | `name`, `fonts`, `layout` |
+| `GET /documents`, and `GET` or `DELETE /documents/:id` | |
+| `PUT /documents/:id` | `name`, `layout` |
+| `GET /documents/:id/comparison` | `?to=FONT:2,FONT:3` (every font's latest) |
+| `PUT /documents/:id/revisions`, to adopt some | `fonts` |
+| `GET /fonts/:font/revisions/:number/impact`, a verdict on each of your samples and documents | |
+
+You can have up to 200 samples and documents together, each with 250,000 bytes of text, and 8
+requests open at once. Of two edits to a sample or a document, the later replaces the earlier, with
+no warning.
+
+### Samples
+
+A sample's `layout` has `text`, `size`, `line_width` and `lines_per_page`. The lengths are in
+points, and each line of `text` is a paragraph. Text is set from left to right, with the longest
+substitution at each point. Each line takes as many words as fit, and may end after a space or after
+a hyphen inside a word. So **text without spaces, such as Japanese, is set as one word,** which
+overflows if it's longer than a line. A character that the font lacks is guessed to be half an em
+wide, so the lines and pages that are shown for it are estimates.
+
+A comparison has the counts of `lines`, `overflowing_lines` and `pages`, each `before` and `after`.
+It also has any characters that the font lacks, the lines of each paragraph that breaks differently,
+and a verdict:
 
 | Verdict | Meaning |
 |-|-|
@@ -129,9 +131,12 @@ verdict:
 | `page_breaks_change` | A document keeps its number of pages, but one starts elsewhere in the text |
 | `page_count_changes` | Lines change, and so does the number of pages |
 
-**A document** has several fonts and styles. `fonts` maps each font's id to its adopted revision,
-and an edit never changes it. Each block's text becomes paragraphs and lines as a sample's does, and
-paragraphs are numbered through the document. Lengths are in points.
+### Documents
+
+A document's `fonts` maps each font's id to its adopted revision, and an edit never changes it. Each
+block's text becomes paragraphs and lines as a sample's does, and paragraphs are numbered through
+the document. Lengths are in points. A document has up to 8 fonts, 50 styles with names of up to 40
+characters, and 5,000 blocks.
 
 ```json
 {"name": "Annual report", "fonts": {"TEXT": 1, "BOLD": 1}, "layout": {
@@ -150,12 +155,16 @@ paragraphs are numbered through the document. Lengths are in points.
   paragraph, nor just after the first line or just before the last of a `widow_control` one.
 - A page ends at the last allowed place that fits. If there's none, it takes all the lines that fit.
 
-**A document's comparison** moves the fonts that `to` names, and leaves the others as adopted. It
-has `revisions` and `missing_characters` by font id, and `estimated`. `changed_pages` lists the
-pages to proofread again: those on only one side, or with a line that differs in its paragraph,
-start, end or overflow. `moves` has each `paragraph` whose first line changes page, with that page
-`before` and `after`. Adopting moves all the fonts that are named, or none. In both, naming no font,
-one twice or one that isn't the document's gets 400, and an unknown revision gets 404.
+A document's comparison moves the fonts that `to` names, and leaves the others as adopted. It has
+`revisions` and `missing_characters` by font id, and `estimated`, which is true if a width was
+guessed. `changed_pages` lists the pages to proofread again: those on only one side, or with a line
+that differs in its paragraph, start, end or overflow. `moves` has each `paragraph` whose first line
+changes page, with that page `before` and `after`.
+
+Adopting moves all the fonts that are named, or none. In a comparison or an adoption, naming no
+font, one twice or one that isn't the document's gets 400, and an unknown revision gets 404.
+
+### Finding out about updates
 
 **`update`** is in each item of `GET /samples` and `GET /documents`, and in one that's read by its
 id. Reading it adopts nothing. With it, a sample has `latest_revision`, and a document has
@@ -172,17 +181,105 @@ against. **After `layout_stays`, adopt exactly those,** since the foundry may ha
 `document`), adopted `revision`, `verdict`, `pages` and `estimated`. That's true when its comparison
 lists a missing character, before or after, so that a width was guessed. A document is compared
 with only that font moved. A page ends early where it would have over 2.5 MB of text to compare,
-which is ten of the largest layouts. So does a page of a draft's specimens.
+which is ten of the largest layouts.
 
-**Limits.** A font has up to 4,000 glyphs in a draft of up to 8 MB. A draft of about a million
-single pairs may get 413 though it's under that, so kern by groups. A customer has up to 200 samples
-and documents together, each with 250,000 bytes of text, and 8 requests open at once. A document has
-up to 8 fonts, 50 styles with names of 40 characters, and 5,000 blocks. At those sizes, a release or
-a page of notes takes a second or two, a comparison up to 0.3 s, a list of all 200 about 0.5 s, and
-a page of an impact list up to 3 s. All data is also kept in memory. Once that's nearly full, new
-samples and documents are refused, and the foundry can make room by removing accounts.
+## For designers and the foundry
+
+A designer drafts a font's next revision, reads the draft's notes and compares its specimens. The
+foundry then releases the version of the draft that it has reviewed. Customers never see a draft.
+
+| Who | Route | Body or query |
+|-|-|-|
+| Designers and the foundry | `POST /fonts` | `name`, `units_per_em` |
+| | `POST /fonts/:font/drafts` | `base` (the latest revision, or 0), `summary`, `spacing` |
+| | `PUT /fonts/:font/drafts/:id` | the same, and the `version` that was edited |
+| | `GET /fonts/:font/drafts`, and `GET` or `DELETE /fonts/:font/drafts/:id` | |
+| | `GET /fonts/:font/drafts/:id/notes` | `?offset=`, `limit` |
+| | `POST /fonts/:font/specimens`, the foundry's own samples | `name`, `layout` |
+| | `GET /fonts/:font/specimens`, `DELETE /fonts/:font/specimens/:id` | |
+| | `GET /fonts/:font/drafts/:id/specimens`, each compared in the draft | |
+| The foundry | `POST /fonts/:font/drafts/:id/release` | the `version` that was reviewed |
+| | `PUT` or `DELETE /designers/:name` | |
+| | `GET /accounts`, with each one's `name` and `role` | |
+| | `DELETE /accounts/:name`, of a customer, a designer or an earlier foundry account | |
+
+**A draft's `spacing`** has `widths`, and may have `substitutions`, `left_groups`, `right_groups`
+and `kerning`, as in the example above. It's all in whole font units. A glyph is one character, or a
+longer name for one that a substitution puts in. A group's name starts with `@`. `kerning` goes by
+left side and then right, and the first of these rules that exists wins, even if it's 0: glyph and
+glyph, glyph and group, group and glyph, group and group.
+
+A font has up to 4,000 glyphs, in a draft of up to 8 MB. A draft of about a million single pairs may
+get 413 though it's under that, so kern by groups.
+
+**A draft's notes** compare it with its base, as a revision's do with the one before. They also give
+the draft's `version`, and its base as `since`.
+
+**A specimen** has the same `layout` as a [sample](#samples), and gets the same comparison, between
+the draft's base and the draft. A page of them ends early where it would have over 2.5 MB of text to
+compare. A draft's specimens don't name the version or base that they were set in, so read the draft
+first.
+
+**An account's** `role` is `customer`, `designer` or `foundry`. Whether its owner deletes it or the
+foundry does, its sessions end, its samples and documents are deleted and its name is free. A
+designer's drafts stay, as do fonts and revisions. A foundry account can be removed by one that was
+added after it, and gets 403 for removing itself or a later one. It can leave by `DELETE /me`,
+except that the last one gets 409 `last_foundry`. It can't be made a designer or a customer.
+
+## Running a server
+
+The server listens on `HOST` (127.0.0.1) and `PORT` (8080), and keeps its data in the folder `DATA`
+(data). `FOUNDRY_NAME` and `FOUNDRY_PASSWORD` create the foundry's account. An older build may
+refuse data that a newer one has written, so copy the folder before you upgrade.
+
+**Joining.** Anyone can join, unless you set `JOIN_CODE`. Joining then takes exactly that `code`, or
+gets 403 `bad_join_code`, and existing accounts log in without it. The server won't start with a
+code of under 16 characters, even an empty one. Choose a random one, since wrong guesses aren't
+limited.
+
+**Passwords.** No route changes a password. Wrong passwords slow down logins to that name from the
+same address, even those with the right one. If a foundry account's password is stolen or lost:
+1. Restart with a new `FOUNDRY_PASSWORD`, and a `FOUNDRY_NAME` that no account has and that you
+   haven't used before. Otherwise no account is added.
+2. Log in as the new account, and see that `GET /accounts` lists it as `foundry`.
+3. `DELETE /accounts/OLD_NAME`. The old password and its tokens stop working at once, and a restart
+   with the old name doesn't bring it back.
+4. Check the designers in `GET /accounts`, the drafts and the latest revisions, since whatever a
+   thief appointed, edited or released stays.
+
+**Behind a proxy,** set `STET_BEHIND_PROXY` to `https`, or to `http` if that's how callers reach the
+proxy. The server then takes each caller's address from the proxy's `X-Forwarded-For` header.
+Without it, all callers share the proxy's address, so anyone's wrong passwords can slow down the
+foundry's logins. With every queue of costly requests full, a reply can take over a minute, so the
+proxy's timeout should allow for the server's own limit of 120 s.
+
+**Speed.** At the largest sizes, a release or a page of notes takes a second or two, and a
+comparison up to 0.3 s. A list of all of a customer's 200 samples takes about 0.5 s, and a page of
+an impact list up to 3 s. Customers' costly requests take turns in queues, so on a busy server they
+take longer.
+
+**Memory.** All data is also kept in memory. Once that's nearly full, new samples and documents are
+refused, and on a small server, large comparisons get 503 too. The foundry can make room by removing
+accounts.
 
 ## What's proved, and what's tested
+
+In short, these are proved for every input:
+- A revision's label is true, its notes have every real change and nothing else, and it never
+  changes once it's released.
+- A comparison's lines, pages and verdict are right, for this service's own typesetter.
+- After `layout_stays`, adopting the revisions that the reply named moves nothing.
+- A sample or a document can be read only for its owner, and stays on its revisions until they adopt
+  others.
+- With a join code set, nobody joins without it. Only the foundry removes someone else's account,
+  and one of its own is always left.
+
+The steps between a request and the proved code are only tested, such as reading its body and
+writing the reply. It's also only tested that no reply hints at what another customer has saved,
+that a document's blocks are all set in order, that the server is quick enough, and that it survives
+races and crashes. `stet prove` checks the proofs, and `stet test --scripts` runs the tests.
+
+### In full
 
 The proofs say that an answer is right, and not that one comes, or how soon. They trust the server
 library's store and sign-in. For every rule below, the steps between a request and the proved code
@@ -244,9 +341,9 @@ no width was guessed. A page of several items compares at most 2.5 MB of text. O
 measuring each item's text, that a page ends no earlier than it has to, that the pages have each of
 your samples and documents in the font once, and that a draft's specimens are paged alike.
 
-**Waiting updates.** Proved, for samples and for documents:
+**`update`.** Proved, for samples and for documents:
 - `update` is `none` exactly when there's no later revision to adopt, and `layout_stays` exactly
-  when the table above says.
+  when its table above says.
 - `latest_revision` and `latest_revisions` are the latest revisions when `update` is worked out.
 - If it's `layout_stays`, the comparison of that layout with those revisions is `unchanged`,
   whatever has been released since, and even where a character is missing on both sides.
