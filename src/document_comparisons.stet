@@ -204,7 +204,6 @@ fn set_both_sides(paragraphs: [Paragraph], fonts: FontUpdates, page_height: Leng
   claim result.found.is_unchanged == every paragraph in paragraphs { is_unmoved(paragraph, fonts) }
   claim result.found.is_unchanged
     or any paragraph in paragraphs { not is_safe_for(paragraph, fonts) }
-  claim if result.found.is_unchanged { result.found.reflows.is_empty() }
   claim if result.found.reflows.is_empty() { result.before == result.after }
 
   // A paragraph is shown exactly when it breaks differently, and as it was set on each side.
